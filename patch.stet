@@ -1,0 +1,74 @@
+// The geometry of a skewed band of rows. Each of the band's rows is a lane, counted from 0, and the
+// cell at (lane, column) is computed at step column + slant * lane.
+import ./slant { Slant, step_of }
+
+// The numbers from start up to, but not including, end. It's empty if end isn't above start.
+pub data Span { start: Int, end: Int }
+
+pub fn span(start: Int, end: Int) -> Span { Span { start, end } }
+
+pub fn Span.is_empty(self) -> Bool { @end <= @start }
+
+pub fn Span.has(self, number: Int) -> Bool { @start <= number < @end }
+
+pub fn Span.overlap(self, other: Span) -> Span {
+  span(max(@start, other.start), min(@end, other.end))
+}
+
+// The cells of a rectangle that are computed in a span of steps. A band, a tile and a wave are all
+// patches.
+pub data Patch { slant: Slant, lanes: Span, columns: Span, steps: Span }
+
+pub spec fn Patch.has(self, lane: Int, column: Int) -> Bool {
+  @lanes.start <= lane < @lanes.end
+    and @columns.start <= column < @columns.end
+    and @steps.start <= step_of(lane, column, @slant) < @steps.end
+}
+
+// All the cells of a band.
+pub fn band(slant: Slant, height: Size, width: Size) -> Patch {
+  claim every lane: Int {
+    every column: Int {
+      result.has(lane, column) == (0 <= lane < height and 0 <= column < width)
+    }
+  }
+
+  steps = span(0, width + slant * (height - 1))
+  Patch { slant, lanes: span(0, height), columns: span(0, width), steps }
+}
+
+pub fn Patch.during(self, steps: Span) -> Patch { Patch { ..self, steps: @steps.overlap(steps) } }
+
+pub fn Patch.within(self, lanes: Span, columns: Span) -> Patch {
+  Patch { ..self, lanes: @lanes.overlap(lanes), columns: @columns.overlap(columns) }
+}
+
+// The lanes that have at least one of the patch's cells.
+pub inline fn Patch.busy_lanes(self) -> Span {
+  if @columns.is_empty() or @steps.is_empty() { return span(0, 0) }
+  span(
+    @first_lane_behind_by(@steps.start - @columns.end + 1),
+    @first_lane_behind_by(@steps.end - @columns.start),
+  )
+}
+
+// The first lane that lags at least this many columns behind lane 0, or else the lanes' end.
+inline fn Patch.first_lane_behind_by(self, lag: Int) -> Int {
+  if @slant * @lanes.start >= lag { return @lanes.start }
+  if @slant * @lanes.end <= lag or @slant == 0 { return @lanes.end }
+  lag.ceil_div(@slant)
+}
+
+// The columns of the patch's cells in one of its lanes.
+pub fn Patch.columns_in(self, lane: Int) -> Span {
+  @columns.overlap(span(@steps.start - @slant * lane, @steps.end - @slant * lane))
+}
+
+// Calls visit with each cell's lane and column.
+pub inline fn Patch.each_cell(self, visit: fn(Int, Int)) {
+  lanes = @busy_lanes()
+  for lane in lanes.start..lanes.end {
+    columns = @columns_in(lane)
+    for column in columns.start..columns.end { visit(lane, column) }
+  }
+}
