@@ -4,9 +4,12 @@
 pub module
 
 import ./slant as slants
+import ./sweep
+import ./wave
 
 pub type Offset = slants.Offset
 pub type Slant = slants.Slant
+pub type Wave<T> = wave.Wave<T>
 
 pub const max_slant = slants.max_slant
 
@@ -36,4 +39,20 @@ pub fn Plan.new(offsets: [Offset]) -> Plan fails NoValidSlant {
 
   slant = slants.smallest_for(offsets) else fail NoValidSlant {}
   Plan { offsets, slant }
+}
+
+// Computes a table, and returns its rows one after another.
+//
+// outside(row, column) gives the value of a neighbor that's outside the table, and may be asked for
+// the same one more than once. calculate(wave, edit out) has to set every item of out.
+pub fn Plan.table<T: Plain, E>(
+  self,
+  height: Size,
+  width: Size,
+  outside: fn(Int, Int) -> T,
+  calculate: fn(Wave<T>, edit [T]) fails E,
+) -> List<T> fails E {
+  if height == 0 or width == 0 { return [] }
+  job = sweep.Job { offsets: @offsets, slant: @slant, height, width, tiling: sweep.usual_tiling }
+  job.table(outside, calculate)
 }

@@ -11,6 +11,8 @@ pub fn Span.is_empty(self) -> Bool { @end <= @start }
 
 pub fn Span.has(self, number: Int) -> Bool { @start <= number < @end }
 
+pub fn Span.moved_by(self, distance: Int) -> Span { span(@start + distance, @end + distance) }
+
 pub fn Span.overlap(self, other: Span) -> Span {
   span(max(@start, other.start), min(@end, other.end))
 }
@@ -61,14 +63,19 @@ inline fn Patch.first_lane_behind_by(self, lag: Int) -> Int {
 
 // The columns of the patch's cells in one of its lanes.
 pub fn Patch.columns_in(self, lane: Int) -> Span {
-  @columns.overlap(span(@steps.start - @slant * lane, @steps.end - @slant * lane))
+  @columns.overlap(@steps.moved_by(-@slant * lane))
 }
 
-// Calls visit with each cell's lane and column.
-pub inline fn Patch.each_cell(self, visit: fn(Int, Int)) {
+// Calls visit with each busy lane and the columns of its cells.
+pub inline fn Patch.each_run(self, visit: fn(Int, Span)) {
   lanes = @busy_lanes()
-  for lane in lanes.start..lanes.end {
-    columns = @columns_in(lane)
-    for column in columns.start..columns.end { visit(lane, column) }
-  }
+  for lane in lanes.start..lanes.end { visit(lane, @columns_in(lane)) }
+}
+
+// Like each_run, for the cells that are outside a rectangle. A lane may have two runs.
+pub fn Patch.each_run_outside(self, lanes: Span, columns: Span, visit: fn(Int, Span)) {
+  @within(span(@lanes.start, lanes.start), @columns).each_run(visit)
+  @within(span(lanes.end, @lanes.end), @columns).each_run(visit)
+  @within(lanes, span(@columns.start, columns.start)).each_run(visit)
+  @within(lanes, span(columns.end, @columns.end)).each_run(visit)
 }

@@ -1,0 +1,74 @@
+// Computes a table in bands of rows from the top, each band in tiles from the left, and each tile
+// a wave at a time.
+import ./history { History }
+import ./patch { Patch, span }
+import ./slant { Offset, Slant }
+import ./wave { Wave }
+
+pub type Positive = Size where it > 0
+
+// The rows in a band, and the waves in a tile. They change only the speed.
+pub data Tiling { rows: Positive, steps: Positive }
+
+pub const usual_tiling: Tiling = Tiling { rows: 128, steps: 32 }
+
+// The slant has to be valid for the offsets.
+pub data Job { offsets: [Offset], slant: Slant, height: Positive, width: Positive, tiling: Tiling }
+
+// A band can't wait for the one after it, so a table whose cells read lower rows is a single band.
+fn Job.band_rows(self) -> Positive {
+  if @offsets.any(offset => offset.rows > 0) { @height } else { min(@tiling.rows, @height) }
+}
+
+// Any value of the cells' type, to fill new buffers with. The first cell's neighbors are all
+// outside the table, so this asks for nothing that the caller doesn't expect, if there's an offset.
+fn Job.blank<T: Plain>(self, outside: fn(Int, Int) -> T) -> T {
+  if @offsets.first() is some(offset) {
+    outside(offset.rows, offset.columns)
+  } else {
+    outside(-1, -1)
+  }
+}
+
+pub fn Job.table<T: Plain, E>(
+  self,
+  outside: fn(Int, Int) -> T,
+  calculate: fn(Wave<T>, edit [T]) fails E,
+) -> List<T> fails E {
+  blank = @blank(outside)
+  band_rows = @band_rows()
+  var history = History<T>.new(@offsets, @slant, band_rows, @tiling.steps, blank)
+  var rows = List.filled(@height * @width, blank)
+  for top in 0..@height by band_rows {
+    band = patch.band(@slant, min(band_rows, @height - top), @width)
+    for step in 0..band.steps.end by @tiling.steps {
+      tile = band.during(span(step, step + @tiling.steps))
+      history.advance(band, tile)
+      history.fill_margins(tile, top, @offsets, rows, outside)
+      compute_tile(edit history, tile, top, calculate)
+      history.waves.store(tile, edit rows, top * @width, @width)
+    }
+  }
+
+  rows
+}
+
+// The caller's calculation is inlined here, so `simd` is what gives its loop wide vectors.
+simd fn compute_tile<T: Plain, E>(
+  edit history: History<T>,
+  tile: Patch,
+  top: Size,
+  calculate: fn(Wave<T>, edit [T]) fails E,
+) fails E {
+  for step in tile.steps.start..tile.steps.end {
+    lanes = tile.during(span(step, step + 1)).busy_lanes()
+    if lanes.is_empty() { continue }
+    size = lanes.end - lanes.start
+    column = step - tile.slant * lanes.start
+    at = history.waves.index(lanes.start, step)
+    history.waves.cells.edit_split(at, (edit earlier, edit rest) => {
+      cells = wave.new(size, top + lanes.start, column, tile.slant, earlier, history.distances)
+      calculate(cells, edit rest[..size])
+    })
+  }
+}

@@ -1,0 +1,89 @@
+// Small tilings let small tables have many bands and tiles.
+import ./model
+import ./slant
+
+fn mix_wave(wave: Wave<u32>, edit out: [u32], neighbors: Size) {
+  for k in 0..out.size { out[k] = model.seed(wave.row(k), wave.column(k)) }
+  for number in 0..neighbors {
+    for k, value in wave.neighbor(number) { out[k] = model.mix(out[k], value) }
+  }
+}
+
+// Runs a job, and checks the order of its cells as well as their values.
+fn check(job: Job) {
+  (height, width) = (job.height, job.width)
+  var is_done = List.filled(height * width, false)
+  table = job.table(
+    (row, column) => {
+      expect not (0 <= row < height and 0 <= column < width)
+      expect job.offsets.is_empty()
+        or job.offsets.any(
+          offset => 0 <= row - offset.rows < height and 0 <= column - offset.columns < width
+        )
+      model.outside(row, column)
+    },
+    (wave, edit out) => {
+      expect out.size == wave.size and wave.size > 0
+      for k in 0..wave.size {
+        for offset in job.offsets {
+          (row, column) = (wave.row(k) + offset.rows, wave.column(k) + offset.columns)
+          if 0 <= row < height and 0 <= column < width { expect is_done[row * width + column] }
+        }
+      }
+
+      for k in 0..wave.size {
+        (row, column) = (wave.row(k), wave.column(k))
+        expect 0 <= row < height and 0 <= column < width and not is_done[row * width + column]
+        is_done[row * width + column] = true
+      }
+
+      mix_wave(wave, edit out, job.offsets.size)
+    },
+  )
+
+  expect is_done.all(done => done)
+  expect table == model.plain_table(job.offsets, height, width)
+}
+
+fn check_shape(offsets: [Offset], height: Positive, width: Positive, tiling: Tiling) {
+  chosen = slant.smallest_for(offsets) else panic("the test's offsets should have a slant")
+  check(Job { offsets, slant: chosen, height, width, tiling })
+}
+
+fn at(rows: i32, columns: i32) -> Offset { Offset { rows, columns } }
+
+const stencils: List<List<Offset>> = [
+  [],
+  [at(0, -1), at(-1, -1), at(1, -1)],
+  [at(-1, 0), at(0, -1), at(-1, -1)],
+  [at(0, -1), at(-1, 1), at(-1, 0), at(-1, -1)],
+  [at(-1, 0), at(1, -2)],
+  [at(-5, 2), at(0, -7), at(-1, 2)],
+  [at(-1, 15), at(0, -1)],
+]
+
+test "every small table is computed in a safe order, and equals a plain loop's" {
+  offsets = stencils[each(0..7)]
+  for tiling in [Tiling { rows: 1, steps: 1 }, Tiling { rows: 3, steps: 4 }] {
+    for height in 1..=8 {
+      for width in 1..=9 { check_shape(offsets, height, width, tiling) }
+    }
+  }
+}
+
+type Rows = Int where -6 <= it <= 2
+type Lag = Int where 1 <= it <= 9
+type Side = Int where 1 <= it <= 50
+type Neighbors = List<(Rows, Lag)> where it.size <= 5
+
+// The offsets are made from their lags, so that some slant always suits them.
+test "so is a table with any stencil, shape and tiling" (
+  steepest: Slant,
+  neighbors: Neighbors,
+  height: Side,
+  width: Side,
+  tile: (Side, Side),
+) {
+  offsets = neighbors.map(((rows, lag)) => at(i32(rows), i32(-lag - steepest * rows)))
+  check_shape(offsets, height, width, Tiling { rows: tile.0, steps: tile.1 })
+}
