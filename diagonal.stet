@@ -3,13 +3,15 @@
 
 pub module
 
+import ./input
 import ./slant as slants
 import ./sweep
 import ./wave
 
 pub type Offset = slants.Offset
 pub type Slant = slants.Slant
-pub type Wave<T> = wave.Wave<T>
+pub type Input<I> = input.Input<I>
+pub type Wave<T, I> = wave.Wave<T, I>
 
 pub const max_slant = slants.max_slant
 
@@ -23,6 +25,15 @@ pub data NoValidSlant {}
 NoValidSlant is Shown {
   fn text(self) -> Text {
     "no slant from 0 to {max_slant} puts every dependency before its cell"
+  }
+}
+
+// The input with this number doesn't have one item for each cell, row or column.
+pub data WrongInputSize { number: Size, size: Size }
+
+WrongInputSize is Shown {
+  fn text(self) -> Text {
+    "input {@number} has {@size} items, which doesn't fit the table"
   }
 }
 
@@ -45,14 +56,22 @@ pub fn Plan.new(offsets: [Offset]) -> Plan fails NoValidSlant {
 //
 // outside(row, column) gives the value of a neighbor that's outside the table, and may be asked for
 // the same one more than once. calculate(wave, edit out) has to set every item of out.
-pub fn Plan.table<T: Plain, E>(
+pub fn Plan.table<T: Plain, I: Plain, E>(
   self,
   height: Size,
   width: Size,
+  inputs: [Input<I>],
   outside: fn(Int, Int) -> T,
-  calculate: fn(Wave<T>, edit [T]) fails E,
-) -> List<T> fails E {
+  calculate: fn(Wave<T, I>, edit [T]) fails E,
+) -> List<T> fails WrongInputSize | E {
+  check_sizes(inputs, height, width)
   if height == 0 or width == 0 { return [] }
   job = sweep.Job { offsets: @offsets, slant: @slant, height, width, tiling: sweep.usual_tiling }
-  job.table(outside, calculate)
+  job.table(inputs, outside, calculate)
+}
+
+fn check_sizes<I>(inputs: [Input<I>], height: Size, width: Size) fails WrongInputSize {
+  for number, each in inputs {
+    if not each.fits(height, width) { fail WrongInputSize { number, size: each.items().size } }
+  }
 }

@@ -10,11 +10,20 @@ pub inline fn Skewed.index(self, lane: Int, step: Int) -> Int {
 }
 
 // Copies a tile to ordinary rows, where the cell at (lane, column) goes to
-// start + lane * width + column.
-pub fn Skewed.store<T: Plain>(self, tile: Patch, edit rows: [T], start: Int, width: Size) {
+// start + lane * stride + column.
+pub fn Skewed.store<T: Plain>(self, tile: Patch, edit rows: [T], start: Int, stride: Size) {
   tile.each_run((lane, columns) => {
     for column in columns.start..columns.end {
-      rows[start + lane * width + column] = @cells[@index(lane, column + tile.slant * lane)]
+      rows[start + lane * stride + column] = @cells[@index(lane, column + tile.slant * lane)]
+    }
+  })
+}
+
+// The reverse of store.
+pub fn Skewed.load<T: Plain>(edit self, tile: Patch, rows: [T], start: Int, stride: Size) {
+  tile.each_run((lane, columns) => {
+    for column in columns.start..columns.end {
+      @cells[@index(lane, column + tile.slant * lane)] = rows[start + lane * stride + column]
     }
   })
 }

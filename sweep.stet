@@ -1,6 +1,7 @@
 // Computes a table in bands of rows from the top, each band in tiles from the left, and each tile
 // a wave at a time.
 import ./history { History }
+import ./input { Feed, Input }
 import ./patch { Patch, span }
 import ./slant { Offset, Slant }
 import ./wave { Wave }
@@ -30,14 +31,16 @@ fn Job.blank<T: Plain>(self, outside: fn(Int, Int) -> T) -> T {
   }
 }
 
-pub fn Job.table<T: Plain, E>(
+pub fn Job.table<T: Plain, I: Plain, E>(
   self,
+  inputs: [Input<I>],
   outside: fn(Int, Int) -> T,
-  calculate: fn(Wave<T>, edit [T]) fails E,
+  calculate: fn(Wave<T, I>, edit [T]) fails E,
 ) -> List<T> fails E {
   blank = @blank(outside)
   band_rows = @band_rows()
   var history = History<T>.new(@offsets, @slant, band_rows, @tiling.steps, blank)
+  var feeds = inputs.map(each => Feed<I>.new(each, @slant, @width, band_rows, @tiling.steps))
   var rows = List.filled(@height * @width, blank)
   for top in 0..@height by band_rows {
     band = patch.band(@slant, min(band_rows, @height - top), @width)
@@ -45,7 +48,8 @@ pub fn Job.table<T: Plain, E>(
       tile = band.during(span(step, step + @tiling.steps))
       history.advance(band, tile)
       history.fill_margins(tile, top, @offsets, rows, outside)
-      compute_tile(edit history, tile, top, calculate)
+      for edit feed in feeds { feed.advance(tile, top) }
+      compute_tile(edit history, feeds, tile, top, calculate)
       history.waves.store(tile, edit rows, top * @width, @width)
     }
   }
@@ -54,11 +58,12 @@ pub fn Job.table<T: Plain, E>(
 }
 
 // The caller's calculation is inlined here, so `simd` is what gives its loop wide vectors.
-simd fn compute_tile<T: Plain, E>(
+simd fn compute_tile<T: Plain, I: Plain, E>(
   edit history: History<T>,
+  feeds: [Feed<I>],
   tile: Patch,
   top: Size,
-  calculate: fn(Wave<T>, edit [T]) fails E,
+  calculate: fn(Wave<T, I>, edit [T]) fails E,
 ) fails E {
   for step in tile.steps.start..tile.steps.end {
     lanes = tile.during(span(step, step + 1)).busy_lanes()
@@ -67,7 +72,8 @@ simd fn compute_tile<T: Plain, E>(
     column = step - tile.slant * lanes.start
     at = history.waves.index(lanes.start, step)
     history.waves.cells.edit_split(at, (edit earlier, edit rest) => {
-      cells = wave.new(size, top + lanes.start, column, tile.slant, earlier, history.distances)
+      cells =
+        wave.new(size, top, lanes.start, column, tile.slant, earlier, history.distances, feeds)
       calculate(cells, edit rest[..size])
     })
   }

@@ -2,7 +2,7 @@
 import ./model
 import ./slant
 
-fn mix_wave(wave: Wave<u32>, edit out: [u32], neighbors: Size) {
+fn mix_wave(wave: Wave<u32, u16>, edit out: [u32], neighbors: Size) {
   for k in 0..out.size { out[k] = model.seed(wave.row(k), wave.column(k)) }
   for number in 0..neighbors {
     for k, value in wave.neighbor(number) { out[k] = model.mix(out[k], value) }
@@ -13,7 +13,11 @@ fn mix_wave(wave: Wave<u32>, edit out: [u32], neighbors: Size) {
 fn check(job: Job) {
   (height, width) = (job.height, job.width)
   var is_done = List.filled(height * width, false)
+  grid = List.filled_by(height * width, at => u16.wrap(model.seed(at, 0)))
+  per_row = List.filled_by(height, row => u16.wrap(model.seed(row, 1)))
+  per_column = List.filled_by(width, column => u16.wrap(model.seed(column, 2)))
   table = job.table(
+    [Input.grid(grid), :per_row(per_row), :per_column(per_column)],
     (row, column) => {
       expect not (0 <= row < height and 0 <= column < width)
       expect job.offsets.is_empty()
@@ -35,6 +39,8 @@ fn check(job: Job) {
         (row, column) = (wave.row(k), wave.column(k))
         expect 0 <= row < height and 0 <= column < width and not is_done[row * width + column]
         is_done[row * width + column] = true
+        expect wave.input(0)[k] == grid[row * width + column]
+        expect wave.input(1)[k] == per_row[row] and wave.input(2)[k] == per_column[column]
       }
 
       mix_wave(wave, edit out, job.offsets.size)
