@@ -11,6 +11,7 @@ import ./wave
 pub type Offset = slants.Offset
 pub type Slant = slants.Slant
 pub type Input<I> = input.Input<I>
+pub type Edges<T> = sweep.Edges<T>
 pub type Wave<T, I> = wave.Wave<T, I>
 
 pub const max_slant = slants.max_slant
@@ -66,8 +67,26 @@ pub fn Plan.table<T: Plain, I: Plain, E>(
 ) -> List<T> fails WrongInputSize | E {
   check_sizes(inputs, height, width)
   if height == 0 or width == 0 { return [] }
-  job = sweep.Job { offsets: @offsets, slant: @slant, height, width, tiling: sweep.usual_tiling }
-  job.table(inputs, outside, calculate)
+  @job(height, width).table(inputs, outside, calculate)
+}
+
+// Like table, but returns just the last row and column, and never holds the whole table. A table
+// with no cells has empty edges.
+pub fn Plan.edges<T: Plain, I: Plain, E>(
+  self,
+  height: Size,
+  width: Size,
+  inputs: [Input<I>],
+  outside: fn(Int, Int) -> T,
+  calculate: fn(Wave<T, I>, edit [T]) fails E,
+) -> Edges<T> fails WrongInputSize | E {
+  check_sizes(inputs, height, width)
+  if height == 0 or width == 0 { return Edges { bottom: [], right: [] } }
+  @job(height, width).edges(inputs, outside, calculate)
+}
+
+fn Plan.job(self, height: sweep.Positive, width: sweep.Positive) -> sweep.Job {
+  sweep.Job { offsets: @offsets, slant: @slant, height, width, tiling: sweep.usual_tiling }
 }
 
 fn check_sizes<I>(inputs: [Input<I>], height: Size, width: Size) fails WrongInputSize {

@@ -2,6 +2,7 @@
 //
 // A neighbor is always the same number of waves back and lanes across, so a wave's neighbors at one
 // offset are a slice of this buffer, and nothing has to be gathered.
+import ./kept { KeptRows }
 import ./patch { Patch, span }
 import ./skewed { Skewed }
 import ./slant { Offset, Slant }
@@ -64,16 +65,15 @@ pub fn History.fill_margins<T: Plain>(
   tile: Patch,
   top: Size,
   offsets: [Offset],
-  finished: [T],
+  finished: KeptRows<T>,
   outside: fn(Int, Int) -> T,
 ) {
-  width = tile.columns.end
   for number, offset in offsets {
     lanes = tile.lanes.moved_by(-Int(offset.rows))
     columns = tile.columns.moved_by(-Int(offset.columns))
     tile.each_run_outside(lanes, columns, (lane, run) => {
       row = top + lane + offset.rows
-      known = if 0 <= row < top { finished[row * width..][..width] } else { finished[..0] }
+      known = if 0 <= row < top { finished.row(row) } else { finished.cells[..0] }
       var at = @waves.index(lane, run.start + tile.slant * lane) - @distances[number]
       for column in run.start + offset.columns..run.end + offset.columns {
         @waves.cells[at] = known.get(column) else outside(row, column)

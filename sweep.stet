@@ -2,7 +2,9 @@
 // a wave at a time.
 import ./history { History }
 import ./input { Feed, Input }
+import ./kept { KeptRows }
 import ./patch { Patch, span }
+import ./skewed { Skewed }
 import ./slant { Offset, Slant }
 import ./wave { Wave }
 
@@ -38,10 +40,57 @@ pub fn Job.table<T: Plain, I: Plain, E>(
   calculate: fn(Wave<T, I>, edit [T]) fails E,
 ) -> List<T> fails E {
   blank = @blank(outside)
+  var rows = kept.all(@height, @width, @band_rows(), blank)
+  @run(inputs, blank, edit rows, outside, calculate, (_, _, _) => {})
+  take rows.cells
+}
+
+// A table's last row and last column. Both end with its bottom right cell.
+pub data Edges<T> { bottom: List<T>, right: List<T> }
+
+pub fn Job.edges<T: Plain, I: Plain, E>(
+  self,
+  inputs: [Input<I>],
+  outside: fn(Int, Int) -> T,
+  calculate: fn(Wave<T, I>, edit [T]) fails E,
+) -> Edges<T> fails E {
+  blank = @blank(outside)
+  var rows = kept.latest(@rows_read_above(), @width, @band_rows(), blank)
+  var bottom = List.filled(@width, blank), right = List.filled(@height, blank)
+  @run(inputs, blank, edit rows, outside, calculate, (waves, tile, top) => {
+    last_row = tile.within(span(@height - 1 - top, @height - top), tile.columns)
+    waves.store(last_row, edit bottom, start: 0, stride: 0)
+    last_column = tile.within(tile.lanes, span(@width - 1, @width))
+    waves.store(last_column, edit right, start: top - (@width - 1), stride: 1)
+  })
+
+  Edges { bottom, right }
+}
+
+// How many of the rows above a band its cells may read.
+fn Job.rows_read_above(self) -> Size {
+  if @band_rows() == @height { return 0 }
+  var count = 0
+  for offset in @offsets {
+    if -Int(offset.rows) < @height { count = max(count, -Int(offset.rows)) }
+  }
+
+  count
+}
+
+// Computes every cell. on_tile sees each finished tile, and the first row of its band.
+fn Job.run<T: Plain, I: Plain, E>(
+  self,
+  inputs: [Input<I>],
+  blank: T,
+  edit rows: KeptRows<T>,
+  outside: fn(Int, Int) -> T,
+  calculate: fn(Wave<T, I>, edit [T]) fails E,
+  on_tile: fn(Skewed<T>, Patch, Size),
+) fails E {
   band_rows = @band_rows()
   var history = History<T>.new(@offsets, @slant, band_rows, @tiling.steps, blank)
   var feeds = inputs.map(each => Feed<I>.new(each, @slant, @width, band_rows, @tiling.steps))
-  var rows = List.filled(@height * @width, blank)
   for top in 0..@height by band_rows {
     band = patch.band(@slant, min(band_rows, @height - top), @width)
     for step in 0..band.steps.end by @tiling.steps {
@@ -50,11 +99,10 @@ pub fn Job.table<T: Plain, I: Plain, E>(
       history.fill_margins(tile, top, @offsets, rows, outside)
       for edit feed in feeds { feed.advance(tile, top) }
       compute_tile(edit history, feeds, tile, top, calculate)
-      history.waves.store(tile, edit rows, top * @width, @width)
+      rows.store(history.waves, tile, top)
+      on_tile(history.waves, tile, top)
     }
   }
-
-  rows
 }
 
 // The caller's calculation is inlined here, so `simd` is what gives its loop wide vectors.

@@ -3,42 +3,58 @@ import ./model
 import ./slant
 
 fn mix_wave(wave: Wave<u32, u16>, edit out: [u32], neighbors: Size) {
+  expect out.size == wave.size and wave.size > 0
   for k in 0..out.size { out[k] = model.seed(wave.row(k), wave.column(k)) }
   for number in 0..neighbors {
     for k, value in wave.neighbor(number) { out[k] = model.mix(out[k], value) }
   }
 }
 
-// Runs a job, and checks the order of its cells as well as their values.
+// Gives the model's value, and checks that some cell needs it.
+fn watched_outside(job: Job, row: Int, column: Int) -> u32 {
+  expect not has_cell(job, row, column)
+  expect job.offsets.is_empty()
+    or job.offsets.any(offset => has_cell(job, row - offset.rows, column - offset.columns))
+  model.outside(row, column)
+}
+
+fn has_cell(job: Job, row: Int, column: Int) -> Bool {
+  0 <= row < job.height and 0 <= column < job.width
+}
+
+// Checks that a wave's cells are new and their neighbors are done, and then marks them as done.
+fn watch_order(job: Job, wave: Wave<u32, u16>, edit is_done: [Bool]) {
+  for k in 0..wave.size {
+    for offset in job.offsets {
+      (row, column) = (wave.row(k) + offset.rows, wave.column(k) + offset.columns)
+      if has_cell(job, row, column) { expect is_done[row * job.width + column] }
+    }
+  }
+
+  for k in 0..wave.size {
+    (row, column) = (wave.row(k), wave.column(k))
+    expect has_cell(job, row, column) and not is_done[row * job.width + column]
+    is_done[row * job.width + column] = true
+  }
+}
+
+// Runs a job both ways, and checks the order of its cells and their inputs as well as their values.
 fn check(job: Job) {
   (height, width) = (job.height, job.width)
-  var is_done = List.filled(height * width, false)
+  expected = model.plain_table(job.offsets, height, width)
   grid = List.filled_by(height * width, at => u16.wrap(model.seed(at, 0)))
   per_row = List.filled_by(height, row => u16.wrap(model.seed(row, 1)))
   per_column = List.filled_by(width, column => u16.wrap(model.seed(column, 2)))
-  table = job.table(
-    [Input.grid(grid), :per_row(per_row), :per_column(per_column)],
-    (row, column) => {
-      expect not (0 <= row < height and 0 <= column < width)
-      expect job.offsets.is_empty()
-        or job.offsets.any(
-          offset => 0 <= row - offset.rows < height and 0 <= column - offset.columns < width
-        )
-      model.outside(row, column)
-    },
-    (wave, edit out) => {
-      expect out.size == wave.size and wave.size > 0
-      for k in 0..wave.size {
-        for offset in job.offsets {
-          (row, column) = (wave.row(k) + offset.rows, wave.column(k) + offset.columns)
-          if 0 <= row < height and 0 <= column < width { expect is_done[row * width + column] }
-        }
-      }
+  inputs = [Input.grid(grid), :per_row(per_row), :per_column(per_column)]
 
+  var is_done = List.filled(height * width, false)
+  table = job.table<u32, u16>(
+    inputs,
+    (row, column) => watched_outside(job, row, column),
+    (wave, edit out) => {
+      watch_order(job, wave, edit is_done)
       for k in 0..wave.size {
         (row, column) = (wave.row(k), wave.column(k))
-        expect 0 <= row < height and 0 <= column < width and not is_done[row * width + column]
-        is_done[row * width + column] = true
         expect wave.input(0)[k] == grid[row * width + column]
         expect wave.input(1)[k] == per_row[row] and wave.input(2)[k] == per_column[column]
       }
@@ -47,8 +63,20 @@ fn check(job: Job) {
     },
   )
 
-  expect is_done.all(done => done)
-  expect table == model.plain_table(job.offsets, height, width)
+  expect is_done.all(done => done) and table == expected
+
+  is_done.fill(false)
+  edges = job.edges<u32, u16>(
+    inputs,
+    (row, column) => watched_outside(job, row, column),
+    (wave, edit out) => {
+      watch_order(job, wave, edit is_done)
+      mix_wave(wave, edit out, job.offsets.size)
+    },
+  )
+
+  expect is_done.all(done => done) and edges.bottom == expected[(height - 1) * width..]
+  expect edges.right == List.filled_by(height, row => expected[row * width + width - 1])
 }
 
 fn check_shape(offsets: [Offset], height: Positive, width: Positive, tiling: Tiling) {

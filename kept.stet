@@ -1,0 +1,37 @@
+// The finished rows that are kept, in ordinary order: all of them for a full table, and otherwise
+// just those that a later band may read.
+import ./patch { Patch, span }
+import ./skewed { Skewed }
+
+// Each band leaves out its first `skipped` rows. There's room for `bands` bands, and after that a
+// band takes the place of the oldest.
+pub data KeptRows<T> { cells: List<T>, width: Size, band_rows: Size, skipped: Size, bands: Size }
+
+pub fn all<T: Plain>(height: Size, width: Size, band_rows: Size, blank: T) -> KeptRows<T> {
+  cells = List.filled(height * width, blank)
+  KeptRows { cells, width, band_rows, skipped: 0, bands: height.ceil_div(band_rows) }
+}
+
+// Keeps at least the `count` rows above the current band.
+pub fn latest<T: Plain>(count: Size, width: Size, band_rows: Size, blank: T) -> KeptRows<T> {
+  per_band = min(count, band_rows)
+
+  // The current band needs room of its own, since it stores rows while it still reads older ones.
+  bands = count.ceil_div(band_rows) + 1
+  cells = List.filled(bands * per_band * width, blank)
+  KeptRows { cells, width, band_rows, skipped: band_rows - per_band, bands }
+}
+
+// Where the cell in this row's column 0 goes, if the row is kept.
+fn KeptRows.start_of(self, row: Size) -> Int {
+  place = row / @band_rows % @bands
+  (place * (@band_rows - @skipped) + row % @band_rows - @skipped) * @width
+}
+
+pub fn KeptRows.row(self, row: Size) -> [T] { @cells[@start_of(row)..][..@width] }
+
+// Stores a finished tile of the band whose first row is `top`.
+pub fn KeptRows.store<T: Plain>(edit self, waves: Skewed<T>, tile: Patch, top: Size) {
+  part = tile.within(span(@skipped, @band_rows), tile.columns)
+  waves.store(part, edit @cells, @start_of(top), @width)
+}
