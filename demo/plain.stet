@@ -1,0 +1,52 @@
+// The recipes as plain loops, to test and time them against.
+
+pub fn edit_distance(a: [u8], b: [u8]) -> Int {
+  var row = List.filled_by(b.size, column => i32(column + 1)), last = i32(b.size)
+  for number, from in a {
+    var corner = i32(number)
+    last = corner + 1
+    for column, to in b {
+      above = row[column]
+      last = min(last +% 1, min(above +% 1, corner +% if from == to { 0 } else { 1 }))
+      corner = above
+      row[column] = last
+    }
+  }
+
+  last
+}
+
+pub fn cheapest_paths(costs: [F32], height: Size, width: Size) -> List<F32> {
+  var table = List.filled(height * width, F32(0))
+  for row in 0..height {
+    var before = F32.infinity(), corner = if row == 0 { F32(0) } else { F32.infinity() }
+    for at in row * width..(row + 1) * width {
+      above = if row == 0 { F32.infinity() } else { table[at - width] }
+      best = if above < corner { above } else { corner }
+      before = costs[at] + if before < best { before } else { best }
+      corner = above
+      table[at] = before
+    }
+  }
+
+  table
+}
+
+pub fn dither(pixels: [u8], height: Size, width: Size) -> List<i16> {
+  // The errors of the row above, with a 0 at each end.
+  var table = List.filled(height * width, i16(0)), errors = List.filled(width + 2, 0)
+  for row in 0..height {
+    var before = 0, corner = 0
+    for column in 0..width {
+      above = errors[column + 1]
+      carried = 3 *% errors[column + 2] +% 5 *% above +% corner +% 7 *% before
+      brightness = Int(pixels[row * width + column]) +% (carried >> 4)
+      before = brightness -% 255 * Int(brightness >= 128)
+      corner = above
+      errors[column + 1] = before
+      table[row * width + column] = i16(brightness)
+    }
+  }
+
+  table
+}
