@@ -2,6 +2,7 @@
 import ./patch { Patch }
 import ./skewed { Skewed }
 import ./slant { Slant }
+import ./transpose { Rows }
 
 // A grid has an item for each cell, one row after another. The other two have an item for each row
 // or column, such as the letters of two texts, and so need no memory for a whole grid.
@@ -75,7 +76,7 @@ inline fn dealt_index(column: Int, slant: Slant, pile_size: Size) -> Int {
 pub fn Feed.advance<I: Plain>(edit self, tile: Patch, top: Size) {
   if edit self is :tiled(source, stride, buffer) {
     buffer.first_step = tile.steps.start
-    buffer.load(tile, source, top * stride, stride)
+    buffer.load(tile, source, Rows { start: top * stride, stride })
   }
 }
 

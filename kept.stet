@@ -2,6 +2,7 @@
 // just those that a later band may read.
 import ./patch { Patch, span }
 import ./skewed { Skewed }
+import ./transpose { Rows }
 
 // Each band leaves out its first `skipped` rows. There's room for `bands` bands, and after that a
 // band takes the place of the oldest.
@@ -33,5 +34,5 @@ pub fn KeptRows.row(self, row: Size) -> [T] { @cells[@start_of(row)..][..@width]
 // Stores a finished tile of the band whose first row is `top`.
 pub fn KeptRows.store<T: Plain>(edit self, waves: Skewed<T>, tile: Patch, top: Size) {
   part = tile.within(span(@skipped, @band_rows), tile.columns)
-  waves.store(part, edit @cells, @start_of(top), @width)
+  waves.store(part, edit @cells, Rows { start: @start_of(top), stride: @width })
 }

@@ -45,6 +45,14 @@ pub fn Patch.within(self, lanes: Span, columns: Span) -> Patch {
   Patch { ..self, lanes: @lanes.overlap(lanes), columns: @columns.overlap(columns) }
 }
 
+// Whether the patch has `side` lanes and steps, with a cell in each lane at each step.
+pub fn Patch.is_square(self, side: Size) -> Bool {
+  @lanes.end - @lanes.start == side
+    and @steps.end - @steps.start == side
+    and @steps.start - @slant * (@lanes.end - 1) >= @columns.start
+    and @steps.end - @slant * @lanes.start <= @columns.end
+}
+
 // The lanes that have at least one of the patch's cells.
 pub inline fn Patch.busy_lanes(self) -> Span {
   if @columns.is_empty() or @steps.is_empty() { return span(0, 0) }

@@ -6,6 +6,7 @@ import ./kept { KeptRows }
 import ./patch { Patch, span }
 import ./skewed { Skewed }
 import ./slant { Offset, Slant }
+import ./transpose { Rows }
 import ./wave { Wave }
 
 pub type Positive = Size where it > 0
@@ -59,9 +60,9 @@ pub fn Job.edges<T: Plain, I: Plain, E>(
   var bottom = List.filled(@width, blank), right = List.filled(@height, blank)
   @run(inputs, blank, edit rows, outside, calculate, (waves, tile, top) => {
     last_row = tile.within(span(@height - 1 - top, @height - top), tile.columns)
-    waves.store(last_row, edit bottom, start: 0, stride: 0)
+    waves.store(last_row, edit bottom, Rows { start: 0, stride: 0 })
     last_column = tile.within(tile.lanes, span(@width - 1, @width))
-    waves.store(last_column, edit right, start: top - (@width - 1), stride: 1)
+    waves.store(last_column, edit right, Rows { start: top - (@width - 1), stride: 1 })
   })
 
   Edges { bottom, right }

@@ -105,10 +105,16 @@ test "every small table is computed in a safe order, and equals a plain loop's" 
   }
 }
 
-type Rows = Int where -6 <= it <= 2
+test "so are tables with whole blocks to transpose, and ragged ones around them" {
+  offsets = stencils[each(0..7)]
+  (height, width) = each((16, 16), (33, 47), (40, 280))
+  check_shape(offsets, height, width, Tiling { rows: 35, steps: 32 })
+}
+
+type RowOffset = Int where -6 <= it <= 2
 type Lag = Int where 1 <= it <= 9
 type Side = Int where 1 <= it <= 50
-type Neighbors = List<(Rows, Lag)> where it.size <= 5
+type Neighbors = List<(RowOffset, Lag)> where it.size <= 5
 
 // The offsets are made from their lags, so that some slant always suits them.
 test "so is a table with any stencil, shape and tiling" (
