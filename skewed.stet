@@ -18,6 +18,7 @@ pub inline fn Skewed.index(self, lane: Int, step: Int) -> Int {
 pub fn Skewed.store<T: Plain>(self, tile: Patch, edit rows: [T], place: Rows) {
   each_block(tile, block => {
     if block.is_square(side) {
+      prefetch_ahead(rows, shifted(place, block), tile)
       transpose.block(@cells, @waves_of(block), edit rows, shifted(place, block))
       return
     }
@@ -37,6 +38,7 @@ pub fn Skewed.store<T: Plain>(self, tile: Patch, edit rows: [T], place: Rows) {
 pub fn Skewed.load<T: Plain>(edit self, tile: Patch, rows: [T], place: Rows) {
   each_block(tile, block => {
     if block.is_square(side) {
+      prefetch_ahead(rows, shifted(place, block), tile)
       transpose.block(rows, shifted(place, block), edit @cells, @waves_of(block))
       return
     }
@@ -71,4 +73,11 @@ inline fn Skewed.waves_of(self, block: Patch) -> Rows {
 inline fn shifted(place: Rows, block: Patch) -> Rows {
   stride = place.stride - block.slant
   Rows { start: place.start + block.lanes.start * stride + block.steps.start, stride }
+}
+
+// A band reads more rows at once than the processor's own prefetcher follows, so each block asks
+// for the one that's in its place in the next tile.
+inline fn prefetch_ahead<T>(rows: [T], block: Rows, tile: Patch) {
+  start = block.start + tile.steps.end - tile.steps.start + side - 1
+  for i in 0..side { rows.prefetch(start + i * block.stride) }
 }

@@ -6,7 +6,7 @@ import ./kept { KeptRows }
 import ./patch { Patch, span }
 import ./skewed { Skewed }
 import ./slant { Offset, Slant }
-import ./transpose { Rows }
+import ./transpose { Rows, side }
 import ./wave { Wave }
 
 pub type Positive = Size where it > 0
@@ -14,7 +14,9 @@ pub type Positive = Size where it > 0
 // The rows in a band, and the waves in a tile. They change only the speed.
 pub data Tiling { rows: Positive, steps: Positive }
 
-pub const usual_tiling: Tiling = Tiling { rows: 128, steps: 32 }
+// Tall bands spread each wave's overhead, and wide tiles read and write rows in long runs. This was
+// the best balance in bench/.
+pub const usual_tiling: Tiling = Tiling { rows: 256, steps: 128 }
 
 // The slant has to be valid for the offsets.
 pub data Job { offsets: [Offset], slant: Slant, height: Positive, width: Positive, tiling: Tiling }
@@ -22,6 +24,13 @@ pub data Job { offsets: [Offset], slant: Slant, height: Positive, width: Positiv
 // A band can't wait for the one after it, so a table whose cells read lower rows is a single band.
 fn Job.band_rows(self) -> Positive {
   if @offsets.any(offset => offset.rows > 0) { @height } else { min(@tiling.rows, @height) }
+}
+
+// A band that's taller than the tiling asks for gets narrower tiles, down to one block, to save
+// memory.
+fn Job.tile_steps(self) -> Positive {
+  affordable = (@tiling.rows * @tiling.steps).ceil_div(@band_rows()).round_up(side)
+  min(min(@tiling.steps, affordable), patch.band(@slant, @band_rows(), @width).steps.end)
 }
 
 // Any value of the cells' type, to fill new buffers with. The first cell's neighbors are all
@@ -89,13 +98,13 @@ fn Job.run<T: Plain, I: Plain, E>(
   calculate: fn(Wave<T, I>, edit [T]) fails E,
   on_tile: fn(Skewed<T>, Patch, Size),
 ) fails E {
-  band_rows = @band_rows()
-  var history = History<T>.new(@offsets, @slant, band_rows, @tiling.steps, blank)
-  var feeds = inputs.map(each => Feed<I>.new(each, @slant, @width, band_rows, @tiling.steps))
+  (band_rows, tile_steps) = (@band_rows(), @tile_steps())
+  var history = History<T>.new(@offsets, @slant, band_rows, tile_steps, blank)
+  var feeds = inputs.map(each => Feed<I>.new(each, @slant, @width, band_rows, tile_steps))
   for top in 0..@height by band_rows {
     band = patch.band(@slant, min(band_rows, @height - top), @width)
-    for step in 0..band.steps.end by @tiling.steps {
-      tile = band.during(span(step, step + @tiling.steps))
+    for step in 0..band.steps.end by tile_steps {
+      tile = band.during(span(step, step + tile_steps))
       history.advance(band, tile)
       history.fill_margins(tile, top, @offsets, rows, outside)
       for edit feed in feeds { feed.advance(tile, top) }
