@@ -1,71 +1,62 @@
 // Times the demo's recipes against plain loops, and fails if their results differ.
 // Its arguments are a height and a width.
 import random
+import extra/timing
 import ../demo/plain
 import ../demo/recipes
 
 data ResultsDiffer { recipe: Text }
 
-// Runs work for at least a fifth of a second, and returns its best time and its result.
-fn best_time<R: Owned, E>(work: fn() -> R fails E) -> (Duration, R) fails E {
-  var best = 24h
-  began = Clock.monotonic()
-  loop {
-    start = Clock.monotonic()
-    result = work()
-    best = min(best, Clock.monotonic() - start)
-    if Clock.monotonic() - began >= 200ms { return (best, result) }
-  }
-}
-
+// Each version takes the table's height and width.
 fn compare<R: Owned + Equal, E>(
   recipe: Str,
-  cells: Size,
-  slow: fn() -> R,
-  fast: fn() -> R fails E,
+  shape: (Size, Size),
+  slow: fn(Size, Size) -> R,
+  fast: fn(Size, Size) -> R fails E,
 ) {
-  (plain_time, expected) = best_time(slow)
-  (time, result) = best_time(fast)
-  if result != expected { fail ResultsDiffer { recipe } }
-  before = plain_time.float_seconds() * 1e9 / F64(cells)
-  after = time.float_seconds() * 1e9 / F64(cells)
-  Console.print(
-    "{recipe.pad_end(15)} plain {before.to_fixed(2)} ns a cell, skewed {after.to_fixed(2)}, {(before / after).to_fixed(1)}x"
-  )
+  if fast(shape.0, shape.1) != slow(shape.0, shape.1) { fail ResultsDiffer { recipe } }
+
+  shapes = timing.inputs([shape])
+  report = timing.run(timing.Options { rounds: 7 }, (edit bench) => {
+    bench.time("plain", shapes, ((height, width)) => slow(height, width))
+    bench.time("skewed", shapes, ((height, width)) => fast(height, width))
+  })
+
+  Console.print("{recipe}\n{report.comparison_text("plain")}\n")
 }
 
 fn main() -> u8 {
-  sides = Env.args().filter_map(arg => Size.of(try arg.to_int()))
-  [height, width] = sides else {
+  sides = Env.args().map(arg => Size.of(try arg.to_int()))
+  [some(height), some(width)] = sides else {
     Log.line("usage: bench HEIGHT WIDTH")
     return 2
   }
 
-  cells = height * width
+  shape = (height, width)
   var rng = random.new(1)
   a = List.filled_by(height, _ => u8(rng.below(4)))
   b = List.filled_by(width, _ => u8(rng.below(4)))
   compare(
-    "edit distance",
-    cells,
-    () => plain.edit_distance(a, b),
-    () => recipes.edit_distance(a, b),
+    "Edit distance",
+    shape,
+    (h, w) => plain.edit_distance(a[..h], b[..w]),
+    (h, w) => recipes.edit_distance(a[..h], b[..w]),
   )
 
-  pixels = List.filled_by(cells, _ => u8(rng.below(256)))
+  pixels = List.filled_by(height * width, _ => u8(rng.below(256)))
   compare(
-    "dither",
-    cells,
-    () => plain.dither(pixels, height, width),
-    () => recipes.dither(pixels, height, width),
+    "Dithering",
+    shape,
+    (h, w) => plain.dither(pixels, h, w),
+    (h, w) => recipes.dither(pixels, h, w),
   )
 
   costs = pixels.map(pixel => F32(pixel))
   compare(
-    "cheapest paths",
-    cells,
-    () => plain.cheapest_paths(costs, height, width),
-    () => recipes.cheapest_paths(costs, height, width),
+    "Cheapest paths",
+    shape,
+    (h, w) => plain.cheapest_paths(costs, h, w),
+    (h, w) => recipes.cheapest_paths(costs, h, w),
   )
   0
 }
