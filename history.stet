@@ -19,25 +19,43 @@ pub fn History.new<T: Plain>(
   offsets: [Offset],
   slant: Slant,
   lanes: Size,
+  width: Size,
   tile_steps: Size,
   blank: T,
 ) -> History<T> {
-  var depth = 0, above = 0, below = 0
+  var depth = 0, above = 0, below = 0, spare = 0
   for offset in offsets {
-    depth = max(depth, offset.lag(slant))
-    above = max(above, -Int(offset.rows))
-    below = max(below, Int(offset.rows))
+    if is_distant(offset, lanes, width) {
+      spare += lanes
+    } else {
+      depth = max(depth, offset.lag(slant))
+      above = max(above, -Int(offset.rows))
+      below = max(below, Int(offset.rows))
+    }
   }
 
-  pitch = above + lanes + below
+  // Each wave has a slice for every distant offset, and then its lanes between their margins.
+  margin = spare + above
+  pitch = margin + lanes + below
+  var distances = List<Int>()
+  for offset in offsets {
+    if is_distant(offset, lanes, width) {
+      spare -= lanes
+      distances.push(margin - spare)
+    } else {
+      distances.push(offset.lag(slant) * pitch - offset.rows)
+    }
+  }
 
   // With room for twice the depth, advance copies each wave at most once on average.
   cells = List.filled((2 * depth + tile_steps) * pitch, blank)
-  History {
-    waves: Skewed { cells, pitch, margin: above, first_step: -depth },
-    depth,
-    distances: offsets.map(offset => offset.lag(slant) * pitch - offset.rows),
-  }
+  History { waves: Skewed { cells, pitch, margin, first_step: -depth }, depth, distances }
+}
+
+// Whether an offset is too long to join two cells of one band. fill_margins writes all of its
+// neighbors, so they can go anywhere, and the buffer needn't stretch to where they really are.
+fn is_distant(offset: Offset, lanes: Size, width: Size) -> Bool {
+  Int(offset.rows).abs() >= lanes or Int(offset.columns).abs() >= width
 }
 
 // Makes room for a band's next tile, and keeps the waves that it may read.

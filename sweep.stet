@@ -99,7 +99,7 @@ fn Job.run<T: Plain, I: Plain, E>(
   on_tile: fn(Skewed<T>, Patch, Size),
 ) fails E {
   (band_rows, tile_steps) = (@band_rows(), @tile_steps())
-  var history = History<T>.new(@offsets, @slant, band_rows, tile_steps, blank)
+  var history = History<T>.new(@offsets, @slant, band_rows, @width, tile_steps, blank)
   var feeds = inputs.map(each => Feed<I>.new(each, @slant, @width, band_rows, tile_steps))
   for top in 0..@height by band_rows {
     band = patch.band(@slant, min(band_rows, @height - top), @width)

@@ -127,3 +127,13 @@ test "so is a table with any stencil, shape and tiling" (
   offsets = neighbors.map(((rows, lag)) => at(i32(rows), i32(-lag - steepest * rows)))
   check_shape(offsets, height, width, Tiling { rows: tile.0, steps: tile.1 })
 }
+
+test "offsets that reach far outside the table need no more memory" {
+  (low, high) = (i32.min_value(), i32.max_value())
+  far = each(at(low, 0), at(0, low), at(low, high), at(high / 2, low), at(-3, low))
+  check_shape([at(0, -1), far, at(-1, 0), at(-9, 1)], 20, 21, Tiling { rows: 4, steps: 16 })
+}
+
+test "the package's own tiling works on a table with several bands and tiles" {
+  check_shape([at(0, -140), at(-1, 1), at(-257, 0), at(0, -1)], 530, 150, usual_tiling)
+}

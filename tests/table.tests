@@ -72,3 +72,36 @@ test "so is a grid for a table whose size would overflow" {
       size: 0,
     }
 }
+
+// The cost of lining up two texts, where a gap costs 3 to open and 1 to extend.
+data Costs { best: i32, in_gap_down: i32, in_gap_across: i32 }
+
+const impossible: i32 = 1_000_000
+
+fn gap_only(row: Int, column: Int) -> Costs {
+  length = max(row, column) + 1
+  best = if length == 0 { 0 } else { i32(2 + length) }
+  Costs { best, in_gap_down: impossible, in_gap_across: impossible }
+}
+
+fn align(wave: Wave<Costs, u8>, edit out: [Costs]) {
+  (above, before, corner) = (wave.neighbor(0), wave.neighbor(1), wave.neighbor(2))
+  for k in 0..out.size {
+    in_gap_down = min(above[k].best + 3, above[k].in_gap_down + 1)
+    in_gap_across = min(before[k].best + 3, before[k].in_gap_across + 1)
+    paired = corner[k].best + if wave.input(0)[k] == wave.input(1)[k] { 0 } else { 2 }
+    out[k] = Costs {
+      best: min(paired, min(in_gap_down, in_gap_across)),
+      in_gap_down,
+      in_gap_across,
+    }
+  }
+}
+
+test "a cell can be a record" {
+  a = "a table is computed in slanted waves of cells".bytes
+  b = "a table is computed in waves of cells".bytes
+  inputs = [Input.per_row(a), :per_column(b)]
+  table = Plan([up, left, up_left]).table(a.size, b.size, inputs, gap_only, align)
+  expect table.last()?.best == 2 + "slanted ".size
+}
