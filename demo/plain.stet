@@ -17,6 +17,8 @@ pub fn edit_distance(a: [u8], b: [u8]) -> Int {
 }
 
 pub fn cheapest_paths(costs: [F32], height: Size, width: Size) -> List<F32> {
+  require costs.size == height * width
+
   var table = List.filled(height * width, F32(0))
   for row in 0..height {
     var before = F32.infinity(), corner = if row == 0 { F32(0) } else { F32.infinity() }
@@ -33,6 +35,8 @@ pub fn cheapest_paths(costs: [F32], height: Size, width: Size) -> List<F32> {
 }
 
 pub fn dither(pixels: [u8], height: Size, width: Size) -> List<i16> {
+  require pixels.size == height * width
+
   // The errors of the row above, with a 0 at each end.
   var table = List.filled(height * width, i16(0)), errors = List.filled(width + 2, 0)
   for row in 0..height {
