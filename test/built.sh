@@ -1,0 +1,7 @@
+#!/bin/sh
+# Tests run vector code a lane at a time, so this runs the real instructions, at both widths.
+set -e
+stet build tests/built.stet -o tmp/built
+tmp/built
+stet build tests/built.stet --no-avx512 -o tmp/built-narrow
+tmp/built-narrow

@@ -1,0 +1,76 @@
+// Checks what only an optimized build shows: the real vector instructions, for each size of cell,
+// and a table that's far too large to hold.
+import diagonal { Offset, Plan, left, up, up_left, up_right }
+import random
+import ../demo/recipes
+
+data Mismatch { what: Text }
+
+// Cells are stored as a T, and mixed as Ints.
+fn check<T: Plain + Equal>(
+  offsets: [Offset],
+  height: Size,
+  width: Size,
+  pack: pure fn(Int) -> T,
+  unpack: pure fn(T) -> Int,
+) {
+  var rng = random.new(3)
+  grid = List.filled_by(height * width, _ => pack(rng.below(1 << 40)))
+
+  var expected = copy grid
+  for row in 0..height {
+    for column in 0..width {
+      var value = unpack(grid[row * width + column])
+      for offset in offsets {
+        (r, c) = (row + offset.rows, column + offset.columns)
+        neighbor = if r >= 0 and 0 <= c < width { expected[r * width + c] } else { pack(r * 7 + c) }
+        value = value *% 31 +% unpack(neighbor)
+      }
+
+      expected[row * width + column] = pack(value)
+    }
+  }
+
+  plan = Plan(offsets)
+  table = plan.table<T, T>(
+    height,
+    width,
+    [:grid(grid)],
+    (r, c) => pack(r * 7 + c),
+    (wave, edit out) => {
+      out.copy_from(wave.input(0))
+      for number in 0..offsets.size {
+        neighbor = wave.neighbor(number)
+        for k in 0..out.size { out[k] = pack(unpack(out[k]) *% 31 +% unpack(neighbor[k])) }
+      }
+    },
+  )
+
+  if table != expected {
+    fail Mismatch { what: "{height} by {width} at slant {plan.slant}" }
+  }
+}
+
+const stencils: List<List<Offset>> = [
+  [left, up_left],
+  [up, left, up_left],
+  [left, up_right, up],
+  [left, Offset { rows: -1, columns: 15 }, Offset { rows: -3, columns: -20 }],
+]
+
+fn main() {
+  for offsets in stencils {
+    for (height, width) in [(16, 16), (777, 1031), (1024, 1024), (100_000, 3), (3, 100_000)] {
+      check(offsets, height, width, n => u8.wrap(n), cell => Int(cell))
+      check(offsets, height, width, n => i16.wrap(n), cell => Int(cell))
+      check(offsets, height, width, n => u32.wrap(n), cell => Int(cell))
+      check(offsets, height, width, n => n, cell => cell)
+    }
+  }
+
+  // The whole table would take 40 GB. Each byte that the first text never has costs one edit.
+  var rng = random.new(5)
+  text = List.filled_by(100_000, _ => u8(rng.below(4)))
+  changed = List.filled_by(text.size, at => if at % 100 == 0 { 9 } else { text[at] })
+  if recipes.edit_distance(text, changed) != 1000 { fail Mismatch { what: "the long texts" } }
+}
