@@ -9,7 +9,8 @@ import ./slant { Offset, Slant }
 
 pub data History<T> {
   waves: Skewed<T>,
-  // How many waves before a tile its cells may read.
+  // How many waves there is room for, and how many before a tile its cells may read.
+  capacity: Size,
   depth: Size,
   // For each offset, how many items before a cell its neighbor is.
   distances: List<Int>,
@@ -23,33 +24,55 @@ pub fn History.new<T: Plain>(
   tile_steps: Size,
   blank: T,
 ) -> History<T> {
-  var depth = 0, above = 0, below = 0, spare = 0
-  for offset in offsets {
-    if is_distant(offset, lanes, width) {
-      spare += lanes
-    } else {
-      depth = max(depth, offset.lag(slant))
-      above = max(above, -Int(offset.rows))
-      below = max(below, Int(offset.rows))
+  near = offsets.filter(offset => not is_distant(offset, lanes, width))
+  depth = farthest(near, offset => offset.lag(slant))
+  above = farthest(near, offset => -Int(offset.rows))
+  below = farthest(near, offset => offset.rows)
+  whole = Window { before: above, cells: lanes, after: below }
+
+  // In a narrow table a wave crosses few of the lanes, and later waves cross later ones. So waves
+  // can be closer together than the band is tall, and still not overlap.
+  var window = whole
+  if slant > 0 {
+    crossed = Window {
+      before: farthest(near, offset => offset.columns).ceil_div(slant),
+      cells: width.ceil_div(slant),
+      after: farthest(near, offset => -Int(offset.columns)).ceil_div(slant),
     }
+
+    if crossed.size() < whole.size() { window = crossed }
   }
 
-  // Each wave has a slice for every distant offset, and then its lanes between their margins.
-  margin = spare + above
-  pitch = margin + lanes + below
-  var distances = List<Int>()
+  // Before each wave's window is a slice for every distant offset.
+  spare = (offsets.size - near.size) * window.cells
+  pitch = spare + window.size()
+  var distances = List<Int>(), farthest_slice = window.before
   for offset in offsets {
     if is_distant(offset, lanes, width) {
-      spare -= lanes
-      distances.push(margin - spare)
+      farthest_slice += window.cells
+      distances.push(farthest_slice)
     } else {
       distances.push(offset.lag(slant) * pitch - offset.rows)
     }
   }
 
   // With room for twice the depth, advance copies each wave at most once on average.
-  cells = List.filled((2 * depth + tile_steps) * pitch, blank)
-  History { waves: Skewed { cells, pitch, margin, first_step: -depth }, depth, distances }
+  capacity = 2 * depth + tile_steps
+  margin = spare + max(above, window.before)
+  cells = List.filled((capacity - 1) * pitch + margin + lanes + below, blank)
+  History { waves: Skewed { cells, pitch, margin, first_step: -depth }, capacity, depth, distances }
+}
+
+// The most lanes that a wave uses: for its own cells, and for outside neighbors on each side of
+// them.
+data Window { before: Size, cells: Size, after: Size }
+
+fn Window.size(self) -> Size { @before + @cells + @after }
+
+fn farthest(offsets: [Offset], reach: fn(Offset) -> Int) -> Size {
+  var most: Size = 0
+  for offset in offsets { most = max(most, reach(offset)) }
+  most
 }
 
 // Whether an offset is too long to join two cells of one band. fill_margins writes all of its
@@ -62,13 +85,13 @@ fn is_distant(offset: Offset, lanes: Size, width: Size) -> Bool {
 pub fn History.advance<T: Plain>(edit self, band: Patch, tile: Patch) {
   oldest = tile.steps.start - @depth
   if tile.steps.start == 0 { @waves.first_step = oldest }
-  if (tile.steps.end - @waves.first_step) * @waves.pitch <= @waves.cells.size { return }
+  if tile.steps.end - @waves.first_step <= @capacity { return }
 
   // The margins aren't kept, since each tile fills its own.
-  lanes = band.during(span(oldest, tile.steps.start)).busy_lanes()
   distance = (oldest - @waves.first_step) * @waves.pitch
   for step in oldest..tile.steps.start {
-    if lanes.is_empty() { break }
+    lanes = band.during(span(step, step + 1)).busy_lanes()
+    if lanes.is_empty() { continue }
     at = @waves.index(lanes.start, step)
     @waves.cells.copy_items(at, at - distance, lanes.end - lanes.start)
   }

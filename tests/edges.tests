@@ -1,4 +1,4 @@
-import diagonal { Edges, Plan, Wave, WrongInputSize, left, up }
+import diagonal { Edges, Offset, Plan, Wave, WrongInputSize, left, up }
 import sim
 
 fn add_neighbors(wave: Wave<Int, u8>, edit out: [Int]) {
@@ -32,4 +32,13 @@ test "the edges take a small part of the table's memory" {
   })
 
   expect bytes < 2000 * 2000 * 8 / 50
+}
+
+test "a tall, narrow table that reads lower rows and far higher ones takes little memory" {
+  plan = Plan([Offset { rows: -1000, columns: 0 }, Offset { rows: 1, columns: -2 }])
+  bytes = sim.bytes_allocated(() => {
+    expect plan.edges(5000, 3, [], (_, _) => 1, add_neighbors).right.size == 5000
+  })
+
+  expect bytes < 5000 * 3 * 8 * 2
 }
