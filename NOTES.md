@@ -12,3 +12,10 @@
 4. The slant is the smallest supported one that suits my dependencies.
 5. My dependencies are refused if no supported slant suits them, and only then.
 6. If I ask for just the edges, I get the full table's last row and column, without the memory for the full table.
+
+## Other rules
+- A table with no rows or no columns has empty edges, and calls neither function. Its inputs' sizes are still checked.
+- A wave is never empty, but one slanted line may come as several waves, one for each band of rows. Their sizes and their order aren't promised, beyond rule 2.
+- `outside` is only asked for cells that some cell depends on. The exception is a plan with no offsets, which asks once for (-1, -1), to have a value for new buffers.
+- Memory grows with the offsets' reach into the table. Each column of reach to the left keeps two more waves, and each row of reach upward keeps up to two more rows.
+- If an offset points to a lower row, the whole table is one band, so `edges` holds at least 16 whole slanted lines, and 16 items a row for each grid.
