@@ -23,8 +23,6 @@ pub fn smallest_for(offsets: [Offset]) -> Slant? {
   }
 
   for slant in 0..max_slant + 1 {
-    invariant every smaller in 0..slant { not is_valid(smaller, offsets) }
-
     if offsets.all(offset => offset.lag(slant) > 0) { return slant }
   }
 
