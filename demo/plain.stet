@@ -1,4 +1,5 @@
 // The recipes as plain loops, to test and time them against.
+import ./recipes { gap_extend_cost, gap_open_cost, match_gain, mismatch_cost }
 
 pub fn edit_distance(a: [u8], b: [u8]) -> Int {
   var row = List.filled_by(b.size, column => i32(column + 1)), last = i32(b.size)
@@ -53,4 +54,23 @@ pub fn dither(pixels: [u8], height: Size, width: Size) -> List<i16> {
   }
 
   table
+}
+
+pub fn local_alignment(a: [u8], b: [u8]) -> Int {
+  var scores = List.filled(b.size, 0), gaps_down = List.filled(b.size, 0), best = 0
+  for from in a {
+    var before = 0, corner = 0, gap_across = 0
+    for column, to in b {
+      above = scores[column]
+      gaps_down[column] = max(above - gap_open_cost, gaps_down[column] - gap_extend_cost)
+      gap_across = max(before - gap_open_cost, gap_across - gap_extend_cost)
+      paired = corner + if from == to { match_gain } else { -mismatch_cost }
+      before = max(max(paired, 0), max(gaps_down[column], gap_across))
+      corner = above
+      scores[column] = before
+      best = max(best, before)
+    }
+  }
+
+  best
 }

@@ -74,3 +74,44 @@ pub fn dither(pixels: [u8], height: Size, width: Size) -> List<i16> {
 fn error(brightness: i16) -> i16 {
   if brightness >= 128 { brightness -% 255 } else { brightness }
 }
+
+// What a local alignment gains for a pair of equal letters, and loses for anything else.
+pub const match_gain: i16 = 2
+pub const mismatch_cost: i16 = 3
+pub const gap_open_cost: i16 = 5
+pub const gap_extend_cost: i16 = 2
+
+// The best scores of the alignments that end at a cell: of all of them, and of those that end in
+// each kind of gap. None is below -gap_open_cost.
+data Scores { any: i16, gap_down: i16, gap_across: i16 }
+
+// The score of the best alignment between any part of one text and any part of the other, with
+// affine gaps (Smith, Waterman and Gotoh).
+pub fn local_alignment(a: [u8], b: [u8]) -> Int {
+  require min(a.size, b.size) * match_gain <= i16.max_value()
+
+  var best: i16 = 0
+  _ = Plan([up, left, up_left]).edges<Scores, u8>(
+    a.size,
+    b.size,
+    [:per_row(a), :per_column(b)],
+    (_, _) => Scores { any: 0, gap_down: 0, gap_across: 0 },
+    (wave, edit out) => {
+      (above, before, corner) = (wave.neighbor(0), wave.neighbor(1), wave.neighbor(2))
+      (from, to) = (wave.input(0), wave.input(1))
+      var highest = best
+      for k in 0..out.size {
+        gap_down = max(above[k].any -% gap_open_cost, above[k].gap_down -% gap_extend_cost)
+        gap_across = max(before[k].any -% gap_open_cost, before[k].gap_across -% gap_extend_cost)
+        paired = corner[k].any +% if from[k] == to[k] { match_gain } else { -mismatch_cost }
+        any = max(max(paired, 0), max(gap_down, gap_across))
+        out[k] = Scores { any, gap_down, gap_across }
+        highest = max(highest, any)
+      }
+
+      best = highest
+    },
+  )
+
+  best
+}
