@@ -13,7 +13,7 @@ pub data History<T> {
   capacity: Size,
   depth: Size,
   // For each offset, how many items before a cell its neighbor is.
-  distances: List<Int>,
+  distances: List<Size>,
 }
 
 pub fn History.new<T: Plain>(
@@ -46,7 +46,7 @@ pub fn History.new<T: Plain>(
   // Before each wave's window is a slice for every distant offset.
   spare = (offsets.size - near.size) * window.cells
   pitch = spare + window.size()
-  var distances = List<Int>(), farthest_slice = window.before
+  var distances = List<Size>(), farthest_slice = window.before
   for offset in offsets {
     if is_distant(offset, lanes, width) {
       farthest_slice += window.cells

@@ -69,6 +69,7 @@ fn deal<I: Plain>(items: [I], slant: Slant) -> Feed<I> {
 }
 
 inline fn dealt_index(column: Int, slant: Slant, pile_size: Size) -> Int {
+  if slant == 1 { return pile_size - 1 - column }  // The usual slant needs no division.
   (column % slant + 1) * pile_size - 1 - column / slant
 }
 

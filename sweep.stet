@@ -1,5 +1,6 @@
 // Computes a table in bands of rows from the top, each band in tiles from the left, and each tile
 // a wave at a time.
+import cpu/simd512
 import ./history { History }
 import ./input { Feed, Input }
 import ./kept { KeptRows }
@@ -123,16 +124,13 @@ simd fn compute_tile<T: Plain, I: Plain, E>(
   top: Size,
   calculate: fn(Wave<T, I>, edit [T]) fails E,
 ) fails E {
+  simd512.enable()
   for step in tile.steps.start..tile.steps.end {
     lanes = tile.during(span(step, step + 1)).busy_lanes()
     if lanes.is_empty() { continue }
-    size = lanes.end - lanes.start
     column = step - tile.slant * lanes.start
-    at = history.waves.index(lanes.start, step)
-    history.waves.cells.edit_split(at, (edit earlier, edit rest) => {
-      cells =
-        wave.new(size, top, lanes.start, column, tile.slant, earlier, history.distances, feeds)
-      calculate(cells, edit rest[..size])
-    })
+    place = wave.Place { top, lane: lanes.start, column, slant: tile.slant }
+    (at, size) = (history.waves.index(lanes.start, step), lanes.end - lanes.start)
+    wave.compute(edit history.waves.cells, at, size, place, history.distances, feeds, calculate)
   }
 }
