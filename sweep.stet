@@ -5,6 +5,7 @@ import ./history { History }
 import ./input { Feed, Input }
 import ./kept { KeptRows }
 import ./patch { Patch, span }
+import ./ring { Reach, Ring }
 import ./skewed { Skewed }
 import ./slant { Offset, Slant }
 import ./transpose { Rows, side }
@@ -12,12 +13,13 @@ import ./wave { Wave }
 
 pub type Positive = Size where it > 0
 
-// The rows in a band, and the waves in a tile. They change only the speed.
-pub data Tiling { rows: Positive, steps: Positive }
+// The rows in a band, and the waves in a tile. They change only the speed. A band has tall_rows if
+// nothing has to be transposed.
+pub data Tiling { rows: Positive, steps: Positive, tall_rows: Positive }
 
 // Tall bands spread each wave's overhead, and wide tiles read and write rows in long runs. This was
 // the best balance in bench/.
-pub const usual_tiling: Tiling = Tiling { rows: 256, steps: 128 }
+pub const usual_tiling: Tiling = Tiling { rows: 256, steps: 128, tall_rows: 1024 }
 
 // The slant has to be valid for the offsets.
 pub data Job { offsets: [Offset], slant: Slant, height: Positive, width: Positive, tiling: Tiling }
@@ -66,6 +68,10 @@ pub fn Job.edges<T: Plain, I: Plain, E>(
   calculate: fn(Wave<T, I>, edit [T]) fails E,
 ) -> Edges<T> fails E {
   blank = @blank(outside)
+  if ring.reach_of(@offsets, @width) is some(reach) {
+    return @edges_by_ring(reach, inputs, blank, outside, calculate)
+  }
+
   var rows = kept.latest(@rows_read_above(), @width, @band_rows(), blank)
   var bottom = List.filled(@width, blank), right = List.filled(@height, blank)
   @run(inputs, blank, edit rows, outside, calculate, (waves, tile, top) => {
@@ -76,6 +82,38 @@ pub fn Job.edges<T: Plain, I: Plain, E>(
   })
 
   Edges { bottom, right }
+}
+
+fn Job.edges_by_ring<T: Plain, I: Plain, E>(
+  self,
+  reach: Reach,
+  inputs: [Input<I>],
+  blank: T,
+  outside: fn(Int, Int) -> T,
+  calculate: fn(Wave<T, I>, edit [T]) fails E,
+) -> Edges<T> fails E {
+  has_tiles = inputs.any(each => each is :grid(_) or (each is :per_column(_) and @slant == 0))
+  band_rows = min(@height, if has_tiles { @tiling.rows } else { @tiling.tall_rows })
+  tallest = patch.band(@slant, band_rows, @width)
+  tile_steps = if has_tiles { min(@tiling.steps, tallest.steps.end) } else { tallest.steps.end }
+  var waves = Ring<T>.new(@offsets, reach, tallest, reach.waves(@slant), blank)
+  var feeds = inputs.map(each => Feed<I>.new(each, @slant, @width, band_rows, tile_steps))
+  var right = List<T>()
+  right.reserve_exact(@height)
+  for top in 0..@height by band_rows {
+    band = patch.band(@slant, min(band_rows, @height - top), @width)
+    waves.start_band(band, top, outside)
+    for step in 0..band.steps.end by tile_steps {
+      tile = band.during(span(step, step + tile_steps))
+      for edit feed in feeds { feed.advance(tile, top) }
+      waves.compute(tile, top, feeds, calculate)
+    }
+
+    waves.add_last_column(band, edit right)
+  }
+
+  waves.border.truncate(@width)
+  Edges { bottom: take waves.border, right }
 }
 
 // How many of the rows above a band its cells may read.

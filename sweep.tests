@@ -38,6 +38,27 @@ fn watch_order(job: Job, wave: Wave<u32, u16>, edit is_done: [Bool]) {
   }
 }
 
+fn watched_wave(
+  job: Job,
+  inputs: [Input<u16>],
+  wave: Wave<u32, u16>,
+  edit out: [u32],
+  edit is_done: [Bool],
+) {
+  watch_order(job, wave, edit is_done)
+  for number, given in inputs {
+    for k, item in wave.input(number) {
+      expect item == match given {
+        :grid(items) => items[wave.row(k) * job.width + wave.column(k)]
+        :per_row(items) => items[wave.row(k)]
+        :per_column(items) => items[wave.column(k)]
+      }
+    }
+  }
+
+  mix_wave(wave, edit out, job.offsets.size)
+}
+
 // Runs a job both ways, and checks the order of its cells and their inputs as well as their values.
 fn check(job: Job) {
   (height, width) = (job.height, job.width)
@@ -45,43 +66,38 @@ fn check(job: Job) {
   grid = List.filled_by(height * width, at => u16.wrap(model.seed(at, 0)))
   per_row = List.filled_by(height, row => u16.wrap(model.seed(row, 1)))
   per_column = List.filled_by(width, column => u16.wrap(model.seed(column, 2)))
-  inputs = [Input.grid(grid), :per_row(per_row), :per_column(per_column)]
 
+  // Edges are cut differently if there's no grid, so `count` may leave it out.
+  inputs = [Input.per_row(per_row), :per_column(per_column), :grid(grid)]
   var is_done = List.filled(height * width, false)
   table = job.table<u32, u16>(
     inputs,
     (row, column) => watched_outside(job, row, column),
-    (wave, edit out) => {
-      watch_order(job, wave, edit is_done)
-      for k in 0..wave.size {
-        (row, column) = (wave.row(k), wave.column(k))
-        expect wave.input(0)[k] == grid[row * width + column]
-        expect wave.input(1)[k] == per_row[row] and wave.input(2)[k] == per_column[column]
-      }
-
-      mix_wave(wave, edit out, job.offsets.size)
-    },
+    (wave, edit out) => watched_wave(job, inputs, wave, edit out, edit is_done),
   )
 
   expect is_done.all(done => done) and table == expected
 
-  is_done.fill(false)
-  edges = job.edges<u32, u16>(
-    inputs,
-    (row, column) => watched_outside(job, row, column),
-    (wave, edit out) => {
-      watch_order(job, wave, edit is_done)
-      mix_wave(wave, edit out, job.offsets.size)
-    },
-  )
+  for count in [2, 3] {
+    is_done.fill(false)
+    edges = job.edges<u32, u16>(
+      inputs[..count],
+      (row, column) => watched_outside(job, row, column),
+      (wave, edit out) => watched_wave(job, inputs[..count], wave, edit out, edit is_done),
+    )
 
-  expect is_done.all(done => done) and edges.bottom == expected[(height - 1) * width..]
-  expect edges.right == List.filled_by(height, row => expected[row * width + width - 1])
+    expect is_done.all(done => done) and edges.bottom == expected[(height - 1) * width..]
+    expect edges.right == List.filled_by(height, row => expected[row * width + width - 1])
+  }
 }
 
 fn check_shape(offsets: [Offset], height: Positive, width: Positive, tiling: Tiling) {
   chosen = slant.smallest_for(offsets) else panic("the test's offsets should have a slant")
   check(Job { offsets, slant: chosen, height, width, tiling })
+}
+
+fn tiles_of(rows: Positive, steps: Positive) -> Tiling {
+  Tiling { rows, steps, tall_rows: rows + 1 }
 }
 
 fn at(rows: i32, columns: i32) -> Offset { Offset { rows, columns } }
@@ -98,7 +114,7 @@ const stencils: List<List<Offset>> = [
 
 test "every small table is computed in a safe order, and equals a plain loop's" {
   offsets = stencils[each(0..7)]
-  for tiling in [Tiling { rows: 1, steps: 1 }, Tiling { rows: 3, steps: 4 }] {
+  for tiling in [tiles_of(1, 1), tiles_of(3, 4)] {
     for height in 1..=8 {
       for width in 1..=9 { check_shape(offsets, height, width, tiling) }
     }
@@ -108,7 +124,7 @@ test "every small table is computed in a safe order, and equals a plain loop's" 
 test "so are tables with whole blocks to transpose, and ragged ones around them" {
   offsets = stencils[each(0..7)]
   (height, width) = each((16, 16), (33, 47), (40, 280))
-  check_shape(offsets, height, width, Tiling { rows: 35, steps: 32 })
+  check_shape(offsets, height, width, tiles_of(35, 32))
 }
 
 type RowOffset = Int where -6 <= it <= 2
@@ -125,13 +141,37 @@ test "so is a table with any stencil, shape and tiling" (
   tile: (Side, Side),
 ) {
   offsets = neighbors.map(((rows, lag)) => at(i32(rows), i32(-lag - steepest * rows)))
-  check_shape(offsets, height, width, Tiling { rows: tile.0, steps: tile.1 })
+  check_shape(offsets, height, width, tiles_of(tile.0, tile.1))
+}
+
+type Across = Int where -17 <= it <= 15
+type Close = List<(Bool, Across)> where it.size <= 4
+
+// Few of that test's stencils suit a ring, and nearly all of this one's do.
+test "so is a table whose cells read only their own row and the one above" (
+  neighbors: Close,
+  height: Side,
+  width: Side,
+  tile: (Side, Side),
+) {
+  offsets = neighbors.map(((is_above, across)) => {
+    if is_above { at(-1, i32(across)) } else { at(0, i32(min(-across.abs(), -1))) }
+  })
+
+  check_shape(offsets, height, width, tiles_of(tile.0, tile.1))
+}
+
+test "so is every such stencil that reaches up to two columns" {
+  close = [at(0, -2), at(0, -1), at(-1, -2), at(-1, -1), at(-1, 0), at(-1, 1), at(-1, 2)]
+  chosen = each(0..1 << 7)
+  offsets = List.filled_by(7, n => n).filter(n => (chosen >> n) & 1 == 1).map(n => close[n])
+  for width in 1..=6 { check_shape(offsets, 5, width, tiles_of(2, 3)) }
 }
 
 test "offsets that reach far outside the table need no more memory" {
   (low, high) = (i32.min_value(), i32.max_value())
   far = each(at(low, 0), at(0, low), at(low, high), at(high / 2, low), at(-3, low))
-  check_shape([at(0, -1), far, at(-1, 0), at(-9, 1)], 20, 21, Tiling { rows: 4, steps: 16 })
+  check_shape([at(0, -1), far, at(-1, 0), at(-9, 1)], 20, 21, tiles_of(4, 16))
 }
 
 test "the package's own tiling works on a table with several bands and tiles" {

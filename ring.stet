@@ -1,0 +1,175 @@
+// The fast sweep, for the usual stencils: those whose neighbors are close by, in the cell's own row
+// or the one above.
+//
+// It keeps only a band's latest waves, in a ring that stays in the processor's first cache. Next to
+// a wave's cells go the neighbors that aren't in the band. Those left of the table are all written
+// as the band starts, since no wave comes near them until they've been read. The others are always
+// in the lane before a wave's first, so each wave copies one item there from the `border`.
+import cpu/simd512
+import ./input { Feed }
+import ./patch { Patch, Span, span }
+import ./skewed { Skewed }
+import ./slant { Offset, Slant, max_slant }
+import ./wave { Wave }
+
+// How far a stencil reaches, in columns.
+pub data Reach {
+  // To the left, in a cell's own row.
+  beside: Size,
+  // From the leftmost to the rightmost neighbor in the row above. It's empty if there's none.
+  above: Span,
+}
+
+// Returns none unless a ring can compute a table of this width.
+pub fn reach_of(offsets: [Offset], width: Size) -> Reach? {
+  var beside: Size = 0, above = span(max_slant, -max_slant)
+  for Offset { rows, columns } in offsets {
+    if not (-1 <= rows <= 0 and -max_slant <= columns < max_slant) { return none }
+    if rows == 0 {
+      beside = max(beside, -Int(columns))
+    } else {
+      above = span(min(above.start, columns), max(above.end, Int(columns) + 1))
+    }
+  }
+
+  // In a narrower table, the outside cells that are needed could have gaps between them.
+  if width < max(beside, max(above.end, 1) - min(above.start, 0)) { return none }
+  Reach { beside, above }
+}
+
+// How many waves a ring needs: one to compute, and those that it reads. It also keeps each row's
+// last cell until the row below has ended.
+pub fn Reach.waves(self, slant: Slant) -> Size { max(@beside, slant - min(@above.start, 0)) + 1 }
+
+pub data Ring<T> {
+  // The wave at step s is in place s % capacity.
+  waves: Skewed<T>,
+  capacity: Size,
+  reach: Reach,
+  // For each offset, how many items before a cell its neighbor is.
+  distances: List<Size>,
+  // The row above the band, and then `slant` cells right of the table for it and each later row.
+  // The band's last row takes its place, a cell at a time.
+  border: List<T>,
+}
+
+// Room before lane 0. With that and whole numbers of it in each wave, the waves start on cache
+// lines.
+const margin = 32
+
+pub fn Ring.new<T: Plain>(
+  offsets: [Offset],
+  reach: Reach,
+  band: Patch,
+  capacity: Size,
+  blank: T,
+) -> Ring<T> {
+  pitch = margin + band.lanes.end.round_up(margin)
+  Ring {
+    waves: Skewed { cells: List.filled(capacity * pitch, blank), pitch, margin, first_step: 0 },
+    capacity,
+    reach,
+    distances: offsets.map(offset => offset.lag(band.slant) * pitch - offset.rows),
+    border: List.filled(band.steps.end + band.slant, blank),
+  }
+}
+
+// Where a lane is in the wave at a step, which may be up to a whole ring before the band's first.
+fn Ring.index(self, lane: Int, step: Int) -> Int {
+  @waves.index(lane, (step + @capacity) % @capacity)
+}
+
+// Visits a column's place in each of these lanes.
+inline fn Ring.each_in_column(
+  edit self,
+  band: Patch,
+  column: Int,
+  lanes: Size,
+  visit: fn(Size, edit T),
+) {
+  var at = @index(0, column)
+  for lane in 0..lanes {
+    visit(lane, edit @waves.cells[at])
+    at += band.slant * @waves.pitch + 1
+    if at >= @waves.cells.size { at -= @waves.cells.size }
+  }
+}
+
+// Writes the outside neighbors of the band whose first row is `top`.
+pub fn Ring.start_band<T: Plain>(edit self, band: Patch, top: Size, outside: fn(Int, Int) -> T) {
+  (lanes, width, slant) = (band.lanes.end, band.columns.end, band.slant)
+  Reach { beside, above } = @reach
+  @waves.first_step = 0
+  for column in min(-beside, above.start)..0 {
+    // The last row's cells may be needed only by the row below it.
+    needed = if column >= -beside { lanes } else { lanes - 1 }
+    @each_in_column(band, column, needed, (lane, edit cell) => cell = outside(top + lane, column))
+  }
+
+  if above.is_empty() { return }
+  if top == 0 {
+    for column in max(above.start, 0)..width + min(above.end - 1, 0) {
+      @border[column] = outside(-1, column)
+    }
+  }
+
+  for beyond in 0..above.end - 1 {
+    for lane in 0..lanes {
+      @border[width + slant * lane + beyond] = outside(top + lane - 1, width + beyond)
+    }
+  }
+
+  // The row above starts before the band's first wave.
+  for column in above.start..slant {
+    cell = if column < 0 { outside(top - 1, column) } else { @border[column] }
+    @waves.cells[@index(-1, column - slant)] = cell
+  }
+}
+
+// Computes a tile. The caller's calculation is inlined here, so `simd` is what gives its loop wide
+// vectors.
+pub simd fn Ring.compute<T: Plain, I: Plain, E>(
+  edit self,
+  tile: Patch,
+  top: Size,
+  feeds: [Feed<I>],
+  calculate: fn(Wave<T, I>, edit [T]) fails E,
+) fails E {
+  simd512.enable()
+  (lanes, width, slant) = (tile.lanes.end, tile.columns.end, tile.slant)
+  busy = tile.during(span(tile.steps.start, tile.steps.start + 1)).busy_lanes()
+  pitch = @waves.pitch
+  edit cells = @waves.cells[..]
+  edit border = @border[..]
+  distances = @distances[..]
+
+  // The wave's first cell, its size, and the column of its last cell.
+  var lane: Size = busy.start, column: Size = tile.steps.start - slant * busy.start
+  var size: Size = busy.end - busy.start, last_column = tile.steps.start - slant * (busy.end - 1)
+  var at: Size = tile.steps.start % @capacity * pitch + margin + lane
+  for step in tile.steps.start..tile.steps.end {
+    cells[at - 1] = border[step + slant]
+    place = wave.Place { top, lane, column, slant }
+    wave.compute(edit cells, at, size, place, distances, feeds, calculate)
+
+    if lane + size == lanes {
+      border[last_column] = cells[at + size - 1]
+    } else if last_column + 1 == slant {
+      size += 1
+      last_column -= slant
+    }
+
+    last_column += 1
+    column += 1
+    at += pitch
+    if at >= cells.size { at -= cells.size }
+    if column == width and slant > 0 {
+      (lane, at, size, column) = (lane + 1, at + 1, size - 1, column - slant)
+    }
+  }
+}
+
+// Adds a finished band's last column to a list. No later wave has reached those cells' places.
+pub fn Ring.add_last_column<T: Plain>(edit self, band: Patch, edit column: List<T>) {
+  @each_in_column(band, band.columns.end - 1, band.lanes.end, (_, edit cell) => column.push(cell))
+}
