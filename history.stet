@@ -4,11 +4,16 @@
 // offset are a slice of this buffer, and nothing has to be gathered.
 import ./kept { KeptRows }
 import ./patch { Patch, span }
-import ./skewed { Skewed }
 import ./slant { Offset, Slant }
+import ./transpose { Rows }
 
 pub data History<T> {
-  waves: Skewed<T>,
+  // Consecutive waves, `pitch` items apart, starting with the one at first_step. Lane 0 is `margin`
+  // items into its wave.
+  cells: List<T>,
+  pitch: Size,
+  margin: Size,
+  first_step: Int,
   // How many waves there is room for, and how many before a tile its cells may read.
   capacity: Size,
   depth: Size,
@@ -60,7 +65,11 @@ pub fn History.new<T: Plain>(
   capacity = 2 * depth + tile_steps
   margin = spare + max(above, window.before)
   cells = List.filled((capacity - 1) * pitch + margin + lanes + below, blank)
-  History { waves: Skewed { cells, pitch, margin, first_step: -depth }, capacity, depth, distances }
+  History { cells, pitch, margin, first_step: -depth, capacity, depth, distances }
+}
+
+pub inline fn History.waves(self) -> Rows {
+  Rows { start: @margin - @first_step * @pitch, stride: @pitch }
 }
 
 // The most lanes that a wave uses: for its own cells, and for outside neighbors on each side of
@@ -84,19 +93,19 @@ fn is_distant(offset: Offset, lanes: Size, width: Size) -> Bool {
 // Makes room for a band's next tile, and keeps the waves that it may read.
 pub fn History.advance<T: Plain>(edit self, band: Patch, tile: Patch) {
   oldest = tile.steps.start - @depth
-  if tile.steps.start == 0 { @waves.first_step = oldest }
-  if tile.steps.end - @waves.first_step <= @capacity { return }
+  if tile.steps.start == 0 { @first_step = oldest }
+  if tile.steps.end - @first_step <= @capacity { return }
 
   // The margins aren't kept, since each tile fills its own.
-  distance = (oldest - @waves.first_step) * @waves.pitch
+  distance = (oldest - @first_step) * @pitch
   for step in oldest..tile.steps.start {
     lanes = band.during(span(step, step + 1)).busy_lanes()
     if lanes.is_empty() { continue }
-    at = @waves.index(lanes.start, step)
-    @waves.cells.copy_items(at, at - distance, lanes.end - lanes.start)
+    at = @waves().index(step, lanes.start)
+    @cells.copy_items(at, at - distance, lanes.end - lanes.start)
   }
 
-  @waves.first_step = oldest
+  @first_step = oldest
 }
 
 // Writes the neighbors of a tile's cells that aren't in the band, whose first row is `top`.
@@ -115,10 +124,10 @@ pub fn History.fill_margins<T: Plain>(
     tile.each_run_outside(lanes, columns, (lane, run) => {
       row = top + lane + offset.rows
       known = if 0 <= row < top { finished.row(row) } else { finished.cells[..0] }
-      var at = @waves.index(lane, run.start + tile.slant * lane) - @distances[number]
+      var at = @waves().index(run.start + tile.slant * lane, lane) - @distances[number]
       for column in run.start + offset.columns..run.end + offset.columns {
-        @waves.cells[at] = known.get(column) else outside(row, column)
-        at += @waves.pitch
+        @cells[at] = known.get(column) else outside(row, column)
+        at += @pitch
       }
     })
   }

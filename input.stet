@@ -1,6 +1,6 @@
 // A calculation's inputs, and the copies that put each wave's items side by side.
 import ./patch { Patch }
-import ./skewed { Skewed }
+import ./skewed
 import ./slant { Slant }
 import ./transpose { Rows }
 
@@ -28,64 +28,70 @@ internal fn Input.fits(self, height: Size, width: Size) -> Bool {
   }
 }
 
-// An input that's been laid out for waves.
-pub type Feed<I> =
-  // Each tile is skewed as it's reached. Rows start `stride` items apart in the source.
-  | tiled(source: [I], stride: Size, tile: Skewed<I>)
-  // A wave's rows are consecutive already.
-  | per_row([I])
-  // A wave has every slant-th column, from right to left. So the columns are dealt into `slant`
-  // piles, each of which is reversed.
-  | per_column(piles: List<I>, pile_size: Size)
+// Whether an input has to be skewed a tile at a time. With a slant of 1, a wave's columns are
+// consecutive, though from right to left. With any other, they're treated as a grid of equal rows.
+internal fn Input.needs_tiles(self, slant: Slant) -> Bool {
+  self is :grid(_) or (self is :per_column(_) and slant != 1)
+}
 
-// The input can't be empty.
-pub fn Feed.new<I: Plain>(
-  input: Input<I>,
+// The inputs, laid out for waves in one buffer.
+pub data Feeds<I> {
+  items: List<I>,
+  // For each input, where its part of the buffer starts, and where the current tile's waves are.
+  parts: List<Part>,
+}
+
+pub data Part { start: Size, waves: Rows }
+
+// No input can be empty.
+pub fn Feeds.new<I: Plain>(
+  inputs: [Input<I>],
   slant: Slant,
-  width: Size,
   lanes: Size,
   tile_steps: Size,
-) -> Feed<I> {
-  match input {
-    :grid(items) => tiled(items, stride: width, lanes, tile_steps)
-    :per_row(items) => :per_row(items)
-    // With no slant a wave stays in one column, so its item is repeated, as in a grid of equal
-    // rows.
-    :per_column(items) if slant == 0 => tiled(items, stride: 0, lanes, tile_steps)
-    :per_column(items) => deal(items, slant)
+) -> Feeds<I> {
+  var size: Size = 0
+  parts = inputs.map(each => {
+    start = size
+    if each.needs_tiles(slant) {
+      size += lanes * tile_steps
+      Part { start, waves: Rows { start, stride: lanes } }
+    } else if each is :per_column(columns) {
+      size += columns.size
+      Part { start, waves: Rows { start: size - 1, stride: -1 } }
+    } else {
+      size += lanes
+      Part { start, waves: Rows { start, stride: 0 } }
+    }
+  })
+
+  first = inputs.first() else return Feeds { items: [], parts }
+  var items = List.filled(size, first.items()[0])
+  for number, each in inputs {
+    if each is :per_column(columns) and slant == 1 {
+      copy_reversed(columns, edit items[parts[number].start..][..columns.size])
+    }
   }
+
+  Feeds { items, parts }
 }
 
-fn tiled<I: Plain>(source: [I], stride: Size, lanes: Size, tile_steps: Size) -> Feed<I> {
-  cells = List.filled(lanes * tile_steps, source[0])
-  :tiled(source, stride, Skewed { cells, pitch: lanes, margin: 0, first_step: 0 })
-}
+simd fn copy_reversed<I: Plain>(source: [I], edit target: [I]) {
+  require source.size == target.size
 
-fn deal<I: Plain>(items: [I], slant: Slant) -> Feed<I> {
-  pile_size = items.size.ceil_div(slant)
-  var piles = List.filled(slant * pile_size, items[0])
-  for column, item in items { piles[dealt_index(column, slant, pile_size)] = item }
-  :per_column(piles, pile_size)
-}
-
-inline fn dealt_index(column: Int, slant: Slant, pile_size: Size) -> Int {
-  if slant == 1 { return pile_size - 1 - column }  // The usual slant needs no division.
-  (column % slant + 1) * pile_size - 1 - column / slant
+  for k in 0..target.size { target[k] = source[source.size - 1 - k] }
 }
 
 // Gets ready for a tile of the band whose first row is `top`.
-pub fn Feed.advance<I: Plain>(edit self, tile: Patch, top: Size) {
-  if edit self is :tiled(source, stride, buffer) {
-    buffer.first_step = tile.steps.start
-    buffer.load(tile, source, Rows { start: top * stride, stride })
-  }
-}
-
-// The items of a wave, starting at its cell in this lane and column. More may follow the wave's.
-pub inline fn Feed.items_from(self, top: Size, lane: Int, column: Int, slant: Slant) -> [I] {
-  match self {
-    :tiled(_, _, buffer) => buffer.cells[buffer.index(lane, column + slant * lane)..]
-    :per_row(items) => items[top + lane..]
-    :per_column(piles, pile_size) => piles[dealt_index(column, slant, pile_size)..]
+pub fn Feeds.advance<I: Plain>(edit self, inputs: [Input<I>], tile: Patch, top: Size) {
+  for number, each in inputs {
+    edit part = @parts[number]
+    if each.needs_tiles(tile.slant) {
+      part.waves.start = part.start - tile.steps.start * part.waves.stride
+      stride = if each is :grid(_) { tile.columns.end } else { 0 }
+      skewed.load(tile, each.items(), Rows { start: top * stride, stride }, edit @items, part.waves)
+    } else if each is :per_row(rows) and tile.steps.start == 0 {
+      @items[part.start..][..tile.lanes.end].copy_from(rows[top..][..tile.lanes.end])
+    }
   }
 }

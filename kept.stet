@@ -1,7 +1,7 @@
 // The finished rows that are kept, in ordinary order: all of them for a full table, and otherwise
 // just those that a later band may read.
 import ./patch { Patch, span }
-import ./skewed { Skewed }
+import ./skewed
 import ./transpose { Rows }
 
 // Each band leaves out its first `skipped` rows. There's room for `bands` bands, and after that a
@@ -32,7 +32,7 @@ fn KeptRows.start_of(self, row: Size) -> Int {
 pub fn KeptRows.row(self, row: Size) -> [T] { @cells[@start_of(row)..][..@width] }
 
 // Stores a finished tile of the band whose first row is `top`.
-pub fn KeptRows.store<T: Plain>(edit self, waves: Skewed<T>, tile: Patch, top: Size) {
+pub fn KeptRows.store<T: Plain>(edit self, cells: [T], waves: Rows, tile: Patch, top: Size) {
   part = tile.within(span(@skipped, @band_rows), tile.columns)
-  waves.store(part, edit @cells, Rows { start: @start_of(top), stride: @width })
+  skewed.store(part, cells, waves, edit @cells, Rows { start: @start_of(top), stride: @width })
 }

@@ -6,9 +6,8 @@
 // as the band starts, since no wave comes near them until they've been read. The others are always
 // in the lane before a wave's first, so each wave copies one item there from the `border`.
 import cpu/simd512
-import ./input { Feed }
+import ./input { Feeds }
 import ./patch { Patch, Span, span }
-import ./skewed { Skewed }
 import ./slant { Offset, Slant, max_slant }
 import ./wave { Wave }
 
@@ -42,8 +41,9 @@ pub fn reach_of(offsets: [Offset], width: Size) -> Reach? {
 pub fn Reach.waves(self, slant: Slant) -> Size { max(@beside, slant - min(@above.start, 0)) + 1 }
 
 pub data Ring<T> {
-  // The wave at step s is in place s % capacity.
-  waves: Skewed<T>,
+  // The wave at step s starts s % capacity * pitch items into the cells.
+  cells: List<T>,
+  pitch: Size,
   capacity: Size,
   reach: Reach,
   // For each offset, how many items before a cell its neighbor is.
@@ -66,7 +66,8 @@ pub fn Ring.new<T: Plain>(
 ) -> Ring<T> {
   pitch = margin + band.lanes.end.round_up(margin)
   Ring {
-    waves: Skewed { cells: List.filled(capacity * pitch, blank), pitch, margin, first_step: 0 },
+    cells: List.filled(capacity * pitch, blank),
+    pitch,
     capacity,
     reach,
     distances: offsets.map(offset => offset.lag(band.slant) * pitch - offset.rows),
@@ -76,7 +77,7 @@ pub fn Ring.new<T: Plain>(
 
 // Where a lane is in the wave at a step, which may be up to a whole ring before the band's first.
 fn Ring.index(self, lane: Int, step: Int) -> Int {
-  @waves.index(lane, (step + @capacity) % @capacity)
+  (step + @capacity) % @capacity * @pitch + margin + lane
 }
 
 // Visits a column's place in each of these lanes.
@@ -89,9 +90,9 @@ inline fn Ring.each_in_column(
 ) {
   var at = @index(0, column)
   for lane in 0..lanes {
-    visit(lane, edit @waves.cells[at])
-    at += band.slant * @waves.pitch + 1
-    if at >= @waves.cells.size { at -= @waves.cells.size }
+    visit(lane, edit @cells[at])
+    at += band.slant * @pitch + 1
+    if at >= @cells.size { at -= @cells.size }
   }
 }
 
@@ -99,7 +100,6 @@ inline fn Ring.each_in_column(
 pub fn Ring.start_band<T: Plain>(edit self, band: Patch, top: Size, outside: fn(Int, Int) -> T) {
   (lanes, width, slant) = (band.lanes.end, band.columns.end, band.slant)
   Reach { beside, above } = @reach
-  @waves.first_step = 0
   for column in min(-beside, above.start)..0 {
     // The last row's cells may be needed only by the row below it.
     needed = if column >= -beside { lanes } else { lanes - 1 }
@@ -122,7 +122,7 @@ pub fn Ring.start_band<T: Plain>(edit self, band: Patch, top: Size, outside: fn(
   // The row above starts before the band's first wave.
   for column in above.start..slant {
     cell = if column < 0 { outside(top - 1, column) } else { @border[column] }
-    @waves.cells[@index(-1, column - slant)] = cell
+    @cells[@index(-1, column - slant)] = cell
   }
 }
 
@@ -132,14 +132,14 @@ pub simd fn Ring.compute<T: Plain, I: Plain, E>(
   edit self,
   tile: Patch,
   top: Size,
-  feeds: [Feed<I>],
+  feeds: Feeds<I>,
   calculate: fn(Wave<T, I>, edit [T]) fails E,
 ) fails E {
   simd512.enable()
   (lanes, width, slant) = (tile.lanes.end, tile.columns.end, tile.slant)
   busy = tile.during(span(tile.steps.start, tile.steps.start + 1)).busy_lanes()
-  pitch = @waves.pitch
-  edit cells = @waves.cells[..]
+  pitch = @pitch
+  edit cells = @cells[..]
   edit border = @border[..]
   distances = @distances[..]
 
@@ -149,7 +149,7 @@ pub simd fn Ring.compute<T: Plain, I: Plain, E>(
   var at: Size = tile.steps.start % @capacity * pitch + margin + lane
   for step in tile.steps.start..tile.steps.end {
     cells[at - 1] = border[step + slant]
-    place = wave.Place { top, lane, column, slant }
+    place = wave.Place { top, lane, step, slant }
     wave.compute(edit cells, at, size, place, distances, feeds, calculate)
 
     if lane + size == lanes {

@@ -1,54 +1,44 @@
-// A buffer in which each wave's cells lie side by side, and the moves between it and ordinary rows.
+// The moves between ordinary rows and a buffer in which each wave's cells lie side by side.
 //
 // Skewing shifts each row along by its lag, and then transposes. The shift is part of each vector's
 // load or store: a block's rows are taken `stride - slant` items apart, and not `stride`.
 import ./patch { Patch, span }
 import ./transpose { Rows, side }
 
-// The buffer holds consecutive waves, `pitch` items apart, starting with the one at first_step.
-// Lane 0 is `margin` items into its wave.
-pub data Skewed<T> { cells: List<T>, pitch: Size, margin: Size, first_step: Int }
-
-pub inline fn Skewed.index(self, lane: Int, step: Int) -> Int {
-  (step - @first_step) * @pitch + @margin + lane
-}
-
-// Copies a tile to ordinary rows, where the cell at (lane, column) goes to
-// place.start + lane * place.stride + column.
-pub fn Skewed.store<T: Plain>(self, tile: Patch, edit rows: [T], place: Rows) {
+// Copies a tile from waves to ordinary rows. The cell at (lane, column) goes from
+// waves.index(step, lane) to place.index(lane, column).
+pub fn store<T: Plain>(tile: Patch, cells: [T], waves: Rows, edit rows: [T], place: Rows) {
   each_block(tile, block => {
     if block.is_square(side) {
       prefetch_ahead(rows, shifted(place, block), tile)
-      transpose.block(@cells, @waves_of(block), edit rows, shifted(place, block))
+      transpose.block(cells, waves_of(waves, block), edit rows, shifted(place, block))
       return
     }
 
     block.each_run((lane, columns) => {
-      var at = @index(lane, columns.start + tile.slant * lane)
-      start = place.start + lane * place.stride
-      for edit item in rows[start + columns.start..start + columns.end] {
-        item = @cells[at]
-        at += @pitch
+      var at = waves.index(columns.start + tile.slant * lane, lane)
+      for edit item in rows[place.index(lane, columns.start)..place.index(lane, columns.end)] {
+        item = cells[at]
+        at += waves.stride
       }
     })
   })
 }
 
 // The reverse of store.
-pub fn Skewed.load<T: Plain>(edit self, tile: Patch, rows: [T], place: Rows) {
+pub fn load<T: Plain>(tile: Patch, rows: [T], place: Rows, edit cells: [T], waves: Rows) {
   each_block(tile, block => {
     if block.is_square(side) {
       prefetch_ahead(rows, shifted(place, block), tile)
-      transpose.block(rows, shifted(place, block), edit @cells, @waves_of(block))
+      transpose.block(rows, shifted(place, block), edit cells, waves_of(waves, block))
       return
     }
 
     block.each_run((lane, columns) => {
-      var at = @index(lane, columns.start + tile.slant * lane)
-      start = place.start + lane * place.stride
-      for item in rows[start + columns.start..start + columns.end] {
-        @cells[at] = item
-        at += @pitch
+      var at = waves.index(columns.start + tile.slant * lane, lane)
+      for item in rows[place.index(lane, columns.start)..place.index(lane, columns.end)] {
+        cells[at] = item
+        at += waves.stride
       }
     })
   })
@@ -65,8 +55,8 @@ inline fn each_block(tile: Patch, visit: fn(Patch)) {
   }
 }
 
-inline fn Skewed.waves_of(self, block: Patch) -> Rows {
-  Rows { start: @index(block.lanes.start, block.steps.start), stride: @pitch }
+inline fn waves_of(waves: Rows, block: Patch) -> Rows {
+  Rows { start: waves.index(block.steps.start, block.lanes.start), stride: waves.stride }
 }
 
 // Where a block's lanes are among ordinary rows.

@@ -2,11 +2,11 @@
 // a wave at a time.
 import cpu/simd512
 import ./history { History }
-import ./input { Feed, Input }
+import ./input { Feeds, Input }
 import ./kept { KeptRows }
 import ./patch { Patch, span }
 import ./ring { Reach, Ring }
-import ./skewed { Skewed }
+import ./skewed
 import ./slant { Offset, Slant }
 import ./transpose { Rows, side }
 import ./wave { Wave }
@@ -54,7 +54,7 @@ pub fn Job.table<T: Plain, I: Plain, E>(
 ) -> List<T> fails E {
   blank = @blank(outside)
   var rows = kept.all(@height, @width, @band_rows(), blank)
-  @run(inputs, blank, edit rows, outside, calculate, (_, _, _) => {})
+  @run(inputs, blank, edit rows, outside, calculate, (_, _, _, _) => {})
   take rows.cells
 }
 
@@ -74,11 +74,14 @@ pub fn Job.edges<T: Plain, I: Plain, E>(
 
   var rows = kept.latest(@rows_read_above(), @width, @band_rows(), blank)
   var bottom = List.filled(@width, blank), right = List.filled(@height, blank)
-  @run(inputs, blank, edit rows, outside, calculate, (waves, tile, top) => {
+  @run(inputs, blank, edit rows, outside, calculate, (cells, waves, tile, top) => {
     last_row = tile.within(span(@height - 1 - top, @height - top), tile.columns)
-    waves.store(last_row, edit bottom, Rows { start: 0, stride: 0 })
+    skewed.store(last_row, cells, waves, edit bottom, Rows { start: 0, stride: 0 })
     last_column = tile.within(tile.lanes, span(@width - 1, @width))
-    waves.store(last_column, edit right, Rows { start: top - (@width - 1), stride: 1 })
+    skewed.store(last_column, cells, waves, edit right, Rows {
+      start: top - (@width - 1),
+      stride: 1,
+    })
   })
 
   Edges { bottom, right }
@@ -92,12 +95,12 @@ fn Job.edges_by_ring<T: Plain, I: Plain, E>(
   outside: fn(Int, Int) -> T,
   calculate: fn(Wave<T, I>, edit [T]) fails E,
 ) -> Edges<T> fails E {
-  has_tiles = inputs.any(each => each is :grid(_) or (each is :per_column(_) and @slant == 0))
+  has_tiles = inputs.any(each => each.needs_tiles(@slant))
   band_rows = min(@height, if has_tiles { @tiling.rows } else { @tiling.tall_rows })
   tallest = patch.band(@slant, band_rows, @width)
   tile_steps = if has_tiles { min(@tiling.steps, tallest.steps.end) } else { tallest.steps.end }
   var waves = Ring<T>.new(@offsets, reach, tallest, reach.waves(@slant), blank)
-  var feeds = inputs.map(each => Feed<I>.new(each, @slant, @width, band_rows, tile_steps))
+  var feeds = Feeds<I>.new(inputs, @slant, band_rows, tile_steps)
   var right = List<T>()
   right.reserve_exact(@height)
   for top in 0..@height by band_rows {
@@ -105,7 +108,7 @@ fn Job.edges_by_ring<T: Plain, I: Plain, E>(
     waves.start_band(band, top, outside)
     for step in 0..band.steps.end by tile_steps {
       tile = band.during(span(step, step + tile_steps))
-      for edit feed in feeds { feed.advance(tile, top) }
+      feeds.advance(inputs, tile, top)
       waves.compute(tile, top, feeds, calculate)
     }
 
@@ -135,21 +138,21 @@ fn Job.run<T: Plain, I: Plain, E>(
   edit rows: KeptRows<T>,
   outside: fn(Int, Int) -> T,
   calculate: fn(Wave<T, I>, edit [T]) fails E,
-  on_tile: fn(Skewed<T>, Patch, Size),
+  on_tile: fn([T], Rows, Patch, Size),
 ) fails E {
   (band_rows, tile_steps) = (@band_rows(), @tile_steps())
   var history = History<T>.new(@offsets, @slant, band_rows, @width, tile_steps, blank)
-  var feeds = inputs.map(each => Feed<I>.new(each, @slant, @width, band_rows, tile_steps))
+  var feeds = Feeds<I>.new(inputs, @slant, band_rows, tile_steps)
   for top in 0..@height by band_rows {
     band = patch.band(@slant, min(band_rows, @height - top), @width)
     for step in 0..band.steps.end by tile_steps {
       tile = band.during(span(step, step + tile_steps))
       history.advance(band, tile)
       history.fill_margins(tile, top, @offsets, rows, outside)
-      for edit feed in feeds { feed.advance(tile, top) }
+      feeds.advance(inputs, tile, top)
       compute_tile(edit history, feeds, tile, top, calculate)
-      rows.store(history.waves, tile, top)
-      on_tile(history.waves, tile, top)
+      rows.store(history.cells, history.waves(), tile, top)
+      on_tile(history.cells, history.waves(), tile, top)
     }
   }
 }
@@ -157,7 +160,7 @@ fn Job.run<T: Plain, I: Plain, E>(
 // The caller's calculation is inlined here, so `simd` is what gives its loop wide vectors.
 simd fn compute_tile<T: Plain, I: Plain, E>(
   edit history: History<T>,
-  feeds: [Feed<I>],
+  feeds: Feeds<I>,
   tile: Patch,
   top: Size,
   calculate: fn(Wave<T, I>, edit [T]) fails E,
@@ -166,9 +169,8 @@ simd fn compute_tile<T: Plain, I: Plain, E>(
   for step in tile.steps.start..tile.steps.end {
     lanes = tile.during(span(step, step + 1)).busy_lanes()
     if lanes.is_empty() { continue }
-    column = step - tile.slant * lanes.start
-    place = wave.Place { top, lane: lanes.start, column, slant: tile.slant }
-    (at, size) = (history.waves.index(lanes.start, step), lanes.end - lanes.start)
-    wave.compute(edit history.waves.cells, at, size, place, history.distances, feeds, calculate)
+    place = wave.Place { top, lane: lanes.start, step, slant: tile.slant }
+    (at, size) = (history.waves().index(step, lanes.start), lanes.end - lanes.start)
+    wave.compute(edit history.cells, at, size, place, history.distances, feeds, calculate)
   }
 }

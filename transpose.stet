@@ -6,6 +6,8 @@ pub const side = 16
 // Where some evenly spaced rows are in a slice.
 pub data Rows { start: Int, stride: Int }
 
+pub inline fn Rows.index(self, row: Int, item: Int) -> Int { @start + row * @stride + item }
+
 // Whether a block with these rows lies inside a slice. The stride may be negative.
 inline fn Rows.fit_in(self, size: Size) -> Bool {
   0 <= @start <= size - side and 0 <= @start + (side - 1) * @stride <= size - side

@@ -1,9 +1,9 @@
 // What a calculation sees of the cells that it's asked for.
-import ./input { Feed }
+import ./input { Feeds, Part }
 import ./slant { Slant }
 
-// Where a wave is: its band's first row, and the lane and column of its first cell.
-internal data Place { top: Size, lane: Size, column: Size, slant: Slant }
+// Where a wave is: its band's first row, the lane of its first cell, and its step.
+internal data Place { top: Size, lane: Size, step: Size, slant: Slant }
 
 // Cells that can be computed together. Each is one row below the one before it, and `slant` columns
 // further left. Item k of every slice belongs to the wave's cell k.
@@ -15,7 +15,8 @@ pub type Wave<T, I> {
   later: [T],
   // How far back each neighbor's slice starts. Going back past the buffer's start leads to its end.
   distances: [Size],
-  feeds: [Feed<I>],
+  items: [I],
+  parts: [Part],
 }
 
 // Has the caller compute the `size` cells that start at cells[at].
@@ -25,12 +26,13 @@ internal inline fn compute<T, I, E>(
   size: Size,
   place: Place,
   distances: [Size],
-  feeds: [Feed<I>],
+  feeds: Feeds<I>,
   calculate: fn(Wave<T, I>, edit [T]) fails E,
 ) fails E {
   cells.edit_split(at, (edit earlier, edit rest) => {
     rest.edit_split(size, (edit out, edit later) => {
-      calculate(Wave { size: out.size, place, earlier, later, distances, feeds }, edit out)
+      (items, parts) = (feeds.items[..], feeds.parts[..])
+      calculate(Wave { size: out.size, place, earlier, later, distances, items, parts }, edit out)
     })
   })
 }
@@ -46,9 +48,9 @@ pub inline fn Wave.neighbor(self, number: Int) -> [T] {
 
 // Each cell's item of the input with this number.
 pub inline fn Wave.input(self, number: Int) -> [I] {
-  @feeds[number].items_from(@place.top, @place.lane, @place.column, @place.slant)[..@size]
+  @items[@parts[number].waves.index(@place.step, @place.lane)..][..@size]
 }
 
 pub inline fn Wave.row(self, k: Int) -> Int { @place.top + @place.lane + k }
 
-pub inline fn Wave.column(self, k: Int) -> Int { @place.column - @place.slant * k }
+pub inline fn Wave.column(self, k: Int) -> Int { @place.step - @place.slant * (@place.lane + k) }
