@@ -54,8 +54,9 @@ pub fn Feeds.new<I: Plain>(
   parts = inputs.map(each => {
     start = size
     if each.needs_tiles(slant) {
-      size += lanes * tile_steps
-      Part { start, waves: Rows { start, stride: lanes } }
+      stride = skewed.pitch_for(lanes)
+      size += stride * tile_steps
+      Part { start, waves: Rows { start, stride } }
     } else if each is :per_column(columns) {
       size += columns.size
       Part { start, waves: Rows { start: size - 1, stride: -1 } }

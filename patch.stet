@@ -9,6 +9,8 @@ pub fn span(start: Int, end: Int) -> Span { Span { start, end } }
 
 pub fn Span.is_empty(self) -> Bool { @end <= @start }
 
+pub fn Span.size(self) -> Int { @end - @start }
+
 pub fn Span.has(self, number: Int) -> Bool { @start <= number < @end }
 
 pub fn Span.moved_by(self, distance: Int) -> Span { span(@start + distance, @end + distance) }
@@ -45,12 +47,9 @@ pub fn Patch.within(self, lanes: Span, columns: Span) -> Patch {
   Patch { ..self, lanes: @lanes.overlap(lanes), columns: @columns.overlap(columns) }
 }
 
-// Whether the patch has `side` lanes and steps, with a cell in each lane at each step.
-pub fn Patch.is_square(self, side: Size) -> Bool {
-  @lanes.end - @lanes.start == side
-    and @steps.end - @steps.start == side
-    and @steps.start - @slant * (@lanes.end - 1) >= @columns.start
-    and @steps.end - @slant * @lanes.start <= @columns.end
+// The patch's cells in `side` lanes and steps, starting with these.
+pub fn Patch.block_at(self, lane: Int, step: Int, side: Size) -> Patch {
+  @within(span(lane, lane + side), @columns).during(span(step, step + side))
 }
 
 // The lanes that have at least one of the patch's cells.

@@ -8,7 +8,9 @@
 import cpu/simd512
 import ./input { Feeds }
 import ./patch { Patch, Span, span }
+import ./skewed
 import ./slant { Offset, Slant, max_slant }
+import ./transpose { Rows }
 import ./wave { Wave }
 
 // How far a stencil reaches, in columns.
@@ -53,9 +55,8 @@ pub data Ring<T> {
   border: List<T>,
 }
 
-// Room before lane 0. With that and whole numbers of it in each wave, the waves start on cache
-// lines.
-const margin = 32
+// Each wave's spare lanes come before its lane 0.
+const margin = skewed.spare_lanes
 
 pub fn Ring.new<T: Plain>(
   offsets: [Offset],
@@ -64,7 +65,7 @@ pub fn Ring.new<T: Plain>(
   capacity: Size,
   blank: T,
 ) -> Ring<T> {
-  pitch = margin + band.lanes.end.round_up(margin)
+  pitch = skewed.pitch_for(band.lanes.end)
   Ring {
     cells: List.filled(capacity * pitch, blank),
     pitch,
@@ -143,33 +144,39 @@ pub simd fn Ring.compute<T: Plain, I: Plain, E>(
   edit border = @border[..]
   distances = @distances[..]
 
-  // The wave's first cell, its size, and the column of its last cell.
-  var lane: Size = busy.start, column: Size = tile.steps.start - slant * busy.start
-  var size: Size = busy.end - busy.start, last_column = tile.steps.start - slant * (busy.end - 1)
-  var at: Size = tile.steps.start % @capacity * pitch + margin + lane
+  // The wave gains a lane after one step, until it has the band's last, and loses one after
+  // another.
+  var gains_at = slant * busy.end - 1, loses_at = width - 1 + slant * busy.start
+  last_lag = slant * (lanes - 1)
+  var lane = busy.start, size = busy.end - busy.start
+  var at = tile.steps.start % @capacity * pitch + margin + lane
   for step in tile.steps.start..tile.steps.end {
     cells[at - 1] = border[step + slant]
     place = wave.Place { top, lane, step, slant }
     wave.compute(edit cells, at, size, place, distances, feeds, calculate)
 
-    if lane + size == lanes {
-      border[last_column] = cells[at + size - 1]
-    } else if last_column + 1 == slant {
-      size += 1
-      last_column -= slant
+    if step >= last_lag {
+      border[step - last_lag] = cells[at + size - 1]
+    } else if step == gains_at {
+      (size, gains_at) = (size + 1, gains_at + slant)
     }
 
-    last_column += 1
-    column += 1
+    if step == loses_at {
+      (lane, at, size, loses_at) = (lane + 1, at + 1, size - 1, loses_at + slant)
+    }
+
     at += pitch
     if at >= cells.size { at -= cells.size }
-    if column == width and slant > 0 {
-      (lane, at, size, column) = (lane + 1, at + 1, size - 1, column - slant)
-    }
   }
 }
 
-// Adds a finished band's last column to a list. No later wave has reached those cells' places.
-pub fn Ring.add_last_column<T: Plain>(edit self, band: Patch, edit column: List<T>) {
-  @each_in_column(band, band.columns.end - 1, band.lanes.end, (_, edit cell) => column.push(cell))
+// Copies the tile that was just computed to ordinary rows. It has to start the ring.
+pub fn Ring.store<T: Plain>(self, tile: Patch, edit rows: [T], place: Rows) {
+  waves = Rows { start: margin - tile.steps.start * @pitch, stride: @pitch }
+  skewed.store(tile, @cells, waves, edit rows, place)
+}
+
+// Copies a finished band's last column. No later wave has reached those cells' places.
+pub fn Ring.copy_last_column<T: Plain>(edit self, band: Patch, edit column: [T]) {
+  @each_in_column(band, band.columns.end - 1, column.size, (lane, edit cell) => column[lane] = cell)
 }

@@ -1,11 +1,14 @@
 // Computes a table in bands of rows from the top, each band in tiles from the left, and each tile
 // a wave at a time.
+//
+// The usual stencils are handed to ring_sweep.stet. The sweep here is slower, but suits any.
 import cpu/simd512
 import ./history { History }
 import ./input { Feeds, Input }
 import ./kept { KeptRows }
 import ./patch { Patch, span }
-import ./ring { Reach, Ring }
+import ./ring
+import ./ring_sweep
 import ./skewed
 import ./slant { Offset, Slant }
 import ./transpose { Rows, side }
@@ -13,13 +16,13 @@ import ./wave { Wave }
 
 pub type Positive = Size where it > 0
 
-// The rows in a band, and the waves in a tile. They change only the speed. A band has tall_rows if
-// nothing has to be transposed.
+// The rows in a band, and the waves in a tile. They change only the speed. A ring's band has
+// tall_rows if nothing has to be transposed, or the table is narrow.
 pub data Tiling { rows: Positive, steps: Positive, tall_rows: Positive }
 
-// Tall bands spread each wave's overhead, and wide tiles read and write rows in long runs. This was
-// the best balance in bench/.
-pub const usual_tiling: Tiling = Tiling { rows: 256, steps: 128, tall_rows: 1024 }
+// Tall bands spread each wave's overhead, and wide tiles read and write rows in long runs. Three
+// waves of tall_rows fit the first cache. This was the best balance in bench/.
+pub const usual_tiling: Tiling = Tiling { rows: 192, steps: 256, tall_rows: 1536 }
 
 // The slant has to be valid for the offsets.
 pub data Job { offsets: [Offset], slant: Slant, height: Positive, width: Positive, tiling: Tiling }
@@ -31,9 +34,9 @@ fn Job.band_rows(self) -> Positive {
 
 // A band that's taller than the tiling asks for gets narrower tiles, down to one block, to save
 // memory.
-fn Job.tile_steps(self) -> Positive {
-  affordable = (@tiling.rows * @tiling.steps).ceil_div(@band_rows()).round_up(side)
-  min(min(@tiling.steps, affordable), patch.band(@slant, @band_rows(), @width).steps.end)
+pub fn Job.tile_steps(self, band_rows: Positive) -> Positive {
+  affordable = (@tiling.rows * @tiling.steps).ceil_div(band_rows).round_up(side)
+  min(min(@tiling.steps, affordable), patch.band(@slant, band_rows, @width).steps.end)
 }
 
 // Any value of the cells' type, to fill new buffers with. The first cell's neighbors are all
@@ -53,6 +56,10 @@ pub fn Job.table<T: Plain, I: Plain, E>(
   calculate: fn(Wave<T, I>, edit [T]) fails E,
 ) -> List<T> fails E {
   blank = @blank(outside)
+  if ring.reach_of(@offsets, @width) is some(reach) {
+    return ring_sweep.table(self, reach, inputs, blank, outside, calculate)
+  }
+
   var rows = kept.all(@height, @width, @band_rows(), blank)
   @run(inputs, blank, edit rows, outside, calculate, (_, _, _, _) => {})
   take rows.cells
@@ -69,7 +76,7 @@ pub fn Job.edges<T: Plain, I: Plain, E>(
 ) -> Edges<T> fails E {
   blank = @blank(outside)
   if ring.reach_of(@offsets, @width) is some(reach) {
-    return @edges_by_ring(reach, inputs, blank, outside, calculate)
+    return ring_sweep.edges(self, reach, inputs, blank, outside, calculate)
   }
 
   var rows = kept.latest(@rows_read_above(), @width, @band_rows(), blank)
@@ -85,38 +92,6 @@ pub fn Job.edges<T: Plain, I: Plain, E>(
   })
 
   Edges { bottom, right }
-}
-
-fn Job.edges_by_ring<T: Plain, I: Plain, E>(
-  self,
-  reach: Reach,
-  inputs: [Input<I>],
-  blank: T,
-  outside: fn(Int, Int) -> T,
-  calculate: fn(Wave<T, I>, edit [T]) fails E,
-) -> Edges<T> fails E {
-  has_tiles = inputs.any(each => each.needs_tiles(@slant))
-  band_rows = min(@height, if has_tiles { @tiling.rows } else { @tiling.tall_rows })
-  tallest = patch.band(@slant, band_rows, @width)
-  tile_steps = if has_tiles { min(@tiling.steps, tallest.steps.end) } else { tallest.steps.end }
-  var waves = Ring<T>.new(@offsets, reach, tallest, reach.waves(@slant), blank)
-  var feeds = Feeds<I>.new(inputs, @slant, band_rows, tile_steps)
-  var right = List<T>()
-  right.reserve_exact(@height)
-  for top in 0..@height by band_rows {
-    band = patch.band(@slant, min(band_rows, @height - top), @width)
-    waves.start_band(band, top, outside)
-    for step in 0..band.steps.end by tile_steps {
-      tile = band.during(span(step, step + tile_steps))
-      feeds.advance(inputs, tile, top)
-      waves.compute(tile, top, feeds, calculate)
-    }
-
-    waves.add_last_column(band, edit right)
-  }
-
-  waves.border.truncate(@width)
-  Edges { bottom: take waves.border, right }
 }
 
 // How many of the rows above a band its cells may read.
@@ -140,7 +115,8 @@ fn Job.run<T: Plain, I: Plain, E>(
   calculate: fn(Wave<T, I>, edit [T]) fails E,
   on_tile: fn([T], Rows, Patch, Size),
 ) fails E {
-  (band_rows, tile_steps) = (@band_rows(), @tile_steps())
+  band_rows = @band_rows()
+  tile_steps = @tile_steps(band_rows)
   var history = History<T>.new(@offsets, @slant, band_rows, @width, tile_steps, blank)
   var feeds = Feeds<I>.new(inputs, @slant, band_rows, tile_steps)
   for top in 0..@height by band_rows {

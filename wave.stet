@@ -3,7 +3,7 @@ import ./input { Feeds, Part }
 import ./slant { Slant }
 
 // Where a wave is: its band's first row, the lane of its first cell, and its step.
-internal data Place { top: Size, lane: Size, step: Size, slant: Slant }
+internal data Place { top: Size, lane: Int, step: Int, slant: Slant }
 
 // Cells that can be computed together. Each is one row below the one before it, and `slant` columns
 // further left. Item k of every slice belongs to the wave's cell k.

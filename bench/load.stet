@@ -1,5 +1,6 @@
 // Times a mix of ordinary callers' work, after checking each part's answer against a plain loop.
 // Its argument, if any, picks the parts whose names contain it.
+import diagonal { Offset, Plan, left, up }
 import random
 import extra/timing
 import ../demo/plain
@@ -82,6 +83,53 @@ fn time_paths(edit rng: random.Rng, height: Size, width: Size) {
   )
 }
 
+// An unusual calculation, whose cells read the texts and a third neighbor that's further away.
+fn far_edges(texts: Texts, far: Offset) -> List<i32> {
+  edges = Plan([up, left, far]).edges<i32, u8>(
+    texts.a.size,
+    texts.b.size,
+    [:per_row(texts.a), :per_column(texts.b)],
+    (_, _) => 0,
+    (wave, edit out) => {
+      (above, before, third) = (wave.neighbor(0), wave.neighbor(1), wave.neighbor(2))
+      (from, to) = (wave.input(0), wave.input(1))
+      for k in 0..out.size {
+        out[k] = max(max(above[k], before[k]), third[k] + if from[k] == to[k] { 1 } else { 0 })
+      }
+    },
+  )
+
+  take edges.bottom
+}
+
+fn plain_far_edges(texts: Texts, far: Offset) -> List<i32> {
+  width = texts.b.size
+  var table = List.filled(texts.a.size * width, i32(0))
+  for row, from in texts.a {
+    for column, to in texts.b {
+      var best: i32 = 0
+      for number, offset in [up, left, far] {
+        (r, c) = (row + offset.rows, column + offset.columns)
+        neighbor = if r >= 0 and 0 <= c < width { table[r * width + c] } else { 0 }
+        best = max(best, neighbor + if number == 2 and from == to { 1 } else { 0 })
+      }
+
+      table[row * width + column] = best
+    }
+  }
+
+  table.last_items(width)
+}
+
+fn time_far(edit rng: random.Rng, far: Offset) {
+  time_part(
+    "neighbor at {far.rows},{far.columns}",
+    () => [dna(edit rng, 3000, 3000)],
+    texts => plain_far_edges(texts, far),
+    texts => far_edges(texts, far),
+  )
+}
+
 fn main() {
   var rng = random.new(1)
   time_distance("30000x30000", () => [dna(edit rng, 30_000, 30_000)])
@@ -104,5 +152,9 @@ fn main() {
   time_dither(edit rng, 8, 8)
   time_dither(edit rng, 20_000, 100)
   time_paths(edit rng, 40, 100_000)
+  time_paths(edit rng, 200, 200)
   time_paths(edit rng, 1024, 1024)
+  time_far(edit rng, Offset { rows: -1, columns: 1 })
+  time_far(edit rng, Offset { rows: -2, columns: -2 })
+  time_far(edit rng, Offset { rows: -2, columns: 3 })
 }

@@ -1,0 +1,80 @@
+// Computes a table or its edges in a ring, a band at a time, and each band a tile at a time.
+import ./input { Feeds, Input }
+import ./patch { span }
+import ./ring { Reach, Ring }
+import ./sweep { Edges, Job, Positive }
+import ./transpose { Rows, side }
+import ./wave { Wave }
+
+pub fn table<T: Plain, I: Plain, E>(
+  job: Job,
+  reach: Reach,
+  inputs: [Input<I>],
+  blank: T,
+  outside: fn(Int, Int) -> T,
+  calculate: fn(Wave<T, I>, edit [T]) fails E,
+) -> List<T> fails E {
+  tallest = patch.band(job.slant, rows_with_tiles(job), job.width)
+  band_rows = tallest.lanes.end
+
+  // The ring holds exactly one tile, so that a tile's waves are evenly spaced.
+  tile_steps = max(job.tile_steps(band_rows), reach.waves(job.slant))
+  var waves = Ring<T>.new(job.offsets, reach, tallest, tile_steps, blank)
+  var feeds = Feeds<I>.new(inputs, job.slant, band_rows, tile_steps)
+  size = job.height * job.width
+  var cells = List<T>()
+  cells.reserve_exact(size)
+  for top in 0..job.height by band_rows {
+    band = patch.band(job.slant, min(band_rows, job.height - top), job.width)
+    waves.start_band(band, top, outside)
+
+    // Rows that are made just before they're stored stay in the cache. A block may jut out of them.
+    cells.grow_to(min((top + band_rows) * job.width + side, size), blank)
+    for step in 0..band.steps.end by tile_steps {
+      tile = band.during(span(step, step + tile_steps))
+      feeds.advance(inputs, tile, top)
+      waves.compute(tile, top, feeds, calculate)
+      waves.store(tile, edit cells, Rows { start: top * job.width, stride: job.width })
+    }
+  }
+
+  cells
+}
+
+pub fn edges<T: Plain, I: Plain, E>(
+  job: Job,
+  reach: Reach,
+  inputs: [Input<I>],
+  blank: T,
+  outside: fn(Int, Int) -> T,
+  calculate: fn(Wave<T, I>, edit [T]) fails E,
+) -> Edges<T> fails E {
+  // If no input has to be skewed, a band is one tile.
+  has_tiles = inputs.any(each => each.needs_tiles(job.slant))
+  band_rows = if has_tiles { rows_with_tiles(job) } else { min(job.tiling.tall_rows, job.height) }
+  tallest = patch.band(job.slant, band_rows, job.width)
+  tile_steps = if has_tiles { job.tile_steps(band_rows) } else { tallest.steps.end }
+  var waves = Ring<T>.new(job.offsets, reach, tallest, reach.waves(job.slant), blank)
+  var feeds = Feeds<I>.new(inputs, job.slant, band_rows, tile_steps)
+  var right = List.filled(job.height, blank)
+  for top in 0..job.height by band_rows {
+    band = patch.band(job.slant, min(band_rows, job.height - top), job.width)
+    waves.start_band(band, top, outside)
+    for step in 0..band.steps.end by tile_steps {
+      tile = band.during(span(step, step + tile_steps))
+      feeds.advance(inputs, tile, top)
+      waves.compute(tile, top, feeds, calculate)
+    }
+
+    waves.copy_last_column(band, edit right[top..][..band.lanes.end])
+  }
+
+  waves.border.truncate(job.width)
+  Edges { bottom: take waves.border, right }
+}
+
+// A narrow table's waves are short in any case, and a taller band has fewer that are shorter still.
+fn rows_with_tiles(job: Job) -> Positive {
+  is_narrow = job.width <= job.slant * job.tiling.rows
+  min(if is_narrow { job.tiling.tall_rows } else { job.tiling.rows }, job.height)
+}
