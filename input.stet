@@ -1,4 +1,5 @@
 // A calculation's inputs, and the copies that put each wave's items side by side.
+import hint
 import ./patch { Patch }
 import ./skewed
 import ./slant { Slant }
@@ -28,20 +29,27 @@ internal fn Input.fits(self, height: Size, width: Size) -> Bool {
   }
 }
 
-// Whether an input has to be skewed a tile at a time. With a slant of 1, a wave's columns are
-// consecutive, though from right to left. With any other, they're treated as a grid of equal rows.
+// Whether an input has to be skewed a tile at a time. With no slant a wave stays in one column, so
+// its item is repeated, as in a grid of equal rows.
 internal fn Input.needs_tiles(self, slant: Slant) -> Bool {
-  self is :grid(_) or (self is :per_column(_) and slant != 1)
+  self is :grid(_) or (self is :per_column(_) and slant == 0)
 }
 
 // The inputs, laid out for waves in one buffer.
-pub data Feeds<I> {
-  items: List<I>,
-  // For each input, where its part of the buffer starts, and where the current tile's waves are.
-  parts: List<Part>,
-}
+pub data Feeds<I> { items: List<I>, parts: List<Part> }
 
-pub data Part { start: Size, waves: Rows }
+// Where an input's part of the buffer starts, and where the current tile's waves are.
+//
+// A wave has every slant-th column, from right to left. So an input per column is dealt into
+// `slant` piles, each of which is reversed. If there are several, a row of `waves` is a pile, from
+// its end.
+pub data Part { start: Size, waves: Rows, piles: Slant = 1 }
+
+pub inline fn Part.index(self, step: Int, lane: Int) -> Int {
+  if @piles <= 1 { return @waves.index(step, lane) }
+  hint.cold_path()
+  @waves.index(step % @piles, lane - step / @piles)
+}
 
 // No input can be empty.
 pub fn Feeds.new<I: Plain>(
@@ -58,8 +66,10 @@ pub fn Feeds.new<I: Plain>(
       size += stride * tile_steps
       Part { start, waves: Rows { start, stride } }
     } else if each is :per_column(columns) {
-      size += columns.size
-      Part { start, waves: Rows { start: size - 1, stride: -1 } }
+      pile_size = columns.size.ceil_div(slant)
+      size += slant * pile_size
+      stride = if slant == 1 { -1 } else { pile_size }
+      Part { start, waves: Rows { start: start + pile_size - 1, stride }, piles: slant }
     } else {
       size += lanes
       Part { start, waves: Rows { start, stride: 0 } }
@@ -69,8 +79,11 @@ pub fn Feeds.new<I: Plain>(
   first = inputs.first() else return Feeds { items: [], parts }
   var items = List.filled(size, first.items()[0])
   for number, each in inputs {
-    if each is :per_column(columns) and slant == 1 {
+    :per_column(columns) = each else continue
+    if slant == 1 {
       copy_reversed(columns, edit items[parts[number].start..][..columns.size])
+    } else if slant > 1 {
+      for column, item in columns { items[parts[number].index(column, 0)] = item }
     }
   }
 

@@ -48,7 +48,7 @@ pub inline fn Wave.neighbor(self, number: Int) -> [T] {
 
 // Each cell's item of the input with this number.
 pub inline fn Wave.input(self, number: Int) -> [I] {
-  @items[@parts[number].waves.index(@place.step, @place.lane)..][..@size]
+  @items[@parts[number].index(@place.step, @place.lane)..][..@size]
 }
 
 pub inline fn Wave.row(self, k: Int) -> Int { @place.top + @place.lane + k }
