@@ -1,4 +1,5 @@
 // Computes a table or its edges in a ring, a band at a time, and each band a tile at a time.
+import parallel
 import ./input { Feeds, Input }
 import ./patch { span }
 import ./ring { Reach, Ring }
@@ -22,8 +23,7 @@ pub fn table<T: Plain, I: Plain, E>(
   var waves = Ring<T>.new(job.offsets, reach, tallest, tile_steps, blank)
   var feeds = Feeds<I>.new(inputs, job.slant, band_rows, tile_steps)
   size = job.height * job.width
-  var cells = List<T>()
-  cells.reserve_exact(size)
+  var cells = new_table(size, blank)
   for top in 0..job.height by band_rows {
     band = patch.band(job.slant, min(band_rows, job.height - top), job.width)
     waves.start_band(band, top, outside)
@@ -38,6 +38,18 @@ pub fn table<T: Plain, I: Plain, E>(
     }
   }
 
+  cells
+}
+
+// A large table's memory is fresh from the system, and getting it is a third of the whole job. That
+// part doesn't call the caller's code, so idle cores can share it.
+const large_table = 1 << 23
+
+// Returns a list that has room for a table, and may have all of its cells already.
+fn new_table<T: Plain>(size: Size, blank: T) -> List<T> {
+  if size >= large_table { return parallel.filled_by(size, _ => blank) }
+  var cells = List<T>()
+  cells.reserve_exact(size)
   cells
 }
 

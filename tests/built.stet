@@ -68,6 +68,9 @@ fn main() {
     }
   }
 
+  // This table is large enough for several cores to make its memory.
+  check([left, up_right, up], 2900, 2901, n => i16.wrap(n), cell => Int(cell))
+
   // The whole table would take 40 GB. Each byte that the first text never has costs one edit.
   var rng = random.new(5)
   text = List.filled_by(100_000, _ => u8(rng.below(4)))
