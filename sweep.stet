@@ -22,7 +22,7 @@ pub data Tiling { rows: Positive, steps: Positive, tall_rows: Positive }
 
 // Tall bands spread each wave's overhead, and wide tiles read and write rows in long runs. Three
 // waves of tall_rows fit the first cache. This was the best balance in bench/.
-pub const usual_tiling: Tiling = Tiling { rows: 192, steps: 256, tall_rows: 1536 }
+pub const usual_tiling: Tiling = Tiling { rows: 192, steps: 384, tall_rows: 1536 }
 
 // The slant has to be valid for the offsets.
 pub data Job { offsets: [Offset], slant: Slant, height: Positive, width: Positive, tiling: Tiling }
@@ -33,10 +33,15 @@ fn Job.band_rows(self) -> Positive {
 }
 
 // A band that's taller than the tiling asks for gets narrower tiles, down to one block, to save
-// memory.
+// memory. So does a small table, which would otherwise take longer to make its buffers than its
+// cells.
 pub fn Job.tile_steps(self, band_rows: Positive) -> Positive {
   affordable = (@tiling.rows * @tiling.steps).ceil_div(band_rows).round_up(side)
-  min(min(@tiling.steps, affordable), patch.band(@slant, band_rows, @width).steps.end)
+  proportionate = max(@width / 4, 4 * side).round_up(side)
+  min(
+    min(@tiling.steps, min(affordable, proportionate)),
+    patch.band(@slant, band_rows, @width).steps.end,
+  )
 }
 
 // Any value of the cells' type, to fill new buffers with. The first cell's neighbors are all
