@@ -43,6 +43,16 @@ fn main() -> u8 {
     (h, w) => recipes.edit_distance(a[..h], b[..w]),
   )
 
+  // Its 16-bit scores suit only texts of up to 16,383 letters.
+  if min(height, width) * recipes.match_gain <= i16.max_value() {
+    compare(
+      "Local alignment",
+      shape,
+      (h, w) => plain.local_alignment(a[..h], b[..w]),
+      (h, w) => recipes.local_alignment(a[..h], b[..w]),
+    )
+  }
+
   pixels = List.filled_by(height * width, _ => u8(rng.below(256)))
   compare(
     "Dithering",

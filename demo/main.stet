@@ -15,6 +15,8 @@ fn ball(at: Int) -> u8 {
 
 fn main() {
   Console.print("From kitten to sitting takes {recipes.edit_distance("kitten", "sitting")} edits.")
+  score = recipes.local_alignment("TTGATTACAGG", "CCGATTACACC")
+  Console.print("The best local alignment of TTGATTACAGG and CCGATTACACC scores {score}.")
 
   Console.print("\nThe cheapest way to each cell of a grid:")
   costs: List<F32> = [1.0, 3.0, 1.0, 9.0, 1.0, 5.0, 1.0, 2.0, 4.0, 2.0, 8.0, 1.0]

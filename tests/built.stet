@@ -1,7 +1,8 @@
 // Checks what only an optimized build shows: the real vector instructions, for each size of cell,
 // and a table that's far too large to hold.
-import diagonal { Offset, Plan, left, up, up_left, up_right }
+import diagonal { Offset, Plan, Wave, left, up, up_left, up_right }
 import random
+import ../demo/plain
 import ../demo/recipes
 
 data Mismatch { what: Text }
@@ -37,19 +38,40 @@ fn check<T: Plain + Equal>(
     width,
     [:grid(grid)],
     (r, c) => pack(r * 7 + c),
-    (wave, edit out) => {
-      out.copy_from(wave.input(0))
-      for number in 0..offsets.size {
-        neighbor = wave.neighbor(number)
-        for k in 0..out.size { out[k] = pack(unpack(out[k]) *% 31 +% unpack(neighbor[k])) }
-      }
-    },
+    (wave, edit out) => mix(wave, edit out, offsets.size, pack, unpack),
   )
 
-  if table != expected {
+  edges = plan.edges<T, T>(
+    height,
+    width,
+    [:grid(grid)],
+    (r, c) => pack(r * 7 + c),
+    (wave, edit out) => mix(wave, edit out, offsets.size, pack, unpack),
+  )
+
+  right = List.filled_by(height, row => expected[row * width + width - 1])
+  if table != expected or edges.bottom != expected.last_items(width) or edges.right != right {
     fail Mismatch { what: "{height} by {width} at slant {plan.slant}" }
   }
 }
+
+inline fn mix<T: Plain>(
+  wave: Wave<T, T>,
+  edit out: [T],
+  neighbors: Size,
+  pack: pure fn(Int) -> T,
+  unpack: pure fn(T) -> Int,
+) {
+  out.copy_from(wave.input(0))
+  for number in 0..neighbors {
+    neighbor = wave.neighbor(number)
+    for k in 0..out.size { out[k] = pack(unpack(out[k]) *% 31 +% unpack(neighbor[k])) }
+  }
+}
+
+data Pair { low: u8, high: u16 }
+
+fn pair_of(n: Int) -> Pair { Pair { low: u8.wrap(n), high: u16.wrap(n >> 8) } }
 
 const stencils: List<List<Offset>> = [
   [left, up_left],
@@ -58,13 +80,23 @@ const stencils: List<List<Offset>> = [
   [left, Offset { rows: -1, columns: 15 }, Offset { rows: -3, columns: -20 }],
 ]
 
+const shapes: List<(Size, Size)> = [
+  (16, 16),
+  (777, 1031),
+  (1024, 1024),
+  (5000, 40),
+  (100_000, 3),
+  (3, 100_000),
+]
+
 fn main() {
   for offsets in stencils {
-    for (height, width) in [(16, 16), (777, 1031), (1024, 1024), (100_000, 3), (3, 100_000)] {
+    for (height, width) in shapes {
       check(offsets, height, width, n => u8.wrap(n), cell => Int(cell))
       check(offsets, height, width, n => i16.wrap(n), cell => Int(cell))
       check(offsets, height, width, n => u32.wrap(n), cell => Int(cell))
       check(offsets, height, width, n => n, cell => cell)
+      check(offsets, height, width, pair_of, cell => Int(cell.high) * 256 + cell.low)
     }
   }
 
@@ -76,4 +108,9 @@ fn main() {
   text = List.filled_by(100_000, _ => u8(rng.below(4)))
   changed = List.filled_by(text.size, at => if at % 100 == 0 { 9 } else { text[at] })
   if recipes.edit_distance(text, changed) != 1000 { fail Mismatch { what: "the long texts" } }
+
+  (a, b) = (text[..3500], changed[700..4000])
+  if recipes.local_alignment(a, b) != plain.local_alignment(a, b) {
+    fail Mismatch { what: "the alignment" }
+  }
 }
