@@ -1,5 +1,4 @@
 // A calculation's inputs, and the copies that put each wave's items side by side.
-import hint
 import ./patch { Patch }
 import ./skewed
 import ./slant { Slant }
@@ -47,7 +46,6 @@ pub data Part { start: Size, waves: Rows, piles: Slant = 1 }
 
 pub inline fn Part.index(self, step: Int, lane: Int) -> Int {
   if @piles <= 1 { return @waves.index(step, lane) }
-  hint.cold_path()
   @waves.index(step % @piles, lane - step / @piles)
 }
 

@@ -2,7 +2,6 @@
 //
 // Skewing shifts each row along by its lag, and then transposes. The shift is part of each vector's
 // load or store: a block's rows are taken `stride - slant` items apart, and not `stride`.
-import hint
 import cpu/simd512
 import ./patch { Patch }
 import ./transpose { Rows, Strip, side }
@@ -90,7 +89,6 @@ inline fn prefetch_block<T>(rows: [T], block: Rows, ahead: Size) {
 }
 
 fn store_singly<T: Plain>(tile: Patch, cells: [T], waves: Rows, edit rows: [T], place: Rows) {
-  hint.no_inline()
   tile.each_run((lane, columns) => {
     var at = waves.index(columns.start + tile.slant * lane, lane)
     for edit item in rows[place.index(lane, columns.start)..place.index(lane, columns.end)] {
@@ -101,7 +99,6 @@ fn store_singly<T: Plain>(tile: Patch, cells: [T], waves: Rows, edit rows: [T], 
 }
 
 fn load_singly<T: Plain>(tile: Patch, rows: [T], place: Rows, edit cells: [T], waves: Rows) {
-  hint.no_inline()
   tile.each_run((lane, columns) => {
     var at = waves.index(columns.start + tile.slant * lane, lane)
     for item in rows[place.index(lane, columns.start)..place.index(lane, columns.end)] {
