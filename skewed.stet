@@ -80,7 +80,7 @@ inline fn each_block(tile: Patch, waves: Rows, place: Rows, visit: fn(Int, Int, 
 }
 
 // How many items further along its rows a block asks for.
-const along_rows = 64
+const along_rows = 96
 
 inline fn prefetch_block<T>(rows: [T], block: Rows, ahead: Size) {
   require block.fit_in(rows.size)
