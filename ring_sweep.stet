@@ -15,15 +15,15 @@ pub fn table<T: Plain, I: Plain, E>(
   outside: fn(Int, Int) -> T,
   calculate: fn(Wave<T, I>, edit [T]) fails E,
 ) -> List<T> fails E {
-  tallest = patch.band(job.slant, rows_with_tiles(job), job.width)
-  band_rows = tallest.lanes.end
+  size = job.height * job.width
+  var cells = new_table(size, blank)
+  band_rows = rows_with_tiles(job)
+  tallest = patch.band(job.slant, band_rows, job.width)
 
   // The ring holds exactly one tile, so that a tile's waves are evenly spaced.
   tile_steps = max(job.tile_steps(band_rows), reach.waves(job.slant))
   var waves = Ring<T>.new(job.offsets, reach, tallest, tile_steps, blank)
   var feeds = Feeds<I>.new(inputs, job.slant, band_rows, tile_steps)
-  size = job.height * job.width
-  var cells = new_table(size, blank)
   for top in 0..job.height by band_rows {
     band = patch.band(job.slant, min(band_rows, job.height - top), job.width)
     waves.start_band(band, top, outside)
@@ -88,5 +88,5 @@ pub fn edges<T: Plain, I: Plain, E>(
 // A narrow table's waves are short in any case, and a taller band has fewer that are shorter still.
 fn rows_with_tiles(job: Job) -> Positive {
   is_narrow = job.width <= job.slant * job.tiling.rows
-  min(if is_narrow { job.tiling.tall_rows } else { job.tiling.rows }, job.height)
+  min(if is_narrow { 2 * job.tiling.rows } else { job.tiling.rows }, job.height)
 }

@@ -17,7 +17,7 @@ import ./wave { Wave }
 pub type Positive = Size where it > 0
 
 // The rows in a band, and the waves in a tile. They change only the speed. A ring's band has
-// tall_rows if nothing has to be transposed, or the table is narrow.
+// tall_rows if nothing has to be transposed.
 pub data Tiling { rows: Positive, steps: Positive, tall_rows: Positive }
 
 // Tall bands spread each wave's overhead, and wide tiles read and write rows in long runs. Three
@@ -38,10 +38,8 @@ fn Job.band_rows(self) -> Positive {
 pub fn Job.tile_steps(self, band_rows: Positive) -> Positive {
   affordable = (@tiling.rows * @tiling.steps).ceil_div(band_rows).round_up(side)
   proportionate = max(@width / 4, 4 * side).round_up(side)
-  min(
-    min(@tiling.steps, min(affordable, proportionate)),
-    patch.band(@slant, band_rows, @width).steps.end,
-  )
+  whole_band = patch.band(@slant, band_rows, @width).steps.end
+  min(min(@tiling.steps, affordable), min(proportionate, whole_band))
 }
 
 // Any value of the cells' type, to fill new buffers with. The first cell's neighbors are all
