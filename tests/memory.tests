@@ -1,0 +1,66 @@
+// Counts all that `edges` allocates, freed or not, which is at least its peak.
+import diagonal { Input, Offset, Plan, left, up, up_right }
+import sim
+
+fn at(rows: i32, columns: i32) -> Offset { Offset { rows, columns } }
+
+type Given = no_input | grid | row_and_column
+
+// A cell and an input's item both take 8 bytes, so a copy of a grid counts as much as a table.
+fn cells_allocated(offsets: [Offset], side: Size, given: Given) -> Int {
+  items = List.filled(if given is :grid { side * side } else { side }, 1)
+  inputs: List<Input<Int>> = match given {
+    :no_input => []
+    :grid => [:grid(items)]
+    :row_and_column => [:per_row(items), :per_column(items)]
+  }
+
+  plan = Plan(offsets)
+  bytes = sim.bytes_allocated(() => {
+    edges = plan.edges<Int, Int>(side, side, inputs, (_, _) => 1, (_, edit out) => out.fill(2))
+    expect edges.bottom.count(cell => cell == 2) == side
+    expect edges.right.count(cell => cell == 2) == side
+  })
+
+  bytes / 8
+}
+
+const large = 2000
+
+// Twice the side should take at most about twice the memory. Four times would mean that some buffer
+// grows with the number of cells. Smaller tables can't show that, since their tiles are smaller.
+fn expect_small_edges(offsets: [Offset], given: Given, part_of_table: Int) {
+  allocated = cells_allocated(offsets, large, given)
+  expect allocated < large * large / part_of_table
+  expect cells_allocated(offsets, 2 * large, given) < allocated * 9 / 4
+}
+
+const near: List<List<Offset>> = [[left], [up, left], [left, up_right], [left, at(-1, 15)]]
+
+test "on the fast path, a square table's edges take under 1/40 of its memory, with any inputs" {
+  expect_small_edges(near[each(0..4)], each(Given.all), part_of_table: 40)
+}
+
+const far: List<List<Offset>> = [[left, at(-2, -1)], [up, left, at(-2, -2)], [left, at(-3, 40)]]
+
+test "on the general path, they take under 1/20" {
+  expect_small_edges(far[each(0..3)], each(Given.all), part_of_table: 20)
+}
+
+test "if cells read lower rows, so that the table is one band, they take under 1/18" {
+  expect_small_edges([left, each(at(1, -1), at(1, -2))], each(Given.all), part_of_table: 18)
+  expect_small_edges([up, at(1, -2)], :grid, part_of_table: 18)
+}
+
+// A band of the general path has 192 rows. A wave takes an item for each of those, and for each row
+// that's read above them.
+test "reach costs up to two waves a column, and three rows and 2 * slant waves a row" {
+  (rows, columns) = each((0, 500), (100, 0), (193, 0), (500, 0), (100, 100))
+  base: List<Offset> = [left, at(-2, 0), each(at(-1, -1), up, at(-1, 3))]
+  offsets = base + [at(i32(-rows), i32(-columns))]
+  waves = 2 * (columns + Plan(offsets).slant * rows)
+  more = cells_allocated(offsets, large, :no_input) - cells_allocated(base, large, :no_input)
+
+  // A tile's 384 waves get longer too.
+  expect more <= 3 * rows * large + waves * (192 + max(rows, 2)) + 384 * rows
+}
