@@ -1,13 +1,13 @@
 // Checks what only an optimized build shows: the real vector instructions, for each size of cell,
 // and a table that's far too large to hold.
-import diagonal { Offset, Plan, Wave, left, up, up_left, up_right }
+import diagonal { Input, Offset, Plan, Wave, left, up, up_left, up_right }
 import random
 import ../demo/plain
 import ../demo/recipes
 
 data Mismatch { what: Text }
 
-// Cells are stored as a T, and mixed as Ints.
+// Edges are cut differently if there's no grid, so each shape is tried with and without one.
 fn check<T: Plain + Equal>(
   offsets: [Offset],
   height: Size,
@@ -16,56 +16,95 @@ fn check<T: Plain + Equal>(
   unpack: pure fn(T) -> Int,
 ) {
   var rng = random.new(3)
+  per_row = List.filled_by(height, _ => pack(rng.below(1 << 40)))
+  per_column = List.filled_by(width, _ => pack(rng.below(1 << 40)))
   grid = List.filled_by(height * width, _ => pack(rng.below(1 << 40)))
-
-  var expected = copy grid
-  for row in 0..height {
-    for column in 0..width {
-      var value = unpack(grid[row * width + column])
-      for offset in offsets {
-        (r, c) = (row + offset.rows, column + offset.columns)
-        neighbor = if r >= 0 and 0 <= c < width { expected[r * width + c] } else { pack(r * 7 + c) }
-        value = value *% 31 +% unpack(neighbor)
-      }
-
-      expected[row * width + column] = pack(value)
-    }
+  inputs = [Input.per_row(per_row), :per_column(per_column), :grid(grid)]
+  for count in [2, 3] {
+    check_inputs(offsets, height, width, inputs[..count], pack, unpack)
   }
+}
 
+// Cells are stored as a T, and mixed as Ints.
+fn check_inputs<T: Plain + Equal>(
+  offsets: [Offset],
+  height: Size,
+  width: Size,
+  inputs: [Input<T>],
+  pack: pure fn(Int) -> T,
+  unpack: pure fn(T) -> Int,
+) {
+  expected = plain_table(offsets, height, width, inputs, pack, unpack)
   plan = Plan(offsets)
   table = plan.table<T, T>(
     height,
     width,
-    [:grid(grid)],
+    inputs,
     (r, c) => pack(r * 7 + c),
-    (wave, edit out) => mix(wave, edit out, offsets.size, pack, unpack),
+    (wave, edit out) => mix(wave, edit out, inputs.size, offsets.size, pack, unpack),
   )
 
   edges = plan.edges<T, T>(
     height,
     width,
-    [:grid(grid)],
+    inputs,
     (r, c) => pack(r * 7 + c),
-    (wave, edit out) => mix(wave, edit out, offsets.size, pack, unpack),
+    (wave, edit out) => mix(wave, edit out, inputs.size, offsets.size, pack, unpack),
   )
 
   right = List.filled_by(height, row => expected[row * width + width - 1])
   if table != expected or edges.bottom != expected.last_items(width) or edges.right != right {
-    fail Mismatch { what: "{height} by {width} at slant {plan.slant}" }
+    fail Mismatch { what: "{height} by {width} at slant {plan.slant}, with {inputs.size} inputs" }
   }
+}
+
+fn plain_table<T: Plain>(
+  offsets: [Offset],
+  height: Size,
+  width: Size,
+  inputs: [Input<T>],
+  pack: pure fn(Int) -> T,
+  unpack: pure fn(T) -> Int,
+) -> List<T> {
+  var table = List<T>()
+  for row in 0..height {
+    for column in 0..width {
+      var value = 0
+      for input in inputs {
+        item = match input {
+          :grid(items) => items[row * width + column]
+          :per_row(items) => items[row]
+          :per_column(items) => items[column]
+        }
+
+        value = value *% 31 +% unpack(item)
+      }
+
+      for offset in offsets {
+        (r, c) = (row + offset.rows, column + offset.columns)
+        neighbor = if r >= 0 and 0 <= c < width { table[r * width + c] } else { pack(r * 7 + c) }
+        value = value *% 31 +% unpack(neighbor)
+      }
+
+      table.push(pack(value))
+    }
+  }
+
+  table
 }
 
 inline fn mix<T: Plain>(
   wave: Wave<T, T>,
   edit out: [T],
+  inputs: Size,
   neighbors: Size,
   pack: pure fn(Int) -> T,
   unpack: pure fn(T) -> Int,
 ) {
   out.copy_from(wave.input(0))
-  for number in 0..neighbors {
-    neighbor = wave.neighbor(number)
-    for k in 0..out.size { out[k] = pack(unpack(out[k]) *% 31 +% unpack(neighbor[k])) }
+  for number in 1..inputs + neighbors {
+    part = if number < inputs { wave.input(number) } else { wave.neighbor(number - inputs) }
+    for k in 0..out.size { out[k] = pack(unpack(out[k]) *% 31 +% unpack(part[k])) }
   }
 }
 
@@ -73,10 +112,18 @@ data Pair { low: u8, high: u16 }
 
 fn pair_of(n: Int) -> Pair { Pair { low: u8.wrap(n), high: u16.wrap(n >> 8) } }
 
+// An input per column is laid out in one way at slant 0, another at 1, and a third above that.
 const stencils: List<List<Offset>> = [
+  // The fast path, at slants 0, 1, 2, 3 and 16.
   [left, up_left],
   [up, left, up_left],
   [left, up_right, up],
+  [left, Offset { rows: -1, columns: 2 }],
+  [left, Offset { rows: -1, columns: 15 }],
+  // The general path, at slants 0, 1, 2 and 16.
+  [left, Offset { rows: -2, columns: -1 }],
+  [up, left, Offset { rows: -2, columns: -2 }],
+  [left, Offset { rows: -2, columns: 3 }],
   [left, Offset { rows: -1, columns: 15 }, Offset { rows: -3, columns: -20 }],
 ]
 
@@ -84,6 +131,7 @@ const shapes: List<(Size, Size)> = [
   (16, 16),
   (777, 1031),
   (1024, 1024),
+  (1600, 300),
   (5000, 40),
   (100_000, 3),
   (3, 100_000),
