@@ -4,6 +4,7 @@
 pub module
 
 import ./input
+import ./patch
 import ./slant as slants
 import ./sweep
 import ./wave
@@ -85,7 +86,7 @@ pub fn Plan.edges<T: Plain, I: Plain, E>(
   @job(height, width).edges(inputs, outside, calculate)
 }
 
-fn Plan.job(self, height: sweep.Positive, width: sweep.Positive) -> sweep.Job {
+fn Plan.job(self, height: patch.Side, width: patch.Side) -> sweep.Job {
   sweep.Job { offsets: @offsets, slant: @slant, height, width, tiling: sweep.usual_tiling }
 }
 

@@ -3,9 +3,12 @@
 // A neighbor is always the same number of waves back and lanes across, so a wave's neighbors at one
 // offset are a slice of this buffer, and nothing has to be gathered.
 import ./kept { KeptRows }
-import ./patch { Patch, span }
+import ./patch { Coordinate, Patch, Position, Side, span }
 import ./slant { Offset, Slant }
 import ./transpose { Rows }
+
+// How many lanes or waves away a neighbor is. An offset's 32 bits and a slant fit in this.
+type Distance = Int where 0 <= it <= 1 << 36
 
 pub data History<T> {
   // Consecutive waves, `pitch` items apart, starting with the one at first_step. Lane 0 is `margin`
@@ -13,10 +16,10 @@ pub data History<T> {
   cells: List<T>,
   pitch: Size,
   margin: Size,
-  first_step: Int,
+  first_step: Coordinate,
   // How many waves there is room for, and how many before a tile its cells may read.
   capacity: Size,
-  depth: Size,
+  depth: Distance,
   // For each offset, how many items before a cell its neighbor is.
   distances: List<Size>,
 }
@@ -24,9 +27,9 @@ pub data History<T> {
 pub fn History.new<T: Plain>(
   offsets: [Offset],
   slant: Slant,
-  lanes: Size,
-  width: Size,
-  tile_steps: Size,
+  lanes: Side,
+  width: Side,
+  tile_steps: Side,
   blank: T,
 ) -> History<T> {
   near = offsets.filter(offset => not is_distant(offset, lanes, width))
@@ -74,12 +77,12 @@ pub inline fn History.waves(self) -> Rows {
 
 // The most lanes that a wave uses: for its own cells, and for outside neighbors on each side of
 // them.
-data Window { before: Size, cells: Size, after: Size }
+data Window { before: Distance, cells: Side, after: Distance }
 
 fn Window.size(self) -> Size { @before + @cells + @after }
 
-fn farthest(offsets: [Offset], reach: fn(Offset) -> Int) -> Size {
-  var most: Size = 0
+inline fn farthest(offsets: [Offset], reach: fn(Offset) -> Int) -> Distance {
+  var most: Distance = 0
   for offset in offsets { most = max(most, reach(offset)) }
   most
 }
@@ -99,7 +102,7 @@ pub fn History.advance<T: Plain>(edit self, band: Patch, tile: Patch) {
   // The margins aren't kept, since each tile fills its own.
   distance = (oldest - @first_step) * @pitch
   for step in oldest..tile.steps.start {
-    lanes = band.during(span(step, step + 1)).busy_lanes()
+    lanes = band.lanes_at(step)
     if lanes.is_empty() { continue }
     at = @waves().index(step, lanes.start)
     @cells.copy_items(at, at - distance, lanes.end - lanes.start)
@@ -113,7 +116,7 @@ pub fn History.advance<T: Plain>(edit self, band: Patch, tile: Patch) {
 pub fn History.fill_margins<T: Plain>(
   edit self,
   tile: Patch,
-  top: Size,
+  top: Position,
   offsets: [Offset],
   finished: KeptRows<T>,
   outside: fn(Int, Int) -> T,

@@ -1,5 +1,5 @@
 // A calculation's inputs, and the copies that put each wave's items side by side.
-import ./patch { Patch }
+import ./patch { Patch, Position, Side }
 import ./skewed
 import ./slant { Slant }
 import ./transpose { Rows }
@@ -53,7 +53,7 @@ pub inline fn Part.index(self, step: Int, lane: Int) -> Int {
 pub fn Feeds.new<I: Plain>(
   inputs: [Input<I>],
   slant: Slant,
-  lanes: Size,
+  lanes: Side,
   tile_steps: Size,
 ) -> Feeds<I> {
   var size: Size = 0
@@ -95,7 +95,7 @@ simd fn copy_reversed<I: Plain>(source: [I], edit target: [I]) {
 }
 
 // Gets ready for a tile of the band whose first row is `top`.
-pub fn Feeds.advance<I: Plain>(edit self, inputs: [Input<I>], tile: Patch, top: Size) {
+pub fn Feeds.advance<I: Plain>(edit self, inputs: [Input<I>], tile: Patch, top: Position) {
   for number, each in inputs {
     edit part = @parts[number]
     if each.needs_tiles(tile.slant) {

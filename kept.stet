@@ -1,20 +1,20 @@
 // The finished rows that are kept, in ordinary order: all of them for a full table, and otherwise
 // just those that a later band may read.
-import ./patch { Patch, span }
+import ./patch { Patch, Position, Side, span }
 import ./skewed
 import ./transpose { Rows }
 
 // Each band leaves out its first `skipped` rows. There's room for `bands` bands, and after that a
 // band takes the place of the oldest.
-pub data KeptRows<T> { cells: List<T>, width: Size, band_rows: Size, skipped: Size, bands: Size }
+pub data KeptRows<T> { cells: List<T>, width: Side, band_rows: Side, skipped: Size, bands: Side }
 
-pub fn all<T: Plain>(height: Size, width: Size, band_rows: Size, blank: T) -> KeptRows<T> {
+pub fn all<T: Plain>(height: Side, width: Side, band_rows: Side, blank: T) -> KeptRows<T> {
   cells = List.filled(height * width, blank)
   KeptRows { cells, width, band_rows, skipped: 0, bands: height.ceil_div(band_rows) }
 }
 
 // Keeps at least the `count` rows above the current band.
-pub fn latest<T: Plain>(count: Size, width: Size, band_rows: Size, blank: T) -> KeptRows<T> {
+pub fn latest<T: Plain>(count: Position, width: Side, band_rows: Side, blank: T) -> KeptRows<T> {
   per_band = min(count, band_rows)
 
   // The current band needs room of its own, since it stores rows while it still reads older ones.
@@ -24,15 +24,15 @@ pub fn latest<T: Plain>(count: Size, width: Size, band_rows: Size, blank: T) -> 
 }
 
 // Where the cell in this row's column 0 goes, if the row is kept.
-fn KeptRows.start_of(self, row: Size) -> Int {
+fn KeptRows.start_of(self, row: Position) -> Int {
   place = row / @band_rows % @bands
   (place * (@band_rows - @skipped) + row % @band_rows - @skipped) * @width
 }
 
-pub fn KeptRows.row(self, row: Size) -> [T] { @cells[@start_of(row)..][..@width] }
+pub fn KeptRows.row(self, row: Position) -> [T] { @cells[@start_of(row)..][..@width] }
 
 // Stores a finished tile of the band whose first row is `top`.
-pub fn KeptRows.store<T: Plain>(edit self, cells: [T], waves: Rows, tile: Patch, top: Size) {
+pub fn KeptRows.store<T: Plain>(edit self, cells: [T], waves: Rows, tile: Patch, top: Position) {
   part = tile.within(span(@skipped, @band_rows), tile.columns)
   skewed.store(part, cells, waves, edit @cells, Rows { start: @start_of(top), stride: @width })
 }

@@ -1,11 +1,23 @@
 // The geometry of a skewed band of rows. Each of the band's rows is a lane, counted from 0, and the
 // cell at (lane, column) is computed at step column + slant * lane.
-import ./slant { Slant, step_of }
+import ./slant { Slant, max_slant, step_of }
+
+// A table's last row and last column each have to fit in a list, which holds this many items.
+pub const max_side = 1 << 48
+
+// The height or width of a table that has cells, or of a band.
+pub type Side = Int where 1 <= it <= max_side
+
+// A row, a lane or a column of such a table.
+pub type Position = Int where 0 <= it < max_side
+
+// Any lane, column or step in or near such a table. There's room to multiply it by a slant.
+pub type Coordinate = Int where -(1 << 56) <= it <= 1 << 56
 
 // The numbers from start up to, but not including, end. It's empty if end isn't above start.
-pub data Span { start: Int, end: Int }
+pub data Span { start: Coordinate, end: Coordinate }
 
-pub fn span(start: Int, end: Int) -> Span { Span { start, end } }
+pub fn span(start: Coordinate, end: Coordinate) -> Span { Span { start, end } }
 
 pub fn Span.is_empty(self) -> Bool { @end <= @start }
 
@@ -30,7 +42,11 @@ pub spec fn Patch.has(self, lane: Int, column: Int) -> Bool {
 }
 
 // All the cells of a band.
-pub fn band(slant: Slant, height: Size, width: Size) -> Patch {
+pub fn band(slant: Slant, height: Side, width: Side) -> Patch {
+  claim result.slant == slant, result.steps.start == 0
+  claim result.lanes.start == 0, result.lanes.end == height
+  claim result.columns.start == 0, result.columns.end == width
+  claim width <= result.steps.end <= (max_slant + 1) * max_side
   claim every lane: Int {
     every column: Int {
       result.has(lane, column) == (0 <= lane < height and 0 <= column < width)
@@ -48,7 +64,7 @@ pub fn Patch.within(self, lanes: Span, columns: Span) -> Patch {
 }
 
 // The patch's cells in `side` lanes and steps, starting with these.
-pub fn Patch.block_at(self, lane: Int, step: Int, side: Size) -> Patch {
+pub fn Patch.block_at(self, lane: Coordinate, step: Coordinate, side: Side) -> Patch {
   @within(span(lane, lane + side), @columns).during(span(step, step + side))
 }
 
@@ -61,26 +77,35 @@ pub inline fn Patch.busy_lanes(self) -> Span {
   )
 }
 
+// The lanes that have a cell in the wave at this step.
+pub inline fn Patch.lanes_at(self, step: Coordinate) -> Span {
+  if @columns.is_empty() or not @steps.has(step) { return span(0, 0) }
+  span(
+    @first_lane_behind_by(step - @columns.end + 1),
+    @first_lane_behind_by(step + 1 - @columns.start),
+  )
+}
+
 // The first lane that lags at least this many columns behind lane 0, or else the lanes' end.
-inline fn Patch.first_lane_behind_by(self, lag: Int) -> Int {
+inline fn Patch.first_lane_behind_by(self, lag: Int) -> Coordinate {
   if @slant * @lanes.start >= lag { return @lanes.start }
   if @slant * @lanes.end <= lag or @slant == 0 { return @lanes.end }
   lag.ceil_div(@slant)
 }
 
 // The columns of the patch's cells in one of its lanes.
-pub fn Patch.columns_in(self, lane: Int) -> Span {
+pub fn Patch.columns_in(self, lane: Coordinate) -> Span {
   @columns.overlap(@steps.moved_by(-@slant * lane))
 }
 
 // Calls visit with each busy lane and the columns of its cells.
-pub inline fn Patch.each_run(self, visit: fn(Int, Span)) {
+pub inline fn Patch.each_run(self, visit: fn(Coordinate, Span)) {
   lanes = @busy_lanes()
   for lane in lanes.start..lanes.end { visit(lane, @columns_in(lane)) }
 }
 
 // Like each_run, for the cells that are outside a rectangle. A lane may have two runs.
-pub fn Patch.each_run_outside(self, lanes: Span, columns: Span, visit: fn(Int, Span)) {
+pub fn Patch.each_run_outside(self, lanes: Span, columns: Span, visit: fn(Coordinate, Span)) {
   @within(span(@lanes.start, lanes.start), @columns).each_run(visit)
   @within(span(lanes.end, @lanes.end), @columns).each_run(visit)
   @within(lanes, span(@columns.start, columns.start)).each_run(visit)

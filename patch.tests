@@ -30,7 +30,7 @@ test "each_run visits just the cells that a search of the rectangle finds" (
 
 test "waves grow and then shrink as they cross a band" {
   cells = band(slant: 2, height: 3, width: 4)
-  waves = List.filled_by(cells.steps.end, step => cells.during(span(step, step + 1)).busy_lanes())
+  waves = List.filled_by(cells.steps.end, step => cells.lanes_at(step))
   expect waves.map(lanes => (lanes.start, lanes.end))
     == [(0, 1), (0, 1), (0, 2), (0, 2), (1, 3), (1, 3), (2, 3), (2, 3)]
 }

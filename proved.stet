@@ -1,6 +1,6 @@
 // Laws about the package. This file is only here for its proofs.
 import ./diagonal { Plan }
-import ./patch { band, span }
+import ./patch { Side, band }
 import ./slant { Slant, step_of }
 
 // No cell, anywhere in any table, shares a wave with one of its neighbors or comes before it.
@@ -15,11 +15,11 @@ pub proof fn neighbors_come_first(plan: Plan, row: Int, column: Int) {
 // so it's in one wave.
 pub proof fn a_wave_has_just_its_cells(
   slant: Slant,
-  height: Size,
-  width: Size,
+  height: Side,
+  width: Side,
   step: Size,
   lane: Int,
 ) {
-  claim band(slant, height, width).during(span(step, step + 1)).busy_lanes().has(lane)
+  claim band(slant, height, width).lanes_at(step).has(lane)
     == (0 <= lane < height and 0 <= step - slant * lane < width)
 }

@@ -7,7 +7,7 @@
 // in the lane before a wave's first, so each wave copies one item there from the `border`.
 import cpu/simd512
 import ./input { Feeds }
-import ./patch { Patch, Span, span }
+import ./patch { Coordinate, Patch, Position, Side, Span, span }
 import ./skewed
 import ./slant { Offset, Slant, max_slant }
 import ./transpose { Rows }
@@ -16,14 +16,14 @@ import ./wave { Wave }
 // How far a stencil reaches, in columns.
 pub data Reach {
   // To the left, in a cell's own row.
-  beside: Size,
+  beside: Slant,
   // From the leftmost to the rightmost neighbor in the row above. It's empty if there's none.
   above: Span,
-}
+} where -max_slant <= above.start <= max_slant, -max_slant <= above.end <= max_slant
 
 // Returns none unless a ring can compute a table of this width.
 pub fn reach_of(offsets: [Offset], width: Size) -> Reach? {
-  var beside: Size = 0, above = span(max_slant, -max_slant)
+  var beside: Slant = 0, above = span(max_slant, -max_slant)
   for Offset { rows, columns } in offsets {
     if not (-1 <= rows <= 0 and -max_slant <= columns < max_slant) { return none }
     if rows == 0 {
@@ -40,20 +40,27 @@ pub fn reach_of(offsets: [Offset], width: Size) -> Reach? {
 
 // How many waves a ring needs: one to compute, and those that it reads. It also keeps each row's
 // last cell until the row below has ended.
-pub fn Reach.waves(self, slant: Slant) -> Size { max(@beside, slant - min(@above.start, 0)) + 1 }
+pub fn Reach.waves(self, slant: Slant) -> Capacity {
+  max(@beside, slant - min(@above.start, 0)) + 1
+}
+
+// The rows in one of a ring's bands, and the waves that it holds. It's meant to stay in a cache.
+pub type Lanes = Int where 1 <= it <= 1 << 15
+pub type Pitch = Int where 1 <= it <= 1 << 16
+pub type Capacity = Int where 1 <= it <= 1 << 14
 
 pub data Ring<T> {
   // The wave at step s starts s % capacity * pitch items into the cells.
   cells: List<T>,
-  pitch: Size,
-  capacity: Size,
+  pitch: Pitch,
+  capacity: Capacity,
   reach: Reach,
   // For each offset, how many items before a cell its neighbor is.
   distances: List<Size>,
   // The row above the band, and then `slant` cells right of the table for it and each later row.
   // The band's last row takes its place, a cell at a time.
   border: List<T>,
-}
+} where cells.size == capacity * pitch
 
 // Each wave's spare lanes come before its lane 0.
 const margin = skewed.spare_lanes
@@ -61,23 +68,25 @@ const margin = skewed.spare_lanes
 pub fn Ring.new<T: Plain>(
   offsets: [Offset],
   reach: Reach,
-  band: Patch,
-  capacity: Size,
+  slant: Slant,
+  lanes: Lanes,
+  width: Side,
+  capacity: Capacity,
   blank: T,
 ) -> Ring<T> {
-  pitch = skewed.pitch_for(band.lanes.end)
+  pitch = skewed.pitch_for(lanes)
   Ring {
     cells: List.filled(capacity * pitch, blank),
     pitch,
     capacity,
     reach,
-    distances: offsets.map(offset => offset.lag(band.slant) * pitch - offset.rows),
-    border: List.filled(band.steps.end + band.slant, blank),
+    distances: offsets.map(offset => offset.lag(slant) * pitch - offset.rows),
+    border: List.filled(width + slant * lanes, blank),
   }
 }
 
 // Where a lane is in the wave at a step, which may be up to a whole ring before the band's first.
-fn Ring.index(self, lane: Int, step: Int) -> Int {
+fn Ring.index(self, lane: Coordinate, step: Coordinate) -> Int {
   (step + @capacity) % @capacity * @pitch + margin + lane
 }
 
@@ -85,7 +94,7 @@ fn Ring.index(self, lane: Int, step: Int) -> Int {
 inline fn Ring.each_in_column(
   edit self,
   band: Patch,
-  column: Int,
+  column: Coordinate,
   lanes: Size,
   visit: fn(Size, edit T),
 ) {
@@ -98,7 +107,12 @@ inline fn Ring.each_in_column(
 }
 
 // Writes the outside neighbors of the band whose first row is `top`.
-pub fn Ring.start_band<T: Plain>(edit self, band: Patch, top: Size, outside: fn(Int, Int) -> T) {
+pub fn Ring.start_band<T: Plain>(
+  edit self,
+  band: Patch,
+  top: Position,
+  outside: fn(Int, Int) -> T,
+) {
   (lanes, width, slant) = (band.lanes.end, band.columns.end, band.slant)
   Reach { beside, above } = @reach
   for column in min(-beside, above.start)..0 {
@@ -132,13 +146,13 @@ pub fn Ring.start_band<T: Plain>(edit self, band: Patch, top: Size, outside: fn(
 pub simd fn Ring.compute<T: Plain, I: Plain, E>(
   edit self,
   tile: Patch,
-  top: Size,
+  top: Position,
   feeds: Feeds<I>,
   calculate: fn(Wave<T, I>, edit [T]) fails E,
 ) fails E {
   simd512.enable()
   (lanes, width, slant) = (tile.lanes.end, tile.columns.end, tile.slant)
-  busy = tile.during(span(tile.steps.start, tile.steps.start + 1)).busy_lanes()
+  busy = tile.lanes_at(tile.steps.start)
   pitch = @pitch
   edit cells = @cells[..]
   edit border = @border[..]

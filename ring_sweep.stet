@@ -1,9 +1,9 @@
 // Computes a table or its edges in a ring, a band at a time, and each band a tile at a time.
 import parallel
 import ./input { Feeds, Input }
-import ./patch { span }
+import ./patch { Side, span }
 import ./ring { Reach, Ring }
-import ./sweep { Edges, Job, Positive }
+import ./sweep { Edges, Job }
 import ./transpose { Rows, side }
 import ./wave { Wave }
 
@@ -18,11 +18,10 @@ pub fn table<T: Plain, I: Plain, E>(
   size = job.height * job.width
   var cells = new_table(size, blank)
   band_rows = rows_with_tiles(job)
-  tallest = patch.band(job.slant, band_rows, job.width)
 
   // The ring holds exactly one tile, so that a tile's waves are evenly spaced.
   tile_steps = max(job.tile_steps(band_rows), reach.waves(job.slant))
-  var waves = Ring<T>.new(job.offsets, reach, tallest, tile_steps, blank)
+  var waves = Ring<T>.new(job.offsets, reach, job.slant, band_rows, job.width, tile_steps, blank)
   var feeds = Feeds<I>.new(inputs, job.slant, band_rows, tile_steps)
   for top in 0..job.height by band_rows {
     band = patch.band(job.slant, min(band_rows, job.height - top), job.width)
@@ -66,7 +65,8 @@ pub fn edges<T: Plain, I: Plain, E>(
   band_rows = if has_tiles { rows_with_tiles(job) } else { min(job.tiling.tall_rows, job.height) }
   tallest = patch.band(job.slant, band_rows, job.width)
   tile_steps = if has_tiles { job.tile_steps(band_rows) } else { tallest.steps.end }
-  var waves = Ring<T>.new(job.offsets, reach, tallest, reach.waves(job.slant), blank)
+  var waves =
+    Ring<T>.new(job.offsets, reach, job.slant, band_rows, job.width, reach.waves(job.slant), blank)
   var feeds = Feeds<I>.new(inputs, job.slant, band_rows, tile_steps)
   var right = List.filled(job.height, blank)
   for top in 0..job.height by band_rows {
@@ -86,7 +86,7 @@ pub fn edges<T: Plain, I: Plain, E>(
 }
 
 // A narrow table's waves are short in any case, and a taller band has fewer that are shorter still.
-fn rows_with_tiles(job: Job) -> Positive {
+fn rows_with_tiles(job: Job) -> ring.Lanes {
   is_narrow = job.width <= job.slant * job.tiling.rows
   min(if is_narrow { 2 * job.tiling.rows } else { job.tiling.rows }, job.height)
 }

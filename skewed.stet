@@ -3,12 +3,12 @@
 // Skewing shifts each row along by its lag, and then transposes. The shift is part of each vector's
 // load or store: a block's rows are taken `stride - slant` items apart, and not `stride`.
 import cpu/simd512
-import ./patch { Patch }
+import ./patch { Patch, Side }
 import ./transpose { Rows, Strip, side }
 
 // How far apart to put waves of this many lanes. Each then starts on a cache line, if its items
 // take two bytes or more. The spare lanes keep a block's waves from competing for one cache set.
-pub fn pitch_for(lanes: Size) -> Size { lanes.round_up(spare_lanes) + spare_lanes }
+pub fn pitch_for(lanes: Side) -> Size { lanes.round_up(spare_lanes) + spare_lanes }
 
 pub const spare_lanes = 32
 

@@ -6,7 +6,7 @@ import cpu/simd512
 import ./history { History }
 import ./input { Feeds, Input }
 import ./kept { KeptRows }
-import ./patch { Patch, span }
+import ./patch { Patch, Position, Side, span }
 import ./ring
 import ./ring_sweep
 import ./skewed
@@ -14,28 +14,29 @@ import ./slant { Offset, Slant }
 import ./transpose { Rows, side }
 import ./wave { Wave }
 
-pub type Positive = Size where it > 0
+// A tile is meant to fit in a cache, so this is far more than any tiling needs.
+pub type TileSide = Int where 1 <= it <= 1 << 14
 
 // The rows in a band, and the waves in a tile. They change only the speed. A ring's band has
 // tall_rows if nothing has to be transposed.
-pub data Tiling { rows: Positive, steps: Positive, tall_rows: Positive }
+pub data Tiling { rows: TileSide, steps: TileSide, tall_rows: TileSide }
 
 // Tall bands spread each wave's overhead, and wide tiles read and write rows in long runs. Three
 // waves of tall_rows fit the first cache. This was the best balance in bench/.
 pub const usual_tiling: Tiling = Tiling { rows: 192, steps: 384, tall_rows: 1536 }
 
 // The slant has to be valid for the offsets.
-pub data Job { offsets: [Offset], slant: Slant, height: Positive, width: Positive, tiling: Tiling }
+pub data Job { offsets: [Offset], slant: Slant, height: Side, width: Side, tiling: Tiling }
 
 // A band can't wait for the one after it, so a table whose cells read lower rows is a single band.
-fn Job.band_rows(self) -> Positive {
+fn Job.band_rows(self) -> Side {
   if @offsets.any(offset => offset.rows > 0) { @height } else { min(@tiling.rows, @height) }
 }
 
 // A band that's taller than the tiling asks for gets narrower tiles, down to one block, to save
 // memory. So does a small table, which would otherwise take longer to make its buffers than its
 // cells.
-pub fn Job.tile_steps(self, band_rows: Positive) -> Positive {
+pub fn Job.tile_steps(self, band_rows: Side) -> TileSide {
   affordable = (@tiling.rows * @tiling.steps).ceil_div(band_rows).round_up(side)
   proportionate = max(@width / 4, 4 * side).round_up(side)
   whole_band = patch.band(@slant, band_rows, @width).steps.end
@@ -98,9 +99,9 @@ pub fn Job.edges<T: Plain, I: Plain, E>(
 }
 
 // How many of the rows above a band its cells may read.
-fn Job.rows_read_above(self) -> Size {
+fn Job.rows_read_above(self) -> Position {
   if @band_rows() == @height { return 0 }
-  var count = 0
+  var count: Position = 0
   for offset in @offsets {
     if -Int(offset.rows) < @height { count = max(count, -Int(offset.rows)) }
   }
@@ -116,7 +117,7 @@ fn Job.run<T: Plain, I: Plain, E>(
   edit rows: KeptRows<T>,
   outside: fn(Int, Int) -> T,
   calculate: fn(Wave<T, I>, edit [T]) fails E,
-  on_tile: fn([T], Rows, Patch, Size),
+  on_tile: fn([T], Rows, Patch, Position),
 ) fails E {
   band_rows = @band_rows()
   tile_steps = @tile_steps(band_rows)
@@ -141,12 +142,12 @@ simd fn compute_tile<T: Plain, I: Plain, E>(
   edit history: History<T>,
   feeds: Feeds<I>,
   tile: Patch,
-  top: Size,
+  top: Position,
   calculate: fn(Wave<T, I>, edit [T]) fails E,
 ) fails E {
   simd512.enable()
   for step in tile.steps.start..tile.steps.end {
-    lanes = tile.during(span(step, step + 1)).busy_lanes()
+    lanes = tile.lanes_at(step)
     if lanes.is_empty() { continue }
     place = wave.Place { top, lane: lanes.start, step, slant: tile.slant }
     (at, size) = (history.waves().index(step, lanes.start), lanes.end - lanes.start)

@@ -91,12 +91,12 @@ fn check(job: Job) {
   }
 }
 
-fn check_shape(offsets: [Offset], height: Positive, width: Positive, tiling: Tiling) {
+fn check_shape(offsets: [Offset], height: Side, width: Side, tiling: Tiling) {
   chosen = slant.smallest_for(offsets) else panic("the test's offsets should have a slant")
   check(Job { offsets, slant: chosen, height, width, tiling })
 }
 
-fn tiles_of(rows: Positive, steps: Positive) -> Tiling {
+fn tiles_of(rows: TileSide, steps: TileSide) -> Tiling {
   Tiling { rows, steps, tall_rows: rows + 1 }
 }
 
@@ -129,16 +129,16 @@ test "so are tables with whole blocks to transpose, and ragged ones around them"
 
 type RowOffset = Int where -6 <= it <= 2
 type Lag = Int where 1 <= it <= 9
-type Side = Int where 1 <= it <= 50
+type Small = Int where 1 <= it <= 50
 type Neighbors = List<(RowOffset, Lag)> where it.size <= 5
 
 // The offsets are made from their lags, so that some slant always suits them.
 test "so is a table with any stencil, shape and tiling" (
   steepest: Slant,
   neighbors: Neighbors,
-  height: Side,
-  width: Side,
-  tile: (Side, Side),
+  height: Small,
+  width: Small,
+  tile: (Small, Small),
 ) {
   offsets = neighbors.map(((rows, lag)) => at(i32(rows), i32(-lag - steepest * rows)))
   check_shape(offsets, height, width, tiles_of(tile.0, tile.1))
@@ -150,9 +150,9 @@ type Close = List<(Bool, Across)> where it.size <= 4
 // Few of that test's stencils suit a ring, and nearly all of this one's do.
 test "so is a table whose cells read only their own row and the one above" (
   neighbors: Close,
-  height: Side,
-  width: Side,
-  tile: (Side, Side),
+  height: Small,
+  width: Small,
+  tile: (Small, Small),
 ) {
   offsets = neighbors.map(((is_above, across)) => {
     if is_above { at(-1, i32(across)) } else { at(0, i32(min(-across.abs(), -1))) }

@@ -1,9 +1,10 @@
 // What a calculation sees of the cells that it's asked for.
 import ./input { Feeds, Part }
+import ./patch { Coordinate, Position }
 import ./slant { Slant }
 
 // Where a wave is: its band's first row, the lane of its first cell, and its step.
-internal data Place { top: Size, lane: Int, step: Int, slant: Slant }
+internal data Place { top: Position, lane: Coordinate, step: Coordinate, slant: Slant }
 
 // Cells that can be computed together. Each is one row below the one before it, and `slant` columns
 // further left. Item k of every slice belongs to the wave's cell k.
