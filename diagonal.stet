@@ -4,6 +4,7 @@
 pub module
 
 import ./input
+import ./ledger as ledgers
 import ./patch
 import ./slant as slants
 import ./sweep
@@ -68,7 +69,8 @@ pub fn Plan.table<T: Plain, I: Plain, E>(
 ) -> List<T> fails WrongInputSize | E {
   check_sizes(inputs, height, width)
   if height == 0 or width == 0 { return [] }
-  @job(height, width).table(inputs, outside, calculate)
+  var ledger = ledgers.start<T>(@offsets, height, width)
+  @job(height, width).table(inputs, outside, calculate, edit ledger)
 }
 
 // Like table, but returns just the last row and column, and never holds the whole table. A table
@@ -83,7 +85,8 @@ pub fn Plan.edges<T: Plain, I: Plain, E>(
 ) -> Edges<T> fails WrongInputSize | E {
   check_sizes(inputs, height, width)
   if height == 0 or width == 0 { return Edges { bottom: [], right: [] } }
-  @job(height, width).edges(inputs, outside, calculate)
+  var ledger = ledgers.start<T>(@offsets, height, width)
+  @job(height, width).edges(inputs, outside, calculate, edit ledger)
 }
 
 fn Plan.job(self, height: patch.Side, width: patch.Side) -> sweep.Job {

@@ -7,7 +7,9 @@
 // in the lane before a wave's first, so each wave copies one item there from the `border`.
 import cpu/simd512
 import ./input { Feeds }
+import ./ledger { Ledger }
 import ./patch { Coordinate, Patch, Position, Side, Span, span }
+import ./progress
 import ./skewed
 import ./slant { Offset, Slant, max_slant }
 import ./transpose { Rows }
@@ -22,7 +24,11 @@ pub data Reach {
 } where -max_slant <= above.start <= max_slant, -max_slant <= above.end <= max_slant
 
 // Returns none unless a ring can compute a table of this width.
-pub fn reach_of(offsets: [Offset], width: Size) -> Reach? {
+pub fn reach_of(offsets: [Offset], slant: Slant, width: Size) -> Reach? {
+  claim if result is not none {
+    slant <= width and every offset in offsets { offset.rows <= 0 }
+  }
+
   var beside: Slant = 0, above = span(max_slant, -max_slant)
   for Offset { rows, columns } in offsets {
     if not (-1 <= rows <= 0 and -max_slant <= columns < max_slant) { return none }
@@ -33,8 +39,9 @@ pub fn reach_of(offsets: [Offset], width: Size) -> Reach? {
     }
   }
 
-  // In a narrower table, the outside cells that are needed could have gaps between them.
-  if width < max(beside, max(above.end, 1) - min(above.start, 0)) { return none }
+  // In a narrower table, the outside cells that are needed could have gaps between them, and a
+  // step could have no cells.
+  if width < max(beside, max(slant, 1) - min(above.start, 0)) { return none }
   Reach { beside, above }
 }
 
@@ -143,13 +150,22 @@ pub fn Ring.start_band<T: Plain>(
 
 // Computes a tile. The caller's calculation is inlined here, so `simd` is what gives its loop wide
 // vectors.
-pub simd fn Ring.compute<T: Plain, I: Plain, E>(
+internal simd fn Ring.compute<T: Plain, I: Plain, E>(
   edit self,
   tile: Patch,
   top: Position,
   feeds: Feeds<I>,
   calculate: fn(Wave<T, I>, edit [T]) fails E,
+  edit ledger: ProofOnly<Ledger<T>>,
 ) fails E {
+  proved require tile.slant <= tile.columns.end
+  proved require progress.is_tile(ledger, tile, top)
+  proved require progress.is_at_step(ledger, top, tile.lanes.end, tile.slant, tile.steps.start)
+  claim ledger.follows(old ledger)
+  claim if succeeds {
+    progress.is_at_step(ledger, top, tile.lanes.end, tile.slant, tile.steps.end)
+  }
+
   simd512.enable()
   (lanes, width, slant) = (tile.lanes.end, tile.columns.end, tile.slant)
   busy = tile.lanes_at(tile.steps.start)
@@ -165,9 +181,23 @@ pub simd fn Ring.compute<T: Plain, I: Plain, E>(
   var lane = busy.start, size = busy.end - busy.start
   var at = tile.steps.start % @capacity * pitch + margin + lane
   for step in tile.steps.start..tile.steps.end {
+    invariant ledger.follows(old ledger) and progress.is_at_step(ledger, top, lanes, slant, step)
+    invariant gains_at == slant * (lane + size) - 1 and loses_at == width - 1 + slant * lane
+    invariant if step < progress.steps_in(tile) {
+      0 <= lane
+        and size > 0
+        and lane + size <= lanes
+        and step <= loses_at
+        and slant * (lane + size - 1) <= step
+        and (lane == 0 or loses_at - slant < step)
+        and (lane + size == lanes or step <= gains_at)
+    }
+
+    prove progress.are_lanes_at(tile, step, lane, size)
     cells[at - 1] = border[step + slant]
     place = wave.Place { top, lane, step, slant }
-    wave.compute(edit cells, at, size, place, distances, feeds, calculate)
+    proof progress.wave_is_ready(ledger, tile, place, size)
+    wave.compute(edit cells, at, size, place, distances, feeds, calculate, edit ledger)
 
     if step >= last_lag {
       border[step - last_lag] = cells[at + size - 1]

@@ -1,20 +1,27 @@
 // Computes a table or its edges in a ring, a band at a time, and each band a tile at a time.
 import parallel
 import ./input { Feeds, Input }
+import ./ledger { Ledger }
 import ./patch { Side, span }
+import ./progress
 import ./ring { Reach, Ring }
 import ./sweep { Edges, Job }
 import ./transpose { Rows, side }
 import ./wave { Wave }
 
-pub fn table<T: Plain, I: Plain, E>(
+internal fn table<T: Plain, I: Plain, E>(
   job: Job,
   reach: Reach,
   inputs: [Input<I>],
   blank: T,
   outside: fn(Int, Int) -> T,
   calculate: fn(Wave<T, I>, edit [T]) fails E,
+  edit ledger: ProofOnly<Ledger<T>>,
 ) -> List<T> fails E {
+  proved require job.starts(ledger)
+  proved require job.slant <= job.width and every offset in job.offsets { offset.rows <= 0 }
+  claim if succeeds { ledger.follows(old ledger) and ledger.is_at_row(job.height) }
+
   size = job.height * job.width
   var cells = new_table(size, blank)
   band_rows = rows_with_tiles(job)
@@ -24,15 +31,26 @@ pub fn table<T: Plain, I: Plain, E>(
   var waves = Ring<T>.new(job.offsets, reach, job.slant, band_rows, job.width, tile_steps, blank)
   var feeds = Feeds<I>.new(inputs, job.slant, band_rows, tile_steps)
   for top in 0..job.height by band_rows {
+    invariant ledger.follows(old ledger) and ledger.is_at_row(top)
+
     band = patch.band(job.slant, min(band_rows, job.height - top), job.width)
     waves.start_band(band, top, outside)
 
     // Rows that are made just before they're stored stay in the cache. A block may jut out of them.
     cells.grow_to(min((top + band_rows) * job.width + side, size), blank)
     for step in 0..band.steps.end by tile_steps {
+      invariant ledger.follows(old ledger)
+      invariant progress.is_at_step(
+        ledger,
+        top,
+        band.lanes.end,
+        band.slant,
+        min(step, band.steps.end),
+      )
+
       tile = band.during(span(step, step + tile_steps))
       feeds.advance(inputs, tile, top)
-      waves.compute(tile, top, feeds, calculate)
+      waves.compute(tile, top, feeds, calculate, edit ledger)
       waves.store(tile, edit cells, Rows { start: top * job.width, stride: job.width })
     }
   }
@@ -52,14 +70,19 @@ fn new_table<T: Plain>(size: Size, blank: T) -> List<T> {
   cells
 }
 
-pub fn edges<T: Plain, I: Plain, E>(
+internal fn edges<T: Plain, I: Plain, E>(
   job: Job,
   reach: Reach,
   inputs: [Input<I>],
   blank: T,
   outside: fn(Int, Int) -> T,
   calculate: fn(Wave<T, I>, edit [T]) fails E,
+  edit ledger: ProofOnly<Ledger<T>>,
 ) -> Edges<T> fails E {
+  proved require job.starts(ledger)
+  proved require job.slant <= job.width and every offset in job.offsets { offset.rows <= 0 }
+  claim if succeeds { ledger.follows(old ledger) and ledger.is_at_row(job.height) }
+
   // If no input has to be skewed, a band is one tile.
   has_tiles = inputs.any(each => each.needs_tiles(job.slant))
   band_rows = if has_tiles { rows_with_tiles(job) } else { min(job.tiling.tall_rows, job.height) }
@@ -70,12 +93,23 @@ pub fn edges<T: Plain, I: Plain, E>(
   var feeds = Feeds<I>.new(inputs, job.slant, band_rows, tile_steps)
   var right = List.filled(job.height, blank)
   for top in 0..job.height by band_rows {
+    invariant ledger.follows(old ledger) and ledger.is_at_row(top)
+
     band = patch.band(job.slant, min(band_rows, job.height - top), job.width)
     waves.start_band(band, top, outside)
     for step in 0..band.steps.end by tile_steps {
+      invariant ledger.follows(old ledger)
+      invariant progress.is_at_step(
+        ledger,
+        top,
+        band.lanes.end,
+        band.slant,
+        min(step, band.steps.end),
+      )
+
       tile = band.during(span(step, step + tile_steps))
       feeds.advance(inputs, tile, top)
-      waves.compute(tile, top, feeds, calculate)
+      waves.compute(tile, top, feeds, calculate, edit ledger)
     }
 
     waves.copy_last_column(band, edit right[top..][..band.lanes.end])

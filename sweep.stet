@@ -6,11 +6,13 @@ import cpu/simd512
 import ./history { History }
 import ./input { Feeds, Input }
 import ./kept { KeptRows }
+import ./ledger { Ledger }
 import ./patch { Patch, Position, Side, span }
+import ./progress
 import ./ring
 import ./ring_sweep
 import ./skewed
-import ./slant { Offset, Slant }
+import ./slant { Offset, Slant, is_valid }
 import ./transpose { Rows, side }
 import ./wave { Wave }
 
@@ -25,8 +27,12 @@ pub data Tiling { rows: TileSide, steps: TileSide, tall_rows: TileSide }
 // waves of tall_rows fit the first cache. This was the best balance in bench/.
 pub const usual_tiling: Tiling = Tiling { rows: 192, steps: 384, tall_rows: 1536 }
 
-// The slant has to be valid for the offsets.
 pub data Job { offsets: [Offset], slant: Slant, height: Side, width: Side, tiling: Tiling }
+
+// Whether a ledger is a new one for this job, whose slant suits it.
+internal spec fn Job.starts<T>(self, ledger: Ledger<T>) -> Bool {
+  ledger.is_for(@offsets, @height, @width) and ledger.is_at_row(0) and is_valid(@slant, @offsets)
+}
 
 // A band can't wait for the one after it, so a table whose cells read lower rows is a single band.
 fn Job.band_rows(self) -> Side {
@@ -53,39 +59,47 @@ fn Job.blank<T: Plain>(self, outside: fn(Int, Int) -> T) -> T {
   }
 }
 
-pub fn Job.table<T: Plain, I: Plain, E>(
+internal fn Job.table<T: Plain, I: Plain, E>(
   self,
   inputs: [Input<I>],
   outside: fn(Int, Int) -> T,
   calculate: fn(Wave<T, I>, edit [T]) fails E,
+  edit ledger: ProofOnly<Ledger<T>>,
 ) -> List<T> fails E {
+  proved require @starts(ledger)
+  claim if succeeds { ledger.follows(old ledger) and ledger.is_at_row(@height) }
+
   blank = @blank(outside)
-  if ring.reach_of(@offsets, @width) is some(reach) {
-    return ring_sweep.table(self, reach, inputs, blank, outside, calculate)
+  if ring.reach_of(@offsets, @slant, @width) is some(reach) {
+    return ring_sweep.table(self, reach, inputs, blank, outside, calculate, edit ledger)
   }
 
   var rows = kept.all(@height, @width, @band_rows(), blank)
-  @run(inputs, blank, edit rows, outside, calculate, (_, _, _, _) => {})
+  @run(inputs, blank, edit rows, outside, calculate, edit ledger, (_, _, _, _) => {})
   take rows.cells
 }
 
 // A table's last row and last column. Both end with its bottom right cell.
 pub data Edges<T> { bottom: List<T>, right: List<T> }
 
-pub fn Job.edges<T: Plain, I: Plain, E>(
+internal fn Job.edges<T: Plain, I: Plain, E>(
   self,
   inputs: [Input<I>],
   outside: fn(Int, Int) -> T,
   calculate: fn(Wave<T, I>, edit [T]) fails E,
+  edit ledger: ProofOnly<Ledger<T>>,
 ) -> Edges<T> fails E {
+  proved require @starts(ledger)
+  claim if succeeds { ledger.follows(old ledger) and ledger.is_at_row(@height) }
+
   blank = @blank(outside)
-  if ring.reach_of(@offsets, @width) is some(reach) {
-    return ring_sweep.edges(self, reach, inputs, blank, outside, calculate)
+  if ring.reach_of(@offsets, @slant, @width) is some(reach) {
+    return ring_sweep.edges(self, reach, inputs, blank, outside, calculate, edit ledger)
   }
 
   var rows = kept.latest(@rows_read_above(), @width, @band_rows(), blank)
   var bottom = List.filled(@width, blank), right = List.filled(@height, blank)
-  @run(inputs, blank, edit rows, outside, calculate, (cells, waves, tile, top) => {
+  @run(inputs, blank, edit rows, outside, calculate, edit ledger, (cells, waves, tile, top) => {
     last_row = tile.within(span(@height - 1 - top, @height - top), tile.columns)
     skewed.store(last_row, cells, waves, edit bottom, Rows { start: 0, stride: 0 })
     last_column = tile.within(tile.lanes, span(@width - 1, @width))
@@ -117,20 +131,35 @@ fn Job.run<T: Plain, I: Plain, E>(
   edit rows: KeptRows<T>,
   outside: fn(Int, Int) -> T,
   calculate: fn(Wave<T, I>, edit [T]) fails E,
+  edit ledger: ProofOnly<Ledger<T>>,
   on_tile: fn([T], Rows, Patch, Position),
 ) fails E {
+  proved require @starts(ledger)
+  claim if succeeds { ledger.follows(old ledger) and ledger.is_at_row(@height) }
+
   band_rows = @band_rows()
   tile_steps = @tile_steps(band_rows)
   var history = History<T>.new(@offsets, @slant, band_rows, @width, tile_steps, blank)
   var feeds = Feeds<I>.new(inputs, @slant, band_rows, tile_steps)
   for top in 0..@height by band_rows {
+    invariant ledger.follows(old ledger) and ledger.is_at_row(top)
+
     band = patch.band(@slant, min(band_rows, @height - top), @width)
     for step in 0..band.steps.end by tile_steps {
+      invariant ledger.follows(old ledger)
+      invariant progress.is_at_step(
+        ledger,
+        top,
+        band.lanes.end,
+        band.slant,
+        min(step, band.steps.end),
+      )
+
       tile = band.during(span(step, step + tile_steps))
       history.advance(band, tile)
       history.fill_margins(tile, top, @offsets, rows, outside)
       feeds.advance(inputs, tile, top)
-      compute_tile(edit history, feeds, tile, top, calculate)
+      compute_tile(edit history, feeds, tile, top, calculate, edit ledger)
       rows.store(history.cells, history.waves(), tile, top)
       on_tile(history.cells, history.waves(), tile, top)
     }
@@ -144,13 +173,34 @@ simd fn compute_tile<T: Plain, I: Plain, E>(
   tile: Patch,
   top: Position,
   calculate: fn(Wave<T, I>, edit [T]) fails E,
+  edit ledger: ProofOnly<Ledger<T>>,
 ) fails E {
+  proved require progress.is_tile(ledger, tile, top)
+  proved require progress.is_at_step(ledger, top, tile.lanes.end, tile.slant, tile.steps.start)
+  claim ledger.follows(old ledger)
+  claim if succeeds {
+    progress.is_at_step(ledger, top, tile.lanes.end, tile.slant, tile.steps.end)
+  }
+
   simd512.enable()
   for step in tile.steps.start..tile.steps.end {
+    invariant ledger.follows(old ledger)
+    invariant progress.is_at_step(ledger, top, tile.lanes.end, tile.slant, step)
+
     lanes = tile.lanes_at(step)
     if lanes.is_empty() { continue }
     place = wave.Place { top, lane: lanes.start, step, slant: tile.slant }
     (at, size) = (history.waves().index(step, lanes.start), lanes.end - lanes.start)
-    wave.compute(edit history.cells, at, size, place, history.distances, feeds, calculate)
+    proof progress.wave_is_ready(ledger, tile, place, size)
+    wave.compute(
+      edit history.cells,
+      at,
+      size,
+      place,
+      history.distances,
+      feeds,
+      calculate,
+      edit ledger,
+    )
   }
 }

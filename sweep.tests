@@ -1,4 +1,5 @@
 // Small tilings let small tables have many bands and tiles.
+import ./ledger as ledgers
 import ./model
 import ./slant
 
@@ -70,20 +71,24 @@ fn check(job: Job) {
   // Edges are cut differently if there's no grid, so `count` may leave it out.
   inputs = [Input.per_row(per_row), :per_column(per_column), :grid(grid)]
   var is_done = List.filled(height * width, false)
+  var ledger = ledgers.start<u32>(job.offsets, height, width)
   table = job.table<u32, u16>(
     inputs,
     (row, column) => watched_outside(job, row, column),
     (wave, edit out) => watched_wave(job, inputs, wave, edit out, edit is_done),
+    edit ledger,
   )
 
   expect is_done.all(done => done) and table == expected
 
   for count in [2, 3] {
     is_done.fill(false)
+    ledger = ledgers.start<u32>(job.offsets, height, width)
     edges = job.edges<u32, u16>(
       inputs[..count],
       (row, column) => watched_outside(job, row, column),
       (wave, edit out) => watched_wave(job, inputs[..count], wave, edit out, edit is_done),
+      edit ledger,
     )
 
     expect is_done.all(done => done) and edges.bottom == expected[(height - 1) * width..]

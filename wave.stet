@@ -1,10 +1,21 @@
 // What a calculation sees of the cells that it's asked for.
 import ./input { Feeds, Part }
+import ./ledger { Ledger }
 import ./patch { Coordinate, Position }
 import ./slant { Slant }
 
 // Where a wave is: its band's first row, the lane of its first cell, and its step.
 internal data Place { top: Position, lane: Coordinate, step: Coordinate, slant: Slant }
+
+internal spec fn Place.row(self, k: Int) -> Int { @top + @lane + k }
+
+internal spec fn Place.column(self, k: Int) -> Int { @step - @slant * (@lane + k) }
+
+// Whether a wave of this size has a cell.
+internal spec fn Place.has(self, size: Int, row: Int, column: Int) -> Bool {
+  k = row - @row(0)
+  0 <= k < size and column == @column(k)
+}
 
 // Cells that can be computed together. Each is one row below the one before it, and `slant` columns
 // further left. Item k of every slice belongs to the wave's cell k.
@@ -29,13 +40,23 @@ internal inline fn compute<T, I, E>(
   distances: [Size],
   feeds: Feeds<I>,
   calculate: fn(Wave<T, I>, edit [T]) fails E,
+  edit ledger: ProofOnly<Ledger<T>>,
 ) fails E {
+  proved require size > 0
+  proved require every k in 0..size { ledger.is_ready(place.row(k), place.column(k)) }
+  claim cells.size == old cells.size
+  claim if succeeds {
+    identical(ledger, (old ledger).with_wave(place, cells[at..at + size]))
+  }
+
   cells.edit_split(at, (edit earlier, edit rest) => {
     rest.edit_split(size, (edit out, edit later) => {
       (items, parts) = (feeds.items[..], feeds.parts[..])
       calculate(Wave { size: out.size, place, earlier, later, distances, items, parts }, edit out)
     })
   })
+
+  ledger = proof_only(ledger.with_wave(place, cells[at..at + size]))
 }
 
 // Each cell's neighbor at the plan's offset with this number.
@@ -52,6 +73,14 @@ pub inline fn Wave.input(self, number: Int) -> [I] {
   @items[@parts[number].index(@place.step, @place.lane)..][..@size]
 }
 
-pub inline fn Wave.row(self, k: Int) -> Int { @place.top + @place.lane + k }
+pub inline fn Wave.row(self, k: Int) -> Int {
+  claim result == @place.row(k)
 
-pub inline fn Wave.column(self, k: Int) -> Int { @place.step - @place.slant * (@place.lane + k) }
+  @place.top + @place.lane + k
+}
+
+pub inline fn Wave.column(self, k: Int) -> Int {
+  claim result == @place.column(k)
+
+  @place.step - @place.slant * (@place.lane + k)
+}
