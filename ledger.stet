@@ -1,5 +1,5 @@
 // What the proofs know about one call of `table` or `edges`: the waves that the caller has computed
-// so far. None of it exists at run time.
+// so far, and the answers that `outside` has given. None of it exists at run time.
 //
 // Only wave.compute can make a Wave for the caller's calculation, and it enters each one here.
 import ./slant { Offset }
@@ -7,25 +7,40 @@ import ./wave { Place }
 
 spec data Entry<T> { place: Place, cells: List<T> }
 
+spec data Answer<T> { row: Int, column: Int, value: T }
+
 internal spec type Ledger<T> {
   internal readonly offsets: List<Offset>,
   internal readonly height: Int,
   internal readonly width: Int,
   waves: List<Entry<T>>,
+  answers: List<Answer<T>>,
 }
 
 internal fn start<T>(offsets: [Offset], height: Size, width: Size) -> ProofOnly<Ledger<T>> {
   claim result.is_for(offsets, height, width) and result.is_at_row(0)
 
-  proof_only(Ledger { offsets, height, width, waves: [] })
+  proof_only(Ledger { offsets, height, width, waves: [], answers: [] })
 }
 
 internal spec fn Ledger.is_for(self, offsets: [Offset], height: Int, width: Int) -> Bool {
   identical(@offsets, offsets) and @height == height and @width == width
 }
 
+// Whether this ledger is about the same call as an earlier one, and has all of its values.
 internal spec fn Ledger.follows(self, earlier: Ledger<T>) -> Bool {
-  @is_for(earlier.offsets, earlier.height, earlier.width)
+  @is_for(earlier.offsets, earlier.height, earlier.width) and every row: Int {
+    every column: Int {
+      every value: T {
+        not earlier.says(row, column, value) or @says(row, column, value)
+      }
+    }
+  }
+}
+
+// Whether `outside` is all that has been called since an earlier ledger.
+internal spec fn Ledger.only_asked_since(self, earlier: Ledger<T>) -> Bool {
+  @follows(earlier) and identical(@waves, earlier.waves)
 }
 
 internal spec fn Ledger.is_inside(self, row: Int, column: Int) -> Bool {
@@ -33,8 +48,28 @@ internal spec fn Ledger.is_inside(self, row: Int, column: Int) -> Bool {
 }
 
 internal spec fn Ledger.is_computed(self, row: Int, column: Int) -> Bool {
+  has_cell(@waves, row, column)
+}
+
+spec fn has_cell<T>(waves: [Entry<T>], row: Int, column: Int) -> Bool {
   opaque
-  any entry in @waves { entry.place.has(entry.cells.size, row, column) }
+  any entry in waves { entry.place.has(entry.cells.size, row, column) }
+}
+
+// Whether this value is the one that was computed for a cell of the table, or one that `outside`
+// gave for any other cell.
+internal spec fn Ledger.says(self, row: Int, column: Int, value: T) -> Bool {
+  opaque
+  if @is_inside(row, column) {
+    any entry in @waves {
+      entry.place.has(entry.cells.size, row, column)
+        and identical(entry.cells[row - entry.place.row(0)], value)
+    }
+  } else {
+    any answer in @answers {
+      answer.row == row and answer.column == column and identical(answer.value, value)
+    }
+  }
 }
 
 // Whether a cell may be computed now: it's in the table, it hasn't been computed, and all of its
@@ -65,5 +100,27 @@ internal spec fn Ledger.with_wave(self, place: Place, cells: [T]) -> Ledger<T> {
     }
   }
 
+  claim every k in 0..cells.size {
+    if @is_inside(place.row(k), place.column(k)) {
+      result.says(place.row(k), place.column(k), cells[k])
+    }
+  }
+
   Ledger { ..self, waves: @waves + [Entry { place, cells }] }
+}
+
+// Asks the caller for the value of a cell that's outside the table.
+internal inline fn ask<T: Plain>(
+  outside: fn(Int, Int) -> T,
+  row: Int,
+  column: Int,
+  edit ledger: ProofOnly<Ledger<T>>,
+) -> T {
+  proved require not ledger.is_inside(row, column)
+  claim ledger.only_asked_since(old ledger) and ledger.says(row, column, result)
+
+  value = outside(row, column)
+  ledger =
+    proof_only(Ledger { ..ledger, answers: ledger.answers + [Answer { row, column, value }] })
+  value
 }

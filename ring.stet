@@ -5,15 +5,17 @@
 // a wave's cells go the neighbors that aren't in the band. Those left of the table are all written
 // as the band starts, since no wave comes near them until they've been read. The others are always
 // in the lane before a wave's first, so each wave copies one item there from the `border`.
+part proofs/ring
+
 import cpu/simd512
 import ./input { Feeds }
-import ./ledger { Ledger }
-import ./patch { Coordinate, Patch, Position, Side, Span, span }
+import ./ledger { Ledger, ask }
+import ./patch { Coordinate, Patch, Position, Side, Span, max_side, span }
 import ./progress
 import ./skewed
-import ./slant { Offset, Slant, max_slant }
+import ./slant { Offset, Slant, max_slant, is_valid, step_of }
 import ./transpose { Rows }
-import ./wave { Wave }
+import ./wave { Place, Wave }
 
 // How far a stencil reaches, in columns.
 pub data Reach {
@@ -23,11 +25,19 @@ pub data Reach {
   above: Span,
 } where -max_slant <= above.start <= max_slant, -max_slant <= above.end <= max_slant
 
+internal spec fn Reach.has(self, offset: Offset) -> Bool {
+  (offset.rows == 0 and offset.columns >= -@beside)
+    or (offset.rows == -1 and @above.start <= offset.columns < @above.end)
+}
+
+// Whether a ring of this reach can compute a table.
+internal spec fn Reach.suits(self, offsets: [Offset], slant: Int, width: Int) -> Bool {
+  @above.end <= slant <= width and every offset in offsets { @has(offset) }
+}
+
 // Returns none unless a ring can compute a table of this width.
 pub fn reach_of(offsets: [Offset], slant: Slant, width: Size) -> Reach? {
-  claim if result is not none {
-    slant <= width and every offset in offsets { offset.rows <= 0 }
-  }
+  claim if result is some(reach) and is_valid(slant, offsets) { reach.suits(offsets, slant, width) }
 
   var beside: Slant = 0, above = span(max_slant, -max_slant)
   for Offset { rows, columns } in offsets {
@@ -81,6 +91,10 @@ pub fn Ring.new<T: Plain>(
   capacity: Capacity,
   blank: T,
 ) -> Ring<T> {
+  claim identical(result.reach, reach) and result.capacity == capacity
+  claim lanes + margin <= result.pitch and result.border.size == width + slant * lanes
+  claim are_distances(result.distances, offsets, slant, result.pitch)
+
   pitch = skewed.pitch_for(lanes)
   Ring {
     cells: List.filled(capacity * pitch, blank),
@@ -94,57 +108,125 @@ pub fn Ring.new<T: Plain>(
 
 // Where a lane is in the wave at a step, which may be up to a whole ring before the band's first.
 fn Ring.index(self, lane: Coordinate, step: Coordinate) -> Int {
+  claim if step >= -@capacity {
+    result == wave_start(step, @capacity, @pitch) + margin + lane
+  }
+
   (step + @capacity) % @capacity * @pitch + margin + lane
 }
 
-// Visits a column's place in each of these lanes.
-inline fn Ring.each_in_column(
-  edit self,
-  band: Patch,
-  column: Coordinate,
-  lanes: Size,
-  visit: fn(Size, edit T),
-) {
-  var at = @index(0, column)
-  for lane in 0..lanes {
-    visit(lane, edit @cells[at])
-    at += band.slant * @pitch + 1
-    if at >= @cells.size { at -= @cells.size }
-  }
+// The place of the cell that's one row below the one at `at`.
+inline fn Ring.below(self, at: Int, slant: Slant) -> Int {
+  moved = at + slant * @pitch + 1
+  if moved < @cells.size { moved } else { moved - @cells.size }
 }
 
 // Writes the outside neighbors of the band whose first row is `top`.
-pub fn Ring.start_band<T: Plain>(
+internal fn Ring.start_band<T: Plain>(
   edit self,
   band: Patch,
   top: Position,
   outside: fn(Int, Int) -> T,
+  edit ledger: ProofOnly<Ledger<T>>,
 ) {
-  (lanes, width, slant) = (band.lanes.end, band.columns.end, band.slant)
-  Reach { beside, above } = @reach
-  for column in min(-beside, above.start)..0 {
-    // The last row's cells may be needed only by the row below it.
-    needed = if column >= -beside { lanes } else { lanes - 1 }
-    @each_in_column(band, column, needed, (lane, edit cell) => cell = outside(top + lane, column))
-  }
+  proved require @suits(ledger.offsets, band, top) and band.columns.end == ledger.width
+  proved require top == 0 or has_row(@border, ledger, top - 1, ledger.width)
+  claim @is_like(old self) and ledger.only_asked_since(old ledger)
+  claim @is_at(ledger, band, top, 0)
 
-  if above.is_empty() { return }
-  if top == 0 {
-    for column in max(above.start, 0)..width + min(above.end - 1, 0) {
-      @border[column] = outside(-1, column)
-    }
-  }
+  spec layout = @layout(band, top)
+  @fill_border(band, top, outside, edit ledger)
+  for column in min(-@reach.beside, @reach.above.start)..0 {
+    invariant @is_like(old self) and ledger.only_asked_since(old ledger)
+    invariant layout.is_bordered(@border, ledger, 0) and layout.has_left(@cells, ledger, column)
 
-  for beyond in 0..above.end - 1 {
-    for lane in 0..lanes {
-      @border[width + slant * lane + beyond] = outside(top + lane - 1, width + beyond)
-    }
+    @fill_left_column(band, top, column, outside, edit ledger)
   }
 
   // The row above starts before the band's first wave.
-  for column in above.start..slant {
-    cell = if column < 0 { outside(top - 1, column) } else { @border[column] }
-    @cells[@index(-1, column - slant)] = cell
+  for column in @reach.above.start..band.slant {
+    invariant @is_like(old self) and ledger.only_asked_since(old ledger)
+    invariant layout.is_bordered(@border, ledger, 0) and layout.has_left(@cells, ledger, 0)
+    invariant every done in @reach.above.start..column {
+      if layout.is_needed(-1, done) { layout.has_cell(@cells, ledger, -1, done) }
+    }
+
+    cell = if column < 0 { ask(outside, top - 1, column, edit ledger) } else { @border[column] }
+    prove layout.place(-1, column) == layout.index(-1, column - band.slant)
+    @cells[@index(-1, column - band.slant)] = cell
+  }
+}
+
+// Writes the cells above the table and right of it.
+fn Ring.fill_border<T: Plain>(
+  edit self,
+  band: Patch,
+  top: Position,
+  outside: fn(Int, Int) -> T,
+  edit ledger: ProofOnly<Ledger<T>>,
+) {
+  proved require @suits(ledger.offsets, band, top) and band.columns.end == ledger.width
+  proved require top == 0 or has_row(@border, ledger, top - 1, ledger.width)
+  claim @is_like(old self) and ledger.only_asked_since(old ledger)
+  claim @layout(band, top).is_bordered(@border, ledger, 0)
+
+  spec layout = @layout(band, top)
+  (lanes, width, above) = (band.lanes.end, band.columns.end, @reach.above)
+  if above.is_empty() { return }
+  if top == 0 {
+    for column in max(above.start, 0)..width + min(above.end - 1, 0) {
+      invariant @is_like(old self) and ledger.only_asked_since(old ledger)
+      invariant every done in max(above.start, 0)..column { ledger.says(-1, done, @border[done]) }
+
+      @border[column] = ask(outside, -1, column, edit ledger)
+    }
+  }
+
+  for column in width..width + above.end - 1 {
+    invariant @is_like(old self) and ledger.only_asked_since(old ledger)
+    invariant layout.has_row_above(@border, ledger, 0) and layout.has_right(@border, ledger, column)
+
+    for lane in -1..lanes - 1 {
+      invariant @is_like(old self) and ledger.only_asked_since(old ledger)
+      invariant layout.has_row_above(@border, ledger, 0)
+        and layout.has_right(@border, ledger, column)
+      invariant every done in -1..lane { layout.has_beyond(@border, ledger, done, column) }
+
+      prove layout.border_place(lane, column) >= width
+      @border[column + band.slant * (lane + 1)] = ask(outside, top + lane, column, edit ledger)
+    }
+  }
+}
+
+fn Ring.fill_left_column<T: Plain>(
+  edit self,
+  band: Patch,
+  top: Position,
+  column: Coordinate,
+  outside: fn(Int, Int) -> T,
+  edit ledger: ProofOnly<Ledger<T>>,
+) {
+  spec layout = (old self).layout(band, top)
+  proved require layout.is_sound()
+    and -@capacity < column < 0
+    and layout.has_left(@cells, ledger, column)
+  claim @is_like(old self)
+    and identical(@border, old @border)
+    and ledger.only_asked_since(old ledger)
+  claim layout.has_left(@cells, ledger, column + 1)
+
+  // The last row's cell may be needed only by the row below it.
+  lanes = if column >= -@reach.beside { band.lanes.end } else { band.lanes.end - 1 }
+  var at = @index(0, column)
+  for lane in 0..lanes {
+    invariant @is_like(old self) and ledger.only_asked_since(old ledger)
+    invariant lane == layout.lanes or at == layout.place(lane, column)
+    invariant layout.has_left(@cells, ledger, column)
+    invariant every done in 0..lane { layout.has_cell(@cells, ledger, done, column) }
+
+    @cells[at] = ask(outside, top + lane, column, edit ledger)
+    proof place_below(layout, lane, column)
+    at = @below(at, band.slant)
   }
 }
 
@@ -158,18 +240,21 @@ internal simd fn Ring.compute<T: Plain, I: Plain, E>(
   calculate: fn(Wave<T, I>, edit [T]) fails E,
   edit ledger: ProofOnly<Ledger<T>>,
 ) fails E {
-  proved require tile.slant <= tile.columns.end
-  proved require progress.is_tile(ledger, tile, top)
+  proved require progress.is_tile(ledger, tile, top) and @suits(ledger.offsets, tile, top)
   proved require progress.is_at_step(ledger, top, tile.lanes.end, tile.slant, tile.steps.start)
-  claim ledger.follows(old ledger)
+  proved require @is_at(ledger, tile, top, tile.steps.start)
+  claim @is_like(old self) and ledger.follows(old ledger)
   claim if succeeds {
     progress.is_at_step(ledger, top, tile.lanes.end, tile.slant, tile.steps.end)
+      and @is_at(ledger, tile, top, tile.steps.end)
   }
 
   simd512.enable()
+  spec layout = @layout(tile, top)
   (lanes, width, slant) = (tile.lanes.end, tile.columns.end, tile.slant)
   busy = tile.lanes_at(tile.steps.start)
   pitch = @pitch
+  var at = @index(busy.start, tile.steps.start)
   edit cells = @cells[..]
   edit border = @border[..]
   distances = @distances[..]
@@ -179,25 +264,31 @@ internal simd fn Ring.compute<T: Plain, I: Plain, E>(
   var gains_at = slant * busy.end - 1, loses_at = width - 1 + slant * busy.start
   last_lag = slant * (lanes - 1)
   var lane = busy.start, size = busy.end - busy.start
-  var at = tile.steps.start % @capacity * pitch + margin + lane
   for step in tile.steps.start..tile.steps.end {
     invariant ledger.follows(old ledger) and progress.is_at_step(ledger, top, lanes, slant, step)
     invariant gains_at == slant * (lane + size) - 1 and loses_at == width - 1 + slant * lane
     invariant if step < progress.steps_in(tile) {
-      0 <= lane
-        and size > 0
-        and lane + size <= lanes
-        and step <= loses_at
-        and slant * (lane + size - 1) <= step
-        and (lane == 0 or loses_at - slant < step)
-        and (lane + size == lanes or step <= gains_at)
+      layout.is_wave(step, lane, size) and at == layout.index(lane, step)
     }
 
+    invariant layout.is_held(cells, ledger, step, none) and layout.is_bordered(border, ledger, step)
+
     prove progress.are_lanes_at(tile, step, lane, size)
+    proof border_cell_is_next(layout, ledger, cells, border, step, lane, size)
     cells[at - 1] = border[step + slant]
-    place = wave.Place { top, lane, step, slant }
+    place = Place { top, lane, step, slant }
     proof progress.wave_is_ready(ledger, tile, place, size)
+    prove every number, offset in ledger.offsets {
+      wave.has_neighbors(ledger, cells, at, size, place, offset, distances[number])
+    } by {
+      neighbor_is_held(layout, ledger, cells, place, size, offset, distances[number])
+    }
+
+    spec (before, earlier) = (ledger, cells)
     wave.compute(edit cells, at, size, place, distances, feeds, calculate, edit ledger)
+    proof wave_is_held(layout, before, ledger, earlier, cells, place, size)
+    proof border_takes_last_row(layout, before, ledger, border, step, cells[at + size - 1])
+    proof next_wave_follows(layout, step)
 
     if step >= last_lag {
       border[step - last_lag] = cells[at + size - 1]
@@ -221,6 +312,26 @@ pub fn Ring.store<T: Plain>(self, tile: Patch, edit rows: [T], place: Rows) {
 }
 
 // Copies a finished band's last column. No later wave has reached those cells' places.
-pub fn Ring.copy_last_column<T: Plain>(edit self, band: Patch, edit column: [T]) {
-  @each_in_column(band, band.columns.end - 1, column.size, (lane, edit cell) => column[lane] = cell)
+internal fn Ring.copy_last_column<T: Plain>(
+  self,
+  band: Patch,
+  edit column: [T],
+  top: Position,
+  ledger: ProofOnly<Ledger<T>>,
+) {
+  spec layout = @layout(band, top)
+  proved require layout.is_sound() and column.size == layout.lanes
+  proved require @is_at(ledger, band, top, progress.steps_in(band))
+  claim every lane in 0..column.size { ledger.says(top + lane, layout.width - 1, column[lane]) }
+
+  var at = @index(0, band.columns.end - 1)
+  for lane in 0..column.size {
+    invariant lane == layout.lanes or at == layout.place(lane, layout.width - 1)
+    invariant every done in 0..lane { ledger.says(top + done, layout.width - 1, column[done]) }
+
+    prove layout.has_cell(@cells, ledger, lane, layout.width - 1)
+    column[lane] = @cells[at]
+    proof place_below(layout, lane, layout.width - 1)
+    at = @below(at, band.slant)
+  }
 }

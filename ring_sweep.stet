@@ -19,7 +19,7 @@ internal fn table<T: Plain, I: Plain, E>(
   edit ledger: ProofOnly<Ledger<T>>,
 ) -> List<T> fails E {
   proved require job.starts(ledger)
-  proved require job.slant <= job.width and every offset in job.offsets { offset.rows <= 0 }
+  proved require reach.suits(job.offsets, job.slant, job.width)
   claim if succeeds { ledger.follows(old ledger) and ledger.is_at_row(job.height) }
 
   size = job.height * job.width
@@ -29,17 +29,22 @@ internal fn table<T: Plain, I: Plain, E>(
   // The ring holds exactly one tile, so that a tile's waves are evenly spaced.
   tile_steps = max(job.tile_steps(band_rows), reach.waves(job.slant))
   var waves = Ring<T>.new(job.offsets, reach, job.slant, band_rows, job.width, tile_steps, blank)
+  spec new = waves
   var feeds = Feeds<I>.new(inputs, job.slant, band_rows, tile_steps)
   for top in 0..job.height by band_rows {
     invariant ledger.follows(old ledger) and ledger.is_at_row(top)
+    invariant waves.is_like(new)
+      and (top == 0 or ring.has_row(waves.border, ledger, min(top, job.height) - 1, job.width))
 
     band = patch.band(job.slant, min(band_rows, job.height - top), job.width)
-    waves.start_band(band, top, outside)
+    spec at_top = ledger
+    waves.start_band(band, top, outside, edit ledger)
 
     // Rows that are made just before they're stored stay in the cache. A block may jut out of them.
     cells.grow_to(min((top + band_rows) * job.width + side, size), blank)
     for step in 0..band.steps.end by tile_steps {
-      invariant ledger.follows(old ledger)
+      invariant ledger.follows(at_top) and waves.is_like(new)
+      invariant waves.is_at(ledger, band, top, min(step, band.steps.end))
       invariant progress.is_at_step(
         ledger,
         top,
@@ -80,8 +85,9 @@ internal fn edges<T: Plain, I: Plain, E>(
   edit ledger: ProofOnly<Ledger<T>>,
 ) -> Edges<T> fails E {
   proved require job.starts(ledger)
-  proved require job.slant <= job.width and every offset in job.offsets { offset.rows <= 0 }
+  proved require reach.suits(job.offsets, job.slant, job.width)
   claim if succeeds { ledger.follows(old ledger) and ledger.is_at_row(job.height) }
+  claim if succeeds { result.are_in(ledger) }
 
   // If no input has to be skewed, a band is one tile.
   has_tiles = inputs.any(each => each.needs_tiles(job.slant))
@@ -90,15 +96,22 @@ internal fn edges<T: Plain, I: Plain, E>(
   tile_steps = if has_tiles { job.tile_steps(band_rows) } else { tallest.steps.end }
   var waves =
     Ring<T>.new(job.offsets, reach, job.slant, band_rows, job.width, reach.waves(job.slant), blank)
+  spec new = waves
   var feeds = Feeds<I>.new(inputs, job.slant, band_rows, tile_steps)
   var right = List.filled(job.height, blank)
   for top in 0..job.height by band_rows {
+    invariant right.size == job.height
+    invariant every row in 0..min(top, job.height) { ledger.says(row, job.width - 1, right[row]) }
     invariant ledger.follows(old ledger) and ledger.is_at_row(top)
+    invariant waves.is_like(new)
+      and (top == 0 or ring.has_row(waves.border, ledger, min(top, job.height) - 1, job.width))
 
     band = patch.band(job.slant, min(band_rows, job.height - top), job.width)
-    waves.start_band(band, top, outside)
+    spec at_top = ledger
+    waves.start_band(band, top, outside, edit ledger)
     for step in 0..band.steps.end by tile_steps {
-      invariant ledger.follows(old ledger)
+      invariant ledger.follows(at_top) and waves.is_like(new)
+      invariant waves.is_at(ledger, band, top, min(step, band.steps.end))
       invariant progress.is_at_step(
         ledger,
         top,
@@ -112,7 +125,7 @@ internal fn edges<T: Plain, I: Plain, E>(
       waves.compute(tile, top, feeds, calculate, edit ledger)
     }
 
-    waves.copy_last_column(band, edit right[top..][..band.lanes.end])
+    waves.copy_last_column(band, edit right[top..][..band.lanes.end], top, ledger)
   }
 
   waves.border.truncate(job.width)

@@ -82,6 +82,14 @@ internal fn Job.table<T: Plain, I: Plain, E>(
 // A table's last row and last column. Both end with its bottom right cell.
 pub data Edges<T> { bottom: List<T>, right: List<T> }
 
+// Whether these are the values that were computed for the last row and the last column.
+internal spec fn Edges.are_in(self, ledger: Ledger<T>) -> Bool {
+  @bottom.size == ledger.width
+    and @right.size == ledger.height
+    and (every column, cell in @bottom { ledger.says(ledger.height - 1, column, cell) })
+    and (every row, cell in @right { ledger.says(row, ledger.width - 1, cell) })
+}
+
 internal fn Job.edges<T: Plain, I: Plain, E>(
   self,
   inputs: [Input<I>],

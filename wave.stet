@@ -2,7 +2,7 @@
 import ./input { Feeds, Part }
 import ./ledger { Ledger }
 import ./patch { Coordinate, Position }
-import ./slant { Slant }
+import ./slant { Offset, Slant }
 
 // Where a wave is: its band's first row, the lane of its first cell, and its step.
 internal data Place { top: Position, lane: Coordinate, step: Coordinate, slant: Slant }
@@ -31,6 +31,36 @@ pub type Wave<T, I> {
   parts: [Part],
 }
 
+// Where a slice starts that's this far before `at`, in a buffer whose start leads to its end.
+internal spec fn start_behind(at: Int, distance: Int, buffer_size: Int) -> Int {
+  if distance <= at { at - distance } else { at - distance + buffer_size }
+}
+
+// Whether the slice that's this far before a wave is clear of it, and has its neighbors at an
+// offset.
+internal spec fn has_neighbors<T>(
+  ledger: Ledger<T>,
+  cells: [T],
+  at: Int,
+  size: Int,
+  place: Place,
+  offset: Offset,
+  distance: Int,
+) -> Bool {
+  opaque
+  start = start_behind(at, distance, cells.size)
+  0 <= start <= cells.size - size
+    and 0 <= size <= distance <= cells.size - size
+    and every k in 0..size {
+      ledger.says(place.row(k) + offset.rows, place.column(k) + offset.columns, cells[start + k])
+    }
+}
+
+internal spec fn differ_only_in<T>(before: [T], after: [T], at: Int, size: Int) -> Bool {
+  before.size == after.size
+    and every i in 0..after.size { at <= i < at + size or identical(after[i], before[i]) }
+}
+
 // Has the caller compute the `size` cells that start at cells[at].
 internal inline fn compute<T, I, E>(
   edit cells: [T],
@@ -44,7 +74,7 @@ internal inline fn compute<T, I, E>(
 ) fails E {
   proved require size > 0
   proved require every k in 0..size { ledger.is_ready(place.row(k), place.column(k)) }
-  claim cells.size == old cells.size
+  claim differ_only_in(old cells, cells, at, size)
   claim if succeeds {
     identical(ledger, (old ledger).with_wave(place, cells[at..at + size]))
   }

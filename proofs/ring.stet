@@ -1,0 +1,389 @@
+// What a ring holds at each step, and why no wave overwrites a cell that's still to be read.
+//
+// Each lane has `capacity` places of its own, one in every wave, and writes its columns to them in
+// turn. So it always has its latest `capacity` columns.
+part of ring
+
+// A ring's sizes, and the band that it's working on.
+internal spec data Layout {
+  pitch: Int,
+  capacity: Int,
+  reach: Reach,
+  top: Int,
+  lanes: Int,
+  width: Int,
+  slant: Int,
+}
+
+internal spec fn Ring.layout(self, band: Patch, top: Int) -> Layout {
+  Layout {
+    pitch: @pitch,
+    capacity: @capacity,
+    reach: @reach,
+    top,
+    lanes: band.lanes.end,
+    width: band.columns.end,
+    slant: band.slant,
+  }
+}
+
+// Whether the ring is large enough for the band, and no step of the band is empty.
+internal spec fn Layout.is_sound(self) -> Bool {
+  0 <= @top < max_side
+    and 0 < @lanes <= @pitch - margin <= 1 << 16
+    and 0 <= @slant <= max_slant
+    and max(@slant, 1) <= @width <= max_side
+    and @reach.above.end <= @slant
+    and max(@reach.beside, @slant - min(@reach.above.start, 0)) < @capacity
+}
+
+// Whether a ring was made for these offsets, and for bands at least as tall as this one.
+internal spec fn Ring.suits(self, offsets: [Offset], band: Patch, top: Int) -> Bool {
+  @layout(band, top).is_sound()
+    and @border.size >= band.columns.end + band.slant * band.lanes.end
+    and @reach.suits(offsets, band.slant, band.columns.end)
+    and are_distances(@distances, offsets, band.slant, @pitch)
+}
+
+internal spec fn are_distances(
+  distances: [Size],
+  offsets: [Offset],
+  slant: Int,
+  pitch: Int,
+) -> Bool {
+  distances.size == offsets.size and every number, offset in offsets {
+    distances[number] == -step_of(offset.rows, offset.columns, slant) * pitch - offset.rows
+  }
+}
+
+// Whether two rings differ only in the values that they hold.
+internal spec fn Ring.is_like(self, other: Ring<T>) -> Bool {
+  identical(self, Ring { ..other, cells: @cells, border: @border })
+    and @border.size == other.border.size
+}
+
+// Where the wave at a step starts.
+spec fn wave_start(step: Int, capacity: Int, pitch: Int) -> Int {
+  opaque
+
+  claim if capacity > 0 and pitch > 0 { 0 <= result <= capacity * pitch - pitch }
+
+  if capacity > 0 { step.floor_mod(capacity) * pitch } else { 0 }
+}
+
+proof fn waves_wrap(step: Int, later: Int, capacity: Int, pitch: Int) {
+  require 0 <= later - step <= capacity, capacity > 0, pitch > 0
+
+  spec moved = wave_start(step, capacity, pitch) + (later - step) * pitch
+  claim wave_start(later, capacity, pitch)
+    == if moved < capacity * pitch { moved } else { moved - capacity * pitch }
+}
+
+proof fn waves_are_apart(a: Int, b: Int, capacity: Int, pitch: Int) {
+  require capacity > 0, pitch > 0
+
+  spec gap = wave_start(a, capacity, pitch) - wave_start(b, capacity, pitch)
+  claim gap >= pitch
+    or gap <= -pitch
+    or (gap == 0 and (a == b or a - b >= capacity or b - a >= capacity))
+}
+
+// Where a lane keeps a column. Lane -1 is the row above the band.
+internal spec fn Layout.place(self, lane: Int, column: Int) -> Int {
+  opaque
+
+  claim if @is_sound() and -1 <= lane < @lanes { 0 <= result < @capacity * @pitch }
+
+  wave_start(step_of(lane, column, @slant), @capacity, @pitch) + margin + lane
+}
+
+// Two cells share a place only if they're in one lane, and a whole ring apart.
+proof fn places_differ(layout: Layout, lane: Int, column: Int, other_lane: Int, other_column: Int) {
+  about layout.place(lane, column), layout.place(other_lane, other_column)
+
+  require layout.is_sound(), -1 <= lane < layout.lanes, -1 <= other_lane < layout.lanes
+
+  claim if layout.place(lane, column) == layout.place(other_lane, other_column) {
+    lane == other_lane
+      and (column == other_column
+        or column - other_column >= layout.capacity
+        or other_column - column >= layout.capacity)
+  }
+
+  waves_are_apart(
+    step_of(lane, column, layout.slant),
+    step_of(other_lane, other_column, layout.slant),
+    layout.capacity,
+    layout.pitch,
+  )
+}
+
+// Whether a lane's cell is in the band, or within reach of one that is.
+internal spec fn Layout.is_needed(self, lane: Int, column: Int) -> Bool {
+  Reach { beside, above } = @reach
+  (0 <= lane < @lanes and -beside <= column < @width)
+    or (-1 <= lane < @lanes - 1
+      and above.start < above.end
+      and above.start <= column < @width + above.end - 1)
+}
+
+internal spec fn Layout.has_cell<T>(
+  self,
+  cells: [T],
+  ledger: Ledger<T>,
+  lane: Int,
+  column: Int,
+) -> Bool {
+  at = @place(lane, column)
+  0 <= at < cells.size and ledger.says(@top + lane, column, cells[at])
+}
+
+// The next column that a lane will write. It goes on for `slant` columns right of the table.
+internal spec fn Layout.next_column(self, lane: Int, step: Int) -> Int {
+  min(max(step - @slant * lane, 0), @width + @slant)
+}
+
+// Whether every lane has its latest columns, before the wave at this step. The lane that's `ahead`
+// has already copied that wave's column from the border.
+internal spec fn Layout.is_held<T>(
+  self,
+  cells: [T],
+  ledger: Ledger<T>,
+  step: Int,
+  ahead: Int?,
+) -> Bool {
+  opaque
+  every lane in -1..@lanes {
+    next = @next_column(lane, step) + if ahead == lane { 1 } else { 0 }
+    every column in next - @capacity..next {
+      if @is_needed(lane, column) { @has_cell(cells, ledger, lane, column) }
+    }
+  }
+}
+
+// Whether the border starts with this many columns of a row.
+internal spec fn has_row<T>(border: [T], ledger: Ledger<T>, row: Int, columns: Int) -> Bool {
+  columns <= border.size and every column in 0..columns { ledger.says(row, column, border[column]) }
+}
+
+// Whether the border has the rest of the row above, from this column on.
+internal spec fn Layout.has_row_above<T>(self, border: [T], ledger: Ledger<T>, from: Int) -> Bool {
+  @width <= border.size and every column in max(from, 0)..@width {
+    if @is_needed(-1, column) { ledger.says(@top - 1, column, border[column]) }
+  }
+}
+
+// Whether the border has a lane's cell that's right of the table.
+internal spec fn Layout.has_beyond<T>(
+  self,
+  border: [T],
+  ledger: Ledger<T>,
+  lane: Int,
+  column: Int,
+) -> Bool {
+  at = @border_place(lane, column)
+  0 <= at < border.size and ledger.says(@top + lane, column, border[at])
+}
+
+internal spec fn Layout.border_place(self, lane: Int, column: Int) -> Int {
+  opaque
+
+  claim result == column + @slant * (lane + 1)
+
+  column + @slant * (lane + 1)
+}
+
+// Whether the border has the cells right of the table, in the columns before this one.
+internal spec fn Layout.has_right<T>(self, border: [T], ledger: Ledger<T>, end: Int) -> Bool {
+  every lane in -1..@lanes - 1 {
+    every column in @width..end {
+      if @is_needed(lane, column) { @has_beyond(border, ledger, lane, column) }
+    }
+  }
+}
+
+// Whether the border has all that it should, before the wave at this step.
+internal spec fn Layout.is_bordered<T>(self, border: [T], ledger: Ledger<T>, step: Int) -> Bool {
+  opaque
+  finished = step - @slant * (@lanes - 1)
+  has_row(border, ledger, @top + @lanes - 1, finished)
+    and @has_row_above(border, ledger, finished)
+    and @has_right(border, ledger, @width + @reach.above.end - 1)
+}
+
+internal spec fn Ring.is_at<T>(self, ledger: Ledger<T>, band: Patch, top: Int, step: Int) -> Bool {
+  layout = @layout(band, top)
+  layout.is_held(@cells, ledger, step, none) and layout.is_bordered(@border, ledger, step)
+}
+
+// Whether the wave at a step has the `size` lanes from `first` on, told by the lanes at its ends.
+internal spec fn Layout.is_wave(self, step: Int, first: Int, size: Int) -> Bool {
+  end = first + size
+  0 <= first < end <= @lanes
+    and @slant * (end - 1) <= step < @width + @slant * first
+    and (first == 0 or @width + @slant * (first - 1) <= step)
+    and (end == @lanes or step < @slant * end)
+}
+
+proof fn next_wave_follows(layout: Layout, step: Int) {
+  require layout.is_sound()
+
+  spec next = wave_start(step, layout.capacity, layout.pitch) + layout.pitch
+  claim wave_start(step + 1, layout.capacity, layout.pitch)
+    == if next < layout.capacity * layout.pitch { next } else { 0 }
+
+  waves_wrap(step, step + 1, layout.capacity, layout.pitch)
+}
+
+// Where a lane is in the wave at a step.
+spec fn Layout.index(self, lane: Int, step: Int) -> Int {
+  wave_start(step, @capacity, @pitch) + margin + lane
+}
+
+proof fn border_cell_is_next<T>(
+  layout: Layout,
+  ledger: Ledger<T>,
+  cells: [T],
+  border: [T],
+  step: Int,
+  first: Int,
+  size: Int,
+) {
+  require layout.is_sound(), layout.is_wave(step, first, size)
+  require cells.size == layout.capacity * layout.pitch,
+    border.size >= layout.width + layout.slant * layout.lanes
+  require layout.is_held(cells, ledger, step, none), layout.is_bordered(border, ledger, step)
+
+  spec after = cells.with_item_at(layout.index(first - 1, step), border[step + layout.slant])
+  claim layout.is_held(after, ledger, step, first - 1)
+
+  column = step - layout.slant * (first - 1)
+  prove layout.place(first - 1, column) == layout.index(first - 1, step)
+  prove layout.next_column(first - 1, step) == column
+  prove layout.border_place(first - 1, column) == step + layout.slant
+  prove if layout.is_needed(first - 1, column) {
+    ledger.says(layout.top + first - 1, column, border[step + layout.slant])
+  }
+}
+
+proof fn neighbor_is_held<T>(
+  layout: Layout,
+  ledger: Ledger<T>,
+  cells: [T],
+  place: Place,
+  size: Int,
+  offset: Offset,
+  distance: Int,
+) {
+  require layout.is_sound(), layout.is_wave(place.step, place.lane, size)
+  require place.top == layout.top, place.slant == layout.slant
+  require cells.size == layout.capacity * layout.pitch
+  require layout.is_held(cells, ledger, place.step, place.lane - 1)
+
+  spec lag = -step_of(offset.rows, offset.columns, layout.slant)
+
+  require layout.reach.has(offset), lag > 0, distance == lag * layout.pitch - offset.rows
+
+  spec at = layout.index(place.lane, place.step)
+  claim wave.has_neighbors(ledger, cells, at, size, place, offset, distance)
+
+  prove lag < layout.capacity
+  waves_wrap(place.step - lag, place.step, layout.capacity, layout.pitch)
+  scaling_keeps_order(0, lag, layout.pitch)
+  scaling_keeps_order(lag, layout.capacity, layout.pitch)
+  start = layout.index(place.lane + offset.rows, place.step - lag)
+  prove start == wave.start_behind(at, distance, cells.size)
+  prove every k in 0..size {
+    ledger.says(place.row(k) + offset.rows, place.column(k) + offset.columns, cells[start + k])
+  } by {
+    (lane, column) = (place.lane + k + offset.rows, place.column(k) + offset.columns)
+    prove 0 <= place.column(k) < layout.width
+    prove layout.place(lane, column) == start + k
+    prove layout.is_needed(lane, column)
+    prove layout.has_cell(cells, ledger, lane, column)
+  }
+}
+
+proof fn wave_is_held<T>(
+  layout: Layout,
+  before: Ledger<T>,
+  after: Ledger<T>,
+  earlier: [T],
+  cells: [T],
+  place: Place,
+  size: Int,
+) {
+  require layout.is_sound(), layout.is_wave(place.step, place.lane, size)
+  require place.top == layout.top, place.slant == layout.slant
+  require earlier.size == layout.capacity * layout.pitch, after.follows(before)
+  require layout.is_held(earlier, before, place.step, place.lane - 1)
+
+  spec at = layout.index(place.lane, place.step)
+
+  require wave.differ_only_in(earlier, cells, at, size)
+  require every k in 0..size { after.says(place.row(k), place.column(k), cells[at + k]) }
+
+  claim layout.is_held(cells, after, place.step + 1, none)
+
+  prove every lane in -1..layout.lanes {
+    next = layout.next_column(lane, place.step + 1)
+    every column in next - layout.capacity..next {
+      if layout.is_needed(lane, column) { layout.has_cell(cells, after, lane, column) }
+    }
+  } by {
+    k = lane - place.lane
+    prove layout.next_column(lane, place.step + 1)
+      == layout.next_column(lane, place.step) + if -1 <= k < size { 1 } else { 0 }
+    if 0 <= k < size {
+      prove layout.next_column(lane, place.step) == place.column(k)
+      prove layout.place(lane, place.column(k)) == at + k
+    }
+
+    prove every column: Int {
+      layout.place(lane, column) == layout.index(lane, step_of(lane, column, layout.slant))
+    }
+  }
+}
+
+proof fn border_takes_last_row<T>(
+  layout: Layout,
+  before: Ledger<T>,
+  after: Ledger<T>,
+  border: [T],
+  step: Int,
+  last_cell: T,
+) {
+  spec column = step - layout.slant * (layout.lanes - 1)
+
+  require layout.is_sound(), column < layout.width
+  require after.follows(before), layout.is_bordered(border, before, step)
+  require column < 0 or after.says(layout.top + layout.lanes - 1, column, last_cell)
+
+  claim layout.is_bordered(
+    if column < 0 { border } else { border.with_item_at(column, last_cell) },
+    after,
+    step + 1,
+  )
+}
+
+// Whether the band's lanes have the cells left of the table, in the columns before this one.
+spec fn Layout.has_left<T>(self, cells: [T], ledger: Ledger<T>, end: Int) -> Bool {
+  every lane in 0..@lanes {
+    every column in -@capacity..end {
+      if @is_needed(lane, column) { @has_cell(cells, ledger, lane, column) }
+    }
+  }
+}
+
+proof fn place_below(layout: Layout, lane: Int, column: Int) {
+  require layout.is_sound(), 0 <= lane < layout.lanes
+
+  spec moved = layout.place(lane, column) + layout.slant * layout.pitch + 1
+  spec size = layout.capacity * layout.pitch
+  claim lane + 1 == layout.lanes
+    or layout.place(lane + 1, column) == if moved < size { moved } else { moved - size }
+
+  step = step_of(lane, column, layout.slant)
+  waves_wrap(step, step + layout.slant, layout.capacity, layout.pitch)
+  waves_are_apart(step, step, layout.capacity, layout.pitch)
+}
