@@ -72,6 +72,18 @@ internal spec fn Ledger.says(self, row: Int, column: Int, value: T) -> Bool {
   }
 }
 
+// Whether a list has a cell's value at this index.
+internal spec fn Ledger.is_at(self, cells: [T], at: Int, row: Int, column: Int) -> Bool {
+  0 <= at < cells.size and @says(row, column, cells[at])
+}
+
+// Whether these are the values that were computed, one row after another.
+internal spec fn Ledger.is_table(self, cells: [T]) -> Bool {
+  cells.size == @height * @width and every row in 0..@height {
+    every column in 0..@width { @is_at(cells, row * @width + column, row, column) }
+  }
+}
+
 // Whether a cell may be computed now: it's in the table, it hasn't been computed, and all of its
 // neighbors in the table have.
 internal spec fn Ledger.is_ready(self, row: Int, column: Int) -> Bool {

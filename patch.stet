@@ -70,6 +70,14 @@ pub fn Patch.block_at(self, lane: Coordinate, step: Coordinate, side: Side) -> P
 
 // The lanes that have at least one of the patch's cells.
 pub inline fn Patch.busy_lanes(self) -> Span {
+  claim every lane in @lanes.start..@lanes.end {
+    every step in @steps.start..@steps.end {
+      if @has(lane, step - @slant * lane) { result.has(lane) }
+    }
+  }
+
+  claim result.is_empty() or (@lanes.start <= result.start and result.end <= @lanes.end)
+
   if @columns.is_empty() or @steps.is_empty() { return span(0, 0) }
   span(
     @first_lane_behind_by(@steps.start - @columns.end + 1),

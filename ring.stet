@@ -12,6 +12,7 @@ import ./input { Feeds }
 import ./ledger { Ledger, ask }
 import ./patch { Coordinate, Patch, Position, Side, Span, max_side, span }
 import ./progress
+import ./proofs/move { grid }
 import ./skewed
 import ./slant { Offset, Slant, max_slant, is_valid, step_of }
 import ./transpose { Rows }
@@ -305,10 +306,16 @@ internal simd fn Ring.compute<T: Plain, I: Plain, E>(
   }
 }
 
-// Copies the tile that was just computed to ordinary rows. It has to start the ring.
-pub fn Ring.store<T: Plain>(self, tile: Patch, edit rows: [T], place: Rows) {
+// Where the waves of the tile that was just computed are. It has to start the ring.
+internal fn Ring.waves_of(self, tile: Patch, top: Position, ledger: ProofOnly<Ledger<T>>) -> Rows {
+  proved require progress.is_tile(ledger, tile, top) and @layout(tile, top).is_sound()
+  proved require @is_at(ledger, tile, top, tile.steps.end)
+  proved require tile.steps.start % @capacity == 0 and tile.steps.size() <= @capacity
+  claim progress.waves_have(@cells, result, ledger, tile, top)
+
   waves = Rows { start: margin - tile.steps.start * @pitch, stride: @pitch }
-  skewed.store(tile, @cells, waves, edit rows, place)
+  proof tile_is_in_order(@layout(tile, top), ledger, @cells, tile, waves)
+  waves
 }
 
 // Copies a finished band's last column. No later wave has reached those cells' places.

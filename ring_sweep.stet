@@ -4,6 +4,8 @@ import ./input { Feeds, Input }
 import ./ledger { Ledger }
 import ./patch { Side, span }
 import ./progress
+import ./proofs/move { grid }
+import ./skewed
 import ./ring { Reach, Ring }
 import ./sweep { Edges, Job }
 import ./transpose { Rows, side }
@@ -21,6 +23,7 @@ internal fn table<T: Plain, I: Plain, E>(
   proved require job.starts(ledger)
   proved require reach.suits(job.offsets, job.slant, job.width)
   claim if succeeds { ledger.follows(old ledger) and ledger.is_at_row(job.height) }
+  claim if succeeds { ledger.is_table(result) }
 
   size = job.height * job.width
   var cells = new_table(size, blank)
@@ -32,6 +35,8 @@ internal fn table<T: Plain, I: Plain, E>(
   spec new = waves
   var feeds = Feeds<I>.new(inputs, job.slant, band_rows, tile_steps)
   for top in 0..job.height by band_rows {
+    invariant min(top, job.height) * job.width <= cells.size <= size
+    invariant progress.has_rows(cells, ledger, min(top, job.height))
     invariant ledger.follows(old ledger) and ledger.is_at_row(top)
     invariant waves.is_like(new)
       and (top == 0 or ring.has_row(waves.border, ledger, min(top, job.height) - 1, job.width))
@@ -42,7 +47,20 @@ internal fn table<T: Plain, I: Plain, E>(
 
     // Rows that are made just before they're stored stay in the cache. A block may jut out of them.
     cells.grow_to(min((top + band_rows) * job.width + side, size), blank)
+    place = Rows { start: top * job.width, stride: job.width }
+    spec grown = cells.size
     for step in 0..band.steps.end by tile_steps {
+      invariant cells.size == grown and progress.has_rows(cells, ledger, top)
+      invariant progress.rows_have(
+        cells,
+        grid(place),
+        ledger,
+        band.lanes,
+        band.columns,
+        top,
+        band.slant,
+        step,
+      )
       invariant ledger.follows(at_top) and waves.is_like(new)
       invariant waves.is_at(ledger, band, top, min(step, band.steps.end))
       invariant progress.is_at_step(
@@ -56,10 +74,18 @@ internal fn table<T: Plain, I: Plain, E>(
       tile = band.during(span(step, step + tile_steps))
       feeds.advance(inputs, tile, top)
       waves.compute(tile, top, feeds, calculate, edit ledger)
-      waves.store(tile, edit cells, Rows { start: top * job.width, stride: job.width })
+
+      spec before = cells
+      in_ring = waves.waves_of(tile, top, ledger)
+      skewed.store(tile, waves.cells, in_ring, edit cells, place)
+      proof progress.store_adds_tile(ledger, top, tile, waves.cells, in_ring, before, cells, place)
+      proof progress.store_keeps_rows(ledger, top, before, cells)
     }
+
+    proof progress.band_adds_rows(ledger, top, band, cells)
   }
 
+  proof progress.all_rows_make_table(ledger, cells)
   cells
 }
 
@@ -69,6 +95,8 @@ const large_table = 1 << 23
 
 // Returns a list that has room for a table, and may have all of its cells already.
 fn new_table<T: Plain>(size: Size, blank: T) -> List<T> {
+  claim result.size <= size
+
   if size >= large_table { return parallel.filled_by(size, _ => blank) }
   var cells = List<T>()
   cells.reserve_exact(size)

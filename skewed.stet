@@ -2,9 +2,13 @@
 //
 // Skewing shifts each row along by its lag, and then transposes. The shift is part of each vector's
 // load or store: a block's rows are taken `stride - slant` items apart, and not `stride`.
+part proofs/skewed
+
 import cpu/simd512
-import ./patch { Patch, Side }
-import ./transpose { Rows, Strip, side }
+import ./patch { Coordinate, Patch, Side, Span }
+import ./proofs/move { Grid, Move, Region, grid, is_piece, is_put, rectangle }
+import ./slant { Slant, step_of }
+import ./transpose { Rows, Strip, block_move, side, whole_block }
 
 // How far apart to put waves of this many lanes. Each then starts on a cache line, if its items
 // take two bytes or more. The spare lanes keep a block's waves from competing for one cache set.
@@ -12,45 +16,124 @@ pub fn pitch_for(lanes: Side) -> Size { lanes.round_up(spare_lanes) + spare_lane
 
 pub const spare_lanes = 32
 
+// Whether some rows of a buffer don't overlap, as far as these items go.
+internal spec fn are_apart(rows: Span, items: Span, place: Rows) -> Bool {
+  place.stride >= 0 and (items.end - items.start <= place.stride or rows.end - rows.start <= 1)
+}
+
+// Whether an index is between the first of those items and the last.
+internal spec fn is_in_hull(rows: Span, items: Span, place: Rows, at: Int) -> Bool {
+  rows.start < rows.end
+    and grid(place).at(rows.start, items.start) <= at < grid(place).at(rows.end - 1, items.end)
+}
+
+internal spec fn is_copy<T>(target: [T], to: Int, source: [T], from: Int) -> Bool {
+  0 <= to < target.size and 0 <= from < source.size and identical(target[to], source[from])
+}
+
+internal spec fn is_cell_stored<T>(
+  tile: Patch,
+  cells: [T],
+  waves: Rows,
+  before: [T],
+  rows: [T],
+  place: Rows,
+  lane: Int,
+  column: Int,
+) -> Bool {
+  at = grid(place).at(lane, column)
+  if tile.has(lane, column) {
+    is_copy(rows, at, cells, grid(waves).at(step_of(lane, column, tile.slant), lane))
+  } else {
+    not (0 <= at < rows.size) or is_copy(rows, at, before, at)
+  }
+}
+
+// Whether the rows have a tile's cells, and are otherwise as they were before.
+internal spec fn is_stored<T>(
+  tile: Patch,
+  cells: [T],
+  waves: Rows,
+  before: [T],
+  rows: [T],
+  place: Rows,
+) -> Bool {
+  rows.size == before.size
+    and (every at in 0..rows.size {
+      is_in_hull(tile.lanes, tile.columns, place, at) or identical(rows[at], before[at])
+    })
+    and every lane in tile.lanes.start..tile.lanes.end {
+      every column in tile.columns.start..tile.columns.end {
+        is_cell_stored(tile, cells, waves, before, rows, place, lane, column)
+      }
+    }
+}
+
+// Whether a tile's waves have its cells, and the rest of their buffer is as it was before.
+internal spec fn is_loaded<T>(
+  tile: Patch,
+  rows: [T],
+  place: Rows,
+  before: [T],
+  cells: [T],
+  waves: Rows,
+) -> Bool {
+  cells.size == before.size
+    and (every at in 0..cells.size {
+      is_in_hull(tile.steps, tile.lanes, waves, at) or identical(cells[at], before[at])
+    })
+    and every lane in tile.lanes.start..tile.lanes.end {
+      every step in tile.steps.start..tile.steps.end {
+        column = step - tile.slant * lane
+        if tile.has(lane, column) {
+          is_copy(cells, grid(waves).at(step, lane), rows, grid(place).at(lane, column))
+        }
+      }
+    }
+}
+
 // Copies a tile from waves to ordinary rows. The cell at (lane, column) goes from
 // waves.index(step, lane) to place.index(lane, column).
-pub simd fn store<T: Plain>(tile: Patch, cells: [T], waves: Rows, edit rows: [T], place: Rows) {
-  simd512.enable()
-  if not has_blocks(tile) { return store_singly(tile, cells, waves, edit rows, place) }
+internal simd fn store<T: Plain>(
+  tile: Patch,
+  cells: [T],
+  waves: Rows,
+  edit rows: [T],
+  place: Rows,
+) {
+  claim if are_apart(tile.lanes, tile.columns, place) {
+    is_stored(tile, cells, waves, old rows, rows, place)
+  }
 
-  each_block(tile, waves, place, (lane, step, from, to) => {
-    // The tile's columns, counted from the block's first cell.
-    columns = tile.columns.moved_by(tile.slant * lane - step)
-    if not from.fit_in(cells.size) or not to.fit_in(rows.size) {
-      store_singly(tile.block_at(lane, step, side), cells, waves, edit rows, place)
-    } else if columns.start <= -tile.slant * (side - 1) and columns.end >= side {
-      prefetch_block(rows, to, along_rows)
-      transpose.block(cells, from, edit rows, to)
-    } else {
-      start = max(columns.start, -tile.slant * side)
-      width = min(columns.end, side) - start
-      strip = Strip { start: i16(start), width: u16(width), slant: u16(tile.slant) }
-      transpose.part_of_block(cells, from, edit rows, to, strip)
-    }
-  })
+  simd512.enable()
+  if has_blocks(tile) {
+    copy_blocks(:to_rows, tile, cells, edit rows, waves, place)
+  } else {
+    store_singly(tile, cells, waves, edit rows, place)
+  }
+
+  proof if are_apart(tile.lanes, tile.columns, place) {
+    transfer_stores(tile, cells, waves, old rows, rows, place)
+  }
 }
 
 // The reverse of store. It may also write to the places in the tile's lanes and steps that have no
 // cell.
-pub simd fn load<T: Plain>(tile: Patch, rows: [T], place: Rows, edit cells: [T], waves: Rows) {
-  simd512.enable()
-  if not has_blocks(tile) { return load_singly(tile, rows, place, edit cells, waves) }
+internal simd fn load<T: Plain>(tile: Patch, rows: [T], place: Rows, edit cells: [T], waves: Rows) {
+  claim if are_apart(tile.steps, tile.lanes, waves) {
+    is_loaded(tile, rows, place, old cells, cells, waves)
+  }
 
-  // Short rows end too soon to look ahead in, so it's the rows two blocks down that are fetched.
-  ahead = if 0 <= place.stride <= 2 * along_rows { 2 * side * place.stride } else { along_rows }
-  each_block(tile, waves, place, (lane, step, to, from) => {
-    if from.fit_in(rows.size) {
-      prefetch_block(rows, from, ahead)
-      transpose.block(rows, from, edit cells, to)
-    } else {
-      load_singly(tile.block_at(lane, step, side), rows, place, edit cells, waves)
-    }
-  })
+  simd512.enable()
+  if has_blocks(tile) {
+    copy_blocks(:to_waves, tile, rows, edit cells, waves, place)
+  } else {
+    load_singly(tile, rows, place, edit cells, waves)
+  }
+
+  proof if are_apart(tile.steps, tile.lanes, waves) {
+    transfer_loads(tile, rows, place, old cells, cells, waves)
+  }
 }
 
 // Whether a block fits in the tile, and would have enough cells to be worth a transpose.
@@ -58,24 +141,147 @@ inline fn has_blocks(tile: Patch) -> Bool {
   tile.lanes.size() >= side and tile.steps.size() >= side and tile.columns.size() >= side / 2
 }
 
+type Direction = to_rows | to_waves
+
 // Covers a tile's cells with square blocks, the last of which overlap others so as to stay in its
-// lanes and steps. Visits each one's first lane and step, and where it is in the waves and the
-// rows.
+// lanes and steps.
 //
 // It goes along `side` rows at a time, which is few enough for the processor's prefetcher to
 // follow.
-inline fn each_block(tile: Patch, waves: Rows, place: Rows, visit: fn(Int, Int, Rows, Rows)) {
+inline fn copy_blocks<T: Plain>(
+  direction: Direction,
+  tile: Patch,
+  source: [T],
+  edit target: [T],
+  waves: Rows,
+  place: Rows,
+) {
+  spec transfer = transfer_of(direction, tile, source, waves, place)
+  proved require has_blocks(tile)
+  claim transfer.is_at(old target, target, tile.lanes.end)
+
   busy = tile.busy_lanes()
-  shifted = Rows { start: place.start, stride: place.stride - tile.slant }
-  for next_lane in max(busy.start - busy.start % side, tile.lanes.start)..busy.end by side {
+  for next_lane in max(
+    busy.start - busy.start.floor_mod(side),
+    tile.lanes.start,
+  )..busy.end by side {
+    invariant transfer.is_at(old target, target, next_lane)
+
     lane = min(next_lane, tile.lanes.end - side)
     first_step = max(tile.steps.start, tile.columns.start + tile.slant * lane)
     end_step = min(tile.steps.end, tile.columns.end + tile.slant * (lane + side - 1))
-    (in_waves, in_rows) = (waves.from(0, lane), shifted.from(lane, 0))
     for next_step in first_step..end_step by side {
+      invariant transfer.is_at(old target, target, next_lane)
+      invariant transfer.covers(target, (lane, lane + side), (tile.steps.start, next_step))
+
       step = min(next_step, tile.steps.end - side)
-      visit(lane, step, in_waves.from(step, 0), in_rows.from(0, step))
+      match direction {
+        :to_rows => store_block(tile, lane, step, source, waves, edit target, place)
+        :to_waves => load_block(tile, lane, step, source, place, edit target, waves)
+      }
     }
+  }
+}
+
+// Where the block that starts at this lane and step is in the rows.
+inline fn shifted(place: Rows, slant: Slant, lane: Int, step: Int) -> Rows {
+  Rows { start: place.start, stride: place.stride - slant }.from(lane, step)
+}
+
+inline fn store_block<T: Plain>(
+  tile: Patch,
+  lane: Coordinate,
+  step: Coordinate,
+  cells: [T],
+  waves: Rows,
+  edit rows: [T],
+  place: Rows,
+) {
+  spec transfer = transfer_of(:to_rows, tile, cells, waves, place)
+  proved require is_block(tile, lane, step) and has_blocks(tile)
+  claim transfer.has_block(old rows, rows, lane, step)
+
+  (from, to) = (waves.from(step, lane), shifted(place, tile.slant, lane, step))
+
+  // The tile's columns, counted from the block's first cell.
+  first_column = step - tile.slant * lane
+  (start, end) = (tile.columns.start - first_column, tile.columns.end - first_column)
+  if not from.fit_in(cells.size) or not to.fit_in(rows.size) {
+    part = tile.block_at(lane, step, side)
+    store_singly(part, cells, waves, edit rows, place)
+    proof is_piece(
+      transfer.move,
+      transfer_of(:to_rows, part, cells, waves, place).move,
+      0,
+      0,
+      old rows,
+      rows,
+    )
+  } else if start <= -tile.slant * (side - 1) and end >= side {
+    prefetch_block(rows, to, along_rows)
+    transpose.block(cells, from, edit rows, to)
+    proof is_piece(
+      transfer.move,
+      block_move(cells, from, to, whole_block()),
+      lane,
+      step,
+      old rows,
+      rows,
+    )
+  } else {
+    near_start = max(start, -tile.slant * side)
+    width = min(end, side) - near_start
+    strip = Strip { start: i16(near_start), width: u16(width), slant: u16(tile.slant) }
+    transpose.part_of_block(cells, from, edit rows, to, strip)
+    proof is_piece(
+      transfer.move,
+      block_move(cells, from, to, strip.region()),
+      lane,
+      step,
+      old rows,
+      rows,
+    )
+  }
+}
+
+inline fn load_block<T: Plain>(
+  tile: Patch,
+  lane: Coordinate,
+  step: Coordinate,
+  rows: [T],
+  place: Rows,
+  edit cells: [T],
+  waves: Rows,
+) {
+  spec transfer = transfer_of(:to_waves, tile, rows, waves, place)
+  proved require is_block(tile, lane, step)
+  claim transfer.has_block(old cells, cells, lane, step)
+
+  (from, to) = (shifted(place, tile.slant, lane, step), waves.from(step, lane))
+  if from.fit_in(rows.size) {
+    // Short rows end too soon to look ahead in, so it's the rows two blocks down that are fetched.
+    ahead = if 0 <= place.stride <= 2 * along_rows { 2 * side * place.stride } else { along_rows }
+    prefetch_block(rows, from, ahead)
+    transpose.block(rows, from, edit cells, to)
+    proof is_piece(
+      transfer.move,
+      block_move(rows, from, to, whole_block()),
+      step,
+      lane,
+      old cells,
+      cells,
+    )
+  } else {
+    part = tile.block_at(lane, step, side)
+    load_singly(part, rows, place, edit cells, waves)
+    proof is_piece(
+      transfer.move,
+      transfer_of(:to_waves, part, rows, waves, place).move,
+      0,
+      0,
+      old cells,
+      cells,
+    )
   }
 }
 
@@ -89,21 +295,46 @@ inline fn prefetch_block<T>(rows: [T], block: Rows, ahead: Size) {
 }
 
 fn store_singly<T: Plain>(tile: Patch, cells: [T], waves: Rows, edit rows: [T], place: Rows) {
-  tile.each_run((lane, columns) => {
-    var at = waves.index(columns.start + tile.slant * lane, lane)
-    for edit item in rows[place.index(lane, columns.start)..place.index(lane, columns.end)] {
+  spec transfer = transfer_of(:to_rows, tile, cells, waves, place)
+  claim transfer.is_at(old rows, rows, tile.lanes.end)
+
+  lanes = tile.busy_lanes()
+  for lane in lanes.start..lanes.end {
+    invariant transfer.is_at(old rows, rows, lane)
+
+    columns = tile.columns_in(lane)
+    (first_step, start) = (columns.start + tile.slant * lane, place.index(lane, columns.start))
+    var at = waves.index(first_step, lane)
+    for k, edit item in rows[start..place.index(lane, columns.end)] {
+      invariant transfer.is_at(old rows, rows, lane) and at == grid(waves).at(first_step + k, lane)
+      invariant transfer.covers(rows, (lane, lane + 1), (tile.steps.start, first_step + k))
+
       item = cells[at]
+      proof is_put(transfer.move, lane, first_step + k)
       at += waves.stride
     }
-  })
+  }
 }
 
 fn load_singly<T: Plain>(tile: Patch, rows: [T], place: Rows, edit cells: [T], waves: Rows) {
-  tile.each_run((lane, columns) => {
-    var at = waves.index(columns.start + tile.slant * lane, lane)
-    for item in rows[place.index(lane, columns.start)..place.index(lane, columns.end)] {
+  spec transfer = transfer_of(:to_waves, tile, rows, waves, place)
+  claim transfer.is_at(old cells, cells, tile.lanes.end)
+
+  lanes = tile.busy_lanes()
+  for lane in lanes.start..lanes.end {
+    invariant transfer.is_at(old cells, cells, lane)
+
+    columns = tile.columns_in(lane)
+    (first_step, start) = (columns.start + tile.slant * lane, place.index(lane, columns.start))
+    var at = waves.index(first_step, lane)
+    for k, item in rows[start..place.index(lane, columns.end)] {
+      invariant transfer.is_at(old cells, cells, lane)
+        and at == grid(waves).at(first_step + k, lane)
+      invariant transfer.covers(cells, (lane, lane + 1), (tile.steps.start, first_step + k))
+
       cells[at] = item
+      proof is_put(transfer.move, first_step + k, lane)
       at += waves.stride
     }
-  })
+  }
 }

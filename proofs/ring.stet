@@ -387,3 +387,34 @@ proof fn place_below(layout: Layout, lane: Int, column: Int) {
   waves_wrap(step, step + layout.slant, layout.capacity, layout.pitch)
   waves_are_apart(step, step, layout.capacity, layout.pitch)
 }
+
+proof fn tile_is_in_order<T>(
+  layout: Layout,
+  ledger: Ledger<T>,
+  cells: [T],
+  tile: Patch,
+  waves: Rows,
+) {
+  require layout.is_sound(), layout.is_held(cells, ledger, tile.steps.end, none)
+  require tile.slant == layout.slant, tile.lanes.start == 0, tile.lanes.end == layout.lanes
+  require tile.columns.start == 0, tile.columns.end == layout.width
+  require tile.steps.start >= 0,
+    tile.steps.start % layout.capacity == 0,
+    tile.steps.end - tile.steps.start <= layout.capacity
+  require waves.start == margin - tile.steps.start * layout.pitch, waves.stride == layout.pitch
+  claim progress.waves_have(cells, waves, ledger, tile, layout.top)
+
+  prove wave_start(tile.steps.start, layout.capacity, layout.pitch) == 0
+  prove every lane in 0..layout.lanes {
+    every column in 0..layout.width {
+      at = grid(waves).at(step_of(lane, column, tile.slant), lane)
+      if tile.has(lane, column) { ledger.is_at(cells, at, layout.top + lane, column) }
+    }
+  } by {
+    step = step_of(lane, column, tile.slant)
+    waves_wrap(tile.steps.start, step, layout.capacity, layout.pitch)
+    scaling_keeps_order(step - tile.steps.start, layout.capacity, layout.pitch)
+    prove layout.place(lane, column) == grid(waves).at(step, lane)
+    prove layout.has_cell(cells, ledger, lane, column)
+  }
+}

@@ -1,0 +1,166 @@
+// What it takes for a tile to have been copied, between waves and ordinary rows.
+part of skewed
+
+spec data Transfer<T> { direction: Direction, tile: Patch, move: Move<T> }
+
+// Counted by steps, each row is shifted along by its lag, and the copy is a transpose.
+spec fn transfer_of<T>(
+  direction: Direction,
+  tile: Patch,
+  source: [T],
+  waves: Rows,
+  place: Rows,
+) -> Transfer<T> {
+  shifted = Grid { start: place.start, stride: place.stride - tile.slant }
+  (lanes, steps) = (ends(tile.lanes), ends(tile.steps))
+  move = match direction {
+    :to_rows => Move {
+      source,
+      from: grid(waves),
+      to: shifted,
+      region: Region { rows: lanes, items: steps, strip: ends(tile.columns), slant: tile.slant },
+    }
+    :to_waves => Move { source, from: shifted, to: grid(waves), region: rectangle(steps, lanes) }
+  }
+
+  Transfer { direction, tile, move }
+}
+
+spec fn ends(range: Span) -> (Int, Int) { (range.start, range.end) }
+
+spec fn Transfer.has_copied(self, target: [T], lane: Int, step: Int) -> Bool {
+  not @tile.has(lane, step - @tile.slant * lane) or match @direction {
+    :to_rows => @move.has_set(target, lane, step)
+    :to_waves => @move.has_set(target, step, lane)
+  }
+}
+
+// Whether the tile's cells in these lanes and steps have been copied.
+spec fn Transfer.covers(self, target: [T], lanes: (Int, Int), steps: (Int, Int)) -> Bool {
+  every lane in lanes.0..lanes.1 {
+    every step in steps.0..steps.1 { @has_copied(target, lane, step) }
+  }
+}
+
+// Whether the lanes before this one have been copied, and nothing has changed but by this copy.
+spec fn Transfer.is_at(self, before: [T], target: [T], lane: Int) -> Bool {
+  @move.explains(before, target) and @covers(target, (@tile.lanes.start, lane), ends(@tile.steps))
+}
+
+spec fn Transfer.has_block(self, before: [T], target: [T], lane: Int, step: Int) -> Bool {
+  @move.explains(before, target) and @covers(target, (lane, lane + side), (step, step + side))
+}
+
+// Whether a block is in a tile's lanes and steps, and near its cells.
+spec fn is_block(tile: Patch, lane: Int, step: Int) -> Bool {
+  tile.lanes.start <= lane <= tile.lanes.end - side
+    and tile.steps.start <= step <= tile.steps.end - side
+    and tile.columns.start - side
+      < step - tile.slant * lane
+      < tile.columns.end + tile.slant * (side - 1)
+}
+
+// Places that are in different rows of a grid differ, if its rows are far enough apart.
+proof fn rows_are_apart(rows: Grid, row: Int, other_row: Int) {
+  require rows.stride >= 0
+  claim row <= other_row or rows.at(row, 0) >= rows.at(other_row, 0) + rows.stride
+  claim row >= other_row or rows.at(other_row, 0) >= rows.at(row, 0) + rows.stride
+
+  scaling_keeps_order(row, other_row, rows.stride)
+}
+
+proof fn transfer_stores<T>(
+  tile: Patch,
+  cells: [T],
+  waves: Rows,
+  before: [T],
+  rows: [T],
+  place: Rows,
+) {
+  spec transfer = transfer_of(:to_rows, tile, cells, waves, place)
+
+  require are_apart(tile.lanes, tile.columns, place), transfer.is_at(before, rows, tile.lanes.end)
+
+  claim is_stored(tile, cells, waves, before, rows, place)
+
+  move = transfer.move
+  prove every at in 0..rows.size {
+    if move.puts(at, rows[at]) { is_in_hull(tile.lanes, tile.columns, place, at) }
+  } by {
+    prove every row in tile.lanes.start..tile.lanes.end {
+      if move.gives(row, at - move.to.start - row * move.to.stride, rows[at]) {
+        is_in_hull(tile.lanes, tile.columns, place, at)
+      }
+    } by {
+      rows_are_apart(grid(place), row, tile.lanes.start)
+      rows_are_apart(grid(place), row, tile.lanes.end - 1)
+    }
+  }
+
+  prove every lane in tile.lanes.start..tile.lanes.end {
+    every column in tile.columns.start..tile.columns.end {
+      is_cell_stored(tile, cells, waves, before, rows, place, lane, column)
+    }
+  } by {
+    (at, step) = (grid(place).at(lane, column), step_of(lane, column, tile.slant))
+    prove at == move.to.at(lane, step)
+    prove if tile.has(lane, column) { transfer.has_copied(rows, lane, step) }
+    if 0 <= at < rows.size {
+      prove every row in tile.lanes.start..tile.lanes.end {
+        if move.gives(row, at - move.to.start - row * move.to.stride, rows[at]) { row == lane }
+      } by {
+        rows_are_apart(grid(place), row, lane)
+      }
+
+      prove if move.puts(at, rows[at]) { move.gives(lane, step, rows[at]) }
+    }
+  }
+}
+
+proof fn transfer_loads<T>(
+  tile: Patch,
+  rows: [T],
+  place: Rows,
+  before: [T],
+  cells: [T],
+  waves: Rows,
+) {
+  spec transfer = transfer_of(:to_waves, tile, rows, waves, place)
+
+  require are_apart(tile.steps, tile.lanes, waves), transfer.is_at(before, cells, tile.lanes.end)
+
+  claim is_loaded(tile, rows, place, before, cells, waves)
+
+  move = transfer.move
+  prove every at in 0..cells.size {
+    if move.puts(at, cells[at]) { is_in_hull(tile.steps, tile.lanes, waves, at) }
+  } by {
+    prove every row in tile.steps.start..tile.steps.end {
+      if move.gives(row, at - move.to.start - row * move.to.stride, cells[at]) {
+        is_in_hull(tile.steps, tile.lanes, waves, at)
+      }
+    } by {
+      rows_are_apart(grid(waves), row, tile.steps.start)
+      rows_are_apart(grid(waves), row, tile.steps.end - 1)
+    }
+  }
+
+  prove every lane in tile.lanes.start..tile.lanes.end {
+    every step in tile.steps.start..tile.steps.end {
+      column = step - tile.slant * lane
+      if tile.has(lane, column) {
+        is_copy(cells, grid(waves).at(step, lane), rows, grid(place).at(lane, column))
+      }
+    }
+  } by {
+    at = grid(waves).at(step, lane)
+    prove transfer.has_copied(cells, lane, step)
+    prove every row in tile.steps.start..tile.steps.end {
+      if move.gives(row, at - move.to.start - row * move.to.stride, cells[at]) { row == step }
+    } by {
+      rows_are_apart(grid(waves), row, step)
+    }
+
+    prove move.gives(step, lane, cells[at])
+  }
+}
