@@ -94,6 +94,8 @@ fn Plan.job(self, height: patch.Side, width: patch.Side) -> sweep.Job {
 }
 
 fn check_sizes<I>(inputs: [Input<I>], height: Size, width: Size) fails WrongInputSize {
+  claim fails == any each in inputs { not each.fits(height, width) }
+
   for number, each in inputs {
     if not each.fits(height, width) { fail WrongInputSize { number, size: each.items().size } }
   }

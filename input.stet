@@ -1,8 +1,13 @@
 // A calculation's inputs, and the copies that put each wave's items side by side.
-import ./patch { Patch, Position, Side }
+part proofs/input
+
+import ./patch { Patch, Position, Side, max_side }
+import ./progress
+import ./proofs/move { grid }
 import ./skewed
-import ./slant { Slant }
+import ./slant { Slant, max_slant }
 import ./transpose { Rows }
+import ./wave { Place, differ_only_in }
 
 // A grid has an item for each cell, one row after another. The other two have an item for each row
 // or column, such as the letters of two texts, and so need no memory for a whole grid.
@@ -34,8 +39,33 @@ internal fn Input.needs_tiles(self, slant: Slant) -> Bool {
   self is :grid(_) or (self is :per_column(_) and slant == 0)
 }
 
+// Where a cell's item is among an input's.
+internal spec fn Input.index(self, row: Int, column: Int, width: Int) -> Int {
+  match self {
+    :grid(_) => row * width + column
+    :per_row(_) => row
+    :per_column(_) => column
+  }
+}
+
 // The inputs, laid out for waves in one buffer.
-pub data Feeds<I> { items: List<I>, parts: List<Part> }
+pub data Feeds<I> { items: List<I>, parts: List<Part>, room: ProofOnly<Room<I>> }
+
+// Whether an input's slice for a wave has the right item for its cell k.
+internal spec fn Feeds.has_item(self, number: Int, place: Place, k: Int, width: Int) -> Bool {
+  require 0 <= number < @parts.size, number < @room.inputs.size
+
+  input = @room.inputs[number]
+  at = @parts[number].at(place.step, place.lane) + k
+  skewed.is_copy(@items, at, input.items(), input.index(place.row(k), place.column(k), width))
+}
+
+internal spec fn Feeds.has_wave(self, place: Place, size: Int, width: Int) -> Bool {
+  opaque
+  @parts.size == @room.inputs.size and every number in 0..@parts.size {
+    every k in 0..size { @has_item(number, place, k, width) }
+  }
+}
 
 // Where an input's part of the buffer starts, and where the current tile's waves are.
 //
@@ -45,65 +75,169 @@ pub data Feeds<I> { items: List<I>, parts: List<Part> }
 pub data Part { start: Size, waves: Rows, piles: Slant = 1 }
 
 pub inline fn Part.index(self, step: Int, lane: Int) -> Int {
+  claim result == @at(step, lane)
+
   if @piles <= 1 { return @waves.index(step, lane) }
   @waves.index(step % @piles, lane - step / @piles)
 }
 
+// Part.index, with exact arithmetic.
+internal spec fn Part.at(self, step: Int, lane: Int) -> Int {
+  opaque
+  if @piles <= 1 {
+    grid(@waves).at(step, lane)
+  } else {
+    grid(@waves).at(step % @piles, lane - step / @piles)
+  }
+}
+
 // No input can be empty.
-pub fn Feeds.new<I: Plain>(
+internal fn Feeds.new<I: Plain>(
   inputs: [Input<I>],
   slant: Slant,
   lanes: Side,
   tile_steps: Size,
 ) -> Feeds<I> {
-  var size: Size = 0
-  parts = inputs.map(each => {
+  spec room = Room { inputs, slant, lanes, tile_steps }
+  proved require tile_steps > 0
+  claim identical(result.room, room) and result.is_laid_out()
+
+  var parts = List<Part>(), size: Size = 0
+  parts.reserve_exact(inputs.size)
+  for number, each in inputs {
+    invariant parts.size == number and room.has_parts(parts, size)
+
     start = size
     if each.needs_tiles(slant) {
       stride = skewed.pitch_for(lanes)
       size += stride * tile_steps
-      Part { start, waves: Rows { start, stride } }
+      parts.push(Part { start, waves: Rows { start, stride } })
     } else if each is :per_column(columns) {
       pile_size = columns.size.ceil_div(slant)
       size += slant * pile_size
       stride = if slant == 1 { -1 } else { pile_size }
-      Part { start, waves: Rows { start: start + pile_size - 1, stride }, piles: slant }
+      parts.push(Part { start, waves: Rows { start: start + pile_size - 1, stride }, piles: slant })
     } else {
       size += lanes
-      Part { start, waves: Rows { start, stride: 0 } }
-    }
-  })
-
-  first = inputs.first() else return Feeds { items: [], parts }
-  var items = List.filled(size, first.items()[0])
-  for number, each in inputs {
-    :per_column(columns) = each else continue
-    if slant == 1 {
-      copy_reversed(columns, edit items[parts[number].start..][..columns.size])
-    } else if slant > 1 {
-      for column, item in columns { items[parts[number].index(column, 0)] = item }
+      parts.push(Part { start, waves: Rows { start, stride: 0 } })
     }
   }
 
-  Feeds { items, parts }
+  first = inputs.first() else return Feeds { items: [], parts, room: proof_only(room) }
+  var items = List.filled(size, first.items()[0])
+  for number, each in inputs {
+    invariant items.size == size
+    invariant every done in 0..number { room.has_columns(items, parts[done], inputs[done]) }
+
+    if each is :per_column(columns) and slant > 0 {
+      deal(columns, parts[number], edit items, proof_only(room))
+    }
+  }
+
+  Feeds { items, parts, room: proof_only(room) }
+}
+
+fn deal<I: Plain>(columns: [I], part: Part, edit items: [I], room: ProofOnly<Room<I>>) {
+  spec input = Input.per_column(columns)
+  proved require room.is_sound() and room.slant > 0 and room.suits(part, input)
+  claim differ_only_in(old items, items, part.start, room.size_for(input))
+  claim room.has_columns(items, part, input)
+
+  if part.piles == 1 {
+    return copy_reversed(columns, edit items[part.start..][..columns.size])
+  }
+
+  for column, item in columns {
+    invariant differ_only_in(old items, items, part.start, room.size_for(input))
+    invariant every done in 0..column { room.has_item(items, part, input, part.at(done, 0), done) }
+
+    proof piles_have_room(room, part, columns, column)
+    items[part.index(column, 0)] = item
+  }
 }
 
 simd fn copy_reversed<I: Plain>(source: [I], edit target: [I]) {
   require source.size == target.size
+  claim every k in 0..target.size { identical(target[k], source[source.size - 1 - k]) }
 
   for k in 0..target.size { target[k] = source[source.size - 1 - k] }
 }
 
 // Gets ready for a tile of the band whose first row is `top`.
-pub fn Feeds.advance<I: Plain>(edit self, inputs: [Input<I>], tile: Patch, top: Position) {
+internal fn Feeds.advance<I: Plain>(edit self, inputs: [Input<I>], tile: Patch, top: Position) {
+  spec room = old @room
+  spec lanes = tile.lanes.end
+  proved require @is_laid_out() and identical(room.inputs, inputs) and room.fits(tile)
+  proved require tile.steps.start == 0 or @has_band(top, lanes)
+  claim identical(@room, room) and @is_laid_out() and @has_band(top, lanes) and @has_tile(tile, top)
+
   for number, each in inputs {
-    edit part = @parts[number]
-    if each.needs_tiles(tile.slant) {
-      part.waves.start = part.start - tile.steps.start * part.waves.stride
-      stride = if each is :grid(_) { tile.columns.end } else { 0 }
-      skewed.load(tile, each.items(), Rows { start: top * stride, stride }, edit @items, part.waves)
-    } else if each is :per_row(rows) and tile.steps.start == 0 {
-      @items[part.start..][..tile.lanes.end].copy_from(rows[top..][..tile.lanes.end])
+    invariant identical(@room, room)
+      and @parts.size == inputs.size
+      and room.has_parts(@parts, @items.size)
+    invariant every other, part in @parts {
+      room.has_columns(@items, part, inputs[other])
+        and (if other < number or tile.steps.start > 0 {
+          room.has_rows(@items, part, inputs[other], top, lanes)
+        })
+        and (if other < number { room.has_tile(@items, part, inputs[other], tile, top) })
+    }
+
+    @parts[number].advance(each, tile, top, edit @items, @room)
+  }
+}
+
+inline fn Part.advance<I: Plain>(
+  edit self,
+  input: Input<I>,
+  tile: Patch,
+  top: Position,
+  edit items: [I],
+  room: ProofOnly<Room<I>>,
+) {
+  proved require room.fits(tile)
+    and room.suits(self, input)
+    and room.has_columns(items, self, input)
+  proved require input is not :per_column(_) or input.items().size == tile.columns.end
+  proved require tile.steps.start == 0 or room.has_rows(items, self, input, top, tile.lanes.end)
+  claim @start == old @start and room.suits(self, input)
+  claim differ_only_in(old items, items, @start, room.size_for(input))
+  claim room.has_columns(items, self, input)
+    and room.has_rows(items, self, input, top, tile.lanes.end)
+  claim room.has_tile(items, self, input, tile, top)
+
+  if input.needs_tiles(tile.slant) {
+    @waves.start = @start - tile.steps.start * @waves.stride
+    stride = if input is :grid(_) { tile.columns.end } else { 0 }
+    skewed.load(tile, input.items(), Rows { start: top * stride, stride }, edit items, @waves)
+    prove every step in tile.steps.start..tile.steps.end {
+      @start <= grid(@waves).at(step, 0) <= @start + room.size_for(input) - @waves.stride
+    } by {
+      scaling_keeps_order(step - tile.steps.start, room.tile_steps, @waves.stride)
+    }
+  } else if input is :per_row(rows) and tile.steps.start == 0 {
+    items[@start..][..tile.lanes.end].copy_from(rows[top..][..tile.lanes.end])
+  }
+
+  prove if input is :per_column(_) and tile.slant > 0 {
+    every lane in 0..tile.lanes.end {
+      every step in tile.slant * lane..tile.steps.end {
+        @at(step, lane) == @at(step - tile.slant * lane, 0)
+      }
+    }
+  } by {
+    prove every lane in 0..tile.lanes.end {
+      every step in tile.slant * lane..tile.steps.end {
+        @at(step, lane) == @at(step - tile.slant * lane, 0)
+      }
+    } by {
+      piles_line_up(self, lane, step - tile.slant * lane)
+    }
+  }
+
+  prove if input is :per_row(_) {
+    every lane in 0..tile.lanes.end {
+      every step in tile.steps.start..tile.steps.end { @at(step, lane) == @at(0, lane) }
     }
   }
 }

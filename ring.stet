@@ -243,7 +243,7 @@ internal simd fn Ring.compute<T: Plain, I: Plain, E>(
 ) fails E {
   proved require progress.is_tile(ledger, tile, top) and @suits(ledger.offsets, tile, top)
   proved require progress.is_at_step(ledger, top, tile.lanes.end, tile.slant, tile.steps.start)
-  proved require @is_at(ledger, tile, top, tile.steps.start)
+  proved require @is_at(ledger, tile, top, tile.steps.start) and feeds.has_tile(tile, top)
   claim @is_like(old self) and ledger.follows(old ledger)
   claim if succeeds {
     progress.is_at_step(ledger, top, tile.lanes.end, tile.slant, tile.steps.end)
@@ -279,6 +279,7 @@ internal simd fn Ring.compute<T: Plain, I: Plain, E>(
     cells[at - 1] = border[step + slant]
     place = Place { top, lane, step, slant }
     proof progress.wave_is_ready(ledger, tile, place, size)
+    proof input.wave_has_inputs(feeds, tile, place, size)
     prove every number, offset in ledger.offsets {
       wave.has_neighbors(ledger, cells, at, size, place, offset, distances[number])
     } by {

@@ -20,7 +20,7 @@ internal fn table<T: Plain, I: Plain, E>(
   calculate: fn(Wave<T, I>, edit [T]) fails E,
   edit ledger: ProofOnly<Ledger<T>>,
 ) -> List<T> fails E {
-  proved require job.starts(ledger)
+  proved require job.starts(ledger, inputs)
   proved require reach.suits(job.offsets, job.slant, job.width)
   claim if succeeds { ledger.follows(old ledger) and ledger.is_at_row(job.height) }
   claim if succeeds { ledger.is_table(result) }
@@ -34,10 +34,12 @@ internal fn table<T: Plain, I: Plain, E>(
   var waves = Ring<T>.new(job.offsets, reach, job.slant, band_rows, job.width, tile_steps, blank)
   spec new = waves
   var feeds = Feeds<I>.new(inputs, job.slant, band_rows, tile_steps)
+  spec room = feeds.room
   for top in 0..job.height by band_rows {
     invariant min(top, job.height) * job.width <= cells.size <= size
     invariant progress.has_rows(cells, ledger, min(top, job.height))
     invariant ledger.follows(old ledger) and ledger.is_at_row(top)
+    invariant identical(feeds.room, room) and feeds.is_laid_out()
     invariant waves.is_like(new)
       and (top == 0 or ring.has_row(waves.border, ledger, min(top, job.height) - 1, job.width))
 
@@ -50,6 +52,8 @@ internal fn table<T: Plain, I: Plain, E>(
     place = Rows { start: top * job.width, stride: job.width }
     spec grown = cells.size
     for step in 0..band.steps.end by tile_steps {
+      invariant identical(feeds.room, room) and feeds.is_laid_out()
+      invariant step == 0 or feeds.has_band(top, band.lanes.end)
       invariant cells.size == grown and progress.has_rows(cells, ledger, top)
       invariant progress.rows_have(
         cells,
@@ -112,7 +116,7 @@ internal fn edges<T: Plain, I: Plain, E>(
   calculate: fn(Wave<T, I>, edit [T]) fails E,
   edit ledger: ProofOnly<Ledger<T>>,
 ) -> Edges<T> fails E {
-  proved require job.starts(ledger)
+  proved require job.starts(ledger, inputs)
   proved require reach.suits(job.offsets, job.slant, job.width)
   claim if succeeds { ledger.follows(old ledger) and ledger.is_at_row(job.height) }
   claim if succeeds { result.are_in(ledger) }
@@ -126,11 +130,13 @@ internal fn edges<T: Plain, I: Plain, E>(
     Ring<T>.new(job.offsets, reach, job.slant, band_rows, job.width, reach.waves(job.slant), blank)
   spec new = waves
   var feeds = Feeds<I>.new(inputs, job.slant, band_rows, tile_steps)
+  spec room = feeds.room
   var right = List.filled(job.height, blank)
   for top in 0..job.height by band_rows {
     invariant right.size == job.height
     invariant every row in 0..min(top, job.height) { ledger.says(row, job.width - 1, right[row]) }
     invariant ledger.follows(old ledger) and ledger.is_at_row(top)
+    invariant identical(feeds.room, room) and feeds.is_laid_out()
     invariant waves.is_like(new)
       and (top == 0 or ring.has_row(waves.border, ledger, min(top, job.height) - 1, job.width))
 
@@ -138,6 +144,8 @@ internal fn edges<T: Plain, I: Plain, E>(
     spec at_top = ledger
     waves.start_band(band, top, outside, edit ledger)
     for step in 0..band.steps.end by tile_steps {
+      invariant identical(feeds.room, room) and feeds.is_laid_out()
+      invariant step == 0 or feeds.has_band(top, band.lanes.end)
       invariant ledger.follows(at_top) and waves.is_like(new)
       invariant waves.is_at(ledger, band, top, min(step, band.steps.end))
       invariant progress.is_at_step(

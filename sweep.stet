@@ -29,9 +29,12 @@ pub const usual_tiling: Tiling = Tiling { rows: 192, steps: 384, tall_rows: 1536
 
 pub data Job { offsets: [Offset], slant: Slant, height: Side, width: Side, tiling: Tiling }
 
-// Whether a ledger is a new one for this job, whose slant suits it.
-internal spec fn Job.starts<T>(self, ledger: Ledger<T>) -> Bool {
-  ledger.is_for(@offsets, @height, @width) and ledger.is_at_row(0) and is_valid(@slant, @offsets)
+// Whether a ledger is a new one for this job, and its slant and its inputs suit it.
+internal spec fn Job.starts<T, I>(self, ledger: Ledger<T>, inputs: [Input<I>]) -> Bool {
+  ledger.is_for(@offsets, @height, @width)
+    and ledger.is_at_row(0)
+    and is_valid(@slant, @offsets)
+    and every given in inputs { given.fits(@height, @width) }
 }
 
 // A band can't wait for the one after it, so a table whose cells read lower rows is a single band.
@@ -66,7 +69,7 @@ internal fn Job.table<T: Plain, I: Plain, E>(
   calculate: fn(Wave<T, I>, edit [T]) fails E,
   edit ledger: ProofOnly<Ledger<T>>,
 ) -> List<T> fails E {
-  proved require @starts(ledger)
+  proved require @starts(ledger, inputs)
   claim if succeeds { ledger.follows(old ledger) and ledger.is_at_row(@height) }
 
   blank = @blank(outside)
@@ -97,7 +100,7 @@ internal fn Job.edges<T: Plain, I: Plain, E>(
   calculate: fn(Wave<T, I>, edit [T]) fails E,
   edit ledger: ProofOnly<Ledger<T>>,
 ) -> Edges<T> fails E {
-  proved require @starts(ledger)
+  proved require @starts(ledger, inputs)
   claim if succeeds { ledger.follows(old ledger) and ledger.is_at_row(@height) }
 
   blank = @blank(outside)
@@ -142,18 +145,22 @@ fn Job.run<T: Plain, I: Plain, E>(
   edit ledger: ProofOnly<Ledger<T>>,
   on_tile: fn([T], Rows, Patch, Position),
 ) fails E {
-  proved require @starts(ledger)
+  proved require @starts(ledger, inputs)
   claim if succeeds { ledger.follows(old ledger) and ledger.is_at_row(@height) }
 
   band_rows = @band_rows()
   tile_steps = @tile_steps(band_rows)
   var history = History<T>.new(@offsets, @slant, band_rows, @width, tile_steps, blank)
   var feeds = Feeds<I>.new(inputs, @slant, band_rows, tile_steps)
+  spec room = feeds.room
   for top in 0..@height by band_rows {
     invariant ledger.follows(old ledger) and ledger.is_at_row(top)
+    invariant identical(feeds.room, room) and feeds.is_laid_out()
 
     band = patch.band(@slant, min(band_rows, @height - top), @width)
     for step in 0..band.steps.end by tile_steps {
+      invariant identical(feeds.room, room) and feeds.is_laid_out()
+      invariant step == 0 or feeds.has_band(top, band.lanes.end)
       invariant ledger.follows(old ledger)
       invariant progress.is_at_step(
         ledger,
@@ -183,7 +190,7 @@ simd fn compute_tile<T: Plain, I: Plain, E>(
   calculate: fn(Wave<T, I>, edit [T]) fails E,
   edit ledger: ProofOnly<Ledger<T>>,
 ) fails E {
-  proved require progress.is_tile(ledger, tile, top)
+  proved require progress.is_tile(ledger, tile, top) and feeds.has_tile(tile, top)
   proved require progress.is_at_step(ledger, top, tile.lanes.end, tile.slant, tile.steps.start)
   claim ledger.follows(old ledger)
   claim if succeeds {
@@ -200,6 +207,7 @@ simd fn compute_tile<T: Plain, I: Plain, E>(
     place = wave.Place { top, lane: lanes.start, step, slant: tile.slant }
     (at, size) = (history.waves().index(step, lanes.start), lanes.end - lanes.start)
     proof progress.wave_is_ready(ledger, tile, place, size)
+    proof input.wave_has_inputs(feeds, tile, place, size)
     wave.compute(
       edit history.cells,
       at,

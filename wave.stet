@@ -1,5 +1,5 @@
 // What a calculation sees of the cells that it's asked for.
-import ./input { Feeds, Part }
+import ./input { Feeds, Part, Room }
 import ./ledger { Ledger }
 import ./patch { Coordinate, Position }
 import ./slant { Offset, Slant }
@@ -74,6 +74,7 @@ internal inline fn compute<T, I, E>(
 ) fails E {
   proved require size > 0
   proved require every k in 0..size { ledger.is_ready(place.row(k), place.column(k)) }
+  proved require feeds.has_wave(place, size, ledger.width)
   claim differ_only_in(old cells, cells, at, size)
   claim if succeeds {
     identical(ledger, (old ledger).with_wave(place, cells[at..at + size]))
@@ -82,11 +83,39 @@ internal inline fn compute<T, I, E>(
   cells.edit_split(at, (edit earlier, edit rest) => {
     rest.edit_split(size, (edit out, edit later) => {
       (items, parts) = (feeds.items[..], feeds.parts[..])
-      calculate(Wave { size: out.size, place, earlier, later, distances, items, parts }, edit out)
+      wave = Wave { size: out.size, place, earlier, later, distances, items, parts }
+      hand_over(wave, edit out, calculate, ledger, feeds.room)
     })
   })
 
   ledger = proof_only(ledger.with_wave(place, cells[at..at + size]))
+}
+
+// The only call of the caller's calculation. Its conditions are the package's promises, in the
+// terms that the calculation sees.
+inline fn hand_over<T, I, E>(
+  wave: Wave<T, I>,
+  edit out: [T],
+  calculate: fn(Wave<T, I>, edit [T]) fails E,
+  ledger: ProofOnly<Ledger<T>>,
+  room: ProofOnly<Room<I>>,
+) fails E {
+  proved require wave.size == out.size and wave.size > 0
+
+  // Each cell is in the table, is new, and comes after all of its neighbors.
+  proved require every k in 0..wave.size {
+    ledger.is_ready(wave.place.row(k), wave.place.column(k))
+  }
+
+  // An input's slice has each cell's own item.
+  proved require every number, given in room.inputs {
+    every k in 0..wave.size {
+      from = given.index(wave.place.row(k), wave.place.column(k), ledger.width)
+      wave.input_item(number, k) is some(item) and identical(given.items().get(from), some(item))
+    }
+  }
+
+  calculate(wave, edit out)
 }
 
 // Each cell's neighbor at the plan's offset with this number.
@@ -98,8 +127,16 @@ pub inline fn Wave.neighbor(self, number: Int) -> [T] {
   onward[..@size]
 }
 
+spec fn Wave.input_item(self, number: Int, k: Int) -> I? {
+  part = @parts.get(number) else return none
+  @items.get(part.at(@place.step, @place.lane) + k)
+}
+
 // Each cell's item of the input with this number.
 pub inline fn Wave.input(self, number: Int) -> [I] {
+  claim result.size == @size
+    and every k, item in result { identical(@input_item(number, k), some(item)) }
+
   @items[@parts[number].index(@place.step, @place.lane)..][..@size]
 }
 

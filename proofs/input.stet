@@ -1,0 +1,170 @@
+// Where each input is in a call's buffer, and what its part holds.
+part of input
+
+// What a buffer was made for: the inputs, and the largest tile.
+internal spec data Room<I> { inputs: List<Input<I>>, slant: Int, lanes: Int, tile_steps: Int }
+
+// How many items an input's part takes.
+spec fn Room.size_for(self, input: Input<I>) -> Int {
+  if input.needs_tiles(@slant) {
+    skewed.pitch_for(@lanes) * @tile_steps
+  } else if input is :per_column(columns) {
+    @slant * columns.size.ceil_div(@slant)
+  } else {
+    @lanes
+  }
+}
+
+spec fn Room.is_sound(self) -> Bool {
+  0 <= @slant <= max_slant and 0 < @lanes <= max_side and @tile_steps > 0
+}
+
+// Whether a part has the strides that its input needs.
+spec fn Room.suits(self, part: Part, input: Input<I>) -> Bool {
+  if input.needs_tiles(@slant) {
+    part.piles == 1 and part.waves.stride == skewed.pitch_for(@lanes)
+  } else if input is :per_column(columns) {
+    pile_size = columns.size.ceil_div(@slant)
+    part.piles == @slant
+      and part.waves.start == part.start + pile_size - 1
+      and part.waves.stride == if @slant == 1 { -1 } else { pile_size }
+  } else {
+    part.piles == 1 and part.waves.start == part.start and part.waves.stride == 0
+  }
+}
+
+// Whether the parts suit the first inputs, don't overlap, and end by `size`.
+spec fn Room.has_parts(self, parts: [Part], size: Int) -> Bool {
+  parts.size <= @inputs.size and every number, part in parts {
+    @suits(part, @inputs[number])
+      and part.start <= part.start + @size_for(@inputs[number]) <= size
+      and every earlier in 0..number {
+        parts[earlier].start + @size_for(@inputs[earlier]) <= part.start
+      }
+  }
+}
+
+// Whether a part has this item at an index.
+spec fn Room.has_item(self, items: [I], part: Part, input: Input<I>, at: Int, from: Int) -> Bool {
+  part.start <= at < part.start + @size_for(input)
+    and skewed.is_copy(items, at, input.items(), from)
+}
+
+// Whether a part has all of its input, if that's one that is dealt into piles.
+spec fn Room.has_columns(self, items: [I], part: Part, input: Input<I>) -> Bool {
+  input is not :per_column(_) or @slant == 0 or every column in 0..input.items().size {
+    @has_item(items, part, input, part.at(column, 0), column)
+  }
+}
+
+// Whether a part has a band's items, if its input has one for each row.
+spec fn Room.has_rows(self, items: [I], part: Part, input: Input<I>, top: Int, lanes: Int) -> Bool {
+  input is not :per_row(_)
+    or every lane in 0..lanes { @has_item(items, part, input, part.at(0, lane), top + lane) }
+}
+
+spec fn Room.has_tile(
+  self,
+  items: [I],
+  part: Part,
+  input: Input<I>,
+  tile: Patch,
+  top: Int,
+) -> Bool {
+  every lane in tile.lanes.start..tile.lanes.end {
+    every step in tile.steps.start..tile.steps.end {
+      column = step - tile.slant * lane
+      if tile.has(lane, column) {
+        @has_item(
+          items,
+          part,
+          input,
+          part.at(step, lane),
+          input.index(top + lane, column, tile.columns.end),
+        )
+      }
+    }
+  }
+}
+
+// Whether a tile fits the buffer, and has a column for each item of an input per column.
+internal spec fn Room.fits(self, tile: Patch) -> Bool {
+  @is_sound()
+    and tile.slant == @slant
+    and tile.lanes.start == 0
+    and 0 < tile.lanes.end <= @lanes
+    and tile.columns.start == 0
+    and 0 <= tile.steps.start < tile.steps.end <= tile.steps.start + @tile_steps
+    and every input in @inputs {
+      input is not :per_column(_) or input.items().size == tile.columns.end
+    }
+}
+
+internal spec fn Feeds.is_laid_out(self) -> Bool {
+  opaque
+  @room.is_sound()
+    and @parts.size == @room.inputs.size
+    and @room.has_parts(@parts, @items.size)
+    and every number, part in @parts { @room.has_columns(@items, part, @room.inputs[number]) }
+}
+
+internal spec fn Feeds.has_band(self, top: Int, lanes: Int) -> Bool {
+  opaque
+  @room.is_sound() and @parts.size == @room.inputs.size and every number, part in @parts {
+    @room.has_rows(@items, part, @room.inputs[number], top, lanes)
+  }
+}
+
+internal spec fn Feeds.has_tile(self, tile: Patch, top: Int) -> Bool {
+  opaque
+  @room.is_sound() and @parts.size == @room.inputs.size and every number, part in @parts {
+    @room.has_tile(@items, part, @room.inputs[number], tile, top)
+  }
+}
+
+// A cell's item is where lane 0 finds that of the same column.
+proof fn piles_line_up(part: Part, lane: Int, column: Int) {
+  require lane >= 0, column >= 0, part.piles > 1 or (part.piles == 1 and part.waves.stride == -1)
+  claim part.at(column + part.piles * lane, lane) == part.at(column, 0)
+
+  division_is_unique(
+    column + part.piles * lane,
+    part.piles,
+    column / part.piles + lane,
+    column % part.piles,
+  )
+}
+
+// Each column has its own place in the piles.
+proof fn piles_have_room<I>(room: Room<I>, part: Part, columns: [I], column: Int) {
+  require room.is_sound(),
+    room.slant > 1,
+    room.suits(part, :per_column(columns)),
+    0 <= column < columns.size
+  claim part.start <= part.at(column, 0) < part.start + room.size_for(:per_column(columns))
+  claim every other in 0..column { part.at(other, 0) != part.at(column, 0) }
+
+  pile_size = columns.size.ceil_div(room.slant)
+  quotient_bound(column, room.slant, pile_size)
+  scaling_keeps_order(column % room.slant, room.slant, pile_size)
+  prove every other in 0..column { part.at(other, 0) != part.at(column, 0) } by {
+    quotient_bound(other, room.slant, pile_size)
+    scaling_keeps_order(other % room.slant, column % room.slant, pile_size)
+  }
+}
+
+internal proof fn wave_has_inputs<I>(feeds: Feeds<I>, tile: Patch, place: Place, size: Int) {
+  require feeds.has_tile(tile, place.top),
+    place.slant == tile.slant,
+    tile.steps.start <= place.step < tile.steps.end
+  require tile.lanes.start == 0,
+    tile.columns.start == 0,
+    progress.are_lanes_at(tile, place.step, place.lane, size)
+  claim feeds.has_wave(place, size, tile.columns.end)
+
+  prove every number, part in feeds.parts {
+    every k in 0..size { feeds.has_item(number, place, k, tile.columns.end) }
+  } by {
+    prove part.at(place.step, place.lane + k) == part.at(place.step, place.lane) + k
+  }
+}
