@@ -3,6 +3,7 @@
 
 pub module
 
+import ./edges as table_edges
 import ./input
 import ./ledger as ledgers
 import ./patch
@@ -13,7 +14,7 @@ import ./wave
 pub type Offset = slants.Offset
 pub type Slant = slants.Slant
 pub type Input<I> = input.Input<I>
-pub type Edges<T> = sweep.Edges<T>
+pub type Edges<T> = table_edges.Edges<T>
 pub type Wave<T, I> = wave.Wave<T, I>
 
 pub const max_slant = slants.max_slant

@@ -2,10 +2,17 @@
 //
 // A neighbor is always the same number of waves back and lanes across, so a wave's neighbors at one
 // offset are a slice of this buffer, and nothing has to be gathered.
+part proofs/history
+
 import ./kept { KeptRows }
-import ./patch { Coordinate, Patch, Position, Side, span }
-import ./slant { Offset, Slant }
+import ./ledger { Ledger, ask }
+import ./patch { Coordinate, Patch, Position, Side, max_side }
+import ./progress
+import ./proofs/move { grid }
+import ./skewed
+import ./slant { Offset, Slant, is_valid, max_slant, step_of }
 import ./transpose { Rows }
+import ./wave { Place, differ_only_in }
 
 // How many lanes or waves away a neighbor is. An offset's 32 bits and a slant fit in this.
 type Distance = Int where 0 <= it <= 1 << 36
@@ -22,9 +29,10 @@ pub data History<T> {
   depth: Distance,
   // For each offset, how many items before a cell its neighbor is.
   distances: List<Size>,
+  shape: ProofOnly<Shape>,
 }
 
-pub fn History.new<T: Plain>(
+internal fn History.new<T: Plain>(
   offsets: [Offset],
   slant: Slant,
   lanes: Side,
@@ -32,6 +40,11 @@ pub fn History.new<T: Plain>(
   tile_steps: Side,
   blank: T,
 ) -> History<T> {
+  proved require is_valid(slant, offsets)
+  claim identical(result.shape.offsets, offsets) and result.shape.slant == slant
+  claim result.shape.tallest == lanes and result.shape.width == width
+  claim result.shape.is_sound(result.distances, result.pitch, result.depth)
+
   near = offsets.filter(offset => not is_distant(offset, lanes, width))
   depth = farthest(near, offset => offset.lag(slant))
   above = farthest(near, offset => -Int(offset.rows))
@@ -54,9 +67,72 @@ pub fn History.new<T: Plain>(
   // Before each wave's window is a slice for every distant offset.
   spare = (offsets.size - near.size) * window.cells
   pitch = spare + window.size()
-  var distances = List<Size>(), farthest_slice = window.before
-  for offset in offsets {
+  shape: ProofOnly<Shape> = proof_only(
+    Shape {
+      offsets,
+      slant,
+      tallest: lanes,
+      width,
+      window,
+      is_crossed: window.size() < whole.size(),
+    }
+  )
+  prove every offset in offsets {
+    is_distant(offset, lanes, width) or shape.is_near_enough(offset.rows, offset.columns, depth)
+  } by {
+    prove near.has(offset)
+  }
+
+  prove offsets.count(offset => is_distant(offset, lanes, width)) == offsets.size - near.size
+  distances = distances_of(offsets, slant, lanes, width, window, pitch, shape, depth)
+
+  // With room for twice the depth, advance copies each wave at most once on average.
+  capacity = 2 * depth + tile_steps
+  margin = spare + max(above, window.before)
+  cells = List.filled((capacity - 1) * pitch + margin + lanes + below, blank)
+  History { cells, pitch, margin, first_step: -depth, capacity, depth, distances, shape }
+}
+
+fn distances_of(
+  offsets: [Offset],
+  slant: Slant,
+  lanes: Side,
+  width: Side,
+  window: Window,
+  pitch: Size,
+  shape: ProofOnly<Shape>,
+  depth: Distance,
+) -> List<Size> {
+  spec distant = offsets.count(offset => is_distant(offset, lanes, width))
+  proved require identical(shape, Shape {
+    offsets,
+    slant,
+    tallest: lanes,
+    width,
+    window,
+    is_crossed: shape.is_crossed,
+  })
+
+  proved require pitch == distant * window.cells + window.size()
+  proved require every offset in offsets {
+    is_distant(offset, lanes, width) or shape.is_near_enough(offset.rows, offset.columns, depth)
+  }
+
+  claim result.size == offsets.size and shape.has_taps(result, pitch, depth)
+
+  var distances = List<Size>(), farthest_slice = Int(window.before)
+  for number, offset in offsets {
+    spec passed = offsets[..number].count(each => is_distant(each, lanes, width))
+
+    invariant distances.size == number and shape.has_taps(distances, pitch, depth)
+    invariant farthest_slice == window.before + passed * window.cells
+    invariant every done in 0..number {
+      if is_distant(offsets[done], lanes, width) { distances[done] <= farthest_slice }
+    }
+
     if is_distant(offset, lanes, width) {
+      prove passed < distant
+      proof scaling_keeps_order(passed, distant, window.cells)
       farthest_slice += window.cells
       distances.push(farthest_slice)
     } else {
@@ -64,11 +140,7 @@ pub fn History.new<T: Plain>(
     }
   }
 
-  // With room for twice the depth, advance copies each wave at most once on average.
-  capacity = 2 * depth + tile_steps
-  margin = spare + max(above, window.before)
-  cells = List.filled((capacity - 1) * pitch + margin + lanes + below, blank)
-  History { cells, pitch, margin, first_step: -depth, capacity, depth, distances }
+  distances
 }
 
 pub inline fn History.waves(self) -> Rows {
@@ -77,11 +149,13 @@ pub inline fn History.waves(self) -> Rows {
 
 // The most lanes that a wave uses: for its own cells, and for outside neighbors on each side of
 // them.
-data Window { before: Distance, cells: Side, after: Distance }
+internal data Window { before: Distance, cells: Side, after: Distance }
 
 fn Window.size(self) -> Size { @before + @cells + @after }
 
 inline fn farthest(offsets: [Offset], reach: fn(Offset) -> Int) -> Distance {
+  claim every offset in offsets { reach(offset) <= result }
+
   var most: Distance = 0
   for offset in offsets { most = max(most, reach(offset)) }
   most
@@ -94,18 +168,56 @@ fn is_distant(offset: Offset, lanes: Size, width: Size) -> Bool {
 }
 
 // Makes room for a band's next tile, and keeps the waves that it may read.
-pub fn History.advance<T: Plain>(edit self, band: Patch, tile: Patch) {
+internal fn History.advance<T: Plain>(
+  edit self,
+  band: Patch,
+  tile: Patch,
+  top: Position,
+  ledger: ProofOnly<Ledger<T>>,
+) {
+  spec from = (old self).layout(top, band.lanes.end)
+  proved require from.is_for(ledger, band)
+    and band.steps.start == 0
+    and 0 <= tile.steps.start <= band.steps.end
+  proved require tile.steps.start == 0 or @first_step <= tile.steps.start - @depth
+  proved require from.has_waves(@cells, ledger, tile.steps.start - @depth, tile.steps.start)
+  claim @is_like(old self) and @first_step <= tile.steps.start - @depth
+  claim @layout(top, band.lanes.end)
+    .has_waves(@cells, ledger, tile.steps.start - @depth, tile.steps.start)
+
   oldest = tile.steps.start - @depth
-  if tile.steps.start == 0 { @first_step = oldest }
+  if tile.steps.start == 0 {
+    @first_step = oldest
+    return
+  }
+
   if tile.steps.end - @first_step <= @capacity { return }
 
   // The margins aren't kept, since each tile fills its own.
   distance = (oldest - @first_step) * @pitch
+  spec to = Layout { ..from, origin: from.origin - distance }
   for step in oldest..tile.steps.start {
+    invariant @is_like(old self) and @first_step == old @first_step
+    invariant to.has_waves(@cells, ledger, oldest, step)
+      and from.has_waves(@cells, ledger, step, tile.steps.start)
+
     lanes = band.lanes_at(step)
     if lanes.is_empty() { continue }
     at = @waves().index(step, lanes.start)
-    @cells.copy_items(at, at - distance, lanes.end - lanes.start)
+    spec before = @cells
+    @cells.copy_items(at, at - distance, lanes.size())
+    proof wave_is_moved(
+      from,
+      to,
+      before,
+      @cells,
+      ledger,
+      oldest,
+      step,
+      tile.steps.start,
+      lanes.start,
+      lanes.size(),
+    )
   }
 
   @first_step = oldest
@@ -113,25 +225,106 @@ pub fn History.advance<T: Plain>(edit self, band: Patch, tile: Patch) {
 
 // Writes the neighbors of a tile's cells that aren't in the band, whose first row is `top`.
 // `finished` has the rows above it.
-pub fn History.fill_margins<T: Plain>(
+internal fn History.fill_margins<T: Plain>(
   edit self,
   tile: Patch,
   top: Position,
   offsets: [Offset],
   finished: KeptRows<T>,
   outside: fn(Int, Int) -> T,
+  edit ledger: ProofOnly<Ledger<T>>,
 ) {
+  spec layout = (old self).layout(top, tile.lanes.end)
+  proved require layout.is_for(ledger, tile)
+    and identical(offsets, ledger.offsets)
+    and finished.has_neighbors(ledger, top)
+  proved require layout.has_waves(@cells, ledger, tile.steps.start - @depth, tile.steps.start)
+  claim @is_like(old self)
+    and @first_step == old @first_step
+    and ledger.only_asked_since(old ledger)
+  claim @is_at(ledger, tile, top, tile.steps.start)
+
   for number, offset in offsets {
+    invariant @is_like(old self)
+      and @first_step == old @first_step
+      and ledger.only_asked_since(old ledger)
+    invariant layout.keeps(old @cells, old ledger, @cells, ledger)
+      and layout.has_margins(@cells, ledger, tile, number)
+
     lanes = tile.lanes.moved_by(-Int(offset.rows))
     columns = tile.columns.moved_by(-Int(offset.columns))
-    tile.each_run_outside(lanes, columns, (lane, run) => {
-      row = top + lane + offset.rows
-      known = if 0 <= row < top { finished.row(row) } else { finished.cells[..0] }
-      var at = @waves().index(run.start + tile.slant * lane, lane) - @distances[number]
-      for column in run.start + offset.columns..run.end + offset.columns {
-        @cells[at] = known.get(column) else outside(row, column)
-        at += @pitch
+    parts = tile.parts_outside(lanes, columns)
+    for count, part in parts {
+      invariant @is_like(old self)
+        and @first_step == old @first_step
+        and ledger.only_asked_since(old ledger)
+      invariant layout.keeps(old @cells, old ledger, @cells, ledger)
+        and layout.has_margins(@cells, ledger, tile, number)
+      invariant every done in 0..count {
+        layout.has_part(@cells, ledger, number, parts[done], layout.lanes)
       }
-    })
+
+      @fill_part(part, top, number, offset, finished, outside, edit ledger, proof_only(tile))
+    }
+  }
+}
+
+// Writes one neighbor of each cell in a part of a tile. None of those neighbors is in the band.
+inline fn History.fill_part<T: Plain>(
+  edit self,
+  part: Patch,
+  top: Position,
+  number: Size,
+  offset: Offset,
+  finished: KeptRows<T>,
+  outside: fn(Int, Int) -> T,
+  edit ledger: ProofOnly<Ledger<T>>,
+  tile: ProofOnly<Patch>,
+) {
+  spec layout = (old self).layout(top, tile.lanes.end)
+  proved require layout.is_for(ledger, tile) and finished.has_neighbors(ledger, top)
+  proved require number < ledger.offsets.size
+    and identical(offset, ledger.offsets[number])
+    and part.slant == tile.slant
+  proved require every lane in part.lanes.start..part.lanes.end {
+    every column in part.columns.start..part.columns.end {
+      layout.is_in_band(lane, column)
+        and not layout.is_in_band(lane + offset.rows, column + offset.columns)
+    }
+  }
+
+  claim @is_like(old self)
+    and @first_step == old @first_step
+    and ledger.only_asked_since(old ledger)
+  claim layout.keeps(old @cells, old ledger, @cells, ledger)
+  claim layout.has_part(@cells, ledger, number, part, layout.lanes)
+
+  lanes = part.busy_lanes()
+  for lane in lanes.start..lanes.end {
+    invariant @is_like(old self)
+      and @first_step == old @first_step
+      and ledger.only_asked_since(old ledger)
+    invariant layout.keeps(old @cells, old ledger, @cells, ledger)
+      and layout.has_part(@cells, ledger, number, part, lane)
+
+    (run, row) = (part.columns_in(lane), top + lane + offset.rows)
+    known = if 0 <= row < top { finished.row(row, ledger) } else { finished.cells[..0] }
+    var at = @waves().index(run.start + part.slant * lane, lane) - @distances[number]
+    for column in run.start..run.end {
+      invariant @is_like(old self)
+        and @first_step == old @first_step
+        and ledger.only_asked_since(old ledger)
+      invariant layout.keeps(old @cells, old ledger, @cells, ledger)
+        and layout.has_part(@cells, ledger, number, part, lane)
+      invariant at == layout.place(number, lane, column)
+      invariant every done in run.start..column { layout.has(@cells, ledger, number, lane, done) }
+
+      spec (before, earlier) = (@cells, ledger)
+      across = column + offset.columns
+      prove layout.is_in_band(lane, column) and not layout.is_in_band(lane + offset.rows, across)
+      @cells[at] = known.get(across) else ask(outside, row, across, edit ledger)
+      proof margin_spoils_nothing(layout, before, earlier, @cells, ledger, number, lane, column)
+      at += @pitch
+    }
   }
 }

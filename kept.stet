@@ -1,6 +1,11 @@
 // The finished rows that are kept, in ordinary order: all of them for a full table, and otherwise
 // just those that a later band may read.
+part proofs/kept
+
+import ./ledger { Ledger }
 import ./patch { Patch, Position, Side, span }
+import ./progress
+import ./proofs/move { Grid }
 import ./skewed
 import ./transpose { Rows }
 
@@ -9,12 +14,18 @@ import ./transpose { Rows }
 pub data KeptRows<T> { cells: List<T>, width: Side, band_rows: Side, skipped: Size, bands: Side }
 
 pub fn all<T: Plain>(height: Side, width: Side, band_rows: Side, blank: T) -> KeptRows<T> {
+  claim result.width == width and result.band_rows == band_rows
+  claim result.keeps_all(height) and result.cells.size == height * width
+
   cells = List.filled(height * width, blank)
   KeptRows { cells, width, band_rows, skipped: 0, bands: height.ceil_div(band_rows) }
 }
 
 // Keeps at least the `count` rows above the current band.
 pub fn latest<T: Plain>(count: Position, width: Side, band_rows: Side, blank: T) -> KeptRows<T> {
+  claim result.width == width and result.band_rows == band_rows
+  claim result.keeps(count) and result.skipped <= band_rows
+
   per_band = min(count, band_rows)
 
   // The current band needs room of its own, since it stores rows while it still reads older ones.
@@ -25,14 +36,45 @@ pub fn latest<T: Plain>(count: Position, width: Side, band_rows: Side, blank: T)
 
 // Where the cell in this row's column 0 goes, if the row is kept.
 fn KeptRows.start_of(self, row: Position) -> Int {
+  claim result == @place(row, 0)
+
   place = row / @band_rows % @bands
   (place * (@band_rows - @skipped) + row % @band_rows - @skipped) * @width
 }
 
-pub fn KeptRows.row(self, row: Position) -> [T] { @cells[@start_of(row)..][..@width] }
+internal fn KeptRows.row(self, row: Position, ledger: ProofOnly<Ledger<T>>) -> [T] {
+  claim result.size == @width
+  claim if @has_row(ledger, row) {
+    every column, cell in result { ledger.says(row, column, cell) }
+  } by {
+    prove every column in 0..@width {
+      Grid { start: @place(row, 0), stride: 0 }.at(0, column) == @place(row, column)
+    }
+  }
+
+  @cells[@start_of(row)..][..@width]
+}
+
+fn KeptRows.part_of(self, tile: Patch) -> Patch {
+  tile.within(span(@skipped, @band_rows), tile.columns)
+}
 
 // Stores a finished tile of the band whose first row is `top`.
-pub fn KeptRows.store<T: Plain>(edit self, cells: [T], waves: Rows, tile: Patch, top: Position) {
-  part = tile.within(span(@skipped, @band_rows), tile.columns)
-  skewed.store(part, cells, waves, edit @cells, Rows { start: @start_of(top), stride: @width })
+internal fn KeptRows.store<T: Plain>(
+  edit self,
+  cells: [T],
+  waves: Rows,
+  tile: Patch,
+  top: Position,
+  ledger: ProofOnly<Ledger<T>>,
+) {
+  proved require @has_room_for(ledger, tile, top) and @is_at(ledger, tile, top, tile.steps.start)
+  proved require progress.waves_have(cells, waves, ledger, tile, top)
+  claim @is_like(old self) and @is_at(ledger, tile, top, tile.steps.end)
+
+  (part, place) = (@part_of(tile), Rows { start: @start_of(top), stride: @width })
+  skewed.store(part, cells, waves, edit @cells, place)
+  proof progress.store_adds_tile(ledger, top, part, cells, waves, old @cells, @cells, place)
+  proof scaling_keeps_order(part.lanes.end, @band_rows, @width)
+  proof store_keeps_bands(old self, self, ledger, top)
 }

@@ -87,6 +87,8 @@ pub inline fn Patch.busy_lanes(self) -> Span {
 
 // The lanes that have a cell in the wave at this step.
 pub inline fn Patch.lanes_at(self, step: Coordinate) -> Span {
+  claim every lane: Int { result.has(lane) == @has(lane, step - @slant * lane) }
+
   if @columns.is_empty() or not @steps.has(step) { return span(0, 0) }
   span(
     @first_lane_behind_by(step - @columns.end + 1),
@@ -106,16 +108,12 @@ pub fn Patch.columns_in(self, lane: Coordinate) -> Span {
   @columns.overlap(@steps.moved_by(-@slant * lane))
 }
 
-// Calls visit with each busy lane and the columns of its cells.
-pub inline fn Patch.each_run(self, visit: fn(Coordinate, Span)) {
-  lanes = @busy_lanes()
-  for lane in lanes.start..lanes.end { visit(lane, @columns_in(lane)) }
-}
-
-// Like each_run, for the cells that are outside a rectangle. A lane may have two runs.
-pub fn Patch.each_run_outside(self, lanes: Span, columns: Span, visit: fn(Coordinate, Span)) {
-  @within(span(@lanes.start, lanes.start), @columns).each_run(visit)
-  @within(span(lanes.end, @lanes.end), @columns).each_run(visit)
-  @within(lanes, span(@columns.start, columns.start)).each_run(visit)
-  @within(lanes, span(columns.end, @columns.end)).each_run(visit)
+// The cells above a rectangle, below it, left of it and right of it.
+pub inline fn Patch.parts_outside(self, lanes: Span, columns: Span) -> [Patch; 4] {
+  [
+    @within(span(@lanes.start, lanes.start), @columns),
+    @within(span(lanes.end, @lanes.end), @columns),
+    @within(lanes, span(@columns.start, columns.start)),
+    @within(lanes, span(columns.end, @columns.end)),
+  ]
 }

@@ -1,7 +1,7 @@
 type Small = Int where -6 <= it <= 12
 type Gentle = Int where 0 <= it <= 3
 
-test "each_run visits just the cells that a search of the rectangle finds" (
+test "the busy lanes and their columns are just the cells that a search of the rectangle finds" (
   slant: Gentle,
   lanes: (Small, Small),
   columns: (Small, Small),
@@ -21,9 +21,11 @@ test "each_run visits just the cells that a search of the rectangle finds" (
     steps: span(steps.0, steps.1),
   }
 
-  patch.each_run((lane, run) => {
+  busy = patch.busy_lanes()
+  for lane in busy.start..busy.end {
+    run = patch.columns_in(lane)
     for column in run.start..run.end { visited.push((lane, column)) }
-  })
+  }
 
   expect visited == expected
 }

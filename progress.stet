@@ -25,8 +25,19 @@ internal spec fn steps_in(tile: Patch) -> Int {
   tile.columns.end + tile.slant * (tile.lanes.end - 1)
 }
 
-// Whether the cells that have been computed are just those above a band, and those in its waves
-// before this step.
+// Whether a cell is above a band, or in one of its waves before this step.
+internal spec fn is_before(
+  row: Int,
+  column: Int,
+  top: Int,
+  lanes: Int,
+  slant: Int,
+  step: Int,
+) -> Bool {
+  row < top or (row < top + lanes and step_of(row - top, column, slant) < step)
+}
+
+// Whether those are just the cells that have been computed.
 internal spec fn is_at_step<T>(
   ledger: Ledger<T>,
   top: Int,
@@ -36,8 +47,7 @@ internal spec fn is_at_step<T>(
 ) -> Bool {
   every row in 0..ledger.height {
     every column in 0..ledger.width {
-      ledger.is_computed(row, column)
-        == (row < top or (row < top + lanes and step_of(row - top, column, slant) < step))
+      ledger.is_computed(row, column) == is_before(row, column, top, lanes, slant, step)
     }
   }
 }

@@ -1,5 +1,6 @@
 // Computes a table or its edges in a ring, a band at a time, and each band a tile at a time.
 import parallel
+import ./edges { Edges }
 import ./input { Feeds, Input }
 import ./ledger { Ledger }
 import ./patch { Side, span }
@@ -7,7 +8,7 @@ import ./progress
 import ./proofs/move { grid }
 import ./skewed
 import ./ring { Reach, Ring }
-import ./sweep { Edges, Job }
+import ./sweep { Job }
 import ./transpose { Rows, side }
 import ./wave { Wave }
 

@@ -3,7 +3,8 @@
 //
 // The usual stencils are handed to ring_sweep.stet. The sweep here is slower, but suits any.
 import cpu/simd512
-import ./history { History }
+import ./edges { Edges }
+import ./history as histories { History }
 import ./input { Feeds, Input }
 import ./kept { KeptRows }
 import ./ledger { Ledger }
@@ -11,9 +12,8 @@ import ./patch { Patch, Position, Side, span }
 import ./progress
 import ./ring
 import ./ring_sweep
-import ./skewed
 import ./slant { Offset, Slant, is_valid }
-import ./transpose { Rows, side }
+import ./transpose { side }
 import ./wave { Wave }
 
 // A tile is meant to fit in a cache, so this is far more than any tiling needs.
@@ -71,6 +71,7 @@ internal fn Job.table<T: Plain, I: Plain, E>(
 ) -> List<T> fails E {
   proved require @starts(ledger, inputs)
   claim if succeeds { ledger.follows(old ledger) and ledger.is_at_row(@height) }
+  claim if succeeds { ledger.is_table(result) }
 
   blank = @blank(outside)
   if ring.reach_of(@offsets, @slant, @width) is some(reach) {
@@ -78,19 +79,10 @@ internal fn Job.table<T: Plain, I: Plain, E>(
   }
 
   var rows = kept.all(@height, @width, @band_rows(), blank)
-  @run(inputs, blank, edit rows, outside, calculate, edit ledger, (_, _, _, _) => {})
+  var no_edges: Edges<T>? = none
+  @run(inputs, blank, edit rows, edit no_edges, outside, calculate, edit ledger)
+  proof kept.all_rows_make_table(rows, ledger)
   take rows.cells
-}
-
-// A table's last row and last column. Both end with its bottom right cell.
-pub data Edges<T> { bottom: List<T>, right: List<T> }
-
-// Whether these are the values that were computed for the last row and the last column.
-internal spec fn Edges.are_in(self, ledger: Ledger<T>) -> Bool {
-  @bottom.size == ledger.width
-    and @right.size == ledger.height
-    and (every column, cell in @bottom { ledger.says(ledger.height - 1, column, cell) })
-    and (every row, cell in @right { ledger.says(row, ledger.width - 1, cell) })
 }
 
 internal fn Job.edges<T: Plain, I: Plain, E>(
@@ -102,6 +94,7 @@ internal fn Job.edges<T: Plain, I: Plain, E>(
 ) -> Edges<T> fails E {
   proved require @starts(ledger, inputs)
   claim if succeeds { ledger.follows(old ledger) and ledger.is_at_row(@height) }
+  claim if succeeds { result.are_in(ledger) }
 
   blank = @blank(outside)
   if ring.reach_of(@offsets, @slant, @width) is some(reach) {
@@ -109,22 +102,20 @@ internal fn Job.edges<T: Plain, I: Plain, E>(
   }
 
   var rows = kept.latest(@rows_read_above(), @width, @band_rows(), blank)
-  var bottom = List.filled(@width, blank), right = List.filled(@height, blank)
-  @run(inputs, blank, edit rows, outside, calculate, edit ledger, (cells, waves, tile, top) => {
-    last_row = tile.within(span(@height - 1 - top, @height - top), tile.columns)
-    skewed.store(last_row, cells, waves, edit bottom, Rows { start: 0, stride: 0 })
-    last_column = tile.within(tile.lanes, span(@width - 1, @width))
-    skewed.store(last_column, cells, waves, edit right, Rows {
-      start: top - (@width - 1),
-      stride: 1,
-    })
-  })
+  var edges: Edges<T>? = Edges {
+    bottom: List.filled(@width, blank),
+    right: List.filled(@height, blank),
+  }
 
-  Edges { bottom, right }
+  @run(inputs, blank, edit rows, edit edges, outside, calculate, edit ledger)
+  edges else never
 }
 
 // How many of the rows above a band its cells may read.
 fn Job.rows_read_above(self) -> Position {
+  claim @band_rows() == @height
+    or every offset in @offsets { -Int(offset.rows) >= @height or -Int(offset.rows) <= result }
+
   if @band_rows() == @height { return 0 }
   var count: Position = 0
   for offset in @offsets {
@@ -134,50 +125,65 @@ fn Job.rows_read_above(self) -> Position {
   count
 }
 
-// Computes every cell. on_tile sees each finished tile, and the first row of its band.
+// Computes every cell, and stores it if it's in one of the kept rows, or on an edge that's wanted.
 fn Job.run<T: Plain, I: Plain, E>(
   self,
   inputs: [Input<I>],
   blank: T,
   edit rows: KeptRows<T>,
+  edit edges: Edges<T>?,
   outside: fn(Int, Int) -> T,
   calculate: fn(Wave<T, I>, edit [T]) fails E,
   edit ledger: ProofOnly<Ledger<T>>,
-  on_tile: fn([T], Rows, Patch, Position),
 ) fails E {
-  proved require @starts(ledger, inputs)
+  proved require @starts(ledger, inputs) and rows.suits(ledger, @band_rows())
+  proved require edges is none or (edges is some(wanted) and wanted.are_at(ledger, 0, 0, 0, 0))
+  claim rows.is_like(old rows) and (edges is none) == (old edges is none)
   claim if succeeds { ledger.follows(old ledger) and ledger.is_at_row(@height) }
+  claim if succeeds and rows.keeps_all(@height) { rows.has_rows(ledger, 0, @height) }
+  claim if succeeds and edges is some(wanted) { wanted.are_in(ledger) }
 
   band_rows = @band_rows()
   tile_steps = @tile_steps(band_rows)
   var history = History<T>.new(@offsets, @slant, band_rows, @width, tile_steps, blank)
   var feeds = Feeds<I>.new(inputs, @slant, band_rows, tile_steps)
-  spec room = feeds.room
+  spec (new, room) = (history, feeds.room)
   for top in 0..@height by band_rows {
-    invariant ledger.follows(old ledger) and ledger.is_at_row(top)
-    invariant identical(feeds.room, room) and feeds.is_laid_out()
+    invariant ledger.follows(old ledger) and ledger.is_at_row(top) and top % band_rows == 0
+    invariant history.is_like(new) and identical(feeds.room, room) and feeds.is_laid_out()
+    invariant rows.is_like(old rows) and (edges is none) == (old edges is none)
+    invariant rows.has_rows(ledger, top - rows.bands * band_rows, min(top, @height))
+    invariant if edges is some(wanted) { wanted.are_at(ledger, top, 0, 0, 0) }
 
     band = patch.band(@slant, min(band_rows, @height - top), @width)
+    spec lanes = band.lanes.end
     for step in 0..band.steps.end by tile_steps {
-      invariant identical(feeds.room, room) and feeds.is_laid_out()
-      invariant step == 0 or feeds.has_band(top, band.lanes.end)
+      spec reached = min(step, band.steps.end)
+
       invariant ledger.follows(old ledger)
-      invariant progress.is_at_step(
-        ledger,
-        top,
-        band.lanes.end,
-        band.slant,
-        min(step, band.steps.end),
-      )
+        and progress.is_at_step(ledger, top, lanes, @slant, reached)
+      invariant history.is_like(new) and identical(feeds.room, room) and feeds.is_laid_out()
+      invariant rows.is_like(old rows) and (edges is none) == (old edges is none)
+      invariant step == 0
+        or (feeds.has_band(top, lanes) and history.first_step <= step - history.depth)
+      invariant history.layout(top, lanes)
+        .has_waves(history.cells, ledger, step - history.depth, reached)
+      invariant rows.is_at(ledger, band, top, reached)
+      invariant if edges is some(wanted) { wanted.are_at(ledger, top, lanes, @slant, reached) }
 
       tile = band.during(span(step, step + tile_steps))
-      history.advance(band, tile)
-      history.fill_margins(tile, top, @offsets, rows, outside)
+      history.advance(band, tile, top, ledger)
+      proof kept.neighbors_are_kept(rows, ledger, band, top)
+      history.fill_margins(tile, top, @offsets, rows, outside, edit ledger)
       feeds.advance(inputs, tile, top)
       compute_tile(edit history, feeds, tile, top, calculate, edit ledger)
-      rows.store(history.cells, history.waves(), tile, top)
-      on_tile(history.cells, history.waves(), tile, top)
+      rows.store(history.cells, history.waves(), tile, top, ledger)
+      if edit edges is some(wanted) {
+        wanted.store(history.cells, history.waves(), tile, top, ledger)
+      }
     }
+
+    proof kept.band_is_kept(rows, ledger, band, top)
   }
 }
 
@@ -190,24 +196,39 @@ simd fn compute_tile<T: Plain, I: Plain, E>(
   calculate: fn(Wave<T, I>, edit [T]) fails E,
   edit ledger: ProofOnly<Ledger<T>>,
 ) fails E {
-  proved require progress.is_tile(ledger, tile, top) and feeds.has_tile(tile, top)
+  spec layout = (old history).layout(top, tile.lanes.end)
+  proved require layout.is_for(ledger, tile) and history.is_at(ledger, tile, top, tile.steps.start)
   proved require progress.is_at_step(ledger, top, tile.lanes.end, tile.slant, tile.steps.start)
+  proved require feeds.has_tile(tile, top)
   claim ledger.follows(old ledger)
+    and history.is_like(old history)
+    and history.first_step == old history.first_step
   claim if succeeds {
     progress.is_at_step(ledger, top, tile.lanes.end, tile.slant, tile.steps.end)
+      and history.is_at(ledger, tile, top, tile.steps.end)
+      and progress.waves_have(history.cells, history.waves(), ledger, tile, top)
   }
 
   simd512.enable()
+  waves = history.waves()
   for step in tile.steps.start..tile.steps.end {
     invariant ledger.follows(old ledger)
+      and history.is_like(old history)
+      and history.first_step == old history.first_step
     invariant progress.is_at_step(ledger, top, tile.lanes.end, tile.slant, step)
+    invariant history.is_at(ledger, tile, top, step)
 
     lanes = tile.lanes_at(step)
     if lanes.is_empty() { continue }
     place = wave.Place { top, lane: lanes.start, step, slant: tile.slant }
-    (at, size) = (history.waves().index(step, lanes.start), lanes.end - lanes.start)
-    proof progress.wave_is_ready(ledger, tile, place, size)
-    proof input.wave_has_inputs(feeds, tile, place, size)
+    (at, size) = (waves.index(step, lanes.start), lanes.size())
+    proof {
+      progress.wave_is_ready(ledger, tile, place, size)
+      input.wave_has_inputs(feeds, tile, place, size)
+      histories.wave_has_neighbors(layout, history.cells, ledger, tile, place, size)
+    }
+
+    spec (before, earlier) = (history.cells, ledger)
     wave.compute(
       edit history.cells,
       at,
@@ -218,5 +239,8 @@ simd fn compute_tile<T: Plain, I: Plain, E>(
       calculate,
       edit ledger,
     )
+    proof histories.wave_is_kept(layout, before, earlier, history.cells, ledger, tile, place, size)
   }
+
+  proof histories.tile_is_kept(layout, history.cells, waves, ledger, tile)
 }

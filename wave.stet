@@ -49,11 +49,9 @@ internal spec fn has_neighbors<T>(
 ) -> Bool {
   opaque
   start = start_behind(at, distance, cells.size)
-  0 <= start <= cells.size - size
-    and 0 <= size <= distance <= cells.size - size
-    and every k in 0..size {
-      ledger.says(place.row(k) + offset.rows, place.column(k) + offset.columns, cells[start + k])
-    }
+  (if distance <= at { distance >= size } else { start >= at + size }) and every k in 0..size {
+    ledger.is_at(cells, start + k, place.row(k) + offset.rows, place.column(k) + offset.columns)
+  }
 }
 
 internal spec fn differ_only_in<T>(before: [T], after: [T], at: Int, size: Int) -> Bool {
@@ -75,6 +73,10 @@ internal inline fn compute<T, I, E>(
   proved require size > 0
   proved require every k in 0..size { ledger.is_ready(place.row(k), place.column(k)) }
   proved require feeds.has_wave(place, size, ledger.width)
+  proved require distances.size == ledger.offsets.size and every number, offset in ledger.offsets {
+    has_neighbors(ledger, cells, at, size, place, offset, distances[number])
+  }
+
   claim differ_only_in(old cells, cells, at, size)
   claim if succeeds {
     identical(ledger, (old ledger).with_wave(place, cells[at..at + size]))
@@ -107,6 +109,14 @@ inline fn hand_over<T, I, E>(
     ledger.is_ready(wave.place.row(k), wave.place.column(k))
   }
 
+  // A neighbor's slice has the value that was computed for it, or that `outside` gave.
+  proved require every number, offset in ledger.offsets {
+    every k in 0..wave.size {
+      (row, column) = (wave.place.row(k) + offset.rows, wave.place.column(k) + offset.columns)
+      wave.neighbor_item(number, k) is some(cell) and ledger.says(row, column, cell)
+    }
+  }
+
   // An input's slice has each cell's own item.
   proved require every number, given in room.inputs {
     every k in 0..wave.size {
@@ -118,8 +128,17 @@ inline fn hand_over<T, I, E>(
   calculate(wave, edit out)
 }
 
+spec fn Wave.neighbor_item(self, number: Int, k: Int) -> T? {
+  distance = @distances.get(number) else return none
+  start = @earlier.size - distance
+  if start >= 0 { @earlier.get(start + k) } else { @later.get(@later.size + start + k) }
+}
+
 // Each cell's neighbor at the plan's offset with this number.
 pub inline fn Wave.neighbor(self, number: Int) -> [T] {
+  claim result.size == @size
+    and every k, cell in result { identical(@neighbor_item(number, k), some(cell)) }
+
   // This choice also hides that the neighbors share a buffer. If the compiler sees that they do, it
   // won't vectorize a loop over cells that are records.
   start = @earlier.size - @distances[number]
