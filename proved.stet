@@ -1,5 +1,5 @@
 // Laws about the package. This file is only here for its proofs.
-import ./diagonal { Plan }
+import ./diagonal { Edges, Input, Plan, Wave }
 import ./patch { Side, band }
 import ./slant { Slant, step_of }
 
@@ -22,4 +22,38 @@ pub proof fn a_wave_has_just_its_cells(
 ) {
   claim band(slant, height, width).lanes_at(step).has(lane)
     == (0 <= lane < height and 0 <= step - slant * lane < width)
+}
+
+// A table is refused only for an input's size, and otherwise has all of its cells. These claims
+// aren't on Plan.table, where a caller's guards could use them, and its release have to prove them.
+pub fn a_table_is_whole(
+  plan: Plan,
+  height: Size,
+  width: Size,
+  inputs: [Input<Int>],
+  outside: fn(Int, Int) -> Int,
+  calculate: fn(Wave<Int, Int>, edit [Int]),
+) -> List<Int> {
+  claim fails == any given in inputs { not given.fits(height, width) }
+  claim if succeeds { result.size == height * width }
+
+  plan.table(height, width, inputs, outside, calculate)
+}
+
+// The same goes for the edges, which are empty only if the table has no cells.
+pub fn edges_are_whole(
+  plan: Plan,
+  height: Size,
+  width: Size,
+  inputs: [Input<Int>],
+  outside: fn(Int, Int) -> Int,
+  calculate: fn(Wave<Int, Int>, edit [Int]),
+) -> Edges<Int> {
+  claim fails == any given in inputs { not given.fits(height, width) }
+  claim if succeeds {
+    (result.right.size, result.bottom.size)
+      == if height * width == 0 { (0, 0) } else { (height, width) }
+  }
+
+  plan.edges(height, width, inputs, outside, calculate)
 }

@@ -86,11 +86,9 @@ internal inline fn compute<T, I, E>(
     rest.edit_split(size, (edit out, edit later) => {
       (items, parts) = (feeds.items[..], feeds.parts[..])
       wave = Wave { size: out.size, place, earlier, later, distances, items, parts }
-      hand_over(wave, edit out, calculate, ledger, feeds.room)
+      hand_over(wave, edit out, calculate, edit ledger, feeds.room)
     })
   })
-
-  ledger = proof_only(ledger.with_wave(place, cells[at..at + size]))
 }
 
 // The only call of the caller's calculation. Its conditions are the package's promises, in the
@@ -99,7 +97,7 @@ inline fn hand_over<T, I, E>(
   wave: Wave<T, I>,
   edit out: [T],
   calculate: fn(Wave<T, I>, edit [T]) fails E,
-  ledger: ProofOnly<Ledger<T>>,
+  edit ledger: ProofOnly<Ledger<T>>,
   room: ProofOnly<Room<I>>,
 ) fails E {
   proved require wave.size == out.size and wave.size > 0
@@ -125,7 +123,11 @@ inline fn hand_over<T, I, E>(
     }
   }
 
+  claim if succeeds { identical(ledger, (old ledger).with_wave(wave.place, out)) }
+  claim if fails { identical(ledger, old ledger) }
+
   calculate(wave, edit out)
+  ledger = proof_only(ledger.with_wave(wave.place, out))
 }
 
 spec fn Wave.neighbor_item(self, number: Int, k: Int) -> T? {
