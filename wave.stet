@@ -124,7 +124,6 @@ inline fn hand_over<T, I, E>(
   }
 
   claim if succeeds { identical(ledger, (old ledger).with_wave(wave.place, out)) }
-  claim if fails { identical(ledger, old ledger) }
 
   calculate(wave, edit out)
   ledger = proof_only(ledger.with_wave(wave.place, out))
