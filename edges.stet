@@ -57,21 +57,8 @@ internal fn Edges.store<T: Plain>(
   last_row = tile.within(span(height - 1 - top, height - top), tile.columns)
   in_bottom = Rows { start: 0, stride: 0 }
   skewed.store(last_row, cells, waves, edit @bottom, in_bottom)
-  prove every column in 0..width { grid(in_bottom).at(height - 1 - top, column) == column }
-  prove every column, cell in @bottom {
-    not progress.is_before(height - 1, column, top, tile.lanes.end, tile.slant, tile.steps.end)
-      or ledger.says(height - 1, column, cell)
-  } by {
-    prove grid(in_bottom).at(height - 1 - top, column) == column
-  }
 
   last_column = tile.within(tile.lanes, span(width - 1, width))
   in_right = Rows { start: top - (width - 1), stride: 1 }
   skewed.store(last_column, cells, waves, edit @right, in_right)
-  prove every row, cell in @right {
-    not progress.is_before(row, width - 1, top, tile.lanes.end, tile.slant, tile.steps.end)
-      or ledger.says(row, width - 1, cell)
-  } by {
-    prove grid(in_right).at(row - top, width - 1) == row
-  }
 }

@@ -131,7 +131,6 @@ fn distances_of(
     }
 
     if is_distant(offset, lanes, width) {
-      prove passed < distant
       proof scaling_keeps_order(passed, distant, window.cells)
       farthest_slice += window.cells
       distances.push(farthest_slice)
@@ -197,10 +196,6 @@ internal fn History.advance<T: Plain>(
   distance = (oldest - @first_step) * @pitch
   spec to = Layout { ..from, origin: from.origin - distance }
   for step in oldest..tile.steps.start {
-    invariant @is_like(old self) and @first_step == old @first_step
-    invariant to.has_waves(@cells, ledger, oldest, step)
-      and from.has_waves(@cells, ledger, step, tile.steps.start)
-
     lanes = band.lanes_at(step)
     if lanes.is_empty() { continue }
     at = @waves().index(step, lanes.start)
@@ -255,9 +250,6 @@ internal fn History.fill_margins<T: Plain>(
     columns = tile.columns.moved_by(-Int(offset.columns))
     parts = tile.parts_outside(lanes, columns)
     for count, part in parts {
-      invariant @is_like(old self)
-        and @first_step == old @first_step
-        and ledger.only_asked_since(old ledger)
       invariant layout.keeps(old @cells, old ledger, @cells, ledger)
         and layout.has_margins(@cells, ledger, tile, number)
       invariant every done in 0..count {
@@ -301,9 +293,6 @@ inline fn History.fill_part<T: Plain>(
 
   lanes = part.busy_lanes()
   for lane in lanes.start..lanes.end {
-    invariant @is_like(old self)
-      and @first_step == old @first_step
-      and ledger.only_asked_since(old ledger)
     invariant layout.keeps(old @cells, old ledger, @cells, ledger)
       and layout.has_part(@cells, ledger, number, part, lane)
 

@@ -126,7 +126,6 @@ internal fn Feeds.new<I: Plain>(
   first = inputs.first() else return Feeds { items: [], parts, room: proof_only(room) }
   var items = List.filled(size, first.items()[0])
   for number, each in inputs {
-    invariant items.size == size
     invariant every done in 0..number { room.has_columns(items, parts[done], inputs[done]) }
 
     if each is :per_column(columns) and slant > 0 {
@@ -148,9 +147,6 @@ fn deal<I: Plain>(columns: [I], part: Part, edit items: [I], room: ProofOnly<Roo
   }
 
   for column, item in columns {
-    invariant differ_only_in(old items, items, part.start, room.size_for(input))
-    invariant every done in 0..column { room.has_item(items, part, input, part.at(done, 0), done) }
-
     proof piles_have_room(room, part, columns, column)
     items[part.index(column, 0)] = item
   }
@@ -172,9 +168,6 @@ internal fn Feeds.advance<I: Plain>(edit self, inputs: [Input<I>], tile: Patch, 
   claim identical(@room, room) and @is_laid_out() and @has_band(top, lanes) and @has_tile(tile, top)
 
   for number, each in inputs {
-    invariant identical(@room, room)
-      and @parts.size == inputs.size
-      and room.has_parts(@parts, @items.size)
     invariant every other, part in @parts {
       room.has_columns(@items, part, inputs[other])
         and (if other < number or tile.steps.start > 0 {
@@ -212,8 +205,6 @@ inline fn Part.advance<I: Plain>(
     skewed.load(tile, input.items(), Rows { start: top * stride, stride }, edit items, @waves)
     prove every step in tile.steps.start..tile.steps.end {
       @start <= grid(@waves).at(step, 0) <= @start + room.size_for(input) - @waves.stride
-    } by {
-      scaling_keeps_order(step - tile.steps.start, room.tile_steps, @waves.stride)
     }
   } else if input is :per_row(rows) and tile.steps.start == 0 {
     items[@start..][..tile.lanes.end].copy_from(rows[top..][..tile.lanes.end])
@@ -224,20 +215,6 @@ inline fn Part.advance<I: Plain>(
       every step in tile.slant * lane..tile.steps.end {
         @at(step, lane) == @at(step - tile.slant * lane, 0)
       }
-    }
-  } by {
-    prove every lane in 0..tile.lanes.end {
-      every step in tile.slant * lane..tile.steps.end {
-        @at(step, lane) == @at(step - tile.slant * lane, 0)
-      }
-    } by {
-      piles_line_up(self, lane, step - tile.slant * lane)
-    }
-  }
-
-  prove if input is :per_row(_) {
-    every lane in 0..tile.lanes.end {
-      every step in tile.steps.start..tile.steps.end { @at(step, lane) == @at(0, lane) }
     }
   }
 }

@@ -46,10 +46,6 @@ internal fn KeptRows.row(self, row: Position, ledger: ProofOnly<Ledger<T>>) -> [
   claim result.size == @width
   claim if @has_row(ledger, row) {
     every column, cell in result { ledger.says(row, column, cell) }
-  } by {
-    prove every column in 0..@width {
-      Grid { start: @place(row, 0), stride: 0 }.at(0, column) == @place(row, column)
-    }
   }
 
   @cells[@start_of(row)..][..@width]
@@ -74,7 +70,5 @@ internal fn KeptRows.store<T: Plain>(
 
   (part, place) = (@part_of(tile), Rows { start: @start_of(top), stride: @width })
   skewed.store(part, cells, waves, edit @cells, place)
-  proof progress.store_adds_tile(ledger, top, part, cells, waves, old @cells, @cells, place)
-  proof scaling_keeps_order(part.lanes.end, @band_rows, @width)
   proof store_keeps_bands(old self, self, ledger, top)
 }

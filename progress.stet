@@ -152,10 +152,6 @@ internal proof fn store_keeps_rows<T>(ledger: Ledger<T>, top: Int, before: [T], 
   require has_rows(before, ledger, top), before.size <= cells.size
   require every at in 0..min(top * ledger.width, before.size) { identical(cells[at], before[at]) }
   claim has_rows(cells, ledger, top)
-
-  prove every row in 0..top {
-    row * ledger.width + ledger.width <= top * ledger.width or ledger.width < 0
-  }
 }
 
 internal proof fn band_adds_rows<T>(ledger: Ledger<T>, top: Int, band: Patch, cells: [T]) {
@@ -166,25 +162,9 @@ internal proof fn band_adds_rows<T>(ledger: Ledger<T>, top: Int, band: Patch, ce
   require rows_have(cells, place, ledger, band.lanes, band.columns, top, band.slant, steps_in(band))
 
   claim has_rows(cells, ledger, top + band.lanes.end)
-
-  prove every row in top..top + band.lanes.end {
-    every column in 0..ledger.width {
-      ledger.is_at(cells, Grid { start: 0, stride: ledger.width }.at(row, column), row, column)
-    }
-  } by {
-    prove place.at(row - top, column) == row * ledger.width + column
-  }
 }
 
 internal proof fn all_rows_make_table<T>(ledger: Ledger<T>, cells: [T]) {
   require has_rows(cells, ledger, ledger.height), cells.size == ledger.height * ledger.width
   claim ledger.is_table(cells)
-
-  prove every row in 0..ledger.height {
-    every column in 0..ledger.width {
-      ledger.is_at(cells, row * ledger.width + column, row, column)
-    }
-  } by {
-    prove Grid { start: 0, stride: ledger.width }.at(row, column) == row * ledger.width + column
-  }
 }

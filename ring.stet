@@ -138,15 +138,11 @@ internal fn Ring.start_band<T: Plain>(
   spec layout = @layout(band, top)
   @fill_border(band, top, outside, edit ledger)
   for column in min(-@reach.beside, @reach.above.start)..0 {
-    invariant @is_like(old self) and ledger.only_asked_since(old ledger)
-    invariant layout.is_bordered(@border, ledger, 0) and layout.has_left(@cells, ledger, column)
-
     @fill_left_column(band, top, column, outside, edit ledger)
   }
 
   // The row above starts before the band's first wave.
   for column in @reach.above.start..band.slant {
-    invariant @is_like(old self) and ledger.only_asked_since(old ledger)
     invariant layout.is_bordered(@border, ledger, 0) and layout.has_left(@cells, ledger, 0)
     invariant every done in @reach.above.start..column {
       if layout.is_needed(-1, done) { layout.has_cell(@cells, ledger, -1, done) }
@@ -176,7 +172,6 @@ fn Ring.fill_border<T: Plain>(
   if above.is_empty() { return }
   if top == 0 {
     for column in max(above.start, 0)..width + min(above.end - 1, 0) {
-      invariant @is_like(old self) and ledger.only_asked_since(old ledger)
       invariant every done in max(above.start, 0)..column { ledger.says(-1, done, @border[done]) }
 
       @border[column] = ask(outside, -1, column, edit ledger)
@@ -184,16 +179,13 @@ fn Ring.fill_border<T: Plain>(
   }
 
   for column in width..width + above.end - 1 {
-    invariant @is_like(old self) and ledger.only_asked_since(old ledger)
     invariant layout.has_row_above(@border, ledger, 0) and layout.has_right(@border, ledger, column)
 
     for lane in -1..lanes - 1 {
-      invariant @is_like(old self) and ledger.only_asked_since(old ledger)
       invariant layout.has_row_above(@border, ledger, 0)
         and layout.has_right(@border, ledger, column)
       invariant every done in -1..lane { layout.has_beyond(@border, ledger, done, column) }
 
-      prove layout.border_place(lane, column) >= width
       @border[column + band.slant * (lane + 1)] = ask(outside, top + lane, column, edit ledger)
     }
   }
@@ -220,7 +212,6 @@ fn Ring.fill_left_column<T: Plain>(
   lanes = if column >= -@reach.beside { band.lanes.end } else { band.lanes.end - 1 }
   var at = @index(0, column)
   for lane in 0..lanes {
-    invariant @is_like(old self) and ledger.only_asked_since(old ledger)
     invariant lane == layout.lanes or at == layout.place(lane, column)
     invariant layout.has_left(@cells, ledger, column)
     invariant every done in 0..lane { layout.has_cell(@cells, ledger, done, column) }
@@ -272,9 +263,9 @@ internal simd fn Ring.compute<T: Plain, I: Plain, E>(
       layout.is_wave(step, lane, size) and at == layout.index(lane, step)
     }
 
+    // No wave has overwritten a cell that's still to be read.
     invariant layout.is_held(cells, ledger, step, none) and layout.is_bordered(border, ledger, step)
 
-    prove progress.are_lanes_at(tile, step, lane, size)
     proof border_cell_is_next(layout, ledger, cells, border, step, lane, size)
     cells[at - 1] = border[step + slant]
     place = Place { top, lane, step, slant }
@@ -335,9 +326,7 @@ internal fn Ring.copy_last_column<T: Plain>(
   var at = @index(0, band.columns.end - 1)
   for lane in 0..column.size {
     invariant lane == layout.lanes or at == layout.place(lane, layout.width - 1)
-    invariant every done in 0..lane { ledger.says(top + done, layout.width - 1, column[done]) }
 
-    prove layout.has_cell(@cells, ledger, lane, layout.width - 1)
     column[lane] = @cells[at]
     proof place_below(layout, lane, layout.width - 1)
     at = @below(at, band.slant)

@@ -35,12 +35,10 @@ internal fn table<T: Plain, I: Plain, E>(
   var waves = Ring<T>.new(job.offsets, reach, job.slant, band_rows, job.width, tile_steps, blank)
   spec new = waves
   var feeds = Feeds<I>.new(inputs, job.slant, band_rows, tile_steps)
-  spec room = feeds.room
   for top in 0..job.height by band_rows {
     invariant min(top, job.height) * job.width <= cells.size <= size
     invariant progress.has_rows(cells, ledger, min(top, job.height))
     invariant ledger.follows(old ledger) and ledger.is_at_row(top)
-    invariant identical(feeds.room, room) and feeds.is_laid_out()
     invariant waves.is_like(new)
       and (top == 0 or ring.has_row(waves.border, ledger, min(top, job.height) - 1, job.width))
 
@@ -53,7 +51,6 @@ internal fn table<T: Plain, I: Plain, E>(
     place = Rows { start: top * job.width, stride: job.width }
     spec grown = cells.size
     for step in 0..band.steps.end by tile_steps {
-      invariant identical(feeds.room, room) and feeds.is_laid_out()
       invariant step == 0 or feeds.has_band(top, band.lanes.end)
       invariant cells.size == grown and progress.has_rows(cells, ledger, top)
       invariant progress.rows_have(

@@ -165,8 +165,6 @@ inline fn copy_blocks<T: Plain>(
     busy.start - busy.start.floor_mod(side),
     tile.lanes.start,
   )..busy.end by side {
-    invariant transfer.is_at(old target, target, next_lane)
-
     lane = min(next_lane, tile.lanes.end - side)
     first_step = max(tile.steps.start, tile.columns.start + tile.slant * lane)
     end_step = min(tile.steps.end, tile.columns.end + tile.slant * (lane + side - 1))
@@ -322,8 +320,6 @@ fn load_singly<T: Plain>(tile: Patch, rows: [T], place: Rows, edit cells: [T], w
 
   lanes = tile.busy_lanes()
   for lane in lanes.start..lanes.end {
-    invariant transfer.is_at(old cells, cells, lane)
-
     columns = tile.columns_in(lane)
     (first_step, start) = (columns.start + tile.slant * lane, place.index(lane, columns.start))
     var at = waves.index(first_step, lane)

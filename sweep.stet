@@ -216,6 +216,8 @@ simd fn compute_tile<T: Plain, I: Plain, E>(
       and history.is_like(old history)
       and history.first_step == old history.first_step
     invariant progress.is_at_step(ledger, top, tile.lanes.end, tile.slant, step)
+
+    // No wave has overwritten a cell or a margin that's still to be read.
     invariant history.is_at(ledger, tile, top, step)
 
     lanes = tile.lanes_at(step)
@@ -241,6 +243,4 @@ simd fn compute_tile<T: Plain, I: Plain, E>(
     )
     proof histories.wave_is_kept(layout, before, earlier, history.cells, ledger, tile, place, size)
   }
-
-  proof histories.tile_is_kept(layout, history.cells, waves, ledger, tile)
 }

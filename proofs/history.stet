@@ -178,9 +178,6 @@ proof fn place_is_in_window(layout: Layout, number: Int, lane: Int, column: Int)
   prove layout.shape.has_room(tap, layout.pitch, layout.depth)
   if layout.shape.is_crossed {
     scaling_keeps_order(into, -window.before, layout.shape.slant)
-    scaling_keeps_order(into, window.cells + window.after, layout.shape.slant)
-    scaling_keeps_order(into + tap.distance, 0, layout.shape.slant)
-    scaling_keeps_order(into + tap.distance, window.cells, layout.shape.slant)
   }
 }
 
@@ -206,12 +203,6 @@ proof fn places_are_in_order(
 
   place_is_in_window(layout, number, lane, column)
   place_is_in_window(layout, other, other_lane, other_column)
-  scaling_keeps_order(step, later, layout.pitch)
-  scaling_keeps_order(
-    layout.shape.first_lane(step),
-    layout.shape.first_lane(later),
-    layout.shape.slant,
-  )
 }
 
 // Two neighbors have the same place only if they're the same cell.
@@ -447,11 +438,6 @@ internal proof fn wave_has_neighbors<T>(
       (lane, column) = (place.lane + k, place.column(k))
       prove layout.is_in_band(lane, column)
         and layout.place(number, lane, column) == at - distance + k
-      if layout.is_in_band(lane + offset.rows, column + offset.columns) {
-        prove layout.has(cells, ledger, -1, lane + offset.rows, column + offset.columns)
-      } else {
-        prove layout.has(cells, ledger, number, lane, column)
-      }
     }
 
     // If the slice reached into the wave, a cell would have a neighbor in its own wave.
@@ -466,13 +452,6 @@ internal proof fn wave_has_neighbors<T>(
         place.column(0),
       )
     }
-
-    prove ledger.is_at(
-      cells,
-      at - distance,
-      place.row(0) + offset.rows,
-      place.column(0) + offset.columns,
-    )
   }
 }
 
@@ -486,15 +465,6 @@ internal proof fn tile_is_kept<T>(
   require layout.is_for(ledger, tile), waves.start == layout.origin, waves.stride == layout.pitch
   require layout.has_waves(cells, ledger, tile.steps.start - layout.depth, tile.steps.end)
   claim progress.waves_have(cells, waves, ledger, tile, layout.top)
-
-  prove every lane in 0..layout.lanes {
-    every column in 0..layout.shape.width {
-      at = grid(waves).at(step_of(lane, column, tile.slant), lane)
-      if tile.has(lane, column) { ledger.is_at(cells, at, layout.top + lane, column) }
-    }
-  } by {
-    prove layout.has(cells, ledger, -1, lane, column)
-  }
 }
 
 // Moving a wave toward the buffer's start spoils no earlier wave that has moved, and no later one
@@ -539,10 +509,6 @@ proof fn wave_is_moved<T>(
     }
   } by {
     places_are_in_order(to, -1, lane, column, -1, first, step - slant * first)
-    if step_of(lane, column, slant) == step {
-      prove from.has(before, ledger, -1, lane, column)
-      prove skewed.is_copy(cells, target + (lane - first), before, at + (lane - first))
-    }
   }
 
   prove every lane in 0..to.lanes {

@@ -122,19 +122,6 @@ internal spec fn Feeds.has_tile(self, tile: Patch, top: Int) -> Bool {
   }
 }
 
-// A cell's item is where lane 0 finds that of the same column.
-proof fn piles_line_up(part: Part, lane: Int, column: Int) {
-  require lane >= 0, column >= 0, part.piles > 1 or (part.piles == 1 and part.waves.stride == -1)
-  claim part.at(column + part.piles * lane, lane) == part.at(column, 0)
-
-  division_is_unique(
-    column + part.piles * lane,
-    part.piles,
-    column / part.piles + lane,
-    column % part.piles,
-  )
-}
-
 // Each column has its own place in the piles.
 proof fn piles_have_room<I>(room: Room<I>, part: Part, columns: [I], column: Int) {
   require room.is_sound(),
@@ -145,11 +132,8 @@ proof fn piles_have_room<I>(room: Room<I>, part: Part, columns: [I], column: Int
   claim every other in 0..column { part.at(other, 0) != part.at(column, 0) }
 
   pile_size = columns.size.ceil_div(room.slant)
-  quotient_bound(column, room.slant, pile_size)
-  scaling_keeps_order(column % room.slant, room.slant, pile_size)
   prove every other in 0..column { part.at(other, 0) != part.at(column, 0) } by {
     quotient_bound(other, room.slant, pile_size)
-    scaling_keeps_order(other % room.slant, column % room.slant, pile_size)
   }
 }
 

@@ -79,22 +79,12 @@ internal proof fn neighbors_are_kept<T>(
   require rows.has_room_for(ledger, band, top),
     rows.has_rows(ledger, top - (rows.bands - 1) * rows.band_rows, top)
   claim rows.has_neighbors(ledger, top)
-
-  scaling_keeps_order(top / rows.band_rows, rows.bands, rows.band_rows)
-  scaling_keeps_order(top / rows.band_rows, 1, rows.band_rows)
-  prove every row in max(top - rows.band_rows, 0)..top {
-    row % rows.band_rows == row - top + rows.band_rows
-  } by {
-    division_is_unique(row, rows.band_rows, top / rows.band_rows - 1, row - top + rows.band_rows)
-  }
 }
 
 proof fn band_is_in_order<T>(rows: KeptRows<T>, top: Int, lane: Int) {
   require top >= 0, top % rows.band_rows == 0, 0 <= lane < rows.band_rows
   claim (top + lane) % rows.band_rows == lane
     and rows.place(top + lane, 0) == rows.place(top, 0) + lane * rows.width
-
-  division_is_unique(top + lane, rows.band_rows, top / rows.band_rows, lane)
 }
 
 // A row of one of the last few bands is clear of the current band's.
@@ -110,12 +100,10 @@ proof fn bands_are_apart<T>(rows: KeptRows<T>, top: Int, row: Int) {
   (band, current, per_band) =
     (row / rows.band_rows, top / rows.band_rows, rows.band_rows - rows.skipped)
   quotient_bound(row, rows.band_rows, current)
-  quotient_bound(row, rows.band_rows, current - rows.bands + 1)
   scaling_keeps_order(band / rows.bands, current / rows.bands, rows.bands)
   prove band % rows.bands != current % rows.bands
   scaling_keeps_order(band % rows.bands, current % rows.bands, per_band)
   slot = band % rows.bands * per_band + row % rows.band_rows - rows.skipped
-  scaling_keeps_order(slot, current % rows.bands * per_band, rows.width)
   scaling_keeps_order(slot, current % rows.bands * per_band + per_band, rows.width)
 }
 
@@ -145,17 +133,6 @@ internal proof fn band_is_kept<T>(rows: KeptRows<T>, ledger: Ledger<T>, band: Pa
     row % rows.band_rows < rows.skipped or rows.has_row(ledger, row)
   } by {
     band_is_in_order(rows, top, row - top)
-    prove every column in 0..rows.width {
-      ledger.is_at(
-        rows.cells,
-        Grid { start: rows.place(row, 0), stride: 0 }.at(0, column),
-        row,
-        column,
-      )
-    } by {
-      prove Grid { start: rows.place(top, 0), stride: rows.width }.at(row - top, column)
-        == rows.place(row, column)
-    }
   }
 }
 
@@ -165,16 +142,4 @@ internal proof fn all_rows_make_table<T>(rows: KeptRows<T>, ledger: Ledger<T>) {
     rows.has_rows(ledger, 0, ledger.height)
   require rows.cells.size == ledger.height * ledger.width
   claim ledger.is_table(rows.cells)
-
-  prove every row in 0..ledger.height {
-    every column in 0..ledger.width {
-      ledger.is_at(rows.cells, row * ledger.width + column, row, column)
-    }
-  } by {
-    quotient_bound(row, rows.band_rows, rows.bands)
-    prove row / rows.band_rows % rows.bands == row / rows.band_rows
-    prove rows.place(row, 0) == row * ledger.width
-    prove rows.has_row(ledger, row)
-    prove Grid { start: rows.place(row, 0), stride: 0 }.at(0, column) == row * ledger.width + column
-  }
 }

@@ -49,8 +49,6 @@ pub spec fn Move.puts(self, at: Int, value: T) -> Bool {
 pub proof fn is_put<T>(move: Move<T>, row: Int, item: Int) {
   require move.region.has(row, item), 0 <= move.from.at(item, row) < move.source.size
   claim move.puts(move.to.at(row, item), move.source[move.from.at(item, row)])
-
-  prove move.gives(row, item, move.source[move.from.at(item, row)])
 }
 
 // Whether all that has changed in a target is this move's work.
@@ -105,14 +103,5 @@ pub proof fn is_piece<T>(
 
   prove every at in 0..target.size {
     if piece.puts(at, target[at]) { whole.puts(at, target[at]) }
-  } by {
-    prove every row in piece.region.rows.0..piece.region.rows.1 {
-      if piece.gives(row, at - piece.to.start - row * piece.to.stride, target[at]) {
-        whole.puts(at, target[at])
-      }
-    } by {
-      item = at - piece.to.start - row * piece.to.stride
-      is_put(whole, top + row, left + item)
-    }
   }
 }

@@ -79,15 +79,6 @@ proof fn waves_wrap(step: Int, later: Int, capacity: Int, pitch: Int) {
     == if moved < capacity * pitch { moved } else { moved - capacity * pitch }
 }
 
-proof fn waves_are_apart(a: Int, b: Int, capacity: Int, pitch: Int) {
-  require capacity > 0, pitch > 0
-
-  spec gap = wave_start(a, capacity, pitch) - wave_start(b, capacity, pitch)
-  claim gap >= pitch
-    or gap <= -pitch
-    or (gap == 0 and (a == b or a - b >= capacity or b - a >= capacity))
-}
-
 // Where a lane keeps a column. Lane -1 is the row above the band.
 internal spec fn Layout.place(self, lane: Int, column: Int) -> Int {
   opaque
@@ -109,13 +100,6 @@ proof fn places_differ(layout: Layout, lane: Int, column: Int, other_lane: Int, 
         or column - other_column >= layout.capacity
         or other_column - column >= layout.capacity)
   }
-
-  waves_are_apart(
-    step_of(lane, column, layout.slant),
-    step_of(other_lane, other_column, layout.slant),
-    layout.capacity,
-    layout.pitch,
-  )
 }
 
 // Whether a lane's cell is in the band, or within reach of one that is.
@@ -231,8 +215,6 @@ proof fn next_wave_follows(layout: Layout, step: Int) {
   spec next = wave_start(step, layout.capacity, layout.pitch) + layout.pitch
   claim wave_start(step + 1, layout.capacity, layout.pitch)
     == if next < layout.capacity * layout.pitch { next } else { 0 }
-
-  waves_wrap(step, step + 1, layout.capacity, layout.pitch)
 }
 
 // Where a lane is in the wave at a step.
@@ -261,9 +243,6 @@ proof fn border_cell_is_next<T>(
   prove layout.place(first - 1, column) == layout.index(first - 1, step)
   prove layout.next_column(first - 1, step) == column
   prove layout.border_place(first - 1, column) == step + layout.slant
-  prove if layout.is_needed(first - 1, column) {
-    ledger.says(layout.top + first - 1, column, border[step + layout.slant])
-  }
 }
 
 proof fn neighbor_is_held<T>(
@@ -287,20 +266,15 @@ proof fn neighbor_is_held<T>(
   spec at = layout.index(place.lane, place.step)
   claim wave.has_neighbors(ledger, cells, at, size, place, offset, distance)
 
+  // This is why Reach.waves is enough.
   prove lag < layout.capacity
   waves_wrap(place.step - lag, place.step, layout.capacity, layout.pitch)
-  scaling_keeps_order(0, lag, layout.pitch)
-  scaling_keeps_order(lag, layout.capacity, layout.pitch)
   start = layout.index(place.lane + offset.rows, place.step - lag)
-  prove start == wave.start_behind(at, distance, cells.size)
   prove every k in 0..size {
     ledger.says(place.row(k) + offset.rows, place.column(k) + offset.columns, cells[start + k])
   } by {
     (lane, column) = (place.lane + k + offset.rows, place.column(k) + offset.columns)
-    prove 0 <= place.column(k) < layout.width
     prove layout.place(lane, column) == start + k
-    prove layout.is_needed(lane, column)
-    prove layout.has_cell(cells, ledger, lane, column)
   }
 }
 
@@ -337,10 +311,6 @@ proof fn wave_is_held<T>(
     if 0 <= k < size {
       prove layout.next_column(lane, place.step) == place.column(k)
       prove layout.place(lane, place.column(k)) == at + k
-    }
-
-    prove every column: Int {
-      layout.place(lane, column) == layout.index(lane, step_of(lane, column, layout.slant))
     }
   }
 }
@@ -385,7 +355,6 @@ proof fn place_below(layout: Layout, lane: Int, column: Int) {
 
   step = step_of(lane, column, layout.slant)
   waves_wrap(step, step + layout.slant, layout.capacity, layout.pitch)
-  waves_are_apart(step, step, layout.capacity, layout.pitch)
 }
 
 proof fn tile_is_in_order<T>(
@@ -413,8 +382,6 @@ proof fn tile_is_in_order<T>(
   } by {
     step = step_of(lane, column, tile.slant)
     waves_wrap(tile.steps.start, step, layout.capacity, layout.pitch)
-    scaling_keeps_order(step - tile.steps.start, layout.capacity, layout.pitch)
     prove layout.place(lane, column) == grid(waves).at(step, lane)
-    prove layout.has_cell(cells, ledger, lane, column)
   }
 }

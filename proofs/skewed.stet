@@ -65,8 +65,6 @@ proof fn rows_are_apart(rows: Grid, row: Int, other_row: Int) {
   require rows.stride >= 0
   claim row <= other_row or rows.at(row, 0) >= rows.at(other_row, 0) + rows.stride
   claim row >= other_row or rows.at(other_row, 0) >= rows.at(row, 0) + rows.stride
-
-  scaling_keeps_order(row, other_row, rows.stride)
 }
 
 proof fn transfer_stores<T>(
@@ -91,9 +89,6 @@ proof fn transfer_stores<T>(
       if move.gives(row, at - move.to.start - row * move.to.stride, rows[at]) {
         is_in_hull(tile.lanes, tile.columns, place, at)
       }
-    } by {
-      rows_are_apart(grid(place), row, tile.lanes.start)
-      rows_are_apart(grid(place), row, tile.lanes.end - 1)
     }
   }
 
@@ -105,15 +100,6 @@ proof fn transfer_stores<T>(
     (at, step) = (grid(place).at(lane, column), step_of(lane, column, tile.slant))
     prove at == move.to.at(lane, step)
     prove if tile.has(lane, column) { transfer.has_copied(rows, lane, step) }
-    if 0 <= at < rows.size {
-      prove every row in tile.lanes.start..tile.lanes.end {
-        if move.gives(row, at - move.to.start - row * move.to.stride, rows[at]) { row == lane }
-      } by {
-        rows_are_apart(grid(place), row, lane)
-      }
-
-      prove if move.puts(at, rows[at]) { move.gives(lane, step, rows[at]) }
-    }
   }
 }
 
@@ -141,7 +127,6 @@ proof fn transfer_loads<T>(
       }
     } by {
       rows_are_apart(grid(waves), row, tile.steps.start)
-      rows_are_apart(grid(waves), row, tile.steps.end - 1)
     }
   }
 
@@ -154,13 +139,8 @@ proof fn transfer_loads<T>(
     }
   } by {
     at = grid(waves).at(step, lane)
-    prove transfer.has_copied(cells, lane, step)
     prove every row in tile.steps.start..tile.steps.end {
       if move.gives(row, at - move.to.start - row * move.to.stride, cells[at]) { row == step }
-    } by {
-      rows_are_apart(grid(waves), row, step)
     }
-
-    prove move.gives(step, lane, cells[at])
   }
 }
