@@ -1,8 +1,8 @@
 // A table's edges, and how the general sweep gets them from its tiles.
 import ./ledger { Ledger }
 import ./patch { Patch, Position, span }
-import ./progress
 import ./proofs/move { grid }
+import ./proofs/progress
 import ./skewed
 import ./transpose { Rows }
 

@@ -7,8 +7,8 @@ part proofs/history
 import ./kept { KeptRows }
 import ./ledger { Ledger, ask }
 import ./patch { Coordinate, Patch, Position, Side, max_side }
-import ./progress
 import ./proofs/move { grid }
+import ./proofs/progress
 import ./skewed
 import ./slant { Offset, Slant, is_valid, max_slant, step_of }
 import ./transpose { Rows }
@@ -29,6 +29,7 @@ pub data History<T> {
   depth: Distance,
   // For each offset, how many items before a cell its neighbor is.
   distances: List<Size>,
+  // What the proofs know of the windows.
   shape: ProofOnly<Shape>,
 }
 
@@ -93,6 +94,7 @@ internal fn History.new<T: Plain>(
   History { cells, pitch, margin, first_step: -depth, capacity, depth, distances, shape }
 }
 
+// How many items before a cell each of its neighbors is kept.
 fn distances_of(
   offsets: [Offset],
   slant: Slant,

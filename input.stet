@@ -2,8 +2,8 @@
 part proofs/input
 
 import ./patch { Patch, Position, Side, max_side }
-import ./progress
 import ./proofs/move { grid }
+import ./proofs/progress
 import ./skewed
 import ./slant { Slant, max_slant }
 import ./transpose { Rows }
@@ -136,6 +136,7 @@ internal fn Feeds.new<I: Plain>(
   Feeds { items, parts, room: proof_only(room) }
 }
 
+// Lays out an input per column, for the whole call.
 fn deal<I: Plain>(columns: [I], part: Part, edit items: [I], room: ProofOnly<Room<I>>) {
   spec input = Input.per_column(columns)
   proved require room.is_sound() and room.slant > 0 and room.suits(part, input)

@@ -4,8 +4,8 @@ part proofs/kept
 
 import ./ledger { Ledger }
 import ./patch { Patch, Position, Side, span }
-import ./progress
 import ./proofs/move { Grid }
+import ./proofs/progress
 import ./skewed
 import ./transpose { Rows }
 

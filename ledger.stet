@@ -1,7 +1,7 @@
 // What the proofs know about one call of `table` or `edges`: the waves that the caller has computed
 // so far, and the answers that `outside` has given. None of it exists at run time.
 //
-// Only wave.compute can make a Wave for the caller's calculation, and it enters each one here.
+// Only wave.stet can make a Wave for the caller's calculation, and it enters each one here.
 import ./slant { Offset }
 import ./wave { Place }
 

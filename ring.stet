@@ -11,8 +11,8 @@ import cpu/simd512
 import ./input { Feeds }
 import ./ledger { Ledger, ask }
 import ./patch { Coordinate, Patch, Position, Side, Span, max_side, span }
-import ./progress
 import ./proofs/move { grid }
+import ./proofs/progress
 import ./skewed
 import ./slant { Offset, Slant, max_slant, is_valid, step_of }
 import ./transpose { Rows }
@@ -191,6 +191,7 @@ fn Ring.fill_border<T: Plain>(
   }
 }
 
+// Writes the band's rows' cells in one column that's left of the table.
 fn Ring.fill_left_column<T: Plain>(
   edit self,
   band: Patch,
@@ -233,11 +234,11 @@ internal simd fn Ring.compute<T: Plain, I: Plain, E>(
   edit ledger: ProofOnly<Ledger<T>>,
 ) fails E {
   proved require progress.is_tile(ledger, tile, top) and @suits(ledger.offsets, tile, top)
-  proved require progress.is_at_step(ledger, top, tile.lanes.end, tile.slant, tile.steps.start)
+  proved require progress.is_at_step(ledger, tile, top, tile.steps.start)
   proved require @is_at(ledger, tile, top, tile.steps.start) and feeds.has_tile(tile, top)
   claim @is_like(old self) and ledger.follows(old ledger)
   claim if succeeds {
-    progress.is_at_step(ledger, top, tile.lanes.end, tile.slant, tile.steps.end)
+    progress.is_at_step(ledger, tile, top, tile.steps.end)
       and @is_at(ledger, tile, top, tile.steps.end)
   }
 
@@ -257,7 +258,7 @@ internal simd fn Ring.compute<T: Plain, I: Plain, E>(
   last_lag = slant * (lanes - 1)
   var lane = busy.start, size = busy.end - busy.start
   for step in tile.steps.start..tile.steps.end {
-    invariant ledger.follows(old ledger) and progress.is_at_step(ledger, top, lanes, slant, step)
+    invariant ledger.follows(old ledger) and progress.is_at_step(ledger, tile, top, step)
     invariant gains_at == slant * (lane + size) - 1 and loses_at == width - 1 + slant * lane
     invariant if step < progress.steps_in(tile) {
       layout.is_wave(step, lane, size) and at == layout.index(lane, step)
@@ -277,10 +278,10 @@ internal simd fn Ring.compute<T: Plain, I: Plain, E>(
       neighbor_is_held(layout, ledger, cells, place, size, offset, distances[number])
     }
 
-    spec (before, earlier) = (ledger, cells)
+    spec (before, earlier) = (cells, ledger)
     wave.compute(edit cells, at, size, place, distances, feeds, calculate, edit ledger)
-    proof wave_is_held(layout, before, ledger, earlier, cells, place, size)
-    proof border_takes_last_row(layout, before, ledger, border, step, cells[at + size - 1])
+    proof wave_is_held(layout, before, earlier, cells, ledger, place, size)
+    proof border_takes_last_row(layout, earlier, ledger, border, step, cells[at + size - 1])
     proof next_wave_follows(layout, step)
 
     if step >= last_lag {

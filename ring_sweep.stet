@@ -3,11 +3,11 @@ import parallel
 import ./edges { Edges }
 import ./input { Feeds, Input }
 import ./ledger { Ledger }
-import ./patch { Side, span }
-import ./progress
+import ./patch { span }
 import ./proofs/move { grid }
-import ./skewed
+import ./proofs/progress
 import ./ring { Reach, Ring }
+import ./skewed
 import ./sweep { Job }
 import ./transpose { Rows, side }
 import ./wave { Wave }
@@ -53,25 +53,10 @@ internal fn table<T: Plain, I: Plain, E>(
     for step in 0..band.steps.end by tile_steps {
       invariant step == 0 or feeds.has_band(top, band.lanes.end)
       invariant cells.size == grown and progress.has_rows(cells, ledger, top)
-      invariant progress.rows_have(
-        cells,
-        grid(place),
-        ledger,
-        band.lanes,
-        band.columns,
-        top,
-        band.slant,
-        step,
-      )
+      invariant progress.rows_have(cells, grid(place), ledger, band, top, step)
       invariant ledger.follows(at_top) and waves.is_like(new)
       invariant waves.is_at(ledger, band, top, min(step, band.steps.end))
-      invariant progress.is_at_step(
-        ledger,
-        top,
-        band.lanes.end,
-        band.slant,
-        min(step, band.steps.end),
-      )
+      invariant progress.is_at_step(ledger, band, top, min(step, band.steps.end))
 
       tile = band.during(span(step, step + tile_steps))
       feeds.advance(inputs, tile, top)
@@ -146,13 +131,7 @@ internal fn edges<T: Plain, I: Plain, E>(
       invariant step == 0 or feeds.has_band(top, band.lanes.end)
       invariant ledger.follows(at_top) and waves.is_like(new)
       invariant waves.is_at(ledger, band, top, min(step, band.steps.end))
-      invariant progress.is_at_step(
-        ledger,
-        top,
-        band.lanes.end,
-        band.slant,
-        min(step, band.steps.end),
-      )
+      invariant progress.is_at_step(ledger, band, top, min(step, band.steps.end))
 
       tile = band.during(span(step, step + tile_steps))
       feeds.advance(inputs, tile, top)

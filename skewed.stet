@@ -16,82 +16,6 @@ pub fn pitch_for(lanes: Side) -> Size { lanes.round_up(spare_lanes) + spare_lane
 
 pub const spare_lanes = 32
 
-// Whether some rows of a buffer don't overlap, as far as these items go.
-internal spec fn are_apart(rows: Span, items: Span, place: Rows) -> Bool {
-  place.stride >= 0 and (items.end - items.start <= place.stride or rows.end - rows.start <= 1)
-}
-
-// Whether an index is between the first of those items and the last.
-internal spec fn is_in_hull(rows: Span, items: Span, place: Rows, at: Int) -> Bool {
-  rows.start < rows.end
-    and grid(place).at(rows.start, items.start) <= at < grid(place).at(rows.end - 1, items.end)
-}
-
-internal spec fn is_copy<T>(target: [T], to: Int, source: [T], from: Int) -> Bool {
-  0 <= to < target.size and 0 <= from < source.size and identical(target[to], source[from])
-}
-
-internal spec fn is_cell_stored<T>(
-  tile: Patch,
-  cells: [T],
-  waves: Rows,
-  before: [T],
-  rows: [T],
-  place: Rows,
-  lane: Int,
-  column: Int,
-) -> Bool {
-  at = grid(place).at(lane, column)
-  if tile.has(lane, column) {
-    is_copy(rows, at, cells, grid(waves).at(step_of(lane, column, tile.slant), lane))
-  } else {
-    not (0 <= at < rows.size) or is_copy(rows, at, before, at)
-  }
-}
-
-// Whether the rows have a tile's cells, and are otherwise as they were before.
-internal spec fn is_stored<T>(
-  tile: Patch,
-  cells: [T],
-  waves: Rows,
-  before: [T],
-  rows: [T],
-  place: Rows,
-) -> Bool {
-  rows.size == before.size
-    and (every at in 0..rows.size {
-      is_in_hull(tile.lanes, tile.columns, place, at) or identical(rows[at], before[at])
-    })
-    and every lane in tile.lanes.start..tile.lanes.end {
-      every column in tile.columns.start..tile.columns.end {
-        is_cell_stored(tile, cells, waves, before, rows, place, lane, column)
-      }
-    }
-}
-
-// Whether a tile's waves have its cells, and the rest of their buffer is as it was before.
-internal spec fn is_loaded<T>(
-  tile: Patch,
-  rows: [T],
-  place: Rows,
-  before: [T],
-  cells: [T],
-  waves: Rows,
-) -> Bool {
-  cells.size == before.size
-    and (every at in 0..cells.size {
-      is_in_hull(tile.steps, tile.lanes, waves, at) or identical(cells[at], before[at])
-    })
-    and every lane in tile.lanes.start..tile.lanes.end {
-      every step in tile.steps.start..tile.steps.end {
-        column = step - tile.slant * lane
-        if tile.has(lane, column) {
-          is_copy(cells, grid(waves).at(step, lane), rows, grid(place).at(lane, column))
-        }
-      }
-    }
-}
-
 // Copies a tile from waves to ordinary rows. The cell at (lane, column) goes from
 // waves.index(step, lane) to place.index(lane, column).
 internal simd fn store<T: Plain>(
@@ -161,10 +85,8 @@ inline fn copy_blocks<T: Plain>(
   claim transfer.is_at(old target, target, tile.lanes.end)
 
   busy = tile.busy_lanes()
-  for next_lane in max(
-    busy.start - busy.start.floor_mod(side),
-    tile.lanes.start,
-  )..busy.end by side {
+  first_lane = max(busy.start - busy.start.floor_mod(side), tile.lanes.start)
+  for next_lane in first_lane..busy.end by side {
     lane = min(next_lane, tile.lanes.end - side)
     first_step = max(tile.steps.start, tile.columns.start + tile.slant * lane)
     end_step = min(tile.steps.end, tile.columns.end + tile.slant * (lane + side - 1))
@@ -186,6 +108,7 @@ inline fn shifted(place: Rows, slant: Slant, lane: Int, step: Int) -> Rows {
   Rows { start: place.start, stride: place.stride - slant }.from(lane, step)
 }
 
+// Stores the tile's cells in the block that starts at this lane and step.
 inline fn store_block<T: Plain>(
   tile: Patch,
   lane: Coordinate,
@@ -207,38 +130,20 @@ inline fn store_block<T: Plain>(
   if not from.fit_in(cells.size) or not to.fit_in(rows.size) {
     part = tile.block_at(lane, step, side)
     store_singly(part, cells, waves, edit rows, place)
-    proof is_piece(
-      transfer.move,
-      transfer_of(:to_rows, part, cells, waves, place).move,
-      0,
-      0,
-      old rows,
-      rows,
-    )
+    spec piece = transfer_of(:to_rows, part, cells, waves, place).move
+    proof is_piece(transfer.move, piece, 0, 0, old rows, rows)
   } else if start <= -tile.slant * (side - 1) and end >= side {
     prefetch_block(rows, to, along_rows)
     transpose.block(cells, from, edit rows, to)
-    proof is_piece(
-      transfer.move,
-      block_move(cells, from, to, whole_block()),
-      lane,
-      step,
-      old rows,
-      rows,
-    )
+    spec piece = block_move(cells, from, to, whole_block())
+    proof is_piece(transfer.move, piece, lane, step, old rows, rows)
   } else {
     near_start = max(start, -tile.slant * side)
     width = min(end, side) - near_start
     strip = Strip { start: i16(near_start), width: u16(width), slant: u16(tile.slant) }
     transpose.part_of_block(cells, from, edit rows, to, strip)
-    proof is_piece(
-      transfer.move,
-      block_move(cells, from, to, strip.region()),
-      lane,
-      step,
-      old rows,
-      rows,
-    )
+    spec piece = block_move(cells, from, to, strip.region())
+    proof is_piece(transfer.move, piece, lane, step, old rows, rows)
   }
 }
 
@@ -261,25 +166,13 @@ inline fn load_block<T: Plain>(
     ahead = if 0 <= place.stride <= 2 * along_rows { 2 * side * place.stride } else { along_rows }
     prefetch_block(rows, from, ahead)
     transpose.block(rows, from, edit cells, to)
-    proof is_piece(
-      transfer.move,
-      block_move(rows, from, to, whole_block()),
-      step,
-      lane,
-      old cells,
-      cells,
-    )
+    spec piece = block_move(rows, from, to, whole_block())
+    proof is_piece(transfer.move, piece, step, lane, old cells, cells)
   } else {
     part = tile.block_at(lane, step, side)
     load_singly(part, rows, place, edit cells, waves)
-    proof is_piece(
-      transfer.move,
-      transfer_of(:to_waves, part, rows, waves, place).move,
-      0,
-      0,
-      old cells,
-      cells,
-    )
+    spec piece = transfer_of(:to_waves, part, rows, waves, place).move
+    proof is_piece(transfer.move, piece, 0, 0, old cells, cells)
   }
 }
 

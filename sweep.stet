@@ -9,7 +9,7 @@ import ./input { Feeds, Input }
 import ./kept { KeptRows }
 import ./ledger { Ledger }
 import ./patch { Patch, Position, Side, span }
-import ./progress
+import ./proofs/progress
 import ./ring
 import ./ring_sweep
 import ./slant { Offset, Slant, is_valid }
@@ -160,8 +160,7 @@ fn Job.run<T: Plain, I: Plain, E>(
     for step in 0..band.steps.end by tile_steps {
       spec reached = min(step, band.steps.end)
 
-      invariant ledger.follows(old ledger)
-        and progress.is_at_step(ledger, top, lanes, @slant, reached)
+      invariant ledger.follows(old ledger) and progress.is_at_step(ledger, band, top, reached)
       invariant history.is_like(new) and identical(feeds.room, room) and feeds.is_laid_out()
       invariant rows.is_like(old rows) and (edges is none) == (old edges is none)
       invariant step == 0
@@ -198,13 +197,13 @@ simd fn compute_tile<T: Plain, I: Plain, E>(
 ) fails E {
   spec layout = (old history).layout(top, tile.lanes.end)
   proved require layout.is_for(ledger, tile) and history.is_at(ledger, tile, top, tile.steps.start)
-  proved require progress.is_at_step(ledger, top, tile.lanes.end, tile.slant, tile.steps.start)
+  proved require progress.is_at_step(ledger, tile, top, tile.steps.start)
   proved require feeds.has_tile(tile, top)
   claim ledger.follows(old ledger)
     and history.is_like(old history)
     and history.first_step == old history.first_step
   claim if succeeds {
-    progress.is_at_step(ledger, top, tile.lanes.end, tile.slant, tile.steps.end)
+    progress.is_at_step(ledger, tile, top, tile.steps.end)
       and history.is_at(ledger, tile, top, tile.steps.end)
       and progress.waves_have(history.cells, history.waves(), ledger, tile, top)
   }
@@ -215,7 +214,7 @@ simd fn compute_tile<T: Plain, I: Plain, E>(
     invariant ledger.follows(old ledger)
       and history.is_like(old history)
       and history.first_step == old history.first_step
-    invariant progress.is_at_step(ledger, top, tile.lanes.end, tile.slant, step)
+    invariant progress.is_at_step(ledger, tile, top, step)
 
     // No wave has overwritten a cell or a margin that's still to be read.
     invariant history.is_at(ledger, tile, top, step)

@@ -129,6 +129,7 @@ inline fn hand_over<T, I, E>(
   ledger = proof_only(ledger.with_wave(wave.place, out))
 }
 
+// Item k of the slice that `neighbor` returns.
 spec fn Wave.neighbor_item(self, number: Int, k: Int) -> T? {
   distance = @distances.get(number) else return none
   start = @earlier.size - distance
@@ -147,6 +148,7 @@ pub inline fn Wave.neighbor(self, number: Int) -> [T] {
   onward[..@size]
 }
 
+// Item k of the slice that `input` returns.
 spec fn Wave.input_item(self, number: Int, k: Int) -> I? {
   part = @parts.get(number) else return none
   @items.get(part.at(@place.step, @place.lane) + k)

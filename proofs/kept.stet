@@ -60,7 +60,7 @@ internal spec fn KeptRows.is_at(self, ledger: Ledger<T>, band: Patch, top: Int, 
   part = @part_of(band)
   place = Grid { start: @place(top, 0), stride: @width }
   @has_rows(ledger, top - (@bands - 1) * @band_rows, top)
-    and progress.rows_have(@cells, place, ledger, part.lanes, part.columns, top, band.slant, step)
+    and progress.rows_have(@cells, place, ledger, part, top, step)
 }
 
 internal spec fn KeptRows.has_room_for(self, ledger: Ledger<T>, band: Patch, top: Int) -> Bool {

@@ -222,6 +222,7 @@ spec fn Layout.index(self, lane: Int, step: Int) -> Int {
   wave_start(step, @capacity, @pitch) + margin + lane
 }
 
+// The item that a wave copies from the border is the next column of the lane before its first.
 proof fn border_cell_is_next<T>(
   layout: Layout,
   ledger: Ledger<T>,
@@ -245,6 +246,7 @@ proof fn border_cell_is_next<T>(
   prove layout.border_place(first - 1, column) == step + layout.slant
 }
 
+// A neighbor is always among its lane's latest columns.
 proof fn neighbor_is_held<T>(
   layout: Layout,
   ledger: Ledger<T>,
@@ -278,31 +280,32 @@ proof fn neighbor_is_held<T>(
   }
 }
 
+// Writing a wave moves each of its lanes on by a column, and leaves the other lanes alone.
 proof fn wave_is_held<T>(
   layout: Layout,
-  before: Ledger<T>,
-  after: Ledger<T>,
-  earlier: [T],
+  before: [T],
+  earlier: Ledger<T>,
   cells: [T],
+  ledger: Ledger<T>,
   place: Place,
   size: Int,
 ) {
   require layout.is_sound(), layout.is_wave(place.step, place.lane, size)
   require place.top == layout.top, place.slant == layout.slant
-  require earlier.size == layout.capacity * layout.pitch, after.follows(before)
-  require layout.is_held(earlier, before, place.step, place.lane - 1)
+  require before.size == layout.capacity * layout.pitch, ledger.follows(earlier)
+  require layout.is_held(before, earlier, place.step, place.lane - 1)
 
   spec at = layout.index(place.lane, place.step)
 
-  require wave.differ_only_in(earlier, cells, at, size)
-  require every k in 0..size { after.says(place.row(k), place.column(k), cells[at + k]) }
+  require wave.differ_only_in(before, cells, at, size)
+  require every k in 0..size { ledger.says(place.row(k), place.column(k), cells[at + k]) }
 
-  claim layout.is_held(cells, after, place.step + 1, none)
+  claim layout.is_held(cells, ledger, place.step + 1, none)
 
   prove every lane in -1..layout.lanes {
     next = layout.next_column(lane, place.step + 1)
     every column in next - layout.capacity..next {
-      if layout.is_needed(lane, column) { layout.has_cell(cells, after, lane, column) }
+      if layout.is_needed(lane, column) { layout.has_cell(cells, ledger, lane, column) }
     }
   } by {
     k = lane - place.lane
@@ -317,8 +320,8 @@ proof fn wave_is_held<T>(
 
 proof fn border_takes_last_row<T>(
   layout: Layout,
-  before: Ledger<T>,
-  after: Ledger<T>,
+  earlier: Ledger<T>,
+  ledger: Ledger<T>,
   border: [T],
   step: Int,
   last_cell: T,
@@ -326,12 +329,12 @@ proof fn border_takes_last_row<T>(
   spec column = step - layout.slant * (layout.lanes - 1)
 
   require layout.is_sound(), column < layout.width
-  require after.follows(before), layout.is_bordered(border, before, step)
-  require column < 0 or after.says(layout.top + layout.lanes - 1, column, last_cell)
+  require ledger.follows(earlier), layout.is_bordered(border, earlier, step)
+  require column < 0 or ledger.says(layout.top + layout.lanes - 1, column, last_cell)
 
   claim layout.is_bordered(
     if column < 0 { border } else { border.with_item_at(column, last_cell) },
-    after,
+    ledger,
     step + 1,
   )
 }
@@ -357,6 +360,7 @@ proof fn place_below(layout: Layout, lane: Int, column: Int) {
   waves_wrap(step, step + layout.slant, layout.capacity, layout.pitch)
 }
 
+// A tile that starts the ring and fits in it has evenly spaced waves.
 proof fn tile_is_in_order<T>(
   layout: Layout,
   ledger: Ledger<T>,

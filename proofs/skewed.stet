@@ -1,6 +1,83 @@
 // What it takes for a tile to have been copied, between waves and ordinary rows.
 part of skewed
 
+// Whether some rows of a buffer don't overlap, as far as these items go.
+internal spec fn are_apart(rows: Span, items: Span, place: Rows) -> Bool {
+  place.stride >= 0 and (items.end - items.start <= place.stride or rows.end - rows.start <= 1)
+}
+
+// Whether an index is between the first of those items and the last.
+internal spec fn is_in_hull(rows: Span, items: Span, place: Rows, at: Int) -> Bool {
+  rows.start < rows.end
+    and grid(place).at(rows.start, items.start) <= at < grid(place).at(rows.end - 1, items.end)
+}
+
+internal spec fn is_copy<T>(target: [T], to: Int, source: [T], from: Int) -> Bool {
+  0 <= to < target.size and 0 <= from < source.size and identical(target[to], source[from])
+}
+
+internal spec fn is_cell_stored<T>(
+  tile: Patch,
+  cells: [T],
+  waves: Rows,
+  before: [T],
+  rows: [T],
+  place: Rows,
+  lane: Int,
+  column: Int,
+) -> Bool {
+  at = grid(place).at(lane, column)
+  if tile.has(lane, column) {
+    is_copy(rows, at, cells, grid(waves).at(step_of(lane, column, tile.slant), lane))
+  } else {
+    not (0 <= at < rows.size) or is_copy(rows, at, before, at)
+  }
+}
+
+// Whether the rows have a tile's cells, and are otherwise as they were before.
+internal spec fn is_stored<T>(
+  tile: Patch,
+  cells: [T],
+  waves: Rows,
+  before: [T],
+  rows: [T],
+  place: Rows,
+) -> Bool {
+  rows.size == before.size
+    and (every at in 0..rows.size {
+      is_in_hull(tile.lanes, tile.columns, place, at) or identical(rows[at], before[at])
+    })
+    and every lane in tile.lanes.start..tile.lanes.end {
+      every column in tile.columns.start..tile.columns.end {
+        is_cell_stored(tile, cells, waves, before, rows, place, lane, column)
+      }
+    }
+}
+
+// Whether a tile's waves have its cells, and the rest of their buffer is as it was before.
+internal spec fn is_loaded<T>(
+  tile: Patch,
+  rows: [T],
+  place: Rows,
+  before: [T],
+  cells: [T],
+  waves: Rows,
+) -> Bool {
+  cells.size == before.size
+    and (every at in 0..cells.size {
+      is_in_hull(tile.steps, tile.lanes, waves, at) or identical(cells[at], before[at])
+    })
+    and every lane in tile.lanes.start..tile.lanes.end {
+      every step in tile.steps.start..tile.steps.end {
+        column = step - tile.slant * lane
+        if tile.has(lane, column) {
+          is_copy(cells, grid(waves).at(step, lane), rows, grid(place).at(lane, column))
+        }
+      }
+    }
+}
+
+// A store or a load of a tile, as a move.
 spec data Transfer<T> { direction: Direction, tile: Patch, move: Move<T> }
 
 // Counted by steps, each row is shifted along by its lag, and the copy is a transpose.
