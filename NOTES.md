@@ -15,6 +15,7 @@
 
 ## Other rules
 - A table with no rows or no columns has empty edges, and calls neither function. Its inputs' sizes are still checked.
+- A table that has cells can't have a side above 2^48, the most that a list holds. Asking for one panics.
 - A wave is never empty, but one slanted line may come as several waves, one for each band of rows. Their sizes and their order aren't promised, beyond rule 2.
 - `outside` is only asked for cells that some cell depends on. The exception is a plan with no offsets, which asks once for (-1, -1), to have a value for new buffers.
 - `calculate` and `outside` are called one at a time, on the caller's thread, so they may edit what they capture, use ports and wait.

@@ -63,14 +63,26 @@ Times faster than a plain loop, on a shared Xeon with AVX-512 whose memory was u
 To time your machine, run `stet build bench/main.stet -o tmp/bench && tmp/bench 1000 1000`. bench/load.stet times a mix of shapes.
 
 ## What's proved, and what's tested
-Proved:
-- A plan's slant is the smallest that puts every neighbor in an earlier wave than its cell, wherever the cell is. Offsets are refused exactly when no supported slant does.
-- The table is cut into bands of rows. The rows that are worked out for a band's wave are exactly those whose cell in that wave is inside the band. The fast path works that out only for a tile's first wave, and how it gets each later one from the last is only tested.
-- The test of an input's size passes exactly when it has one item for each cell, row or column.
+Proved of a plan:
+- Its slant is the smallest that puts every neighbor in an earlier wave than its cell, wherever the cell is. Offsets are refused exactly when no supported slant does.
 
-Only tested, against plain loops, on all small shapes for seven sets of offsets, on a few shapes for every set within two columns in a cell's row and the one above, and on generated offsets, shapes and tile sizes:
-- Both paths' loops over bands, tiles and waves compute each cell once, after all of its neighbors.
-- The slices hold the right neighbors and inputs, and the table and edges equal a plain loop's. The built vector code is tested for numbers of 1, 2, 4 and 8 bytes and for records, with and without AVX-512.
-- Edges take a small part of a table's memory.
+Proved of `table` and `edges`, on both paths, for any offsets, shape and tiling:
+- **Each cell is computed once.** A wave is never empty, and has only cells that are in the table and haven't been computed. If the call succeeds, all of them have been.
+- **A cell comes after all of its neighbors** that are in the table.
+- **Your calculation gets the right values.** A neighbor's slice has what your calculation wrote for that cell, or what `outside` gave for it. So no buffer, the fast path's ring included, loses a cell that's still to be read. An input's slice has each cell's own item, and `row` and `column` say where the cell is.
+- **You get back what your calculation wrote,** for every cell of the table, or of its last row and column.
+- Unless your calculation fails, the call fails exactly when an input doesn't have one item for each cell, row or column.
 
-Indexes and sums that aren't proved safe are checked at run time.
+So the result is a plain loop's, if your calculation sets every item of `out` from just that cell's neighbors, inputs and position, and `outside` always gives the same value for a cell. That last step is reasoned and tested, and isn't a claim. The promises about each wave are on `hand_over` in wave.stet, and those about the result are on `Job.table` and `Job.edges` in sweep.stet.
+
+Where the proofs stop:
+- **They don't rule out a panic, or show that a call ends.** `stet add` counts 87 indexes, sums and ranges that are checked at run time. You can make one fail by asking a wave for a neighbor or an input that it doesn't have, or with a table that's too large for memory. That nothing else does is only tested.
+- They're about the source, and not the vector instructions that it's built into.
+- They're made for `Int` cells and inputs with any functions, and for the types and functions in demo/, bench/ and tests/built.stet. Your own release doesn't make them again.
+- They follow a record of the call, in ledger.stet. They take it on trust that `Plan.table` and `Plan.edges` pass on your inputs, your functions and the result as they are, and that `hand_over` and `ask` record the one call that each makes.
+
+Only tested:
+- Results equal a plain loop's, with no panic: on all small shapes for seven sets of offsets, on a few shapes for every set within two columns in a cell's row and the one above, and on generated offsets, shapes and tile sizes. Those tests also check that `outside` is asked only for cells that are needed.
+- So do the built vector code's, for numbers of 1, 2, 4 and 8 bytes and for records, with and without AVX-512. That's on both paths, with each kind of input, at slants 0, 1, 2 and 16.
+- Edges take a small part of a table's memory. At 2,000 × 2,000 with short offsets, it's under 1/40 on the fast path and 1/18 on the other, with any one kind of input or a pair for the rows and columns. Doubling both sides at most about doubles it.
+- If your calculation fails, so does the call, with that failure, and neither of your functions is called again.
