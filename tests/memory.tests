@@ -64,3 +64,17 @@ test "reach costs up to two waves a column, and three rows and 2 * slant waves a
   // A tile's 384 waves get longer too.
   expect more <= 3 * rows * large + waves * (192 + max(rows, 2)) + 384 * rows
 }
+
+// An alignment with any cost for each length of gap reads all of a cell's row and column.
+fn gaps_up_to(length: i32) -> List<Offset> {
+  List.filled_by(length, n => at(0, -1 - i32(n))) + List.filled_by(length, n => at(-1 - i32(n), 0))
+}
+
+test "cells that read their whole row and column take a few tables' memory, and not hundreds" {
+  expect cells_allocated(gaps_up_to(399), 400, :no_input) < 16 * 400 * 400
+}
+
+test "offsets that are too long for the table take a few waves each" {
+  offsets = gaps_up_to(1000)
+  expect cells_allocated(offsets, 100, :no_input) < offsets.size * 32 * 100
+}
