@@ -1,5 +1,5 @@
 // Counts all that `edges` allocates, freed or not, which is at least its peak.
-import diagonal { Input, Offset, Plan, left, up, up_right }
+import diagonal { Input, Offset, Plan, Slant, left, up, up_right }
 import sim
 
 fn at(rows: i32, columns: i32) -> Offset { Offset { rows, columns } }
@@ -77,4 +77,59 @@ test "cells that read their whole row and column take a few tables' memory, and 
 test "offsets that are too long for the table take a few waves each" {
   offsets = gaps_up_to(1000)
   expect cells_allocated(offsets, 100, :no_input) < offsets.size * 32 * 100
+}
+
+data Started {}
+
+// The buffers are all made before the first wave, so a large table needn't be computed. A cell
+// takes one byte.
+fn buffers_for(plan: Plan, height: Size, width: Size) -> Int {
+  sim.bytes_allocated(() => {
+    expect plan.edges<u8, u8>(
+      height,
+      width,
+      [],
+      (_, _) => 1,
+      (_, edit _) => fail Started {},
+    ) fails Started {}
+  })
+}
+
+// The farthest that any offset goes one way, of those that can stay in a side of this length.
+fn reach(plan: Plan, side: Size, distance: fn(Offset) -> Int) -> Int {
+  max(plan.offsets.map(distance).filter(length => length < side).max() else 0, 0)
+}
+
+// Six tiles of 192 by 384 cells.
+const a_few_tiles = 6 * 192 * 384
+
+type Step = Int where -3 <= it <= 1
+type Count = Int where 1 <= it <= 400
+type Lines = List<(Step, Step, Count)> where it.size <= 4
+type Length = Int where 1 <= it <= 1000
+
+// Each line of offsets leads away from the cell. Those that don't suit the slant are left out.
+fn plan_of(lines: Lines, slant: Slant) -> Plan {
+  offsets = lines.flat_map(((rows, columns, count)) => {
+    List.filled_by(count, n => at(i32(rows * (n + 1)), i32(columns * (n + 1))))
+  })
+
+  Plan(offsets.filter(offset => offset.columns + slant * offset.rows < 0))
+}
+
+test "with any offsets, the costs of their reach and their number add up, and never multiply" (
+  lines: Lines,
+  slant: Slant,
+  height: Length,
+  width: Length,
+) {
+  plan = plan_of(lines, slant)
+  above = reach(plan, height, offset => -Int(offset.rows))
+  below = reach(plan, height, offset => offset.rows)
+  beside = reach(plan, width, offset => -Int(offset.columns))
+  band = if plan.offsets.any(offset => offset.rows > 0) { height } else { min(height, 192) }
+  wave = band + min(above, band) + below + 1
+  waves = 2 * (beside + plan.slant * min(above, band)) + 16 * plan.offsets.size
+  expect buffers_for(plan, height, width)
+    <= height + width + a_few_tiles + 3 * above * width + waves * wave
 }
