@@ -18,8 +18,9 @@ import ./wave { Place, differ_only_in }
 type Distance = Int where 0 <= it <= 1 << 36
 
 pub data History<T> {
-  // Consecutive waves, `pitch` items apart, starting with the one at first_step. Lane 0 is `margin`
-  // items into its wave.
+  // Consecutive waves, `pitch` items apart, starting with the one at first_step, whose lane 0 is
+  // `margin` items in. Before the waves that a tile may read, each distant offset has a tile's
+  // worth of neighbors.
   cells: List<T>,
   pitch: Size,
   margin: Size,
@@ -44,6 +45,7 @@ internal fn History.new<T: Plain>(
   proved require is_valid(slant, offsets)
   claim identical(result.shape.offsets, offsets) and result.shape.slant == slant
   claim result.shape.tallest == lanes and result.shape.width == width
+  claim result.shape.tile_steps == tile_steps
   claim result.shape.is_sound(result.distances, result.pitch, result.depth)
 
   near = offsets.filter(offset => not is_distant(offset, lanes, width))
@@ -65,15 +67,14 @@ internal fn History.new<T: Plain>(
     if crossed.size() < whole.size() { window = crossed }
   }
 
-  // Before each wave's window is a slice for every distant offset.
-  spare = (offsets.size - near.size) * window.cells
-  pitch = spare + window.size()
+  pitch = window.size()
   shape: ProofOnly<Shape> = proof_only(
     Shape {
       offsets,
       slant,
       tallest: lanes,
       width,
+      tile_steps,
       window,
       is_crossed: window.size() < whole.size(),
     }
@@ -84,64 +85,29 @@ internal fn History.new<T: Plain>(
     prove near.has(offset)
   }
 
-  prove offsets.count(offset => is_distant(offset, lanes, width)) == offsets.size - near.size
-  distances = distances_of(offsets, slant, lanes, width, window, pitch, shape, depth)
-
-  // With room for twice the depth, advance copies each wave at most once on average.
-  capacity = 2 * depth + tile_steps
-  margin = spare + max(above, window.before)
-  cells = List.filled((capacity - 1) * pitch + margin + lanes + below, blank)
-  History { cells, pitch, margin, first_step: -depth, capacity, depth, distances, shape }
-}
-
-// How many items before a cell each of its neighbors is kept.
-fn distances_of(
-  offsets: [Offset],
-  slant: Slant,
-  lanes: Side,
-  width: Side,
-  window: Window,
-  pitch: Size,
-  shape: ProofOnly<Shape>,
-  depth: Distance,
-) -> List<Size> {
-  spec distant = offsets.count(offset => is_distant(offset, lanes, width))
-  proved require identical(shape, Shape {
-    offsets,
-    slant,
-    tallest: lanes,
-    width,
-    window,
-    is_crossed: shape.is_crossed,
-  })
-
-  proved require pitch == distant * window.cells + window.size()
-  proved require every offset in offsets {
-    is_distant(offset, lanes, width) or shape.is_near_enough(offset.rows, offset.columns, depth)
-  }
-
-  claim result.size == offsets.size and shape.has_taps(result, pitch, depth)
-
-  var distances = List<Size>(), farthest_slice = Int(window.before)
+  // A window may move down a lane with each step, so a wave can take one item more than the pitch.
+  tile_size = tile_steps * (pitch + 1)
+  var distances = List<Size>(), farthest_tile = depth * (pitch + 1)
   for number, offset in offsets {
-    spec passed = offsets[..number].count(each => is_distant(each, lanes, width))
-
     invariant distances.size == number and shape.has_taps(distances, pitch, depth)
-    invariant farthest_slice == window.before + passed * window.cells
+    invariant farthest_tile >= depth * (pitch + 1)
     invariant every done in 0..number {
-      if is_distant(offsets[done], lanes, width) { distances[done] <= farthest_slice }
+      if is_distant(offsets[done], lanes, width) { distances[done] <= farthest_tile }
     }
 
     if is_distant(offset, lanes, width) {
-      proof scaling_keeps_order(passed, distant, window.cells)
-      farthest_slice += window.cells
-      distances.push(farthest_slice)
+      farthest_tile += tile_size
+      distances.push(farthest_tile)
     } else {
       distances.push(offset.lag(slant) * pitch - offset.rows)
     }
   }
 
-  distances
+  // With room for twice the depth, advance copies each wave at most once on average.
+  capacity = 2 * depth + tile_steps
+  margin = farthest_tile - depth * pitch + max(above, window.before)
+  cells = List.filled((capacity - 1) * pitch + margin + lanes + below, blank)
+  History { cells, pitch, margin, first_step: -depth, capacity, depth, distances, shape }
 }
 
 pub inline fn History.waves(self) -> Rows {
@@ -164,7 +130,7 @@ inline fn farthest(offsets: [Offset], reach: fn(Offset) -> Int) -> Distance {
 
 // Whether an offset is too long to join two cells of one band. fill_margins writes all of its
 // neighbors, so they can go anywhere, and the buffer needn't stretch to where they really are.
-fn is_distant(offset: Offset, lanes: Size, width: Size) -> Bool {
+internal fn is_distant(offset: Offset, lanes: Size, width: Size) -> Bool {
   Int(offset.rows).abs() >= lanes or Int(offset.columns).abs() >= width
 }
 
@@ -177,7 +143,7 @@ internal fn History.advance<T: Plain>(
   ledger: ProofOnly<Ledger<T>>,
 ) {
   spec from = (old self).layout(top, band.lanes.end)
-  proved require from.is_for(ledger, band)
+  proved require from.is_for_band(ledger, band)
     and band.steps.start == 0
     and 0 <= tile.steps.start <= band.steps.end
   proved require tile.steps.start == 0 or @first_step <= tile.steps.start - @depth
@@ -245,14 +211,14 @@ internal fn History.fill_margins<T: Plain>(
     invariant @is_like(old self)
       and @first_step == old @first_step
       and ledger.only_asked_since(old ledger)
-    invariant layout.keeps(old @cells, old ledger, @cells, ledger)
+    invariant layout.keeps(tile, old @cells, old ledger, @cells, ledger)
       and layout.has_margins(@cells, ledger, tile, number)
 
     lanes = tile.lanes.moved_by(-Int(offset.rows))
     columns = tile.columns.moved_by(-Int(offset.columns))
     parts = tile.parts_outside(lanes, columns)
     for count, part in parts {
-      invariant layout.keeps(old @cells, old ledger, @cells, ledger)
+      invariant layout.keeps(tile, old @cells, old ledger, @cells, ledger)
         and layout.has_margins(@cells, ledger, tile, number)
       invariant every done in 0..count {
         layout.has_part(@cells, ledger, number, parts[done], layout.lanes)
@@ -282,7 +248,8 @@ inline fn History.fill_part<T: Plain>(
     and part.slant == tile.slant
   proved require every lane in part.lanes.start..part.lanes.end {
     every column in part.columns.start..part.columns.end {
-      layout.is_in_band(lane, column)
+      (if part.has(lane, column) { tile.has(lane, column) })
+        and layout.is_in_band(lane, column)
         and not layout.is_in_band(lane + offset.rows, column + offset.columns)
     }
   }
@@ -290,12 +257,12 @@ inline fn History.fill_part<T: Plain>(
   claim @is_like(old self)
     and @first_step == old @first_step
     and ledger.only_asked_since(old ledger)
-  claim layout.keeps(old @cells, old ledger, @cells, ledger)
+  claim layout.keeps(tile, old @cells, old ledger, @cells, ledger)
   claim layout.has_part(@cells, ledger, number, part, layout.lanes)
 
   lanes = part.busy_lanes()
   for lane in lanes.start..lanes.end {
-    invariant layout.keeps(old @cells, old ledger, @cells, ledger)
+    invariant layout.keeps(tile, old @cells, old ledger, @cells, ledger)
       and layout.has_part(@cells, ledger, number, part, lane)
 
     (run, row) = (part.columns_in(lane), top + lane + offset.rows)
@@ -305,7 +272,7 @@ inline fn History.fill_part<T: Plain>(
       invariant @is_like(old self)
         and @first_step == old @first_step
         and ledger.only_asked_since(old ledger)
-      invariant layout.keeps(old @cells, old ledger, @cells, ledger)
+      invariant layout.keeps(tile, old @cells, old ledger, @cells, ledger)
         and layout.has_part(@cells, ledger, number, part, lane)
       invariant at == layout.place(number, lane, column)
       invariant every done in run.start..column { layout.has(@cells, ledger, number, lane, done) }
@@ -314,7 +281,9 @@ inline fn History.fill_part<T: Plain>(
       across = column + offset.columns
       prove layout.is_in_band(lane, column) and not layout.is_in_band(lane + offset.rows, across)
       @cells[at] = known.get(across) else ask(outside, row, across, edit ledger)
-      proof margin_spoils_nothing(layout, before, earlier, @cells, ledger, number, lane, column)
+      proof margin_spoils_nothing(
+        layout, tile, before, earlier, @cells, ledger, number, lane, column,
+      )
       at += @pitch
     }
   }

@@ -44,9 +44,10 @@ fn Job.band_rows(self) -> Side {
 
 // A band that's taller than the tiling asks for gets narrower tiles, down to one block, to save
 // memory. So does a small table, which would otherwise take longer to make its buffers than its
-// cells.
-pub fn Job.tile_steps(self, band_rows: Side) -> TileSide {
-  affordable = (@tiling.rows * @tiling.steps).ceil_div(band_rows).round_up(side)
+// cells, and so does a sweep that holds several tiles at once.
+pub fn Job.tile_steps(self, band_rows: Side, tiles: Size = 1) -> TileSide {
+  area = (@tiling.rows * @tiling.steps).ceil_div(max(tiles, 1))
+  affordable = area.ceil_div(band_rows).round_up(side)
   proportionate = max(@width / 4, 4 * side).round_up(side)
   whole_band = patch.band(@slant, band_rows, @width).steps.end
   min(min(@tiling.steps, affordable), min(proportionate, whole_band))
@@ -144,7 +145,8 @@ fn Job.run<T: Plain, I: Plain, E>(
   claim if succeeds and edges is some(wanted) { wanted.are_in(ledger) }
 
   band_rows = @band_rows()
-  tile_steps = @tile_steps(band_rows)
+  distant = @offsets.count(offset => histories.is_distant(offset, band_rows, @width))
+  tile_steps = @tile_steps(band_rows, tiles: distant)
   var history = History<T>.new(@offsets, @slant, band_rows, @width, tile_steps, blank)
   var feeds = Feeds<I>.new(inputs, @slant, band_rows, tile_steps)
   spec (new, room) = (history, feeds.room)

@@ -182,3 +182,8 @@ test "offsets that reach far outside the table need no more memory" {
 test "the package's own tiling works on a table with several bands and tiles" {
   check_shape([at(0, -140), at(-1, 1), at(-257, 0), at(0, -1)], 530, 150, usual_tiling)
 }
+
+test "cells may read their whole row and column, and beyond" {
+  offsets = List.filled_by(60, n => i32(-1 - n)).flat_map(back => [at(back, 0), at(0, back)])
+  check_shape(offsets, 40, 50, tiles_of(8, 32))
+}

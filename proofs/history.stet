@@ -1,8 +1,9 @@
 // Why a history's waves and margins don't overlap, and what they hold during a tile.
 //
 // Each wave uses a window of `pitch` lanes, and no window starts at an earlier lane than the one
-// before it. So two neighbors share a place only if they're the same cell, and writing a cell's
-// value never spoils another.
+// before it. A distant offset's neighbors are laid out like the tile itself, further back than any
+// wave that it reads. So two of a tile's neighbors share a place only if they're the same cell, and
+// writing a cell's value never spoils one that's still to be read.
 part of history
 
 // What a history was made for. Its window is `crossed` if it moves down the lanes with the wave.
@@ -11,6 +12,7 @@ internal spec data Shape {
   slant: Int,
   tallest: Int,
   width: Int,
+  tile_steps: Int,
   window: Window,
   is_crossed: Bool,
 }
@@ -68,24 +70,28 @@ spec fn Shape.is_near_enough(self, rows: Int, columns: Int, depth: Int) -> Bool 
     }
 }
 
-// Whether a near neighbor is where it really lies, and a distant one is among the spare slices.
+// The most items that a tile's waves can take.
+spec fn Shape.tile_size(self, pitch: Int) -> Int { @tile_steps * (pitch + 1) }
+
+// Whether a near neighbor is where it really lies, and a distant one is before all of those.
 spec fn Shape.has_room(self, tap: Tap, pitch: Int, depth: Int) -> Bool {
-  Window { before, cells, after } = @window
   if @is_distant(tap) {
-    return before + cells <= tap.distance <= pitch - cells - after
+    return tap.distance >= depth * (pitch + 1) + @tile_size(pitch)
   }
 
   @is_near_enough(tap.rows, tap.columns, depth)
     and tap.distance == -step_of(tap.rows, tap.columns, @slant) * pitch - tap.rows
 }
 
-// Whether the first offsets' neighbors all have room, and each distant one has a slice of its own.
+// Whether the first offsets' neighbors all have room, and each distant one has a tile of its own.
 spec fn Shape.has_taps(self, distances: [Size], pitch: Int, depth: Int) -> Bool {
   every number in 0..distances.size {
     tap = tap_of(@offsets, distances, number)
     @has_room(tap, pitch, depth) and every earlier in 0..number {
       other = tap_of(@offsets, distances, earlier)
-      if @is_distant(tap) and @is_distant(other) { other.distance + @window.cells <= tap.distance }
+      if @is_distant(tap) and @is_distant(other) {
+        other.distance + @tile_size(pitch) <= tap.distance
+      }
     }
   }
 }
@@ -112,8 +118,8 @@ internal spec fn Layout.is_sound(self) -> Bool {
     and 0 <= @top < max_side
 }
 
-// Whether this is the layout for a tile of the table that a ledger is about.
-internal spec fn Layout.is_for<T>(self, ledger: Ledger<T>, tile: Patch) -> Bool {
+// Whether this is the layout for a band of the table that a ledger is about, or a part of one.
+internal spec fn Layout.is_for_band<T>(self, ledger: Ledger<T>, tile: Patch) -> Bool {
   @is_sound()
     and progress.is_tile(ledger, tile, @top)
     and identical(@shape.offsets, ledger.offsets)
@@ -122,8 +128,19 @@ internal spec fn Layout.is_for<T>(self, ledger: Ledger<T>, tile: Patch) -> Bool 
     and @lanes == tile.lanes.end
 }
 
+// The same, for a tile that isn't too wide for it.
+internal spec fn Layout.is_for<T>(self, ledger: Ledger<T>, tile: Patch) -> Bool {
+  @is_for_band(ledger, tile) and tile.steps.end - tile.steps.start <= @shape.tile_steps
+}
+
 spec fn Layout.is_in_band(self, lane: Int, column: Int) -> Bool {
   0 <= lane < @lanes and 0 <= column < @shape.width
+}
+
+// Whether a cell's neighbor with this number may be read during a tile.
+spec fn Layout.is_in_use(self, tile: Patch, number: Int, lane: Int, column: Int) -> Bool {
+  oldest = if number == -1 { tile.steps.start - @depth } else { tile.steps.start }
+  @is_in_band(lane, column) and oldest <= step_of(lane, column, @shape.slant) < tile.steps.end
 }
 
 // Where a cell's neighbor with this number is kept.
@@ -149,35 +166,43 @@ spec fn Shape.first_lane(self, step: Int) -> Int {
   if @is_crossed and @slant > 0 { (step - @width).floor_div(@slant) + 1 } else { 0 }
 }
 
-// The step and the lane of that place.
-spec fn Layout.slot(self, number: Int, lane: Int, column: Int) -> (Int, Int) {
-  tap = @tap(number)
-  if @shape.is_distant(tap) {
-    (step_of(lane, column, @shape.slant), lane - tap.distance)
-  } else {
-    (step_of(lane + tap.rows, column + tap.columns, @shape.slant), lane + tap.rows)
+// Where the window of the wave at this step starts.
+spec fn Layout.window_start(self, step: Int) -> Int {
+  @origin + step * @pitch + @shape.first_lane(step) - @shape.window.before
+}
+
+proof fn windows_are_in_order(layout: Layout, step: Int, later: Int) {
+  spec distance = layout.window_start(later) - layout.window_start(step)
+
+  require layout.is_sound()
+
+  claim if step <= later {
+    (later - step) * layout.pitch <= distance <= (later - step) * (layout.pitch + 1)
   }
+
+  moved = layout.shape.first_lane(later) - layout.shape.first_lane(step)
+  scaling_keeps_order(moved, later - step + 1, layout.shape.slant)
+}
+
+// The step of the wave whose window has a near neighbor.
+spec fn Layout.step_of_neighbor(self, number: Int, lane: Int, column: Int) -> Int {
+  tap = @tap(number)
+  step_of(lane + tap.rows, column + tap.columns, @shape.slant)
 }
 
 proof fn place_is_in_window(layout: Layout, number: Int, lane: Int, column: Int) {
-  spec window = layout.shape.window
-  spec slot = layout.slot(number, lane, column)
-  spec into = slot.1 - layout.shape.first_lane(slot.0)
   spec tap = layout.tap(number)
+  spec step = layout.step_of_neighbor(number, lane, column)
 
-  require layout.is_sound(), layout.is_in_band(lane, column)
+  require layout.is_sound(), layout.is_in_band(lane, column), not layout.shape.is_distant(tap)
 
-  claim layout.place(number, lane, column) == layout.origin + slot.0 * layout.pitch + slot.1
-  claim window.cells + window.after - layout.pitch <= into < window.cells + window.after
-  claim if layout.shape.is_distant(tap) {
-    0 <= into + tap.distance < window.cells and into < -window.before
-  } else {
-    into >= -window.before
-  }
+  claim layout.place(number, lane, column) == layout.origin + step * layout.pitch + lane + tap.rows
+  claim 0 <= layout.place(number, lane, column) - layout.window_start(step) < layout.pitch
 
   prove layout.shape.has_room(tap, layout.pitch, layout.depth)
   if layout.shape.is_crossed {
-    scaling_keeps_order(into, -window.before, layout.shape.slant)
+    into = lane + tap.rows - layout.shape.first_lane(step)
+    scaling_keeps_order(into, -layout.shape.window.before, layout.shape.slant)
   }
 }
 
@@ -190,12 +215,14 @@ proof fn places_are_in_order(
   other_lane: Int,
   other_column: Int,
 ) {
-  spec step = layout.slot(number, lane, column).0
-  spec later = layout.slot(other, other_lane, other_column).0
+  spec step = layout.step_of_neighbor(number, lane, column)
+  spec later = layout.step_of_neighbor(other, other_lane, other_column)
 
   require layout.is_sound(),
     layout.is_in_band(lane, column),
     layout.is_in_band(other_lane, other_column)
+  require not layout.shape.is_distant(layout.tap(number)),
+    not layout.shape.is_distant(layout.tap(other))
 
   claim if step < later {
     layout.place(number, lane, column) < layout.place(other, other_lane, other_column)
@@ -203,11 +230,38 @@ proof fn places_are_in_order(
 
   place_is_in_window(layout, number, lane, column)
   place_is_in_window(layout, other, other_lane, other_column)
+  windows_are_in_order(layout, step, later)
 }
 
-// Two neighbors have the same place only if they're the same cell.
+// A near neighbor is in the tile or the waves before it, and a distant one in its offset's tile.
+proof fn place_is_in_its_part(layout: Layout, tile: Patch, number: Int, lane: Int, column: Int) {
+  spec tap = layout.tap(number)
+  spec into = layout.place(number, lane, column) - layout.window_start(tile.steps.start)
+
+  require layout.is_sound(), tile.steps.end - tile.steps.start <= layout.shape.tile_steps
+  require layout.is_in_use(tile, number, lane, column)
+
+  claim if layout.shape.is_distant(tap) {
+    0 <= into + tap.distance < layout.shape.tile_size(layout.pitch)
+      and into < -layout.depth * (layout.pitch + 1)
+  } else {
+    into >= -layout.depth * (layout.pitch + 1)
+  }
+
+  prove layout.shape.has_room(tap, layout.pitch, layout.depth)
+  near = if layout.shape.is_distant(tap) { -1 } else { number }
+  step = layout.step_of_neighbor(near, lane, column)
+  place_is_in_window(layout, near, lane, column)
+  windows_are_in_order(layout, tile.steps.start, step)
+  windows_are_in_order(layout, step, tile.steps.start)
+  scaling_keeps_order(step - tile.steps.start, layout.shape.tile_steps, layout.pitch + 1)
+  scaling_keeps_order(tile.steps.start - step, layout.depth, layout.pitch + 1)
+}
+
+// Two of a tile's neighbors have the same place only if they're the same cell.
 proof fn places_differ(
   layout: Layout,
+  tile: Patch,
   number: Int,
   lane: Int,
   column: Int,
@@ -218,19 +272,25 @@ proof fn places_differ(
   spec tap = layout.tap(number)
   spec other_tap = layout.tap(other)
 
-  require layout.is_sound(),
-    layout.is_in_band(lane, column),
-    layout.is_in_band(other_lane, other_column)
+  require layout.is_sound(), tile.steps.end - tile.steps.start <= layout.shape.tile_steps
+  require layout.is_in_use(tile, number, lane, column),
+    layout.is_in_use(tile, other, other_lane, other_column)
 
   claim if layout.place(number, lane, column) == layout.place(other, other_lane, other_column) {
     lane + tap.rows == other_lane + other_tap.rows
       and column + tap.columns == other_column + other_tap.columns
   }
 
-  places_are_in_order(layout, number, lane, column, other, other_lane, other_column)
-  places_are_in_order(layout, other, other_lane, other_column, number, lane, column)
-  place_is_in_window(layout, number, lane, column)
-  place_is_in_window(layout, other, other_lane, other_column)
+  place_is_in_its_part(layout, tile, number, lane, column)
+  place_is_in_its_part(layout, tile, other, other_lane, other_column)
+
+  // Two neighbors at one distant offset are as far apart as their cells.
+  near = if layout.shape.is_distant(tap) { -1 } else { number }
+  other_near = if layout.shape.is_distant(other_tap) { -1 } else { other }
+  places_are_in_order(layout, near, lane, column, other_near, other_lane, other_column)
+  places_are_in_order(layout, other_near, other_lane, other_column, near, lane, column)
+  place_is_in_window(layout, near, lane, column)
+  place_is_in_window(layout, other_near, other_lane, other_column)
 }
 
 // Whether a cell's neighbor with this number is in its place.
@@ -246,9 +306,10 @@ spec fn Layout.has<T>(
   ledger.is_at(cells, @place(number, lane, column), @top + lane + tap.rows, column + tap.columns)
 }
 
-// Whether all that was in its place before still is.
+// Whether all that a tile may read, and that was in its place before, still is.
 spec fn Layout.keeps<T>(
   self,
+  tile: Patch,
   before: [T],
   earlier: Ledger<T>,
   cells: [T],
@@ -257,7 +318,9 @@ spec fn Layout.keeps<T>(
   every number in -1..@distances.size {
     every lane in 0..@lanes {
       every column in 0..@shape.width {
-        if @has(before, earlier, number, lane, column) { @has(cells, ledger, number, lane, column) }
+        if @is_in_use(tile, number, lane, column) and @has(before, earlier, number, lane, column) {
+          @has(cells, ledger, number, lane, column)
+        }
       }
     }
   }
@@ -325,6 +388,7 @@ internal spec fn History.is_at(self, ledger: Ledger<T>, tile: Patch, top: Int, s
 
 proof fn margin_spoils_nothing<T>(
   layout: Layout,
+  tile: Patch,
   before: [T],
   earlier: Ledger<T>,
   cells: [T],
@@ -333,21 +397,23 @@ proof fn margin_spoils_nothing<T>(
   lane: Int,
   column: Int,
 ) {
-  require layout.is_sound(), layout.is_in_band(lane, column), ledger.follows(earlier)
+  require layout.is_sound(), tile.steps.end - tile.steps.start <= layout.shape.tile_steps
+  require layout.is_in_use(tile, number, lane, column), ledger.follows(earlier)
   require differ_only_in(before, cells, layout.place(number, lane, column), 1)
   require layout.has(cells, ledger, number, lane, column)
-  claim layout.keeps(before, earlier, cells, ledger)
+  claim layout.keeps(tile, before, earlier, cells, ledger)
 
   prove every other in -1..layout.distances.size {
     every other_lane in 0..layout.lanes {
       every other_column in 0..layout.shape.width {
-        if layout.has(before, earlier, other, other_lane, other_column) {
+        if layout.is_in_use(tile, other, other_lane, other_column)
+            and layout.has(before, earlier, other, other_lane, other_column) {
           layout.has(cells, ledger, other, other_lane, other_column)
         }
       }
     }
   } by {
-    places_differ(layout, number, lane, column, other, other_lane, other_column)
+    places_differ(layout, tile, number, lane, column, other, other_lane, other_column)
   }
 }
 
@@ -365,6 +431,7 @@ internal proof fn wave_is_kept<T>(
   spec oldest = tile.steps.start - layout.depth
 
   require layout.is_for(earlier, tile), ledger.follows(earlier)
+  require tile.steps.start <= place.step < tile.steps.end
   require place.top == layout.top,
     place.slant == tile.slant,
     progress.are_lanes_at(tile, place.step, place.lane, size)
@@ -379,7 +446,8 @@ internal proof fn wave_is_kept<T>(
   prove every number in -1..layout.distances.size {
     every lane in 0..layout.lanes {
       every column in 0..layout.shape.width {
-        if layout.has(before, earlier, number, lane, column) {
+        if layout.is_in_use(tile, number, lane, column)
+            and layout.has(before, earlier, number, lane, column) {
           layout.has(cells, ledger, number, lane, column)
         }
       }
@@ -388,7 +456,7 @@ internal proof fn wave_is_kept<T>(
     k = layout.place(number, lane, column) - at
     if 0 <= k < size {
       prove ledger.is_at(cells, at + k, place.row(k), place.column(k))
-      places_differ(layout, number, lane, column, -1, place.lane + k, place.column(k))
+      places_differ(layout, tile, number, lane, column, -1, place.lane + k, place.column(k))
     }
   }
 
@@ -444,6 +512,7 @@ internal proof fn wave_has_neighbors<T>(
     if distance < size {
       places_differ(
         layout,
+        tile,
         number,
         place.lane + distance,
         place.column(distance),
