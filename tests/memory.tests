@@ -133,3 +133,14 @@ test "with any offsets, the costs of their reach and their number add up, and ne
   expect buffers_for(plan, height, width)
     <= height + width + a_few_tiles + 3 * above * width + waves * wave
 }
+
+test "a wide table's edges take a small part of its memory, though cells read far to the left" {
+  (height, width) = (190, 20_000)
+  plan = Plan([up, at(-1, -18_000)])
+  bytes = sim.bytes_allocated(() => {
+    edges = plan.edges<u8, u8>(height, width, [], (_, _) => 1, (_, edit out) => out.fill(2))
+    expect edges.bottom.count(cell => cell == 2) == width
+  })
+
+  expect bytes < height * width / 4
+}
