@@ -144,3 +144,19 @@ test "a wide table's edges take a small part of its memory, though cells read fa
 
   expect bytes < height * width / 4
 }
+
+type RowsUp = Int where 0 <= it <= 3
+type Wide = Int where 1 <= it <= 100_000
+type Leftward = List<(RowsUp, Wide)> where it.size <= 4
+
+test "however far left cells read, the edges take at most a 16th of the table and 50 rows" (
+  neighbors: Leftward,
+  slant: Slant,
+  height: Length,
+  width: Wide,
+) {
+  // One more offset sets the slant.
+  offsets = neighbors.map(((rows, columns)) => at(i32(-rows), i32(-columns)))
+  plan = Plan(offsets + [at(-1, i32(slant - 1))])
+  expect buffers_for(plan, height, width) <= height * width / 16 + 50 * width + a_few_tiles
+}
