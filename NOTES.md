@@ -20,4 +20,5 @@
 - `outside` is only asked for cells that some cell depends on. The exception is a plan with no offsets, which asks once for (-1, -1), to have a value for new buffers.
 - `calculate` and `outside` are called one at a time, on the caller's thread, so they may edit what they capture, use ports and wait.
 - Memory grows with the offsets' reach into the table. Each column of reach to the left keeps up to two more waves, and each row of reach upward keeps up to three more rows and counts as `slant` columns to the left. Each offset that's too long to join two cells of one band adds up to 16 waves.
+- A long reach to the left gets shorter bands, down to 16 rows, so that the waves kept for it are about 1/16 of the table and 32 rows at most. A reach upward as well can double that.
 - If an offset points to a lower row, the whole table is one band, so `edges` holds at least 16 whole slanted lines, and 16 items a row for each grid.

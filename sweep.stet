@@ -4,7 +4,7 @@
 // The usual stencils are handed to ring_sweep.stet. The sweep here is slower, but suits any.
 import cpu/simd512
 import ./edges { Edges }
-import ./history as histories { History }
+import ./history as histories { History, is_distant }
 import ./input { Feeds, Input }
 import ./kept { KeptRows }
 import ./ledger { Ledger }
@@ -38,8 +38,20 @@ internal spec fn Job.starts<T, I>(self, ledger: Ledger<T>, inputs: [Input<I>]) -
 }
 
 // A band can't wait for the one after it, so a table whose cells read lower rows is a single band.
+//
+// Otherwise a long reach to the left gets shorter bands, down to one block. Each of a band's rows
+// keeps the cells in that reach, and together they should be a tile or a small part of the table.
 fn Job.band_rows(self) -> Side {
-  if @offsets.any(offset => offset.rows > 0) { @height } else { min(@tiling.rows, @height) }
+  if @offsets.any(offset => offset.rows > 0) { return @height }
+
+  tallest = min(@tiling.rows, @height)
+  var reach: Side = 1
+  for offset in @offsets {
+    if not is_distant(offset, tallest, @width) { reach = max(reach, -Int(offset.columns)) }
+  }
+
+  affordable = max(@tiling.rows * @tiling.steps, @height.saturating_mul(@width) / 32)
+  min(tallest, affordable.ceil_div(reach).round_up(side))
 }
 
 // A band that's taller than the tiling asks for gets narrower tiles, down to one block, to save
@@ -145,7 +157,7 @@ fn Job.run<T: Plain, I: Plain, E>(
   claim if succeeds and edges is some(wanted) { wanted.are_in(ledger) }
 
   band_rows = @band_rows()
-  distant = @offsets.count(offset => histories.is_distant(offset, band_rows, @width))
+  distant = @offsets.count(offset => is_distant(offset, band_rows, @width))
   tile_steps = @tile_steps(band_rows, tiles: distant)
   var history = History<T>.new(@offsets, @slant, band_rows, @width, tile_steps, blank)
   var feeds = Feeds<I>.new(inputs, @slant, band_rows, tile_steps)

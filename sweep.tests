@@ -187,3 +187,10 @@ test "cells may read their whole row and column, and beyond" {
   offsets = List.filled_by(60, n => i32(-1 - n)).flat_map(back => [at(back, 0), at(0, back)])
   check_shape(offsets, 40, 50, tiles_of(8, 32))
 }
+
+test "a long reach to the left works with the shorter bands that it gets" {
+  offsets = [at(0, -1), at(-1, 0), at(-1, -900), at(-100, 0)]
+  job = Job { offsets, slant: 1, height: 210, width: 1000, tiling: usual_tiling }
+  expect job.band_rows() == 96
+  check(job)
+}
