@@ -86,6 +86,9 @@ internal fn Job.table<T: Plain, I: Plain, E>(
   claim if succeeds { ledger.follows(old ledger) and ledger.is_at_row(@height) }
   claim if succeeds { ledger.is_table(result) }
 
+  // The ledger has no inputs, so this is what ties the ones in each wave to the caller's.
+  claim before Feeds<I>.new(given, _, _, _) { identical(given, inputs) }
+
   blank = @blank(outside)
   if ring.reach_of(@offsets, @slant, @width) is some(reach) {
     return ring_sweep.table(self, reach, inputs, blank, outside, calculate, edit ledger)
@@ -108,6 +111,7 @@ internal fn Job.edges<T: Plain, I: Plain, E>(
   proved require @starts(ledger, inputs)
   claim if succeeds { ledger.follows(old ledger) and ledger.is_at_row(@height) }
   claim if succeeds { result.are_in(ledger) }
+  claim before Feeds<I>.new(given, _, _, _) { identical(given, inputs) }
 
   blank = @blank(outside)
   if ring.reach_of(@offsets, @slant, @width) is some(reach) {
