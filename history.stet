@@ -79,11 +79,6 @@ internal fn History.new<T: Plain>(
       is_crossed: window.size() < whole.size(),
     }
   )
-  prove every offset in offsets {
-    is_distant(offset, lanes, width) or shape.is_near_enough(offset.rows, offset.columns, depth)
-  } by {
-    prove near.has(offset)
-  }
 
   // A window may move down a lane with each step, so a wave can take one item more than the pitch.
   tile_size = tile_steps * (pitch + 1)
@@ -208,9 +203,6 @@ internal fn History.fill_margins<T: Plain>(
   claim @is_at(ledger, tile, top, tile.steps.start)
 
   for number, offset in offsets {
-    invariant @is_like(old self)
-      and @first_step == old @first_step
-      and ledger.only_asked_since(old ledger)
     invariant layout.keeps(tile, old @cells, old ledger, @cells, ledger)
       and layout.has_margins(@cells, ledger, tile, number)
 
@@ -262,9 +254,6 @@ inline fn History.fill_part<T: Plain>(
 
   lanes = part.busy_lanes()
   for lane in lanes.start..lanes.end {
-    invariant layout.keeps(tile, old @cells, old ledger, @cells, ledger)
-      and layout.has_part(@cells, ledger, number, part, lane)
-
     (run, row) = (part.columns_in(lane), top + lane + offset.rows)
     known = if 0 <= row < top { finished.row(row, ledger) } else { finished.cells[..0] }
     var at = @waves().index(run.start + part.slant * lane, lane) - @distances[number]

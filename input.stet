@@ -204,9 +204,6 @@ inline fn Part.advance<I: Plain>(
     @waves.start = @start - tile.steps.start * @waves.stride
     stride = if input is :grid(_) { tile.columns.end } else { 0 }
     skewed.load(tile, input.items(), Rows { start: top * stride, stride }, edit items, @waves)
-    prove every step in tile.steps.start..tile.steps.end {
-      @start <= grid(@waves).at(step, 0) <= @start + room.size_for(input) - @waves.stride
-    }
   } else if input is :per_row(rows) and tile.steps.start == 0 {
     items[@start..][..tile.lanes.end].copy_from(rows[top..][..tile.lanes.end])
   }

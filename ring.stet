@@ -179,8 +179,6 @@ fn Ring.fill_border<T: Plain>(
   }
 
   for column in width..width + above.end - 1 {
-    invariant layout.has_row_above(@border, ledger, 0) and layout.has_right(@border, ledger, column)
-
     for lane in -1..lanes - 1 {
       invariant layout.has_row_above(@border, ledger, 0)
         and layout.has_right(@border, ledger, column)

@@ -179,9 +179,6 @@ proof fn windows_are_in_order(layout: Layout, step: Int, later: Int) {
   claim if step <= later {
     (later - step) * layout.pitch <= distance <= (later - step) * (layout.pitch + 1)
   }
-
-  moved = layout.shape.first_lane(later) - layout.shape.first_lane(step)
-  scaling_keeps_order(moved, later - step + 1, layout.shape.slant)
 }
 
 // The step of the wave whose window has a near neighbor.
@@ -200,10 +197,6 @@ proof fn place_is_in_window(layout: Layout, number: Int, lane: Int, column: Int)
   claim 0 <= layout.place(number, lane, column) - layout.window_start(step) < layout.pitch
 
   prove layout.shape.has_room(tap, layout.pitch, layout.depth)
-  if layout.shape.is_crossed {
-    into = lane + tap.rows - layout.shape.first_lane(step)
-    scaling_keeps_order(into, -layout.shape.window.before, layout.shape.slant)
-  }
 }
 
 proof fn places_are_in_order(
@@ -228,6 +221,7 @@ proof fn places_are_in_order(
     layout.place(number, lane, column) < layout.place(other, other_lane, other_column)
   }
 
+  // Each is in its wave's window, and a later wave's window starts after an earlier one's end.
   place_is_in_window(layout, number, lane, column)
   place_is_in_window(layout, other, other_lane, other_column)
   windows_are_in_order(layout, step, later)
@@ -248,13 +242,11 @@ proof fn place_is_in_its_part(layout: Layout, tile: Patch, number: Int, lane: In
     into >= -layout.depth * (layout.pitch + 1)
   }
 
-  prove layout.shape.has_room(tap, layout.pitch, layout.depth)
   near = if layout.shape.is_distant(tap) { -1 } else { number }
   step = layout.step_of_neighbor(near, lane, column)
   place_is_in_window(layout, near, lane, column)
   windows_are_in_order(layout, tile.steps.start, step)
   windows_are_in_order(layout, step, tile.steps.start)
-  scaling_keeps_order(step - tile.steps.start, layout.shape.tile_steps, layout.pitch + 1)
   scaling_keeps_order(tile.steps.start - step, layout.depth, layout.pitch + 1)
 }
 

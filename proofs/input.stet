@@ -130,11 +130,6 @@ proof fn piles_have_room<I>(room: Room<I>, part: Part, columns: [I], column: Int
     0 <= column < columns.size
   claim part.start <= part.at(column, 0) < part.start + room.size_for(:per_column(columns))
   claim every other in 0..column { part.at(other, 0) != part.at(column, 0) }
-
-  pile_size = columns.size.ceil_div(room.slant)
-  prove every other in 0..column { part.at(other, 0) != part.at(column, 0) } by {
-    quotient_bound(other, room.slant, pile_size)
-  }
 }
 
 internal proof fn wave_has_inputs<I>(feeds: Feeds<I>, tile: Patch, place: Place, size: Int) {

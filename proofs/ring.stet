@@ -311,10 +311,6 @@ proof fn wave_is_held<T>(
     k = lane - place.lane
     prove layout.next_column(lane, place.step + 1)
       == layout.next_column(lane, place.step) + if -1 <= k < size { 1 } else { 0 }
-    if 0 <= k < size {
-      prove layout.next_column(lane, place.step) == place.column(k)
-      prove layout.place(lane, place.column(k)) == at + k
-    }
   }
 }
 
@@ -377,7 +373,6 @@ proof fn tile_is_in_order<T>(
   require waves.start == margin - tile.steps.start * layout.pitch, waves.stride == layout.pitch
   claim progress.waves_have(cells, waves, ledger, tile, layout.top)
 
-  prove wave_start(tile.steps.start, layout.capacity, layout.pitch) == 0
   prove every lane in 0..layout.lanes {
     every column in 0..layout.width {
       at = grid(waves).at(step_of(lane, column, tile.slant), lane)

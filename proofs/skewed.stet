@@ -137,13 +137,6 @@ spec fn is_block(tile: Patch, lane: Int, step: Int) -> Bool {
       < tile.columns.end + tile.slant * (side - 1)
 }
 
-// Places that are in different rows of a grid differ, if its rows are far enough apart.
-proof fn rows_are_apart(rows: Grid, row: Int, other_row: Int) {
-  require rows.stride >= 0
-  claim row <= other_row or rows.at(row, 0) >= rows.at(other_row, 0) + rows.stride
-  claim row >= other_row or rows.at(other_row, 0) >= rows.at(row, 0) + rows.stride
-}
-
 proof fn transfer_stores<T>(
   tile: Patch,
   cells: [T],
@@ -202,8 +195,6 @@ proof fn transfer_loads<T>(
       if move.gives(row, at - move.to.start - row * move.to.stride, cells[at]) {
         is_in_hull(tile.steps, tile.lanes, waves, at)
       }
-    } by {
-      rows_are_apart(grid(waves), row, tile.steps.start)
     }
   }
 
