@@ -1,6 +1,10 @@
 # Notes
 
 ## Open questions
+- **Must `edges` save memory for every shape and set of offsets?** It can take as much as the table, or more, in the cases below. They're left so, as limits on rule 6.
+  - The table has under about 35 rows, and cells read most of the way across it. Bands of under 16 rows would mend that, but were two to three times slower.
+  - Cells read a lower row, and they also read far to the left or the table is under about 16 columns wide. Mending that takes a sweep that isn't by bands of rows.
+  - Cells read rows that are more than a third of the table above them, or a small table has thousands of offsets.
 - **Which slants are supported?** SPEC.md doesn't say. A slant here is how many columns each row lags behind the row above it, and 0 to 16 are supported. Steeper ones would leave few cells to compute together.
 - **May a cell depend on a row below it?** A loop over rows couldn't compute that, but a slant can satisfy it if the cell is far enough to the left. So it's accepted, and "a plain loop" then means any loop that visits dependencies first.
 - **What does a cell read when its neighbor is outside the table?** SPEC.md doesn't say, so the caller gives a function for those values.
@@ -11,7 +15,7 @@
 3. My integer results equal a plain loop's, whatever the table's shape.
 4. The slant is the smallest supported one that suits my dependencies.
 5. My dependencies are refused if no supported slant suits them, and only then.
-6. If I ask for just the edges, I get the full table's last row and column, without the memory for the full table.
+6. If I ask for just the edges, I get the full table's last row and column, without the memory for the full table, apart from the cases in the first question.
 
 ## Other rules
 - A table with no rows or no columns has empty edges, and calls neither function. Its inputs' sizes are still checked.

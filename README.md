@@ -35,7 +35,7 @@ fn main() {
 |-|-|
 | `Plan(offsets)` | Chooses the smallest slant from 0 to 16 that suits the offsets, or fails with `NoValidSlant`. An offset is `up`, `left`, `up_left`, `up_right` or any `Offset { rows, columns }`, where up and left are negative. |
 | `plan.table(height, width, inputs, outside, calculate)` | Returns the table's rows, one after another, in one list. |
-| `plan.edges(…)` | Takes the same, and returns just the `bottom` row and the `right` column. It holds at most a tile and the few rows that the offsets reach, and not the table. |
+| `plan.edges(…)` | Takes the same, and returns just the `bottom` row and the `right` column. It holds a few tiles and what the offsets reach. With short offsets, that's a small part of a large table. NOTES.md says what long ones cost, and when they save nothing. |
 | `wave.neighbor(n)`, `wave.input(n)` | The slice for the nth offset or input. Its item k goes with `out[k]`. |
 | `wave.row(k)`, `wave.column(k)` | Where `out[k]` is in the table. |
 
@@ -79,10 +79,11 @@ Where the proofs stop:
 - **They don't rule out a panic, or show that a call ends.** `stet add` counts 87 indexes, sums and ranges that are checked at run time. You can make one fail by asking a wave for a neighbor or an input that it doesn't have, or with a table that's too large for memory. That nothing else does is only tested.
 - They're about the source, and not the vector instructions that it's built into.
 - They're made for `Int` cells and inputs with any functions, and for the types and functions in demo/, bench/ and tests/built.stet. Your own release doesn't make them again.
-- They follow a record of the call, in ledger.stet. They take it on trust that `Plan.table` and `Plan.edges` pass on your inputs, your functions and the result as they are, and that `hand_over` and `ask` record the one call that each makes.
+- They follow a record of the call, in ledger.stet. They take it on trust that `Plan.table` and `Plan.edges` pass on your offsets, shape, inputs and result as they are, that your two functions are handed down unchanged, and that `hand_over` and `ask` record the one call that each makes. One more call of `outside`, for a value to fill new buffers with, isn't recorded.
 
 Only tested:
 - Results equal a plain loop's, with no panic: on all small shapes for seven sets of offsets, on a few shapes for every set within two columns in a cell's row and the one above, and on generated offsets, shapes and tile sizes. Those tests also check that `outside` is asked only for cells that are needed.
 - So do the built vector code's, for numbers of 1, 2, 4 and 8 bytes and for records, with and without AVX-512. That's on both paths, with each kind of input, at slants 0, 1, 2 and 16.
 - Edges take a small part of a table's memory. At 2,000 × 2,000 with short offsets, it's under 1/40 on the fast path and 1/18 on the other, with any one kind of input or a pair for the rows and columns. Doubling both sides at most about doubles it.
+- With long or many offsets, the edges' memory stays within what NOTES.md says, on generated offsets and shapes. If cells read just their own row and the three above, however far to the left, a few offsets take at most 1/16 of the table, 50 rows and a few tiles.
 - If your calculation fails, so does the call, with that failure, and neither of your functions is called again.
