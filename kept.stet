@@ -22,7 +22,13 @@ pub fn all<T: Plain>(height: Side, width: Side, band_rows: Side, blank: T) -> Ke
 }
 
 // Keeps at least the `count` rows above the current band.
-pub fn latest<T: Plain>(count: Position, width: Side, band_rows: Side, blank: T) -> KeptRows<T> {
+pub fn latest<T: Plain>(
+  count: Position,
+  height: Side,
+  width: Side,
+  band_rows: Side,
+  blank: T,
+) -> KeptRows<T> {
   claim result.width == width and result.band_rows == band_rows
   claim result.keeps(count) and result.skipped <= band_rows
 
@@ -30,7 +36,9 @@ pub fn latest<T: Plain>(count: Position, width: Side, band_rows: Side, blank: T)
 
   // The current band needs room of its own, since it stores rows while it still reads older ones.
   bands = count.ceil_div(band_rows) + 1
-  cells = List.filled(bands * per_band * width, blank)
+
+  // No row's place is further in than it would be in the whole table.
+  cells = List.filled(min(bands * per_band, height) * width, blank)
   KeptRows { cells, width, band_rows, skipped: band_rows - per_band, bands }
 }
 

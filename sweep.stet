@@ -118,7 +118,7 @@ internal fn Job.edges<T: Plain, I: Plain, E>(
     return ring_sweep.edges(self, reach, inputs, blank, outside, calculate, edit ledger)
   }
 
-  var rows = kept.latest(@rows_read_above(), @width, @band_rows(), blank)
+  var rows = kept.latest(@rows_read_above(), @height, @width, @band_rows(), blank)
   var edges: Edges<T>? = Edges {
     bottom: List.filled(@width, blank),
     right: List.filled(@height, blank),

@@ -194,3 +194,8 @@ test "a long reach to the left works with the shorter bands that it gets" {
   expect job.band_rows() == 96
   check(job)
 }
+
+test "so does a reach upward of nearly the table's height, which leaves its last band short" {
+  (height, rows) = (each(33..50), each(16, 17, 32))
+  check_shape([at(0, -1), at(i32(-rows), 0)], height, 20, tiles_of(16, 16))
+}

@@ -160,3 +160,41 @@ test "however far left cells read, the edges take at most a 16th of the table an
   plan = Plan(offsets + [at(-1, i32(slant - 1))])
   expect buffers_for(plan, height, width) <= height * width / 16 + 50 * width + a_few_tiles
 }
+
+fn table_buffers_for(plan: Plan, height: Size, width: Size) -> Int {
+  sim.bytes_allocated(() => {
+    expect plan.table<u8, u8>(
+      height,
+      width,
+      [],
+      (_, _) => 1,
+      (_, edit _) => fail Started {},
+    ) fails Started {}
+  })
+}
+
+fn expect_no_more_than_table(plan: Plan, height: Size, width: Size) {
+  expect buffers_for(plan, height, width)
+    <= table_buffers_for(plan, height, width) + height + width + a_few_tiles
+}
+
+test "edges take no more than the whole table would, though cells read nearly its height upward" {
+  (height, rows) = each((193, 192), (200, 193), (400, 385))
+  expect_no_more_than_table(Plan([left, at(i32(-rows), 0)]), height, width: 20_000)
+}
+
+type Broad = Int where 1 <= it <= 20_000
+type Anywhere = List<(Length, Broad)> where it.size <= 3
+
+test "nor do they with any offsets and shape" (
+  lines: Lines,
+  distant: Anywhere,
+  slant: Slant,
+  height: Length,
+  width: Broad,
+) {
+  // The remainders keep the distant neighbors in the table.
+  offsets = distant.map(((rows, columns)) => at(i32(-(rows % height)), i32(-1 - columns % width)))
+  close = plan_of(lines.map(((rows, columns, count)) => (rows, columns, count % 4 + 1)), slant)
+  expect_no_more_than_table(Plan(close.offsets + offsets), height, width)
+}
