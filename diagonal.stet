@@ -3,6 +3,7 @@
 
 pub module
 
+import ./corridor as corridors
 import ./edges as table_edges
 import ./input
 import ./ledger as ledgers
@@ -16,6 +17,9 @@ pub type Slant = slants.Slant
 pub type Input<I> = input.Input<I>
 pub type Edges<T> = table_edges.Edges<T>
 pub type Wave<T, I> = wave.Wave<T, I>
+pub type Corridor = corridors.Corridor
+pub type Columns = corridors.Columns
+pub type BadCorridor = corridors.BadCorridor
 
 pub const max_slant = slants.max_slant
 
