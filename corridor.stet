@@ -1,6 +1,7 @@
 // The part of a table that a caller wants computed: a run of columns in each row. Neither end of a
 // run is ever left of where it is in the row above.
-import ./patch { Coordinate, Span, span }
+import ./patch { Coordinate, Side, Span, span }
+import ./slant { Offset, Slant }
 
 // One row's columns, from start up to, but not including, end.
 pub data Columns { start: Int, end: Int }
@@ -75,4 +76,42 @@ internal inline fn Corridor.columns_in(self, row: Coordinate) -> Span {
 // Whether this is one of the corridor's cells.
 pub fn Corridor.has(self, row: Int, column: Int) -> Bool {
   @rows.has(row) and @columns_in(row).has(column)
+}
+
+// The steps at which a row's cells are computed. Neither end is ever before the row above's.
+internal inline fn Corridor.steps_in(self, row: Coordinate, slant: Slant) -> Span {
+  @columns_in(row).moved_by(slant * row)
+}
+
+// The rows that have a cell at this step. The rows before them have ended and those after them
+// haven't begun, even if there are none. The search goes on from the rows of an earlier step.
+internal inline fn Corridor.rows_at(self, step: Int, slant: Slant, earlier: Span) -> Span {
+  var start = earlier.start, end = earlier.end
+  while end < @rows.end and @steps_in(end, slant).start <= step { end += 1 }
+  while start < end and @steps_in(start, slant).end <= step { start += 1 }
+  span(start, end)
+}
+
+// Where a search by rows_at starts.
+internal fn Corridor.before_first_row(self) -> Span { span(@rows.start, @rows.start) }
+
+// The most rows from one that hasn't ended to the last that begins in the next few steps.
+internal fn Corridor.most_rows_in(self, steps: Side, slant: Slant) -> Size {
+  var most: Size = 0, reached = @before_first_row()
+  for row in @rows.start..@rows.end {
+    reached = @rows_at(@steps_in(row, slant).end + steps - 1, slant, reached)
+    most = max(most, reached.end - row)
+  }
+
+  most
+}
+
+// Whether any of the corridor's cells has its neighbor at this offset in the corridor too.
+internal fn Corridor.is_joined_by(self, offset: Offset) -> Bool {
+  for row in max(@rows.start, @rows.start - offset.rows)..min(@rows.end, @rows.end - offset.rows) {
+    neighbors = @columns_in(row).moved_by(offset.columns)
+    if not neighbors.overlap(@columns_in(row + offset.rows)).is_empty() { return true }
+  }
+
+  false
 }
