@@ -4,6 +4,8 @@
 pub module
 
 import ./corridor as corridors
+import ./corridor_cells
+import ./corridor_sweep
 import ./edges as table_edges
 import ./input
 import ./ledger as ledgers
@@ -20,6 +22,7 @@ pub type Wave<T, I> = wave.Wave<T, I>
 pub type Corridor = corridors.Corridor
 pub type Columns = corridors.Columns
 pub type BadCorridor = corridors.BadCorridor
+pub type CorridorCells<T> = corridor_cells.CorridorCells<T>
 
 pub const max_slant = slants.max_slant
 
@@ -92,6 +95,22 @@ pub fn Plan.edges<T: Plain, I: Plain, E>(
   if height == 0 or width == 0 { return Edges { bottom: [], right: [] } }
   var ledger = ledgers.start<T>(@offsets, height, width)
   @job(height, width).edges(inputs, outside, calculate, edit ledger)
+}
+
+// Like table, but computes and returns just a corridor's cells. A neighbor that isn't in the
+// corridor gets its value from `outside`, even if it's in the table. Inputs are the whole table's.
+pub fn Plan.corridor_cells<T: Plain, I: Plain, E>(
+  self,
+  corridor: Corridor,
+  inputs: [Input<I>],
+  outside: fn(Int, Int) -> T,
+  calculate: fn(Wave<T, I>, edit [T]) fails E,
+) -> CorridorCells<T> fails WrongInputSize | E {
+  check_sizes(inputs, corridor.height, corridor.width)
+  if corridor.rows.is_empty() { return CorridorCells<T>.new(corridor, _ => []) }
+  var ledger = ledgers.start_in<T>(@offsets, corridor)
+  job = @job(corridor.height, corridor.width)
+  corridor_sweep.cells(job, corridor, inputs, outside, calculate, edit ledger)
 }
 
 fn Plan.job(self, height: patch.Side, width: patch.Side) -> sweep.Job {

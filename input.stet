@@ -161,23 +161,29 @@ simd fn copy_reversed<I: Plain>(source: [I], edit target: [I]) {
 }
 
 // Gets ready for a tile of the band whose first row is `top`.
-internal fn Feeds.advance<I: Plain>(edit self, inputs: [Input<I>], tile: Patch, top: Position) {
+internal fn Feeds.advance<I: Plain>(
+  edit self,
+  inputs: [Input<I>],
+  tile: Patch,
+  top: Position,
+  starts_band: Bool,
+) {
   spec room = old @room
   spec lanes = tile.lanes.end
   proved require @is_laid_out() and identical(room.inputs, inputs) and room.fits(tile)
-  proved require tile.steps.start == 0 or @has_band(top, lanes)
+  proved require starts_band or @has_band(top, lanes)
   claim identical(@room, room) and @is_laid_out() and @has_band(top, lanes) and @has_tile(tile, top)
 
   for number, each in inputs {
     invariant every other, part in @parts {
       room.has_columns(@items, part, inputs[other])
-        and (if other < number or tile.steps.start > 0 {
+        and (if other < number or not starts_band {
           room.has_rows(@items, part, inputs[other], top, lanes)
         })
         and (if other < number { room.has_tile(@items, part, inputs[other], tile, top) })
     }
 
-    @parts[number].advance(each, tile, top, edit @items, @room)
+    @parts[number].advance(each, tile, top, starts_band, edit @items, @room)
   }
 }
 
@@ -186,6 +192,7 @@ inline fn Part.advance<I: Plain>(
   input: Input<I>,
   tile: Patch,
   top: Position,
+  starts_band: Bool,
   edit items: [I],
   room: ProofOnly<Room<I>>,
 ) {
@@ -193,7 +200,7 @@ inline fn Part.advance<I: Plain>(
     and room.suits(self, input)
     and room.has_columns(items, self, input)
   proved require input is not :per_column(_) or input.items().size == tile.columns.end
-  proved require tile.steps.start == 0 or room.has_rows(items, self, input, top, tile.lanes.end)
+  proved require starts_band or room.has_rows(items, self, input, top, tile.lanes.end)
   claim @start == old @start and room.suits(self, input)
   claim differ_only_in(old items, items, @start, room.size_for(input))
   claim room.has_columns(items, self, input)
@@ -204,7 +211,7 @@ inline fn Part.advance<I: Plain>(
     @waves.start = @start - tile.steps.start * @waves.stride
     stride = if input is :grid(_) { tile.columns.end } else { 0 }
     skewed.load(tile, input.items(), Rows { start: top * stride, stride }, edit items, @waves)
-  } else if input is :per_row(rows) and tile.steps.start == 0 {
+  } else if input is :per_row(rows) and starts_band {
     items[@start..][..tile.lanes.end].copy_from(rows[top..][..tile.lanes.end])
   }
 

@@ -2,6 +2,7 @@
 // so far, and the answers that `outside` has given. None of it exists at run time.
 //
 // Only wave.stet can make a Wave for the caller's calculation, and it enters each one here.
+import ./corridor { Corridor }
 import ./slant { Offset }
 import ./wave { Place }
 
@@ -13,6 +14,8 @@ internal spec type Ledger<T> {
   internal readonly offsets: List<Offset>,
   internal readonly height: Int,
   internal readonly width: Int,
+  // If there's none, the whole table is computed.
+  internal readonly corridor: Corridor?,
   waves: List<Entry<T>>,
   answers: List<Answer<T>>,
 }
@@ -20,7 +23,12 @@ internal spec type Ledger<T> {
 internal fn start<T>(offsets: [Offset], height: Size, width: Size) -> ProofOnly<Ledger<T>> {
   claim result.is_for(offsets, height, width) and result.is_at_row(0)
 
-  proof_only(Ledger { offsets, height, width, waves: [], answers: [] })
+  proof_only(Ledger { offsets, height, width, corridor: none, waves: [], answers: [] })
+}
+
+internal fn start_in<T>(offsets: [Offset], corridor: Corridor) -> ProofOnly<Ledger<T>> {
+  (height, width) = (corridor.height, corridor.width)
+  proof_only(Ledger { offsets, height, width, corridor, waves: [], answers: [] })
 }
 
 internal spec fn Ledger.is_for(self, offsets: [Offset], height: Int, width: Int) -> Bool {

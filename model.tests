@@ -42,3 +42,44 @@ fn plain_cell(
 
   value
 }
+
+// Whether a cell is in the corridor that has these columns for each row, each end not included.
+pub fn is_in(ranges: [(Int, Int)], row: Int, column: Int) -> Bool {
+  ranges.get(row) is some((start, end)) and start <= column < end
+}
+
+// The same loop over a corridor, as its ticket words it. The table that it returns has none for
+// every other cell.
+pub fn plain_corridor(offsets: [Offset], ranges: [(Int, Int)], width: Size) -> List<u32?> {
+  var cells = List<u32?>.filled(ranges.size * width, none)
+  var missing = ranges.sum(((start, end)) => end - start)
+  while missing > 0 {
+    for row, (start, end) in ranges {
+      for column in start..end {
+        if cells[row * width + column] is not none { continue }
+        cell = plain_corridor_cell(offsets, cells, ranges, width, row, column) else continue
+        cells[row * width + column] = cell
+        missing -= 1
+      }
+    }
+  }
+
+  cells
+}
+
+fn plain_corridor_cell(
+  offsets: [Offset],
+  cells: [u32?],
+  ranges: [(Int, Int)],
+  width: Size,
+  row: Int,
+  column: Int,
+) -> u32? {
+  var value = seed(row, column)
+  for offset in offsets {
+    (r, c) = (row + offset.rows, column + offset.columns)
+    value = mix(value, if is_in(ranges, r, c) { try cells[r * width + c] } else { outside(r, c) })
+  }
+
+  value
+}

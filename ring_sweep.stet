@@ -59,7 +59,7 @@ internal fn table<T: Plain, I: Plain, E>(
       invariant progress.is_at_step(ledger, band, top, min(step, band.steps.end))
 
       tile = band.during(span(step, step + tile_steps))
-      feeds.advance(inputs, tile, top)
+      feeds.advance(inputs, tile, top, starts_band: step == 0)
       waves.compute(tile, top, feeds, calculate, edit ledger)
 
       spec before = cells
@@ -134,7 +134,7 @@ internal fn edges<T: Plain, I: Plain, E>(
       invariant progress.is_at_step(ledger, band, top, min(step, band.steps.end))
 
       tile = band.during(span(step, step + tile_steps))
-      feeds.advance(inputs, tile, top)
+      feeds.advance(inputs, tile, top, starts_band: step == 0)
       waves.compute(tile, top, feeds, calculate, edit ledger)
     }
 

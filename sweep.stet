@@ -20,12 +20,18 @@ import ./wave { Wave }
 pub type TileSide = Int where 1 <= it <= 1 << 14
 
 // The rows in a band, and the waves in a tile. They change only the speed. A ring's band has
-// tall_rows if nothing has to be transposed.
-pub data Tiling { rows: TileSide, steps: TileSide, tall_rows: TileSide }
+// tall_rows if nothing has to be transposed. A corridor's tile has just corridor_steps waves, since
+// a longer one would have more cells that aren't in the corridor.
+pub data Tiling { rows: TileSide, steps: TileSide, tall_rows: TileSide, corridor_steps: TileSide }
 
 // Tall bands spread each wave's overhead, and wide tiles read and write rows in long runs. Three
 // waves of tall_rows fit the first cache. This was the best balance in bench/.
-pub const usual_tiling: Tiling = Tiling { rows: 192, steps: 384, tall_rows: 1536 }
+pub const usual_tiling: Tiling = Tiling {
+  rows: 192,
+  steps: 384,
+  tall_rows: 1536,
+  corridor_steps: 32,
+}
 
 pub data Job { offsets: [Offset], slant: Slant, height: Side, width: Side, tiling: Tiling }
 
@@ -65,11 +71,17 @@ pub fn Job.tile_steps(self, band_rows: Side, tiles: Size = 1) -> TileSide {
   min(min(@tiling.steps, affordable), min(proportionate, whole_band))
 }
 
-// Any value of the cells' type, to fill new buffers with. The first cell's neighbors are all
-// outside the table, so this asks for nothing that the caller doesn't expect, if there's an offset.
-fn Job.blank<T: Plain>(self, outside: fn(Int, Int) -> T) -> T {
+// Any value of the cells' type, to fill new buffers with. It's given the first cell, whose
+// neighbors are all outside, so this asks for nothing that the caller doesn't expect, if there's an
+// offset.
+internal fn Job.blank<T: Plain>(
+  self,
+  row: Position,
+  column: Position,
+  outside: fn(Int, Int) -> T,
+) -> T {
   if @offsets.first() is some(offset) {
-    outside(offset.rows, offset.columns)
+    outside(row + offset.rows, column + offset.columns)
   } else {
     outside(-1, -1)
   }
@@ -89,7 +101,7 @@ internal fn Job.table<T: Plain, I: Plain, E>(
   // The ledger has no inputs, so this is what ties the ones in each wave to the caller's.
   claim before Feeds<I>.new(given, _, _, _) { identical(given, inputs) }
 
-  blank = @blank(outside)
+  blank = @blank(0, 0, outside)
   if ring.reach_of(@offsets, @slant, @width) is some(reach) {
     return ring_sweep.table(self, reach, inputs, blank, outside, calculate, edit ledger)
   }
@@ -113,7 +125,7 @@ internal fn Job.edges<T: Plain, I: Plain, E>(
   claim if succeeds { result.are_in(ledger) }
   claim before Feeds<I>.new(given, _, _, _) { identical(given, inputs) }
 
-  blank = @blank(outside)
+  blank = @blank(0, 0, outside)
   if ring.reach_of(@offsets, @slant, @width) is some(reach) {
     return ring_sweep.edges(self, reach, inputs, blank, outside, calculate, edit ledger)
   }
@@ -192,7 +204,7 @@ fn Job.run<T: Plain, I: Plain, E>(
       history.advance(band, tile, top, ledger)
       proof kept.neighbors_are_kept(rows, ledger, band, top)
       history.fill_margins(tile, top, @offsets, rows, outside, edit ledger)
-      feeds.advance(inputs, tile, top)
+      feeds.advance(inputs, tile, top, starts_band: step == 0)
       compute_tile(edit history, feeds, tile, top, calculate, edit ledger)
       rows.store(history.cells, history.waves(), tile, top, ledger)
       if edit edges is some(wanted) {

@@ -102,7 +102,7 @@ fn check_shape(offsets: [Offset], height: Side, width: Side, tiling: Tiling) {
 }
 
 fn tiles_of(rows: TileSide, steps: TileSide) -> Tiling {
-  Tiling { rows, steps, tall_rows: rows + 1 }
+  Tiling { rows, steps, tall_rows: rows + 1, corridor_steps: steps }
 }
 
 fn at(rows: i32, columns: i32) -> Offset { Offset { rows, columns } }
