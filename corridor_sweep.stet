@@ -5,12 +5,15 @@
 import cpu/simd512
 import ./corridor { Corridor }
 import ./corridor_cells { CorridorCells }
+import ./corridor_edges { CorridorEdges }
 import ./input { Feeds, Input }
 import ./ledger { Ledger }
 import ./patch { Patch, Position, span }
 import ./recent { Recent }
 import ./sweep { Job }
 import ./wave { Place, Wave }
+
+type Wanted<T> = cells(CorridorCells<T>) | edges(CorridorEdges<T>)
 
 internal fn cells<T: Plain, I: Plain, E>(
   job: Job,
@@ -21,9 +24,25 @@ internal fn cells<T: Plain, I: Plain, E>(
   edit ledger: ProofOnly<Ledger<T>>,
 ) -> CorridorCells<T> fails E {
   blank = blank_for(job, corridor, outside)
-  var wanted = CorridorCells<T>.new(corridor, count => List.filled(count, blank))
+  var wanted: Wanted<T> = :cells(CorridorCells<T>.new(corridor, count => List.filled(count, blank)))
   run(job, corridor, inputs, blank, edit wanted, outside, calculate, edit ledger)
-  wanted
+  :cells(computed) = take wanted else never
+  computed
+}
+
+internal fn edges<T: Plain, I: Plain, E>(
+  job: Job,
+  corridor: Corridor,
+  inputs: [Input<I>],
+  outside: fn(Int, Int) -> T,
+  calculate: fn(Wave<T, I>, edit [T]) fails E,
+  edit ledger: ProofOnly<Ledger<T>>,
+) -> CorridorEdges<T> fails E {
+  blank = blank_for(job, corridor, outside)
+  var wanted: Wanted<T> = :edges(corridor_edges.blank_for(corridor, blank))
+  run(job, corridor, inputs, blank, edit wanted, outside, calculate, edit ledger)
+  :edges(computed) = take wanted else never
+  computed
 }
 
 fn blank_for<T: Plain>(job: Job, corridor: Corridor, outside: fn(Int, Int) -> T) -> T {
@@ -37,7 +56,7 @@ simd fn run<T: Plain, I: Plain, E>(
   corridor: Corridor,
   inputs: [Input<I>],
   blank: T,
-  edit wanted: CorridorCells<T>,
+  edit wanted: Wanted<T>,
   outside: fn(Int, Int) -> T,
   calculate: fn(Wave<T, I>, edit [T]) fails E,
   edit ledger: ProofOnly<Ledger<T>>,
@@ -61,7 +80,10 @@ simd fn run<T: Plain, I: Plain, E>(
       if rows.is_empty() { continue }
       place = Place { top, lane: rows.start - top, step: step - slant * top, slant }
       recent.compute(place, rows.size(), job.offsets, feeds, outside, calculate, edit ledger)
-      wanted.store(place, recent.cells_at(step))
+      match edit wanted {
+        :cells(all) => all.store(place, recent.cells_at(step))
+        :edges(both) => both.store(corridor, place, recent.cells_at(step))
+      }
     }
   }
 }

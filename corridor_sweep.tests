@@ -1,5 +1,6 @@
 // Short tiles let small corridors have many.
 import ./corridor { Columns }
+import ./corridor_edges { Edge }
 import ./ledger as ledgers
 import ./model { is_in }
 import ./slant { Offset, Slant }
@@ -48,7 +49,15 @@ fn Case.calculate(
   for k in 0..wave.size { is_done[wave.row(k) * @job.width + wave.column(k)] = true }
 }
 
-// The corridor has to have the cells in `ranges`.
+// The edge that a whole row or column of the model's table has.
+fn edge_of(line: [u32?]) -> Edge<u32> {
+  Edge {
+    start: line.find_where(cell => cell is not none) else 0,
+    cells: line.filter_map(cell => cell),
+  }
+}
+
+// Runs a corridor both ways. It has to have the cells in `ranges`.
 fn check(offsets: [Offset], corridor: Corridor, ranges: [(Int, Int)], corridor_steps: TileSide) {
   expect corridor.rows.is_empty() == ranges.all(((start, end)) => start == end)
   if corridor.rows.is_empty() { return }
@@ -77,6 +86,21 @@ fn check(offsets: [Offset], corridor: Corridor, ranges: [(Int, Int)], corridor_s
   expect is_done == expected.map(cell => cell is not none)
   expect computed.cells == expected.filter_map(cell => cell)
   for at, cell in expected { expect computed.get(at / width, at % width) == cell }
+
+  is_done.fill(false)
+  ledger = ledgers.start_in<u32>(offsets, corridor)
+  CorridorEdges { bottom, right } = edges<u32, u16>(
+    case.job,
+    corridor,
+    inputs,
+    (row, column) => case.outside(row, column),
+    (wave, edit out) => case.calculate(inputs, wave, edit out, edit is_done),
+    edit ledger,
+  )
+
+  expect is_done == expected.map(cell => cell is not none)
+  expect bottom == edge_of(expected.last_items(width))
+  expect right == edge_of(List.filled_by(height, row => expected[row * width + width - 1]))
 }
 
 fn check_rows(offsets: [Offset], ranges: [(Int, Int)], width: Size, tile_steps: TileSide) {

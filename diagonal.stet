@@ -5,6 +5,7 @@ pub module
 
 import ./corridor as corridors
 import ./corridor_cells
+import ./corridor_edges
 import ./corridor_sweep
 import ./edges as table_edges
 import ./input
@@ -23,6 +24,8 @@ pub type Corridor = corridors.Corridor
 pub type Columns = corridors.Columns
 pub type BadCorridor = corridors.BadCorridor
 pub type CorridorCells<T> = corridor_cells.CorridorCells<T>
+pub type CorridorEdges<T> = corridor_edges.CorridorEdges<T>
+pub type Edge<T> = corridor_edges.Edge<T>
 
 pub const max_slant = slants.max_slant
 
@@ -111,6 +114,21 @@ pub fn Plan.corridor_cells<T: Plain, I: Plain, E>(
   var ledger = ledgers.start_in<T>(@offsets, corridor)
   job = @job(corridor.height, corridor.width)
   corridor_sweep.cells(job, corridor, inputs, outside, calculate, edit ledger)
+}
+
+// Like corridor_cells, but returns just the corridor's cells in the table's last row and column.
+pub fn Plan.corridor_edges<T: Plain, I: Plain, E>(
+  self,
+  corridor: Corridor,
+  inputs: [Input<I>],
+  outside: fn(Int, Int) -> T,
+  calculate: fn(Wave<T, I>, edit [T]) fails E,
+) -> CorridorEdges<T> fails WrongInputSize | E {
+  check_sizes(inputs, corridor.height, corridor.width)
+  if corridor.rows.is_empty() { return corridor_edges.empty<T>() }
+  var ledger = ledgers.start_in<T>(@offsets, corridor)
+  job = @job(corridor.height, corridor.width)
+  corridor_sweep.edges(job, corridor, inputs, outside, calculate, edit ledger)
 }
 
 fn Plan.job(self, height: patch.Side, width: patch.Side) -> sweep.Job {
