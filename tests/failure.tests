@@ -1,4 +1,4 @@
-import diagonal { Input, Offset, Plan, left, up, up_right }
+import diagonal { Corridor, Input, Offset, Plan, left, up, up_right }
 
 // Both of the caller's functions use this, so it sees the order of their calls.
 port Source {
@@ -24,7 +24,7 @@ FakeSource is Source {
 
 data Stopped { after_waves: Size }
 
-type Call = table | edges | edges_without_a_grid
+type Call = table | edges | edges_without_a_grid | corridor_cells | corridor_edges
 
 // With a grid, this shape has two bands of several tiles, unless cells read lower rows.
 const height = 200
@@ -36,18 +36,30 @@ fn run(call: Call, offsets: [Offset]) -> Size {
   inputs: List<Input<u8>> = if call is :edges_without_a_grid { [] } else { [:grid(grid)] }
   plan = Plan(offsets)
   var waves: Size = 0
-  if call is :table {
-    _ = plan.table<Int, u8>(
+  corridor = Corridor.by_diagonals(height, width, -20, 30)
+  match call {
+    :table => _ = plan.table<Int, u8>(
       height,
       width,
       inputs,
       (_, _) => Source.outside_value(),
       (_, edit out) => fill(edit out, edit waves),
     )
-  } else {
-    _ = plan.edges<Int, u8>(
+    :edges | :edges_without_a_grid => _ = plan.edges<Int, u8>(
       height,
       width,
+      inputs,
+      (_, _) => Source.outside_value(),
+      (_, edit out) => fill(edit out, edit waves),
+    )
+    :corridor_cells => _ = plan.corridor_cells<Int, u8>(
+      corridor,
+      inputs,
+      (_, _) => Source.outside_value(),
+      (_, edit out) => fill(edit out, edit waves),
+    )
+    :corridor_edges => _ = plan.corridor_edges<Int, u8>(
+      corridor,
       inputs,
       (_, _) => Source.outside_value(),
       (_, edit out) => fill(edit out, edit waves),
