@@ -1,5 +1,6 @@
 // Tries each of the recipes on a small input.
 import ./recipes
+import ./similar
 
 const height = 16
 const width = 56
@@ -15,6 +16,7 @@ fn ball(at: Int) -> u8 {
 
 fn main() {
   Console.print("From kitten to sitting takes {recipes.edit_distance("kitten", "sitting")} edits.")
+  Console.print("They are {similar.alignment("kitten", "sitting", slack: 1)}.")
   score = recipes.local_alignment("TTGATTACAGG", "CCGATTACACC")
   Console.print("The best local alignment of TTGATTACAGG and CCGATTACACC scores {score}.")
 

@@ -1,5 +1,6 @@
 // The recipes as plain loops, to test and time them against.
 import ./recipes { gap_extend_cost, gap_open_cost, match_gain, mismatch_cost }
+import ./similar { too_far }
 
 pub fn edit_distance(a: [u8], b: [u8]) -> Int {
   var row = List.filled_by(b.size, column => i32(column + 1)), last = i32(b.size)
@@ -15,6 +16,34 @@ pub fn edit_distance(a: [u8], b: [u8]) -> Int {
   }
 
   last
+}
+
+// The same over a corridor. `visit` is given each of its rows.
+pub inline fn similar_rows(a: [u8], b: [u8], slack: Size, visit: fn([i32])) -> Int {
+  (lowest, highest) = (min(b.size - a.size, 0) - slack, max(b.size - a.size, 0) + slack)
+  var row =
+    List.filled_by(b.size, column => if column <= highest { i32(column + 1) } else { too_far })
+  var last = i32(b.size)
+  for number, from in a {
+    (start, end) = (max(number + lowest, 0), min(number + highest + 1, b.size))
+    var corner = if start == 0 { i32(number) } else { row[start - 1] }
+    last = if start == 0 { corner + 1 } else { too_far }
+    edit run = row[start..end]
+    for k, to in b[start..end] {
+      above = run[k]
+      last = min(last +% 1, min(above +% 1, corner +% if from == to { 0 } else { 1 }))
+      corner = above
+      run[k] = last
+    }
+
+    visit(run)
+  }
+
+  last
+}
+
+pub fn similar_edit_distance(a: [u8], b: [u8], slack: Size) -> Int {
+  similar_rows(a, b, slack, _ => {})
 }
 
 pub fn cheapest_paths(costs: [F32], height: Size, width: Size) -> List<F32> {
