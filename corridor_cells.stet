@@ -10,8 +10,8 @@ pub type CorridorCells<T> {
   origins: List<Int>,
 }
 
-// Makes room for a corridor's cells. `fill` returns a list of the size that it's given.
-internal fn CorridorCells.new(corridor: Corridor, fill: fn(Size) -> List<T>) -> CorridorCells<T> {
+// Has room for a corridor's cells, but none of them yet.
+internal fn CorridorCells.new(corridor: Corridor) -> CorridorCells<T> {
   var origins = List<Int>(), count: Size = 0
   origins.reserve_exact(corridor.rows.size())
   for row in corridor.rows.start..corridor.rows.end {
@@ -20,7 +20,9 @@ internal fn CorridorCells.new(corridor: Corridor, fill: fn(Size) -> List<T>) -> 
     count += columns.size()
   }
 
-  CorridorCells { cells: fill(count), corridor, origins }
+  var cells = List<T>()
+  cells.reserve_exact(count)
+  CorridorCells { cells, corridor, origins }
 }
 
 // Returns the cell at this row and column of the table, or none if it isn't in the corridor.
@@ -30,7 +32,11 @@ pub fn CorridorCells.get<T: Plain>(self, row: Int, column: Int) -> T? {
 }
 
 internal inline fn CorridorCells.store<T: Plain>(edit self, place: Place, wave: [T]) {
-  origins = @origins[place.top + place.lane - @corridor.rows.start..][..wave.size]
+  (row, last) = (place.top + place.lane, wave.size - 1)
+  origins = @origins[row - @corridor.rows.start..][..wave.size]
+
+  // Rows that are made just before they're stored stay in the cache.
+  @cells.grow_to(origins[last] + @corridor.columns_in(row + last).end, wave[0])
   edit cells = @cells[..]
   var column = place.step - place.slant * place.lane
   for k, cell in wave {

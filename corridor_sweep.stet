@@ -24,7 +24,7 @@ internal fn cells<T: Plain, I: Plain, E>(
   edit ledger: ProofOnly<Ledger<T>>,
 ) -> CorridorCells<T> fails E {
   blank = blank_for(job, corridor, outside)
-  var wanted: Wanted<T> = :cells(CorridorCells<T>.new(corridor, count => List.filled(count, blank)))
+  var wanted: Wanted<T> = :cells(CorridorCells<T>.new(corridor))
   run(job, corridor, inputs, blank, edit wanted, outside, calculate, edit ledger)
   :cells(computed) = take wanted else never
   computed
@@ -62,9 +62,10 @@ simd fn run<T: Plain, I: Plain, E>(
   edit ledger: ProofOnly<Ledger<T>>,
 ) fails E {
   simd512.enable()
-  (slant, tile_steps) = (job.slant, job.tiling.corridor_steps)
-  var recent = Recent<T>.new(job.offsets, slant, corridor, blank)
-  var feeds = Feeds<I>.new(inputs, slant, corridor.most_rows_in(tile_steps, slant), tile_steps)
+  (slant, tile_steps) = (job.slant, min(job.tiling.corridor_steps, job.width))
+  tallest = corridor.most_rows_in(tile_steps, slant)
+  var recent = Recent<T>.new(job.offsets, slant, corridor, tallest, blank)
+  var feeds = Feeds<I>.new(inputs, slant, tallest, tile_steps)
   var rows = corridor.before_first_row(), next_step = 0
   while rows.start < corridor.rows.end {
     // A gap before the first row that's left is skipped.
@@ -79,10 +80,11 @@ simd fn run<T: Plain, I: Plain, E>(
       rows = corridor.rows_at(step, slant, rows)
       if rows.is_empty() { continue }
       place = Place { top, lane: rows.start - top, step: step - slant * top, slant }
-      recent.compute(place, rows.size(), job.offsets, feeds, outside, calculate, edit ledger)
+      at = recent.compute(place, rows.size(), job.offsets, feeds, outside, calculate, edit ledger)
+      computed = recent.cells[at..][..rows.size()]
       match edit wanted {
-        :cells(all) => all.store(place, recent.cells_at(step))
-        :edges(both) => both.store(corridor, place, recent.cells_at(step))
+        :cells(all) => all.store(place, computed)
+        :edges(both) => both.store(corridor, place, computed)
       }
     }
   }

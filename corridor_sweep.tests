@@ -208,3 +208,9 @@ test "offsets may reach far along a corridor, across it, or out of the table" {
   far = each(at(-40, -38), at(0, -30), at(20, -21), at(low, 0), at(low, high), at(high / 2, low))
   check_diagonals([at(0, -1), far, at(-1, 0)], (60, 61), each((-3, 3), (-25, 25)), 32)
 }
+
+test "with no slant, a wave may start or end far from the one before it" {
+  ranges = List.filled_by(60, row => (row / 20, row / 15 + 2))
+  rows = i32(each(-12, -5, -4, -1, 1, 4, 5, 12))
+  check_rows([at(0, -1), at(rows, -1), at(-rows, -2)], ranges, 5, each(1, 32))
+}

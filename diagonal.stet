@@ -110,7 +110,7 @@ pub fn Plan.corridor_cells<T: Plain, I: Plain, E>(
   calculate: fn(Wave<T, I>, edit [T]) fails E,
 ) -> CorridorCells<T> fails WrongInputSize | E {
   check_sizes(inputs, corridor.height, corridor.width)
-  if corridor.rows.is_empty() { return CorridorCells<T>.new(corridor, _ => []) }
+  if corridor.rows.is_empty() { return CorridorCells<T>.new(corridor) }
   var ledger = ledgers.start_in<T>(@offsets, corridor)
   job = @job(corridor.height, corridor.width)
   corridor_sweep.cells(job, corridor, inputs, outside, calculate, edit ledger)

@@ -1,107 +1,125 @@
-// A corridor's latest waves, and the buffer in which the next one is computed.
+// A corridor's latest waves, in a ring.
 //
-// A wave's neighbors at one offset are consecutive rows of one earlier step. That step's wave has a
-// run of them, and those before and after the run aren't in the corridor. Since the runs shift from
-// wave to wave, each offset's neighbors are gathered into a slice of their own.
+// A wave's neighbors at one offset are consecutive rows of one earlier step. That step's wave has
+// some of them, and those before and after it aren't in the corridor. They're written beside it, so
+// nothing has to be copied unless they would stick out of its slot.
 import ./corridor { Corridor }
 import ./input { Feeds }
 import ./ledger { Ledger, ask }
-import ./patch { Coordinate, Span, span }
+import ./patch { Coordinate, Side }
 import ./slant { Offset, Slant }
 import ./wave { Place, Wave }
 
-// A finished wave, whose step and rows are the whole table's.
-data Finished<T> { step: Int, rows: Span, cells: List<T> }
+// Some consecutive rows at one of the whole table's steps, and where their values start.
+data Run { step: Coordinate, first_row: Coordinate, size: Size, at: Size }
+
+const no_run = Run { step: 0, first_row: 0, size: 0, at: 0 }
 
 internal type Recent<T> {
-  // The wave at a step is at that step modulo this list's size. A step with no cells has none.
-  waves: List<Finished<T>>,
-  // A wave's neighbors at each offset in turn, and then its own cells.
-  buffer: List<T>,
+  // Slots of `pitch` items: one for each wave, and then a spare one for each offset's neighbors.
+  internal readonly cells: List<T>,
+  pitch: Size,
+  // A wave's slot is its step modulo this list's size. A step with no cells leaves its slot alone.
+  waves: List<Run>,
   // For each offset, how many items before a cell its neighbor is.
   distances: List<Size>,
-  blank: T,
 }
+
+// The room on each side of the longest wave. It's enough for neighbors this many rows away.
+const margin = 4
 
 internal fn Recent.new<T: Plain>(
   offsets: [Offset],
   slant: Slant,
   corridor: Corridor,
+  longest: Side,
   blank: T,
 ) -> Recent<T> {
-  var depth: Size = 1
+  var depth: Size = 0
   for offset in offsets {
     if offset.lag(slant) > depth and corridor.is_joined_by(offset) { depth = offset.lag(slant) }
   }
 
-  waves = List.filled(depth, Finished<T> { step: 0, rows: span(0, 0), cells: [] })
-  Recent { waves, buffer: [], distances: List.filled(offsets.size, 0), blank }
+  pitch = longest + 2 * margin
+  Recent {
+    cells: List.filled((depth + 1 + offsets.size) * pitch, blank),
+    pitch,
+    waves: List.filled(depth + 1, no_run),
+    distances: List.filled(offsets.size, 0),
+  }
 }
 
-// Has the caller compute a wave, and keeps it in place of the oldest.
+// Has the caller compute a wave in place of the oldest, and returns where its cells start.
 internal inline fn Recent.compute<T: Plain, I: Plain, E>(
   edit self,
   place: Place,
-  size: Size,
+  size: Side,
   offsets: [Offset],
   feeds: Feeds<I>,
   outside: fn(Int, Int) -> T,
   calculate: fn(Wave<T, I>, edit [T]) fails E,
   edit ledger: ProofOnly<Ledger<T>>,
-) fails E {
-  (step, first_row) = (place.step + place.slant * place.top, place.top + place.lane)
-  at = offsets.size * size
-  @buffer.grow_to(at + size, @blank)
+) -> Size fails E {
+  step = place.step + place.slant * place.top
+  slot = step % @waves.size
+  run = Run { step, first_row: place.top + place.lane, size, at: slot * @pitch + margin }
   for number, offset in offsets {
-    source_step = step - offset.lag(place.slant)
-    source = @waves[source_step.floor_mod(@waves.size)]
-    edit neighbors = @buffer[number * size..][..size]
-    source.gather(
-      source_step,
-      first_row + offset.rows,
-      place.slant,
-      edit neighbors,
-      outside,
-      edit ledger,
-    )
-    @distances[number] = at - number * size
+    source = @wave_before(step, slot, offset.lag(place.slant))
+    neighbors = @neighbors_of(run, number, offset, place.slant, source)
+    neighbors.fill(source, place.slant, edit @cells, outside, edit ledger)
+    behind = run.at - neighbors.at
+    @distances[number] = if behind > 0 { behind } else { behind + @cells.size }
   }
 
-  wave.compute(edit @buffer, at, size, place, @distances, feeds, calculate, edit ledger)
-  edit kept = @waves[step.floor_mod(@waves.size)]
-  (kept.step, kept.rows) = (step, span(first_row, first_row + size))
-  kept.cells.clear()
-  kept.cells.extend(@buffer[at..at + size])
+  wave.compute(edit @cells, run.at, size, place, @distances, feeds, calculate, edit ledger)
+  @waves[slot] = run
+  run.at
 }
 
-// The cells of the wave that was just computed at this step.
-internal inline fn Recent.cells_at(self, step: Int) -> [T] {
-  @waves[step.floor_mod(@waves.size)].cells
+// The wave that's `lag` steps before the one in this slot, if it has cells and is kept.
+inline fn Recent.wave_before(self, step: Int, slot: Size, lag: Int) -> Run {
+  if lag >= @waves.size { return no_run }
+  kept = @waves[if lag <= slot { slot - lag } else { slot - lag + @waves.size }]
+  if kept.step == step - lag { kept } else { no_run }
 }
 
-// Writes the values at a step in consecutive rows. If this wave isn't that step's, none of them is
-// in the corridor.
-inline fn Finished.gather<T: Plain>(
+// A wave's neighbors at the offset with this number. `source` is the wave at their step.
+inline fn Recent.neighbors_of(
   self,
-  step: Int,
-  first_row: Int,
+  run: Run,
+  number: Size,
+  offset: Offset,
   slant: Slant,
-  edit values: [T],
+  source: Run,
+) -> Run {
+  first_row = run.first_row + offset.rows
+  shift = first_row - source.first_row
+  fits = source.size > 0 and -margin <= shift and shift + run.size <= @pitch - margin
+  at = if fits { source.at + shift } else { (@waves.size + number) * @pitch }
+  Run { step: run.step - offset.lag(slant), first_row, size: run.size, at }
+}
+
+// Writes a run's values. Those that the wave at its step doesn't have aren't in the corridor.
+inline fn Run.fill<T: Plain>(
+  self,
+  source: Run,
+  slant: Slant,
+  edit cells: [T],
   outside: fn(Int, Int) -> T,
   edit ledger: ProofOnly<Ledger<T>>,
 ) {
-  start = (@rows.start - first_row).clamp(0, values.size)
-  end = if @step == step { (@rows.end - first_row).clamp(start, values.size) } else { start }
-  if start < end {
-    values[start..end].copy_from(@cells[first_row + start - @rows.start..][..end - start])
+  shift = @first_row - source.first_row
+  start = (-shift).clamp(0, @size)
+  end = (source.size - shift).clamp(start, @size)
+  if @at != source.at + shift and start < end {
+    cells.copy_items(source.at + shift + start, @at + start, end - start)
   }
 
-  first_column = step - slant * first_row
-  for k in 0..start {
-    values[k] = ask(outside, first_row + k, first_column - slant * k, edit ledger)
-  }
-
-  for k in end..values.size {
-    values[k] = ask(outside, first_row + k, first_column - slant * k, edit ledger)
+  // There's seldom more than one to ask for. Two `for` loops would be vectorized, and slower.
+  var k = if start == 0 { end } else { 0 }
+  while k < @size {
+    row = @first_row + k
+    cells[@at + k] = ask(outside, row, @step - slant * row, edit ledger)
+    k = if k + 1 == start { end } else { k + 1 }
   }
 }

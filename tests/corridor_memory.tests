@@ -71,3 +71,11 @@ test "with any offsets, a corridor's edges take no more than its cells would" (
   edges = sim.bytes_allocated(() => { _ = (List.filled(shape.0, 1), List.filled(shape.1, 1)) }) / 8
   expect items_for_edges(plan, corridor, []) <= items_for_cells(plan, corridor, []) + edges
 }
+
+test "one that does join them keeps a wave for each step back, and no more for its rows" {
+  corridor = Corridor.by_diagonals(side, side, -20, 20)
+  plan = Plan([up, left, at(-1000, -1000)])
+
+  // A wave has 21 cells, and takes about 40 items more.
+  expect items_for_edges(plan, corridor, []) < 2000 * (21 + 45)
+}
