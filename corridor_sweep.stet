@@ -67,7 +67,8 @@ simd fn run<T: Plain, I: Plain, E>(
   var recent = Recent<T>.new(job.offsets, slant, corridor, tallest, blank)
   var feeds = Feeds<I>.new(inputs, slant, tallest, tile_steps)
   var rows = corridor.before_first_row(), next_step = 0
-  while rows.start < corridor.rows.end {
+  end_step = corridor.steps_in(corridor.rows.end - 1, slant).end
+  while next_step < end_step {
     // A gap before the first row that's left is skipped.
     top: Position = rows.start
     first_step = max(next_step, corridor.steps_in(top, slant).start)

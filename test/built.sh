@@ -5,3 +5,5 @@ stet build tests/built.stet -o tmp/built
 tmp/built
 stet build tests/built.stet --no-avx512 -o tmp/built-narrow
 tmp/built-narrow
+stet build tests/long_texts.stet -o tmp/long-texts
+tmp/long-texts

@@ -2,7 +2,7 @@
 # Checks what a program that adds the package sees: how many guards it's told of, and that its
 # release has none of the package's proofs to make, even if its functions have effects and can fail.
 set -e
-most_guards=87
+most_guards=129
 package=$PWD
 folder=$(mktemp -d)
 trap 'rm -rf "$folder"' EXIT
@@ -21,7 +21,7 @@ guards=$(sed -n 's/.* has \([0-9]*\) unproved guards.*/\1/p' ../log)
 [ "$guards" -le $most_guards ] || fail "There are $guards unproved guards, up from $most_guards."
 
 cat > src/main.stet <<'PROGRAM'
-import local/diagonal { Plan, left, up }
+import local/diagonal { Columns, Corridor, Plan, left, up }
 
 data Overdrawn {}
 
@@ -43,9 +43,30 @@ fn main() {
   )
 
   Console.print("{table} costs {table[5]}")
+
+  paths = Plan([up, left]).corridor_cells<i32, i32>(
+    Corridor.by_diagonals(2, 3, 0, 1),
+    [],
+    (_, _) => 1,
+    (wave, edit out) => {
+      Log.line("wave at row {wave.row(0)}")
+      for k in 0..out.size { out[k] = wave.neighbor(0)[k] + wave.neighbor(1)[k] }
+      if out.any(total => total > 100) { fail Overdrawn {} }
+    },
+  )
+
+  edges = Plan([]).corridor_edges<i32, i32>(
+    Corridor.by_rows(1, 3, [Columns { start: 1, end: 3 }]),
+    [],
+    (_, _) => 0,
+    (_, edit out) => out.fill(7),
+  )
+
+  Console.print("{paths.cells} ends in {paths.get(1, 2) else 0}, and {edges.bottom.cells[0]}")
 }
 PROGRAM
 
 stet release > ../log 2>&1 || fail "The program can't be released."
 ! grep -q '^Proved' ../log || fail "The program's release had to prove the package's claims."
-[ "$(out/main 2> /dev/null)" = "[1, 4, 5, 2, 7, 6] costs 6" ] || fail "The table is wrong."
+[ "$(out/main 2> /dev/null)" = "[1, 4, 5, 2, 7, 6] costs 6
+[2, 3, 4, 5] ends in 5, and 7" ] || fail "The table or a corridor is wrong."

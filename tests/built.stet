@@ -1,6 +1,6 @@
 // Checks what only an optimized build shows: the real vector instructions, for each size of cell,
 // and a table that's far too large to hold.
-import diagonal { Input, Offset, Plan, Wave, left, up, up_left, up_right }
+import diagonal { Corridor, Input, Offset, Plan, Wave, left, up, up_left, up_right }
 import random
 import ../demo/plain
 import ../demo/recipes
@@ -23,6 +23,16 @@ fn check<T: Plain + Equal>(
   for count in [2, 3] {
     check_inputs(offsets, height, width, inputs[..count], pack, unpack)
   }
+
+  // This corridor ends in the table's last cell.
+  last = width - height
+  check_corridor(
+    offsets,
+    Corridor.by_diagonals(height, width, last - 70, last + 90),
+    inputs,
+    pack,
+    unpack,
+  )
 }
 
 // Cells are stored as a T, and mixed as Ints.
@@ -34,7 +44,7 @@ fn check_inputs<T: Plain + Equal>(
   pack: pure fn(Int) -> T,
   unpack: pure fn(T) -> Int,
 ) {
-  expected = plain_table(offsets, height, width, inputs, pack, unpack)
+  expected = plain_table(offsets, height, width, (_, _) => true, inputs, pack, unpack)
   plan = Plan(offsets)
   table = plan.table<T, T>(
     height,
@@ -58,10 +68,49 @@ fn check_inputs<T: Plain + Equal>(
   }
 }
 
+fn check_corridor<T: Plain + Equal>(
+  offsets: [Offset],
+  corridor: Corridor,
+  inputs: [Input<T>],
+  pack: pure fn(Int) -> T,
+  unpack: pure fn(T) -> Int,
+) {
+  (height, width) = (corridor.height, corridor.width)
+  table = plain_table(offsets, height, width, (r, c) => corridor.has(r, c), inputs, pack, unpack)
+  var cells = List<T>(), bottom = List<T>(), right = List<T>()
+  for at, cell in table {
+    if not corridor.has(at / width, at % width) { continue }
+    cells.push(cell)
+    if at / width == height - 1 { bottom.push(cell) }
+    if at % width == width - 1 { right.push(cell) }
+  }
+
+  plan = Plan(offsets)
+  computed = plan.corridor_cells<T, T>(
+    corridor,
+    inputs,
+    (r, c) => pack(r * 7 + c),
+    (wave, edit out) => mix(wave, edit out, inputs.size, offsets.size, pack, unpack),
+  )
+
+  edges = plan.corridor_edges<T, T>(
+    corridor,
+    inputs,
+    (r, c) => pack(r * 7 + c),
+    (wave, edit out) => mix(wave, edit out, inputs.size, offsets.size, pack, unpack),
+  )
+
+  if computed.cells != cells or edges.bottom.cells != bottom or edges.right.cells != right {
+    fail Mismatch { what: "a corridor of {height} by {width} at slant {plan.slant}" }
+  }
+}
+
+// A cell that isn't wanted gets its outside value.
 fn plain_table<T: Plain>(
   offsets: [Offset],
   height: Size,
   width: Size,
+  is_wanted: fn(Int, Int) -> Bool,
   inputs: [Input<T>],
   pack: pure fn(Int) -> T,
   unpack: pure fn(T) -> Int,
@@ -86,7 +135,7 @@ fn plain_table<T: Plain>(
         value = value *% 31 +% unpack(neighbor)
       }
 
-      table.push(pack(value))
+      table.push(pack(if is_wanted(row, column) { value } else { row * 7 + column }))
     }
   }
 
