@@ -3,7 +3,6 @@ part proofs/input
 
 import ./patch { Patch, Position, Side, max_side }
 import ./proofs/move { grid }
-import ./proofs/progress
 import ./skewed
 import ./slant { Slant, max_slant }
 import ./transpose { Rows }

@@ -1,9 +1,9 @@
-// What the proofs know about one call of `table` or `edges`: the waves that the caller has computed
-// so far, and the answers that `outside` has given. None of it exists at run time.
+// What the proofs know about one call for a table or a corridor: the waves that the caller has
+// computed so far, and the answers that `outside` has given. None of it exists at run time.
 //
 // Only wave.stet can make a Wave for the caller's calculation, and it enters each one here.
 import ./corridor { Corridor }
-import ./slant { Offset }
+import ./slant { Offset, step_of }
 import ./wave { Place }
 
 spec data Entry<T> { place: Place, cells: List<T> }
@@ -27,23 +27,36 @@ internal fn start<T>(offsets: [Offset], height: Size, width: Size) -> ProofOnly<
 }
 
 internal fn start_in<T>(offsets: [Offset], corridor: Corridor) -> ProofOnly<Ledger<T>> {
+  claim result.is_for_corridor(offsets, corridor) and result.is_at_row(0)
+
   (height, width) = (corridor.height, corridor.width)
   proof_only(Ledger { offsets, height, width, corridor, waves: [], answers: [] })
 }
 
 internal spec fn Ledger.is_for(self, offsets: [Offset], height: Int, width: Int) -> Bool {
-  identical(@offsets, offsets) and @height == height and @width == width
+  identical(@offsets, offsets) and @height == height and @width == width and @corridor is none
+}
+
+internal spec fn Ledger.is_for_corridor(self, offsets: [Offset], corridor: Corridor) -> Bool {
+  identical(@offsets, offsets)
+    and @height == corridor.height
+    and @width == corridor.width
+    and identical(@corridor, some(corridor))
 }
 
 // Whether this ledger is about the same call as an earlier one, and has all of its values.
 internal spec fn Ledger.follows(self, earlier: Ledger<T>) -> Bool {
-  @is_for(earlier.offsets, earlier.height, earlier.width) and every row: Int {
-    every column: Int {
-      every value: T {
-        not earlier.says(row, column, value) or @says(row, column, value)
+  identical(@offsets, earlier.offsets)
+    and @height == earlier.height
+    and @width == earlier.width
+    and identical(@corridor, earlier.corridor)
+    and every row: Int {
+      every column: Int {
+        every value: T {
+          not earlier.says(row, column, value) or @says(row, column, value)
+        }
       }
     }
-  }
 }
 
 // Whether `outside` is all that has been called since an earlier ledger.
@@ -51,8 +64,11 @@ internal spec fn Ledger.only_asked_since(self, earlier: Ledger<T>) -> Bool {
   @follows(earlier) and identical(@waves, earlier.waves)
 }
 
+// Whether a cell is one that the call is to compute. Any other is outside.
 internal spec fn Ledger.is_inside(self, row: Int, column: Int) -> Bool {
-  0 <= row < @height and 0 <= column < @width
+  0 <= row < @height
+    and 0 <= column < @width
+    and (@corridor is not some(corridor) or corridor.contains(row, column))
 }
 
 internal spec fn Ledger.is_computed(self, row: Int, column: Int) -> Bool {
@@ -64,7 +80,7 @@ spec fn has_cell<T>(waves: [Entry<T>], row: Int, column: Int) -> Bool {
   any entry in waves { entry.place.has(entry.cells.size, row, column) }
 }
 
-// Whether this value is the one that was computed for a cell of the table, or one that `outside`
+// Whether this value is the one that was computed for a cell that's inside, or one that `outside`
 // gave for any other cell.
 internal spec fn Ledger.says(self, row: Int, column: Int, value: T) -> Bool {
   opaque
@@ -92,8 +108,8 @@ internal spec fn Ledger.is_table(self, cells: [T]) -> Bool {
   }
 }
 
-// Whether a cell may be computed now: it's in the table, it hasn't been computed, and all of its
-// neighbors in the table have.
+// Whether a cell may be computed now: it's inside, it hasn't been computed, and all of its
+// neighbors that are inside have.
 internal spec fn Ledger.is_ready(self, row: Int, column: Int) -> Bool {
   @is_inside(row, column) and not @is_computed(row, column) and every offset in @offsets {
     if @is_inside(row + offset.rows, column + offset.columns) {
@@ -106,6 +122,33 @@ internal spec fn Ledger.is_ready(self, row: Int, column: Int) -> Bool {
 internal spec fn Ledger.is_at_row(self, top: Int) -> Bool {
   every row in 0..@height {
     every column in 0..@width { @is_computed(row, column) == (row < top) }
+  }
+}
+
+// Whether they're just those that are inside and come before this step of the whole table.
+internal spec fn Ledger.is_at_step(self, step: Int, slant: Int) -> Bool {
+  every row in 0..@height {
+    every column in 0..@width {
+      @is_computed(row, column) == (@is_inside(row, column) and step_of(row, column, slant) < step)
+    }
+  }
+}
+
+// Whether these are the values of all of a corridor's cells at one step.
+internal spec fn Ledger.has_wave(self, place: Place, cells: [T]) -> Bool {
+  step = place.step + place.slant * place.top
+  @corridor is some(corridor)
+    and corridor.height == @height
+    and corridor.width == @width
+    and cells.size > 0
+    and corridor.has_wave(step, place.slant, place.row(0), cells.size)
+    and every k, cell in cells { @says(place.row(k), place.column(k), cell) }
+}
+
+// Whether the cells that have been computed are just those that are inside.
+internal spec fn Ledger.is_complete(self) -> Bool {
+  every row in 0..@height {
+    every column in 0..@width { @is_computed(row, column) == @is_inside(row, column) }
   }
 }
 
@@ -129,7 +172,7 @@ internal spec fn Ledger.with_wave(self, place: Place, cells: [T]) -> Ledger<T> {
   Ledger { ..self, waves: @waves + [Entry { place, cells }] }
 }
 
-// Asks the caller for the value of a cell that's outside the table.
+// Asks the caller for the value of a cell that's outside the table or the corridor.
 internal inline fn ask<T: Plain>(
   outside: fn(Int, Int) -> T,
   row: Int,

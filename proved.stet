@@ -1,5 +1,5 @@
 // Laws about the package. This file is only here for its proofs.
-import ./diagonal { Edges, Input, Plan, Wave }
+import ./diagonal { Corridor, CorridorCells, CorridorEdges, Edges, Input, Plan, Wave }
 import ./patch { Side, band }
 import ./slant { Slant, step_of }
 
@@ -56,4 +56,40 @@ pub fn edges_are_whole(
   }
 
   plan.edges(height, width, inputs, outside, calculate)
+}
+
+// A corridor's call is refused only for an input's size too. Otherwise it has just the corridor's
+// cells, even if there are none.
+pub fn a_corridor_is_whole(
+  plan: Plan,
+  corridor: Corridor,
+  inputs: [Input<Int>],
+  outside: fn(Int, Int) -> Int,
+  calculate: fn(Wave<Int, Int>, edit [Int]),
+) -> CorridorCells<Int> {
+  claim fails == any given in inputs { not given.fits(corridor.height, corridor.width) }
+  claim if succeeds { result.cells.size == result.count() }
+  claim if succeeds {
+    every row: Int {
+      every column: Int {
+        (result.cell_at(row, column) is not none) == corridor.contains(row, column)
+      }
+    }
+  }
+
+  plan.corridor_cells(corridor, inputs, outside, calculate)
+}
+
+// Its edges have just its cells in the last row and the last column.
+pub fn corridor_edges_are_whole(
+  plan: Plan,
+  corridor: Corridor,
+  inputs: [Input<Int>],
+  outside: fn(Int, Int) -> Int,
+  calculate: fn(Wave<Int, Int>, edit [Int]),
+) -> CorridorEdges<Int> {
+  claim fails == any given in inputs { not given.fits(corridor.height, corridor.width) }
+  claim if succeeds { result.suit(corridor) }
+
+  plan.corridor_edges(corridor, inputs, outside, calculate)
 }

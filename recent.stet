@@ -3,12 +3,14 @@
 // A wave's neighbors at one offset are consecutive rows of one earlier step. That step's wave has
 // some of them, and those before and after it aren't in the corridor. They're written beside it, so
 // nothing has to be copied unless they would stick out of its slot.
-import ./corridor { Corridor }
+part proofs/recent
+
+import ./corridor as corridors { Corridor }
 import ./input { Feeds }
 import ./ledger { Ledger, ask }
 import ./patch { Coordinate, Side }
-import ./slant { Offset, Slant }
-import ./wave { Place, Wave }
+import ./slant { Offset, Slant, column_at, is_valid, step_of }
+import ./wave { Place, Wave, differ_only_in, start_behind }
 
 // Some consecutive rows at one of the whole table's steps, and where their values start.
 data Run { step: Coordinate, first_row: Coordinate, size: Size, at: Size }
@@ -35,6 +37,9 @@ internal fn Recent.new<T: Plain>(
   longest: Side,
   blank: T,
 ) -> Recent<T> {
+  claim result.is_sound() and result.has_room_for(longest) and result.is_empty()
+  claim result.reaches(offsets, slant, corridor)
+
   var depth: Size = 0
   for offset in offsets {
     if offset.lag(slant) > depth and corridor.is_joined_by(offset) { depth = offset.lag(slant) }
@@ -60,24 +65,87 @@ internal inline fn Recent.compute<T: Plain, I: Plain, E>(
   calculate: fn(Wave<T, I>, edit [T]) fails E,
   edit ledger: ProofOnly<Ledger<T>>,
 ) -> Size fails E {
+  spec whole_step = place.step + place.slant * place.top
+  proved require @is_sound() and @has_room_for(size) and whole_step >= 0
+  proved require is_valid(place.slant, offsets)
+  proved require ledger.corridor is some(corridor)
+    and ledger.is_for_corridor(offsets, corridor)
+    and @reaches(offsets, place.slant, corridor)
+    and corridor.has_wave(whole_step, place.slant, place.row(0), size)
+  proved require ledger.is_at_step(whole_step, place.slant)
+    and @is_at(ledger, whole_step, place.slant)
+  proved require feeds.has_wave(place, size, ledger.width)
+  claim ledger.follows(old ledger) and @is_like(old self)
+  claim if succeeds {
+    @is_sound()
+      and ledger.is_at_step(whole_step + 1, place.slant)
+      and @is_at(ledger, whole_step + 1, place.slant)
+  }
+
+  claim if succeeds {
+    every k in 0..size {
+      ledger.is_at(@cells, result + k, place.row(k), place.column(k))
+    }
+  }
+
   step = place.step + place.slant * place.top
   slot = step % @waves.size
   run = Run { step, first_row: place.top + place.lane, size, at: slot * @pitch + margin }
+  spec var placed: List<Run> = []
   for number, offset in offsets {
+    invariant ledger.only_asked_since(old ledger)
+      and @is_like(old self)
+      and identical(@waves, old @waves)
+    invariant has_runs(@cells, ledger, @waves, place.slant)
+      and has_runs(@cells, ledger, placed, place.slant)
+    invariant placed.size == number and every done, each in placed {
+      each.is_beside(run, offsets[done], place.slant)
+        and each.is_placed(@waves, @pitch, done, slot)
+        and @distances[done] == distance_between(each, run, @cells.size)
+    }
+
     source = @wave_before(step, slot, offset.lag(place.slant))
     neighbors = @neighbors_of(run, number, offset, place.slant, source)
+    proof source_has_neighbors(old self, old ledger, run, offset, place.slant, source, neighbors)
+    spec (before, earlier) = (@cells, ledger)
     neighbors.fill(source, place.slant, edit @cells, outside, edit ledger)
+    proof {
+      neighbors_agree(@waves, @pitch, slot, placed, neighbors)
+      runs_are_kept(@waves, neighbors, before, earlier, @cells, ledger, place.slant)
+      runs_are_kept(placed, neighbors, before, earlier, @cells, ledger, place.slant)
+    }
+
+    spec placed = placed + [neighbors]
     behind = run.at - neighbors.at
     @distances[number] = if behind > 0 { behind } else { behind + @cells.size }
   }
 
+  proof wave_is_ready(ledger, place, run)
+  prove every number, offset in offsets {
+    wave.has_neighbors(ledger, @cells, run.at, size, place, offset, @distances[number])
+  } by {
+    run_is_neighbors(@cells, ledger, place, run, offset, placed[number])
+  }
+
+  spec (before, earlier) = (self, ledger)
   wave.compute(edit @cells, run.at, size, place, @distances, feeds, calculate, edit ledger)
   @waves[slot] = run
+  proof wave_is_entered(earlier, ledger, @cells, place, run)
+  proof wave_is_kept(before, earlier, self, ledger, run, place.slant)
   run.at
 }
 
 // The wave that's `lag` steps before the one in this slot, if it has cells and is kept.
 inline fn Recent.wave_before(self, step: Int, slot: Size, lag: Int) -> Run {
+  proved require slot == slot_of(step, @waves.size) and lag > 0
+  claim result.size == 0 or (0 < lag < @waves.size and result.step == step - lag)
+  claim result.size == 0 or identical(result, @waves[slot_of(step - lag, @waves.size)])
+  claim result.size == 0 or slot_of(step - lag, @waves.size) != slot
+  claim if lag < @waves.size and @waves[slot_of(step - lag, @waves.size)].step == step - lag {
+    identical(result, @waves[slot_of(step - lag, @waves.size)])
+  }
+
+  proof slots_wrap(step, lag, @waves.size)
   if lag >= @waves.size { return no_run }
   kept = @waves[if lag <= slot { slot - lag } else { slot - lag + @waves.size }]
   if kept.step == step - lag { kept } else { no_run }
@@ -108,6 +176,10 @@ inline fn Run.fill<T: Plain>(
   outside: fn(Int, Int) -> T,
   edit ledger: ProofOnly<Ledger<T>>,
 ) {
+  proved require source.is_in(cells, ledger, slant) and source.is_source_of(self, ledger, slant)
+  claim ledger.only_asked_since(old ledger) and differ_only_in(old cells, cells, @at, @size)
+  claim @is_in(cells, ledger, slant)
+
   shift = @first_row - source.first_row
   start = (-shift).clamp(0, @size)
   end = (source.size - shift).clamp(start, @size)
@@ -118,6 +190,12 @@ inline fn Run.fill<T: Plain>(
   // There's seldom more than one to ask for. Two `for` loops would be vectorized, and slower.
   var k = if start == 0 { end } else { 0 }
   while k < @size {
+    invariant 0 <= k <= @size and not (start <= k < end)
+    invariant ledger.only_asked_since(old ledger) and differ_only_in(old cells, cells, @at, @size)
+    invariant every row in @first_row..@first_row + @size {
+      if row < @first_row + k or source.has_row(row) { @has_value(cells, ledger, row, slant) }
+    }
+
     row = @first_row + k
     cells[@at + k] = ask(outside, row, @step - slant * row, edit ledger)
     k = if k + 1 == start { end } else { k + 1 }

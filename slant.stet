@@ -38,3 +38,12 @@ pub spec fn is_valid(slant: Int, offsets: [Offset]) -> Bool {
     step_of(offset.rows, offset.columns, slant) < step_of(0, 0, slant)
   }
 }
+
+// The column of a row's cell at this step.
+pub spec fn column_at(row: Int, step: Int, slant: Int) -> Int {
+  opaque
+
+  claim result == step - slant * row
+
+  step - slant * row
+}

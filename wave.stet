@@ -102,7 +102,7 @@ inline fn hand_over<T, I, E>(
 ) fails E {
   proved require wave.size == out.size and wave.size > 0
 
-  // Each cell is in the table, is new, and comes after all of its neighbors.
+  // Each cell is in the table or the corridor, is new, and comes after all of its neighbors.
   proved require every k in 0..wave.size {
     ledger.is_ready(wave.place.row(k), wave.place.column(k))
   }

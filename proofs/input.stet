@@ -136,9 +136,7 @@ internal proof fn wave_has_inputs<I>(feeds: Feeds<I>, tile: Patch, place: Place,
   require feeds.has_tile(tile, place.top),
     place.slant == tile.slant,
     tile.steps.start <= place.step < tile.steps.end
-  require tile.lanes.start == 0,
-    tile.columns.start == 0,
-    progress.are_lanes_at(tile, place.step, place.lane, size)
+  require every k in 0..size { tile.has(place.lane + k, place.column(k)) }
   claim feeds.has_wave(place, size, tile.columns.end)
 
   prove every number, part in feeds.parts {

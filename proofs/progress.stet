@@ -10,7 +10,8 @@ import ../wave { Place }
 // Whether a patch has all the lanes and columns of a band that starts at row `top`, and some of its
 // steps. If cells read lower rows, it has to be the last band.
 pub spec fn is_tile<T>(ledger: Ledger<T>, tile: Patch, top: Int) -> Bool {
-  tile.lanes.start == 0
+  ledger.corridor is none
+    and tile.lanes.start == 0
     and 0 <= top < top + tile.lanes.end <= ledger.height
     and tile.columns.start == 0
     and 0 < tile.columns.end == ledger.width

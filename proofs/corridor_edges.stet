@@ -1,0 +1,54 @@
+// What a corridor's edges hold during its sweep.
+part of corridor_edges
+
+// Whether these have the values that were computed before this step.
+internal spec fn CorridorEdges.are_at(self, ledger: Ledger<T>, step: Int, slant: Int) -> Bool {
+  (last_row, last_column) = (ledger.height - 1, ledger.width - 1)
+  ledger.corridor is some(corridor)
+    and @suit(corridor)
+    and (every k, cell in @bottom.cells {
+      column = @bottom.start + k
+      step_of(last_row, column, slant) >= step or ledger.says(last_row, column, cell)
+    })
+    and every k, cell in @right.cells {
+      row = @right.start + k
+      step_of(row, last_column, slant) >= step or ledger.says(row, last_column, cell)
+    }
+}
+
+internal proof fn both_are_stored<T>(
+  both: CorridorEdges<T>,
+  corridor: Corridor,
+  ledger: Ledger<T>,
+  step: Int,
+  slant: Int,
+) {
+  require ledger.is_for_corridor(ledger.offsets, corridor)
+  require both.are_at(ledger, step, slant), corridor.ends_by(step, slant)
+  claim both.are_in(ledger)
+
+  prove every k, _ in both.bottom.cells {
+    corridor.contains(ledger.height - 1, both.bottom.start + k)
+  }
+
+  prove every k, _ in both.right.cells { corridor.contains(both.right.start + k, ledger.width - 1) }
+}
+
+internal proof fn gap_has_no_edges<T>(
+  both: CorridorEdges<T>,
+  corridor: Corridor,
+  ledger: Ledger<T>,
+  start: Int,
+  end: Int,
+  slant: Int,
+) {
+  require ledger.is_for_corridor(ledger.offsets, corridor)
+  require both.are_at(ledger, start, slant), corridor.has_gap(start, end, slant)
+  claim both.are_at(ledger, end, slant)
+
+  prove every k, _ in both.bottom.cells {
+    corridor.contains(ledger.height - 1, both.bottom.start + k)
+  }
+
+  prove every k, _ in both.right.cells { corridor.contains(both.right.start + k, ledger.width - 1) }
+}

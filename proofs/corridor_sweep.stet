@@ -1,0 +1,124 @@
+// How far a corridor's sweep has got, and why it may skip the steps that it does.
+part of corridor_sweep
+
+// Whether a ledger is a new one for a corridor that has cells, and the job and the inputs suit it.
+internal spec fn starts<T, I>(
+  job: Job,
+  corridor: Corridor,
+  ledger: Ledger<T>,
+  inputs: [Input<I>],
+) -> Bool {
+  ledger.is_for_corridor(job.offsets, corridor)
+    and ledger.is_at_row(0)
+    and not corridor.rows.is_empty()
+    and job.height == corridor.height
+    and job.width == corridor.width
+    and is_valid(job.slant, job.offsets)
+    and every given in inputs { given.fits(job.height, job.width) }
+}
+
+spec fn Wanted.is_at(self, ledger: Ledger<T>, step: Int, slant: Int) -> Bool {
+  match self {
+    :cells(all) => all.are_at(ledger, step, slant)
+    :edges(both) => both.are_at(ledger, step, slant)
+  }
+}
+
+spec fn Wanted.is_in(self, ledger: Ledger<T>) -> Bool {
+  match self {
+    :cells(all) => all.are_in(ledger)
+    :edges(both) => both.are_in(ledger)
+  }
+}
+
+// Whether just the cells before this step have been computed, kept and stored.
+spec fn is_at<T>(
+  ledger: Ledger<T>,
+  recent: Recent<T>,
+  wanted: Wanted<T>,
+  step: Int,
+  slant: Int,
+) -> Bool {
+  ledger.is_at_step(step, slant)
+    and recent.is_at(ledger, step, slant)
+    and wanted.is_at(ledger, step, slant)
+}
+
+// No cell comes before the first row that hasn't ended.
+proof fn gap_is_before_row(corridor: Corridor, rows: Span, step: Int, slant: Int) {
+  require corridor.is_front(rows, step - 1, slant), slant >= 0, not corridor.rows.is_empty()
+  require step < corridor.end_step(corridor.rows.end - 1, slant)
+  claim rows.start < corridor.rows.end
+  claim corridor.has_gap(step, max(step, corridor.first_step(rows.start, slant)), slant)
+
+  corridors.steps_are_in_order(corridor, rows.start, slant)
+}
+
+proof fn gap_is_skipped<T>(
+  corridor: Corridor,
+  ledger: Ledger<T>,
+  recent: Recent<T>,
+  wanted: Wanted<T>,
+  start: Int,
+  end: Int,
+  slant: Int,
+) {
+  require ledger.is_for_corridor(ledger.offsets, corridor),
+    start <= end,
+    corridor.has_gap(start, end, slant)
+  require is_at(ledger, recent, wanted, start, slant)
+  claim is_at(ledger, recent, wanted, end, slant)
+
+  // Without these steps, only the longer search finds a proof.
+  prove ledger.is_at_step(end, slant)
+
+  match wanted {
+    :cells(all) => { prove all.are_at(ledger, end, slant) }
+    :edges(both) => corridor_edges.gap_has_no_edges(both, corridor, ledger, start, end, slant)
+  }
+
+  prove every step in start..end {
+    every row in 0..ledger.height { not ledger.is_inside(row, column_at(row, step, slant)) }
+  } by {
+    prove step_of(row, column_at(row, step, slant), slant) == step
+  }
+}
+
+proof fn wave_is_in_tile(corridor: Corridor, tile: Patch, place: Place, size: Int) {
+  require corridor.has_wave(place.step + place.slant * place.top, place.slant, place.row(0), size)
+  require tile.slant == place.slant, tile.steps.has(place.step)
+  require tile.columns.start == 0, tile.columns.end == corridor.width
+  require tile.lanes.start <= place.lane, place.lane + size <= tile.lanes.end
+  claim every k in 0..size { tile.has(place.lane + k, place.column(k)) } by {
+    corridors.row_is_sound(corridor, place.row(k))
+  }
+}
+
+proof fn all_steps_are_done<T>(
+  corridor: Corridor,
+  ledger: Ledger<T>,
+  wanted: Wanted<T>,
+  step: Int,
+  slant: Int,
+) {
+  require ledger.is_for_corridor(ledger.offsets, corridor), not corridor.rows.is_empty(), slant >= 0
+  require step >= corridor.end_step(corridor.rows.end - 1, slant)
+  require ledger.is_at_step(step, slant), wanted.is_at(ledger, step, slant)
+  claim ledger.is_complete() and wanted.is_in(ledger)
+
+  corridors.steps_are_in_order(corridor, corridor.rows.end - 1, slant)
+  corridors.row_is_sound(corridor, corridor.rows.end - 1)
+  prove every row in 0..corridor.height {
+    every column in corridor.start_of(row)..corridor.end_of(row) {
+      step_of(row, column, slant) < step
+    }
+  } by {
+    corridors.row_is_sound(corridor, row)
+    prove corridor.end_step(row, slant) <= step
+  }
+
+  match wanted {
+    :cells(all) => corridor_cells.all_are_stored(all, corridor, ledger, step, slant)
+    :edges(both) => corridor_edges.both_are_stored(both, corridor, ledger, step, slant)
+  }
+}
