@@ -2,7 +2,7 @@
 // run is ever left of where it is in the row above.
 part proofs/corridor
 
-import ./patch { Coordinate, Side, Span, span }
+import ./patch { Coordinate, Patch, Side, Span, span }
 import ./slant { Offset, Slant, column_at, step_of }
 
 // One row's columns, from start up to, but not including, end.

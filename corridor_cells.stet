@@ -1,10 +1,14 @@
-// All of a corridor's cells, and how its sweep gets them from its waves.
+// All of a corridor's cells, and how its sweep gets them from its tiles.
 part proofs/corridor_cells
 
 import ./corridor as corridors { Corridor }
 import ./ledger { Ledger }
+import ./patch { Patch, Position, Span }
+import ./proofs/move { grid }
 import ./slant { column_at, step_of }
-import ./wave { Place, differ_only_in }
+import ./staged
+import ./transpose { Rows }
+import ./wave { differ_only_in }
 
 pub type CorridorCells<T> {
   // The corridor's rows, one after another.
@@ -64,33 +68,61 @@ pub fn CorridorCells.get<T: Plain>(self, row: Int, column: Int) -> T? {
   @cells[@origins[row - @corridor.rows.start] + column]
 }
 
-internal inline fn CorridorCells.store<T: Plain>(
+// Stores the corridor's cells in a finished tile, whose first row is `top`. The one at a lane and a
+// step is at place.index(lane, step) in the rows.
+internal fn CorridorCells.store<T: Plain>(
   edit self,
-  place: Place,
-  wave: [T],
+  rows: [T],
+  place: Rows,
+  tile: Patch,
+  top: Position,
   ledger: ProofOnly<Ledger<T>>,
 ) {
-  spec step = place.step + place.slant * place.top
-  proved require ledger.has_wave(place, wave) and @are_at(ledger, step, place.slant)
-  claim @are_at(ledger, step + 1, place.slant)
-
-  (row, last) = (place.top + place.lane, wave.size - 1)
-  origins = @origins[row - @corridor.rows.start..][..wave.size]
-
-  proof corridors.row_is_sound(@corridor, row + last)
-  proof row_has_room(@origins, @corridor, row + last)
+  spec start = tile.steps.start + tile.slant * top
+  spec end = tile.steps.end + tile.slant * top
+  proved require ledger.is_for_corridor(ledger.offsets, @corridor)
+    and @corridor.is_covered_by(tile, top)
+  proved require staged.rows_have(rows, place, ledger, tile, top)
+    and @are_at(ledger, start, tile.slant)
+  claim @are_at(ledger, end, tile.slant)
 
   // Rows that are made just before they're stored stay in the cache.
-  @cells.grow_to(origins[last] + @corridor.columns_in(row + last).end, wave[0])
-  edit cells = @cells[..]
-  var column = place.step - place.slant * place.lane
-  for k, cell in wave {
-    invariant column == column_at(row + k, step, place.slant)
-    invariant has_cells(cells, @origins, @corridor, ledger, step, place.slant, row + k)
+  last = top + tile.lanes.end - 1
+  proof row_has_room(@origins, @corridor, last)
+  @cells.grow_to(@origins[last - @corridor.rows.start] + @corridor.columns_in(last).end, rows[0])
+  for lane in 0..tile.lanes.end {
+    invariant @cells.size <= @count()
+    invariant has_cells(@cells, @origins, @corridor, ledger, (start, end), tile.slant, top + lane)
 
-    spec before = cells
-    cells[origins[k] + column] = cell
-    proof cell_is_stored(before, cells, @origins, @corridor, ledger, place.slant, row + k, column)
-    column -= place.slant
+    columns = @corridor.columns_in(top + lane).overlap(tile.columns_in(lane))
+    spec before = @cells
+    if not columns.is_empty() {
+      from = place.index(lane, columns.start + tile.slant * lane)
+      to = @origins[top + lane - @corridor.rows.start] + columns.start
+      @cells[to..][..columns.size()].copy_from(rows[from..][..columns.size()])
+      prove every column in columns.start..columns.end {
+        ledger.is_at(@cells, index_of(@origins, @corridor, top + lane, column), top + lane, column)
+      } by {
+        step = step_of(lane, column, tile.slant)
+        prove ledger.is_at_if_inside(
+          rows,
+          grid(place).at(lane, step),
+          top + lane,
+          column_at(lane, step, tile.slant),
+        )
+      }
+    }
+
+    proof run_is_stored(
+      before,
+      @cells,
+      @origins,
+      @corridor,
+      ledger,
+      (start, end),
+      tile.slant,
+      top + lane,
+      columns,
+    )
   }
 }

@@ -13,6 +13,7 @@ import ./ledger { Ledger }
 import ./patch { Patch, Position, Span, span }
 import ./recent as recents { Recent }
 import ./slant { column_at, is_valid, step_of }
+import ./staged as staging { Staged }
 import ./sweep { Job }
 import ./wave { Place, Wave }
 
@@ -76,7 +77,7 @@ simd fn run<T: Plain, I: Plain, E>(
   calculate: fn(Wave<T, I>, edit [T]) fails E,
   edit ledger: ProofOnly<Ledger<T>>,
 ) fails E {
-  proved require starts(job, corridor, ledger, inputs) and wanted.is_at(ledger, 0, job.slant)
+  proved require starts(job, corridor, ledger, inputs) and wanted.is_at(ledger, 0, 0, job.slant)
   claim if succeeds {
     ledger.follows(old ledger) and ledger.is_complete() and wanted.is_in(ledger)
   }
@@ -86,6 +87,7 @@ simd fn run<T: Plain, I: Plain, E>(
   tallest = corridor.most_rows_in(tile_steps, slant)
   var recent = Recent<T>.new(job.offsets, slant, corridor, tallest, blank)
   var feeds = Feeds<I>.new(inputs, slant, tallest, tile_steps)
+  var staged = Staged<T>.new(tallest, if wanted is :cells(_) { tile_steps } else { 0 }, blank)
   var rows = corridor.before_first_row(), next_step = 0
   end_step = corridor.steps_in(corridor.rows.end - 1, slant).end
   spec (new, room) = (recent, feeds.room)
@@ -95,28 +97,34 @@ simd fn run<T: Plain, I: Plain, E>(
       and corridor.is_front(rows, next_step - 1, slant)
     invariant identical(feeds.room, room) and feeds.is_laid_out()
     invariant recent.is_like(new) and recent.is_sound()
-    invariant is_at(ledger, recent, wanted, next_step, slant)
+    invariant is_at(ledger, recent, next_step, slant)
+      and wanted.is_at(ledger, next_step, next_step, slant)
+    invariant staged.has_room_for(tallest)
 
     // A gap before the first row that's left is skipped.
     top: Position = rows.start
     first_step = max(next_step, corridor.steps_in(top, slant).start)
     proof gap_is_before_row(corridor, rows, next_step, slant)
-    proof gap_is_skipped(corridor, ledger, recent, wanted, next_step, first_step, slant)
+    proof gap_is_skipped(corridor, ledger, recent, wanted, next_step, next_step, first_step, slant)
     next_step = first_step + tile_steps
     lanes = span(0, corridor.rows_at(next_step - 1, slant, rows).end - top)
     steps = span(first_step - slant * top, next_step - slant * top)
     tile = Patch { slant, lanes, columns: span(0, job.width), steps }
+    proof tile_covers_steps(corridor, tile, top)
     feeds.advance(inputs, tile, top, starts_band: true)
     for step in first_step..next_step {
       invariant ledger.follows(old ledger) and top <= rows.start
       invariant corridor.has_passed(rows, step, slant)
         and (step == first_step or corridor.is_front(rows, step - 1, slant))
       invariant recent.is_like(new) and recent.is_sound()
-      invariant is_at(ledger, recent, wanted, step, slant)
+      invariant is_at(ledger, recent, step, slant) and wanted.is_at(ledger, first_step, step, slant)
+      invariant staged.has_room_for(tallest)
+        and (wanted is :edges(_) or staged.is_at(ledger, tile, top, step - slant * top))
 
       rows = corridor.rows_at(step, slant, rows)
       proof if rows.is_empty() {
-        gap_is_skipped(corridor, ledger, recent, wanted, step, step + 1, slant)
+        gap_is_skipped(corridor, ledger, recent, wanted, first_step, step, step + 1, slant)
+        staging.gap_is_staged(staged, corridor, ledger, tile, top, step - slant * top)
       }
 
       if rows.is_empty() { continue }
@@ -126,9 +134,14 @@ simd fn run<T: Plain, I: Plain, E>(
       at = recent.compute(place, rows.size(), job.offsets, feeds, outside, calculate, edit ledger)
       computed = recent.cells[at..][..rows.size()]
       match edit wanted {
-        :cells(all) => all.store(place, computed, ledger)
+        :cells(_) => staged.add(tile, place, computed, ledger)
         :edges(both) => both.store(corridor, place, computed, ledger)
       }
+    }
+
+    if edit wanted is :cells(all) {
+      in_rows = staged.transpose(tile, top, ledger)
+      all.store(staged.rows, in_rows, tile, top, ledger)
     }
   }
 

@@ -101,6 +101,10 @@ internal spec fn Ledger.is_at(self, cells: [T], at: Int, row: Int, column: Int) 
   0 <= at < cells.size and @says(row, column, cells[at])
 }
 
+internal spec fn Ledger.is_at_if_inside(self, cells: [T], at: Int, row: Int, column: Int) -> Bool {
+  not @is_inside(row, column) or @is_at(cells, at, row, column)
+}
+
 // Whether these are the values that were computed, one row after another.
 internal spec fn Ledger.is_table(self, cells: [T]) -> Bool {
   cells.size == @height * @width and every row in 0..@height {

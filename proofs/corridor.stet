@@ -126,3 +126,22 @@ internal spec fn Corridor.ends_by(self, step: Int, slant: Int) -> Bool {
     every column in @start_of(row)..@end_of(row) { step_of(row, column, slant) < step }
   }
 }
+
+// Whether a tile whose first row is `top` is in the corridor's rows, and has all of its cells in
+// the tile's steps.
+internal spec fn Corridor.is_covered_by(self, tile: Patch, top: Int) -> Bool {
+  tile.lanes.start == 0
+    and @rows.start <= top < top + tile.lanes.end <= @rows.end
+    and tile.columns.start == 0
+    and tile.columns.end == @width
+    and tile.steps.start <= tile.steps.end
+    and every row in 0..@height {
+      every column in @start_of(row)..@end_of(row) {
+        if tile.steps.start
+            <= step_of(row, column, tile.slant) - tile.slant * top
+            < tile.steps.end {
+          top <= row < top + tile.lanes.end
+        }
+      }
+    }
+}

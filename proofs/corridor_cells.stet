@@ -27,20 +27,19 @@ spec fn are_packed(origins: [Int], corridor: Corridor, end: Int) -> Bool {
   }
 }
 
-// Whether a list has the cells before this step, and those at it that are above `end_row`.
+// Whether a list has the cells before some steps, and those in them that are above `end_row`.
 spec fn has_cells<T>(
   cells: [T],
   origins: [Int],
   corridor: Corridor,
   ledger: Ledger<T>,
-  step: Int,
+  steps: (Int, Int),
   slant: Int,
   end_row: Int,
 ) -> Bool {
   every row in 0..corridor.height {
     every column in corridor.start_of(row)..corridor.end_of(row) {
-      own = step_of(row, column, slant)
-      if own < step or (own == step and row < end_row) {
+      if step_of(row, column, slant) < (if row < end_row { steps.1 } else { steps.0 }) {
         ledger.is_at(cells, index_of(origins, corridor, row, column), row, column)
       }
     }
@@ -51,7 +50,7 @@ spec fn has_cells<T>(
 internal spec fn CorridorCells.are_at(self, ledger: Ledger<T>, step: Int, slant: Int) -> Bool {
   identical(ledger.corridor, some(@corridor))
     and @cells.size <= @count()
-    and has_cells(@cells, @origins, @corridor, ledger, step, slant, 0)
+    and has_cells(@cells, @origins, @corridor, ledger, (step, step), slant, 0)
 }
 
 internal spec fn CorridorCells.is_new_for(self, corridor: Corridor) -> Bool {
@@ -85,31 +84,43 @@ proof fn places_differ(
   corridors.row_is_sound(corridor, other_row)
 }
 
-proof fn cell_is_stored<T>(
+proof fn run_is_stored<T>(
   before: [T],
   cells: [T],
   origins: [Int],
   corridor: Corridor,
   ledger: Ledger<T>,
+  steps: (Int, Int),
   slant: Int,
   row: Int,
-  column: Int,
+  columns: Span,
 ) {
-  spec (at, step) = (index_of(origins, corridor, row, column), step_of(row, column, slant))
+  spec at = index_of(origins, corridor, row, columns.start)
 
-  require are_packed(origins, corridor, corridor.rows.end), corridor.contains(row, column)
-  require has_cells(before, origins, corridor, ledger, step, slant, row)
-  require differ_only_in(before, cells, at, 1), ledger.is_at(cells, at, row, column)
+  require are_packed(origins, corridor, corridor.rows.end), corridor.rows.has(row)
+  require every column: Int {
+    columns.has(column)
+      == (corridor.contains(row, column) and steps.0 <= step_of(row, column, slant) < steps.1)
+  }
 
-  claim has_cells(cells, origins, corridor, ledger, step, slant, row + 1)
+  require has_cells(before, origins, corridor, ledger, steps, slant, row)
+  require differ_only_in(before, cells, at, columns.end - columns.start)
+  require every column in columns.start..columns.end {
+    ledger.is_at(cells, index_of(origins, corridor, row, column), row, column)
+  }
 
-  prove every other_row in 0..corridor.height {
-    every other_column in corridor.start_of(other_row)..corridor.end_of(other_row) {
-      index_of(origins, corridor, other_row, other_column) != at
-        or (other_row == row and other_column == column)
+  claim has_cells(cells, origins, corridor, ledger, steps, slant, row + 1)
+
+  corridors.row_is_sound(corridor, row)
+  prove every other in 0..corridor.height {
+    every column in corridor.start_of(other)..corridor.end_of(other) {
+      into = index_of(origins, corridor, other, column) - at
+      if 0 <= into < columns.end - columns.start { other == row and columns.has(column) }
     }
   } by {
-    places_differ(origins, corridor, row, column, other_row, other_column)
+    same_place = columns.start + index_of(origins, corridor, other, column) - at
+    prove columns.has(same_place)
+    places_differ(origins, corridor, row, same_place, other, column)
   }
 }
 

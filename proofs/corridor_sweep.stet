@@ -17,9 +17,10 @@ internal spec fn starts<T, I>(
     and every given in inputs { given.fits(job.height, job.width) }
 }
 
-spec fn Wanted.is_at(self, ledger: Ledger<T>, step: Int, slant: Int) -> Bool {
+// Whether the cells are stored up to a tile's first step, or the edges up to a step in it.
+spec fn Wanted.is_at(self, ledger: Ledger<T>, first_step: Int, step: Int, slant: Int) -> Bool {
   match self {
-    :cells(all) => all.are_at(ledger, step, slant)
+    :cells(all) => all.are_at(ledger, first_step, slant)
     :edges(both) => both.are_at(ledger, step, slant)
   }
 }
@@ -31,17 +32,9 @@ spec fn Wanted.is_in(self, ledger: Ledger<T>) -> Bool {
   }
 }
 
-// Whether just the cells before this step have been computed, kept and stored.
-spec fn is_at<T>(
-  ledger: Ledger<T>,
-  recent: Recent<T>,
-  wanted: Wanted<T>,
-  step: Int,
-  slant: Int,
-) -> Bool {
-  ledger.is_at_step(step, slant)
-    and recent.is_at(ledger, step, slant)
-    and wanted.is_at(ledger, step, slant)
+// Whether just the cells before this step have been computed and kept.
+spec fn is_at<T>(ledger: Ledger<T>, recent: Recent<T>, step: Int, slant: Int) -> Bool {
+  ledger.is_at_step(step, slant) and recent.is_at(ledger, step, slant)
 }
 
 // No cell comes before the first row that hasn't ended.
@@ -59,6 +52,7 @@ proof fn gap_is_skipped<T>(
   ledger: Ledger<T>,
   recent: Recent<T>,
   wanted: Wanted<T>,
+  first_step: Int,
   start: Int,
   end: Int,
   slant: Int,
@@ -66,14 +60,15 @@ proof fn gap_is_skipped<T>(
   require ledger.is_for_corridor(ledger.offsets, corridor),
     start <= end,
     corridor.has_gap(start, end, slant)
-  require is_at(ledger, recent, wanted, start, slant)
-  claim is_at(ledger, recent, wanted, end, slant)
+  require is_at(ledger, recent, start, slant), wanted.is_at(ledger, first_step, start, slant)
+  claim is_at(ledger, recent, end, slant), wanted.is_at(ledger, first_step, end, slant)
+  claim if first_step == start { wanted.is_at(ledger, end, end, slant) }
 
   // Without these steps, only the longer search finds a proof.
   prove ledger.is_at_step(end, slant)
 
   match wanted {
-    :cells(all) => { prove all.are_at(ledger, end, slant) }
+    :cells(all) => { prove first_step != start or all.are_at(ledger, end, slant) }
     :edges(both) => corridor_edges.gap_has_no_edges(both, corridor, ledger, start, end, slant)
   }
 
@@ -81,6 +76,28 @@ proof fn gap_is_skipped<T>(
     every row in 0..ledger.height { not ledger.is_inside(row, column_at(row, step, slant)) }
   } by {
     prove step_of(row, column_at(row, step, slant), slant) == step
+  }
+}
+
+proof fn tile_covers_steps(corridor: Corridor, tile: Patch, top: Int) {
+  spec (start, end) = (tile.steps.start + tile.slant * top, tile.steps.end + tile.slant * top)
+
+  require tile.lanes.start == 0, tile.columns.start == 0, tile.columns.end == corridor.width
+  require start <= end, corridor.rows.start <= top < top + tile.lanes.end <= corridor.rows.end
+  require every row in corridor.rows.start..top { corridor.end_step(row, tile.slant) <= start }
+  require every row in top + tile.lanes.end..corridor.rows.end {
+    end <= corridor.first_step(row, tile.slant)
+  }
+
+  claim corridor.is_covered_by(tile, top)
+
+  prove every row in 0..corridor.height {
+    every column in corridor.start_of(row)..corridor.end_of(row) {
+      if start <= step_of(row, column, tile.slant) < end { top <= row < top + tile.lanes.end }
+    }
+  } by {
+    corridors.row_is_sound(corridor, row)
+    prove corridor.first_step(row, tile.slant) < end and start < corridor.end_step(row, tile.slant)
   }
 }
 
@@ -103,7 +120,7 @@ proof fn all_steps_are_done<T>(
 ) {
   require ledger.is_for_corridor(ledger.offsets, corridor), not corridor.rows.is_empty(), slant >= 0
   require step >= corridor.end_step(corridor.rows.end - 1, slant)
-  require ledger.is_at_step(step, slant), wanted.is_at(ledger, step, slant)
+  require ledger.is_at_step(step, slant), wanted.is_at(ledger, step, step, slant)
   claim ledger.is_complete() and wanted.is_in(ledger)
 
   corridors.steps_are_in_order(corridor, corridor.rows.end - 1, slant)

@@ -2,7 +2,7 @@
 # Checks what a program that adds the package sees: how many guards it's told of, and that its
 # release has none of the package's proofs to make, even if its functions have effects and can fail.
 set -e
-most_guards=129
+most_guards=133
 package=$PWD
 folder=$(mktemp -d)
 trap 'rm -rf "$folder"' EXIT

@@ -36,7 +36,9 @@ test "a narrow corridor's edges take about one copy of a side, and its cells lit
   items = List.filled(side, 1)
   inputs = [Input.per_row(items), :per_column(items)]
   expect items_for_edges(plan, corridor, inputs) < side * 5 / 4
-  expect items_for_cells(plan, corridor, inputs) < 41 * side + side * 9 / 4
+
+  // The cells are staged in two tiles of 32 steps. Each has at most 73 rows here, and some padding.
+  expect items_for_cells(plan, corridor, inputs) < 41 * side + side * 9 / 4 + 2 * 32 * 100
 }
 
 test "a wide corridor's edges take memory for its sides, and not for its cells or its grid" {

@@ -1,0 +1,125 @@
+// One tile of a corridor, on its way from waves to ordinary rows.
+//
+// A corridor's rows aren't evenly spaced in its result, as a transpose needs them to be. So a tile
+// is transposed here first, and then each row's part is copied.
+import ./corridor { Corridor }
+import ./ledger { Ledger }
+import ./patch { Patch, Position, Side }
+import ./proofs/move { Grid, grid }
+import ./skewed
+import ./slant { column_at, step_of }
+import ./transpose { Rows }
+import ./wave { Place }
+
+internal type Staged<T> { waves: List<T>, pitch: Size, internal readonly rows: List<T> }
+
+internal fn Staged.new<T: Plain>(lanes: Side, tile_steps: Size, blank: T) -> Staged<T> {
+  claim result.has_room_for(lanes)
+
+  pitch = skewed.pitch_for(lanes)
+  Staged {
+    waves: List.filled(tile_steps * pitch, blank),
+    pitch,
+    rows: List.filled(lanes * tile_steps, blank),
+  }
+}
+
+internal spec fn Staged.has_room_for(self, lanes: Int) -> Bool { lanes <= @pitch }
+
+inline fn Staged.waves_of(self, tile: Patch) -> Rows {
+  Rows { start: -tile.steps.start * @pitch, stride: @pitch }
+}
+
+// Whether the waves have the corridor's cells in a tile, before this step of it.
+internal spec fn Staged.is_at(self, ledger: Ledger<T>, tile: Patch, top: Int, end: Int) -> Bool {
+  waves = Grid { start: -tile.steps.start * @pitch, stride: @pitch }
+  every step in tile.steps.start..end {
+    every lane in 0..tile.lanes.end {
+      ledger.is_at_if_inside(
+        @waves,
+        waves.at(step, lane),
+        top + lane,
+        column_at(lane, step, tile.slant),
+      )
+    }
+  }
+}
+
+// Whether rows that have an item for each of a tile's steps have the corridor's cells in it.
+internal spec fn rows_have<T>(
+  rows: [T],
+  place: Rows,
+  ledger: Ledger<T>,
+  tile: Patch,
+  top: Int,
+) -> Bool {
+  every lane in 0..tile.lanes.end {
+    every step in tile.steps.start..tile.steps.end {
+      ledger.is_at_if_inside(
+        rows,
+        grid(place).at(lane, step),
+        top + lane,
+        column_at(lane, step, tile.slant),
+      )
+    }
+  }
+}
+
+internal inline fn Staged.add<T: Plain>(
+  edit self,
+  tile: Patch,
+  place: Place,
+  wave: [T],
+  ledger: ProofOnly<Ledger<T>>,
+) {
+  proved require ledger.has_wave(place, wave) and @is_at(ledger, tile, place.top, place.step)
+  proved require place.slant == tile.slant and place.lane >= 0 and @has_room_for(tile.lanes.end)
+  claim @pitch == old @pitch and @is_at(ledger, tile, place.top, place.step + 1)
+
+  @waves[@waves_of(tile).index(place.step, place.lane)..][..wave.size].copy_from(wave)
+}
+
+// Transposes a finished tile, and returns where each lane's steps are in the rows.
+internal fn Staged.transpose<T: Plain>(
+  edit self,
+  tile: Patch,
+  top: Position,
+  ledger: ProofOnly<Ledger<T>>,
+) -> Rows {
+  proved require tile.lanes.start == 0
+    and tile.steps.start <= tile.steps.end
+    and @is_at(ledger, tile, top, tile.steps.end)
+  claim @pitch == old @pitch and rows_have(@rows, result, ledger, tile, top)
+
+  place = Rows { start: -tile.steps.start, stride: tile.steps.size() }
+  skewed.store(
+    Patch { ..tile, slant: 0, columns: tile.steps },
+    @waves,
+    @waves_of(tile),
+    edit @rows,
+    place,
+  )
+  place
+}
+
+internal proof fn gap_is_staged<T>(
+  staged: Staged<T>,
+  corridor: Corridor,
+  ledger: Ledger<T>,
+  tile: Patch,
+  top: Int,
+  step: Int,
+) {
+  spec whole_step = step + tile.slant * top
+
+  require identical(ledger.corridor, some(corridor)),
+    corridor.has_gap(whole_step, whole_step + 1, tile.slant)
+
+  claim if staged.is_at(ledger, tile, top, step) { staged.is_at(ledger, tile, top, step + 1) }
+
+  prove every lane in 0..tile.lanes.end {
+    not ledger.is_inside(top + lane, column_at(lane, step, tile.slant))
+  } by {
+    prove step_of(top + lane, column_at(lane, step, tile.slant), tile.slant) == whole_step
+  }
+}
