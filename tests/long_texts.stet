@@ -1,11 +1,13 @@
-// Checks a corridor of 201 diagonals through a table of a million by a million, in a real build.
-import diagonal { Corridor, Plan, left, up, up_left }
+// Checks corridors through a table of a million by a million, in a real build. Any work that grew
+// with the whole table would take minutes.
+import diagonal { Columns, Corridor, Offset, Plan, left, up, up_left }
 
 data Mismatch { what: Text }
 
 const size = 1_000_000
 
-fn main() {
+// Edit distance over 201 diagonals.
+fn check_texts() {
   a = List.filled(size, u8('a'))
   b = List.filled_by(size, at => if at % 1000 == 0 { u8('b') } else { u8('a') })
   start = Clock.monotonic()
@@ -32,4 +34,37 @@ fn main() {
       fail Mismatch { what: "the edge from {edge.start}, {edge.cells}" }
     }
   }
+}
+
+// Each cell counts those before it in its row, so the corridor's last one has that row's size.
+fn check_shape(name: Str, range_of: fn(Int) -> (Int, Int)) {
+  ranges = List.filled_by(size, range_of).map(((start, end)) => Columns { start, end })
+  corridor = Corridor.by_rows(size, size, ranges)
+  count = ranges.sum(range => range.end - range.start)
+  letters = List.filled(size, u8(0))
+  start = Clock.monotonic()
+  for other in [up_left, up, Offset { rows: 1, columns: -1 }, Offset { rows: -1, columns: 15 }] {
+    computed = Plan([left, other]).corridor_cells<i32, u8>(
+      corridor,
+      [:per_row(letters), :per_column(letters)],
+      (_, _) => 0,
+      (wave, edit out) => for k, before in wave.neighbor(0) { out[k] = before + 1 },
+    )
+
+    last = ranges[size - 1]
+    if computed.cells.size != count
+        or computed.get(size - 1, last.end - 1) != i32(last.end - last.start) {
+      fail Mismatch { what: "the cells of {name}" }
+    }
+  }
+
+  if Clock.monotonic() - start >= 10s { fail Mismatch { what: "the time for {name}" } }
+}
+
+fn main() {
+  check_texts()
+  check_shape("a column and then a row", row => (0, if row < size - 1 { 1 } else { size }))
+  check_shape("a row and then a column", row => (if row == 0 { 0 } else { size - 1 }, size))
+  check_shape("a few far-apart rows", row => (row - Int(row % 1000 == 999), row))
+  check_shape("empty rows and then a full one", row => (0, if row < size - 1 { 0 } else { size }))
 }
