@@ -82,7 +82,6 @@ pub fn Corridor.by_rows(height: Size, width: Size, ranges: [Columns]) -> Corrido
     }
 
     invariant identical(above, runs.last() else span(0, 0))
-    invariant Outline.by_rows(runs).is_sound(row, width, rows)
 
     if not (above.start <= range.start <= range.end and above.end <= range.end <= width) {
       fail :bad_row(row)

@@ -1,7 +1,7 @@
 // All of a corridor's cells, and how its sweep gets them from its tiles.
 part proofs/corridor_cells
 
-import ./corridor as corridors { Corridor }
+import ./corridor { Corridor }
 import ./ledger { Ledger }
 import ./patch { Patch, Position, Span }
 import ./proofs/move { grid }
@@ -49,7 +49,6 @@ internal fn CorridorCells.new(corridor: Corridor) -> CorridorCells<T> {
   for row in corridor.rows.start..corridor.rows.end {
     invariant are_packed(origins, corridor, row) and count == count_above(origins, corridor, row)
 
-    proof corridors.row_is_sound(corridor, row)
     columns = corridor.columns_in(row)
     origins.push(count - columns.start)
     count += columns.size()

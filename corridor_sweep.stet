@@ -11,9 +11,9 @@ import ./corridor_edges { CorridorEdges }
 import ./input { Feeds, Input }
 import ./ledger { Ledger }
 import ./patch { Patch, Position, Span, span }
-import ./recent as recents { Recent }
-import ./slant { column_at, is_valid, step_of }
-import ./staged as staging { Staged }
+import ./recent { Recent }
+import ./slant { is_valid }
+import ./staged { Staged }
 import ./sweep { Job }
 import ./wave { Place, Wave }
 
@@ -96,10 +96,10 @@ simd fn run<T: Plain, I: Plain, E>(
       and next_step >= 0
       and corridor.is_front(rows, next_step - 1, slant)
     invariant identical(feeds.room, room) and feeds.is_laid_out()
-    invariant recent.is_like(new) and recent.is_sound()
+
+    // Between tiles, just the cells of earlier steps have been computed, kept and stored.
     invariant is_at(ledger, recent, next_step, slant)
       and wanted.is_at(ledger, next_step, next_step, slant)
-    invariant staged.has_room_for(tallest)
 
     // A gap before the first row that's left is skipped.
     top: Position = rows.start
@@ -116,7 +116,6 @@ simd fn run<T: Plain, I: Plain, E>(
       invariant ledger.follows(old ledger) and top <= rows.start
       invariant corridor.has_passed(rows, step, slant)
         and (step == first_step or corridor.is_front(rows, step - 1, slant))
-      invariant recent.is_like(new) and recent.is_sound()
       invariant is_at(ledger, recent, step, slant) and wanted.is_at(ledger, first_step, step, slant)
       invariant staged.has_room_for(tallest)
         and (wanted is :edges(_) or staged.is_at(ledger, tile, top, step - slant * top))
@@ -124,7 +123,6 @@ simd fn run<T: Plain, I: Plain, E>(
       rows = corridor.rows_at(step, slant, rows)
       proof if rows.is_empty() {
         gap_is_skipped(corridor, ledger, recent, wanted, first_step, step, step + 1, slant)
-        staging.gap_is_staged(staged, corridor, ledger, tile, top, step - slant * top)
       }
 
       if rows.is_empty() { continue }

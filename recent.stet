@@ -5,12 +5,12 @@
 // nothing has to be copied unless they would stick out of its slot.
 part proofs/recent
 
-import ./corridor as corridors { Corridor }
+import ./corridor { Corridor }
 import ./input { Feeds }
 import ./ledger { Ledger, ask }
 import ./patch { Coordinate, Side }
 import ./slant { Offset, Slant, column_at, is_valid, step_of }
-import ./wave { Place, Wave, differ_only_in, start_behind }
+import ./wave { Place, Wave, differ_only_in }
 
 // Some consecutive rows at one of the whole table's steps, and where their values start.
 data Run { step: Coordinate, first_row: Coordinate, size: Size, at: Size }
@@ -145,7 +145,6 @@ inline fn Recent.wave_before(self, step: Int, slot: Size, lag: Int) -> Run {
     identical(result, @waves[slot_of(step - lag, @waves.size)])
   }
 
-  proof slots_wrap(step, lag, @waves.size)
   if lag >= @waves.size { return no_run }
   kept = @waves[if lag <= slot { slot - lag } else { slot - lag + @waves.size }]
   if kept.step == step - lag { kept } else { no_run }
@@ -192,6 +191,8 @@ inline fn Run.fill<T: Plain>(
   while k < @size {
     invariant 0 <= k <= @size and not (start <= k < end)
     invariant ledger.only_asked_since(old ledger) and differ_only_in(old cells, cells, @at, @size)
+
+    // The rows so far have their values, and so do the source's.
     invariant every row in @first_row..@first_row + @size {
       if row < @first_row + k or source.has_row(row) { @has_value(cells, ledger, row, slant) }
     }

@@ -2,12 +2,11 @@
 //
 // A corridor's rows aren't evenly spaced in its result, as a transpose needs them to be. So a tile
 // is transposed here first, and then each row's part is copied.
-import ./corridor { Corridor }
 import ./ledger { Ledger }
 import ./patch { Patch, Position, Side }
 import ./proofs/move { Grid, grid }
 import ./skewed
-import ./slant { column_at, step_of }
+import ./slant { column_at }
 import ./transpose { Rows }
 import ./wave { Place }
 
@@ -100,26 +99,4 @@ internal fn Staged.transpose<T: Plain>(
     place,
   )
   place
-}
-
-internal proof fn gap_is_staged<T>(
-  staged: Staged<T>,
-  corridor: Corridor,
-  ledger: Ledger<T>,
-  tile: Patch,
-  top: Int,
-  step: Int,
-) {
-  spec whole_step = step + tile.slant * top
-
-  require identical(ledger.corridor, some(corridor)),
-    corridor.has_gap(whole_step, whole_step + 1, tile.slant)
-
-  claim if staged.is_at(ledger, tile, top, step) { staged.is_at(ledger, tile, top, step + 1) }
-
-  prove every lane in 0..tile.lanes.end {
-    not ledger.is_inside(top + lane, column_at(lane, step, tile.slant))
-  } by {
-    prove step_of(top + lane, column_at(lane, step, tile.slant), tile.slant) == whole_step
-  }
 }

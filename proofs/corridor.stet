@@ -67,20 +67,6 @@ internal spec fn Corridor.end_step(self, row: Int, slant: Int) -> Int {
   @end_of(row) + slant * row
 }
 
-internal proof fn steps_are_in_order(corridor: Corridor, row: Int, slant: Int) {
-  require 0 <= row < corridor.height, slant >= 0
-  claim corridor.first_step(row, slant) <= corridor.end_step(row, slant)
-  claim every above in 0..row {
-    corridor.first_step(above, slant) <= corridor.first_step(row, slant)
-      and corridor.end_step(above, slant) <= corridor.end_step(row, slant)
-  }
-
-  claim every below in row..corridor.height {
-    corridor.first_step(row, slant) <= corridor.first_step(below, slant)
-      and corridor.end_step(row, slant) <= corridor.end_step(below, slant)
-  }
-}
-
 // Whether the rows before a span's start have ended by this step, and those before its end have
 // begun.
 internal spec fn Corridor.has_passed(self, rows: Span, step: Int, slant: Int) -> Bool {

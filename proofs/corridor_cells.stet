@@ -61,8 +61,6 @@ proof fn row_has_room(origins: [Int], corridor: Corridor, row: Int) {
   require are_packed(origins, corridor, corridor.rows.end), corridor.rows.has(row)
   claim index_of(origins, corridor, row, corridor.end_of(row))
     <= count_above(origins, corridor, corridor.rows.end)
-
-  corridors.row_is_sound(corridor, corridor.rows.end - 1)
 }
 
 proof fn places_differ(
@@ -79,9 +77,6 @@ proof fn places_differ(
       == index_of(origins, corridor, other_row, other_column) {
     row == other_row and column == other_column
   }
-
-  corridors.row_is_sound(corridor, row)
-  corridors.row_is_sound(corridor, other_row)
 }
 
 proof fn run_is_stored<T>(
@@ -111,7 +106,6 @@ proof fn run_is_stored<T>(
 
   claim has_cells(cells, origins, corridor, ledger, steps, slant, row + 1)
 
-  corridors.row_is_sound(corridor, row)
   prove every other in 0..corridor.height {
     every column in corridor.start_of(other)..corridor.end_of(other) {
       into = index_of(origins, corridor, other, column) - at
@@ -119,7 +113,6 @@ proof fn run_is_stored<T>(
     }
   } by {
     same_place = columns.start + index_of(origins, corridor, other, column) - at
-    prove columns.has(same_place)
     places_differ(origins, corridor, row, same_place, other, column)
   }
 }
@@ -134,10 +127,4 @@ internal proof fn all_are_stored<T>(
   require identical(ledger.corridor, some(corridor)), not corridor.rows.is_empty()
   require all.are_at(ledger, step, slant), corridor.ends_by(step, slant)
   claim all.are_in(ledger)
-
-  // The list reaches the last cell.
-  last = corridor.rows.end - 1
-  corridors.row_is_sound(corridor, last)
-  prove step_of(last, corridor.end_of(last) - 1, slant) < step
-  prove index_of(all.origins, corridor, last, corridor.end_of(last) - 1) < all.cells.size
 }

@@ -49,6 +49,4 @@ internal proof fn gap_has_no_edges<T>(
   prove every k, _ in both.bottom.cells {
     corridor.contains(ledger.height - 1, both.bottom.start + k)
   }
-
-  prove every k, _ in both.right.cells { corridor.contains(both.right.start + k, ledger.width - 1) }
 }

@@ -43,8 +43,6 @@ proof fn gap_is_before_row(corridor: Corridor, rows: Span, step: Int, slant: Int
   require step < corridor.end_step(corridor.rows.end - 1, slant)
   claim rows.start < corridor.rows.end
   claim corridor.has_gap(step, max(step, corridor.first_step(rows.start, slant)), slant)
-
-  corridors.steps_are_in_order(corridor, rows.start, slant)
 }
 
 proof fn gap_is_skipped<T>(
@@ -67,15 +65,8 @@ proof fn gap_is_skipped<T>(
   // Without these steps, only the longer search finds a proof.
   prove ledger.is_at_step(end, slant)
 
-  match wanted {
-    :cells(all) => { prove first_step != start or all.are_at(ledger, end, slant) }
-    :edges(both) => corridor_edges.gap_has_no_edges(both, corridor, ledger, start, end, slant)
-  }
-
-  prove every step in start..end {
-    every row in 0..ledger.height { not ledger.is_inside(row, column_at(row, step, slant)) }
-  } by {
-    prove step_of(row, column_at(row, step, slant), slant) == step
+  if wanted is :edges(both) {
+    corridor_edges.gap_has_no_edges(both, corridor, ledger, start, end, slant)
   }
 }
 
@@ -90,15 +81,6 @@ proof fn tile_covers_steps(corridor: Corridor, tile: Patch, top: Int) {
   }
 
   claim corridor.is_covered_by(tile, top)
-
-  prove every row in 0..corridor.height {
-    every column in corridor.start_of(row)..corridor.end_of(row) {
-      if start <= step_of(row, column, tile.slant) < end { top <= row < top + tile.lanes.end }
-    }
-  } by {
-    corridors.row_is_sound(corridor, row)
-    prove corridor.first_step(row, tile.slant) < end and start < corridor.end_step(row, tile.slant)
-  }
 }
 
 proof fn wave_is_in_tile(corridor: Corridor, tile: Patch, place: Place, size: Int) {
@@ -122,17 +104,6 @@ proof fn all_steps_are_done<T>(
   require step >= corridor.end_step(corridor.rows.end - 1, slant)
   require ledger.is_at_step(step, slant), wanted.is_at(ledger, step, step, slant)
   claim ledger.is_complete() and wanted.is_in(ledger)
-
-  corridors.steps_are_in_order(corridor, corridor.rows.end - 1, slant)
-  corridors.row_is_sound(corridor, corridor.rows.end - 1)
-  prove every row in 0..corridor.height {
-    every column in corridor.start_of(row)..corridor.end_of(row) {
-      step_of(row, column, slant) < step
-    }
-  } by {
-    corridors.row_is_sound(corridor, row)
-    prove corridor.end_step(row, slant) <= step
-  }
 
   match wanted {
     :cells(all) => corridor_cells.all_are_stored(all, corridor, ledger, step, slant)

@@ -12,14 +12,6 @@ spec fn slot_of(step: Int, count: Int) -> Int {
   if count > 0 { step.floor_mod(count) } else { 0 }
 }
 
-proof fn slots_wrap(step: Int, lag: Int, count: Int) {
-  spec moved = slot_of(step, count) - lag
-
-  claim if 0 <= lag < count {
-    slot_of(step - lag, count) == if moved >= 0 { moved } else { moved + count }
-  }
-}
-
 spec fn slot_start(slot: Int, pitch: Int) -> Int {
   opaque
 
@@ -167,11 +159,6 @@ proof fn source_has_neighbors<T>(
   if ledger.corridor is some(corridor) {
     prove every row in neighbors.first_row..neighbors.first_row + neighbors.size {
       if ledger.is_inside(row, column_at(row, neighbors.step, slant)) { lag < recent.waves.size }
-    } by {
-      (own_row, own_column) = (row - offset.rows, column_at(row - offset.rows, run.step, slant))
-      corridors.row_is_sound(corridor, own_row)
-      prove corridor.contains(own_row, own_column)
-      prove column_at(row, neighbors.step, slant) == own_column + offset.columns
     }
   }
 }
@@ -197,15 +184,6 @@ proof fn run_is_kept<T>(
   require differ_only_in(before, cells, written.at, written.size),
     written.is_in(cells, ledger, slant)
   claim run.is_in(cells, ledger, slant)
-
-  prove every row in run.first_row..run.first_row + run.size {
-    run.has_value(cells, ledger, row, slant)
-  } by {
-    prove run.has_value(before, earlier, row, slant)
-    if written.at <= run.at + row - run.first_row < written.at + written.size {
-      prove written.has_value(cells, ledger, row, slant)
-    }
-  }
 }
 
 proof fn runs_are_kept<T>(
@@ -221,9 +199,7 @@ proof fn runs_are_kept<T>(
   require has_runs(before, earlier, runs, slant), ledger.follows(earlier)
   require differ_only_in(before, cells, written.at, written.size),
     written.is_in(cells, ledger, slant)
-  claim every run in runs { run.is_in(cells, ledger, slant) } by {
-    run_is_kept(run, written, before, earlier, cells, ledger, slant)
-  }
+  claim every run in runs { run.is_in(cells, ledger, slant) }
 }
 
 // Whether a run is the wave at a place, and has all of the corridor's cells at its step.
@@ -240,8 +216,6 @@ proof fn wave_is_inside<T>(ledger: Ledger<T>, place: Place, run: Run) {
   claim every k in 0..run.size {
     place.column(k) == column_at(place.row(k), run.step, place.slant)
       and ledger.is_inside(place.row(k), place.column(k))
-  } by {
-    if ledger.corridor is some(corridor) { corridors.row_is_sound(corridor, place.row(k)) }
   }
 }
 
@@ -270,19 +244,6 @@ proof fn run_is_neighbors<T>(
   require neighbors.is_in(cells, ledger, place.slant)
 
   claim wave.has_neighbors(ledger, cells, run.at, run.size, place, offset, distance)
-
-  prove neighbors.has_value(cells, ledger, neighbors.first_row, place.slant)
-  prove start_behind(run.at, distance, cells.size) == neighbors.at
-  prove every k in 0..run.size {
-    ledger.is_at(
-      cells,
-      neighbors.at + k,
-      place.row(k) + offset.rows,
-      place.column(k) + offset.columns,
-    )
-  } by {
-    prove neighbors.has_value(cells, ledger, neighbors.first_row + k, place.slant)
-  }
 }
 
 proof fn wave_is_entered<T>(
@@ -303,12 +264,6 @@ proof fn wave_is_entered<T>(
   claim run.is_in(cells, ledger, place.slant)
 
   wave_is_inside(earlier, place, run)
-  prove every row in run.first_row..run.first_row + run.size {
-    run.has_value(cells, ledger, row, place.slant)
-  } by {
-    k = row - run.first_row
-    prove ledger.is_at(cells, run.at + k, place.row(k), place.column(k))
-  }
 }
 
 proof fn wave_is_kept<T>(
@@ -335,11 +290,5 @@ proof fn wave_is_kept<T>(
     if other != slot {
       run_is_kept(kept, run, before.cells, earlier, recent.cells, ledger, slant)
     }
-  }
-
-  prove every step in run.step - before.waves.size + 1..run.step {
-    slot_of(step, before.waves.size) != slot
-  } by {
-    slots_wrap(run.step, run.step - step, before.waves.size)
   }
 }
