@@ -1,7 +1,7 @@
 # Notes
 
 ## Open questions
-- **What does rule 6 compare a corridor's edges with?** It says "the whole table". For a corridor, that's taken to mean asking for all of that corridor's cells (rule 9).
+- **What does rule 6 compare a corridor's edges with?** It says "the whole table". For a corridor, that's taken to mean asking for all of that corridor's cells (rule 9). With very long offsets, both of a corridor's calls can take more than `table` does, as the lines on a corridor's memory below say.
 
 ## Rules that must always hold
 1. Each cell is computed once, and no cell outside the table is computed.
@@ -23,9 +23,12 @@
 - A wave is never empty, but one slanted line may come as several waves, one for each band of rows. Their sizes and their order aren't promised, beyond rule 2.
 - `outside` is only asked for cells that some computed cell depends on. The exception is a plan with no offsets, which asks once for (-1, -1), to have a value for new buffers.
 - `calculate` and `outside` are called one at a time, on the caller's thread, so they may edit what they capture, use ports and wait.
-- Memory grows with the offsets' reach into the table. Each column of reach to the left keeps up to two more waves, and each row of reach upward keeps up to three more rows and counts as `slant` columns to the left. Each offset that's too long to join two cells of one band adds up to 16 waves.
+- Without a corridor, memory grows with the offsets' reach into the table. Each column of reach to the left keeps up to two more waves, and each row of reach upward keeps up to three more rows and counts as `slant` columns to the left. Each offset that's too long to join two cells of one band adds up to 16 waves.
 - A long reach to the left gets shorter bands, down to 16 rows, so that the waves kept for it are about 1/16 of the table and 32 rows at most. A reach upward as well can double that.
-- If an offset points to a lower row, the whole table is one band, so `edges` holds at least 16 whole slanted lines, and 16 items a row for each grid.
+- Without a corridor, if an offset points to a lower row, the whole table is one band, so `edges` holds at least 16 whole slanted lines, and 16 items a row for each grid.
+- A corridor's empty edge has a `start` of 0.
+- A corridor keeps a wave for each step back that an offset reaches, if that offset joins two of its cells, and one more for each offset. Each has room for the most rows that 32 steps cross, and takes 8 items and 32 bytes more. So with long offsets, a corridor that has very short waves or one very tall part can take several times its cells' memory, or more.
+- For each of those rows, a corridor also holds up to 32 items for each grid, and for each input per column at slant 0. Asking for its cells adds 64.
 - `edges` can take as much memory as the table's cells, though still within rule 6, in these cases:
   - The table has under about 35 rows, and cells read most of the way across it.
   - Cells read a lower row, and they also read far to the left or the table is under about 16 columns wide.

@@ -35,7 +35,7 @@ fn main() {
 |-|-|
 | `Plan(offsets)` | Chooses the smallest slant from 0 to 16 that suits the offsets, or fails with `NoValidSlant`. An offset is `up`, `left`, `up_left`, `up_right` or any `Offset { rows, columns }`, where up and left are negative. |
 | `plan.table(height, width, inputs, outside, calculate)` | Returns the table's rows, one after another, in one list. |
-| `plan.edges(…)` | Takes the same, and returns just the `bottom` row and the `right` column. It holds a few tiles and what the offsets reach. With short offsets, that's a small part of a large table. NOTES.md says what long ones cost, and when they save nothing. |
+| `plan.edges(…)` | Takes the same, and returns just the `bottom` row and the `right` column. It holds a few tiles and what the offsets reach. With short offsets, that's a small part of a large table, and it's never more than `table` would take, beyond the edges and a few tiles. NOTES.md says what long ones cost. |
 | `wave.neighbor(n)`, `wave.input(n)` | The slice for the nth offset or input. Its item k goes with `out[k]`. |
 | `wave.row(k)`, `wave.column(k)` | Where `out[k]` is in the table. |
 
@@ -45,6 +45,38 @@ fn main() {
 - **Cells and inputs can be any plain type,** though numbers are fastest, and narrow ones most of all. A loop over small records of numbers can use vectors too. All of a call's inputs share one type. With none, name any, as in `table<i32, u8>`.
 
 demo/recipes.stet has four calculations to copy, and `stet run demo/main.stet` shows them.
+
+## Corridors
+To align similar sequences, or warp one recording onto another, you need only the cells near a path through the table. Give a *corridor*, and no other cell is computed. The same plan and calculation serve with or without one.
+
+```stet
+corridor = Corridor.by_diagonals(height: 4, width: 4, lowest: -1, highest: 1)
+paths = Plan([up, left]).corridor_cells<Int, u8>(
+  corridor,
+  [],
+  (row, column) => if row == -1 and column == 0 { 1 } else { 0 },  // Outside the corridor.
+  (wave, edit out) => {
+    (above, before) = (wave.neighbor(0), wave.neighbor(1))
+    for k in 0..out.size { out[k] = above[k] + before[k] }
+  },
+)
+
+Console.print("{paths.cells}")  // [1, 1, 1, 2, 2, 2, 4, 4, 4, 8], and paths.get(2, 1) is 2.
+```
+
+| Call | What it does |
+|-|-|
+| `Corridor.by_diagonals(height, width, lowest, highest)` | The table's cells with lowest ≤ column − row ≤ highest, for any integers. If lowest is above highest, it fails with the `BadCorridor` `:lowest_above_highest`. |
+| `Corridor.by_rows(height, width, ranges)` | Takes a `Columns { start, end }` for each row, the end not included. They need 0 ≤ start ≤ end ≤ width, and neither may be less than in the row above. Rows may be empty, and needn't overlap. It fails with `:wrong_row_count`, or `:bad_row(row)` for the first bad one. |
+| `corridor.has(row, column)` | Whether that's one of its cells. |
+| `plan.corridor_cells(corridor, inputs, outside, calculate)` | Returns just the corridor's `cells`, row after row. The result's `get(row, column)` looks one up in constant time, or returns none. |
+| `plan.corridor_edges(…)` | Takes the same, and returns the corridor's cells in the table's last row, as `bottom`, and in its last column, as `right`. Each has its `cells`, which may be none, and the column or row where they `start`. |
+
+- **`outside` gives every neighbor that isn't in the corridor,** even one that's in the table.
+- **Rows, columns and inputs are the whole table's.**
+- **With short offsets, time and memory grow with the corridor's cells plus the table's sides.** The memory for edges grows with just the sides.
+
+To trace an alignment back through a corridor, copy `alignment` from demo/similar.stet.
 
 ## Speed
 Times faster than a plain loop, on a shared Xeon with AVX-512 whose memory was under load:
@@ -62,6 +94,20 @@ Times faster than a plain loop, on a shared Xeon with AVX-512 whose memory was u
 
 To time your machine, run `stet build bench/main.stet -o tmp/bench && tmp/bench 1000 1000`. bench/load.stet times a mix of shapes.
 
+Edit distance through a corridor, for two similar texts of 100,000 letters, in milliseconds. The whole table's edges take about 1,000.
+
+| Diagonals | Edges | A plain loop over the corridor | Cells, and an alignment traced back | A plain loop that only keeps the cells |
+|-|-|-|-|-|
+| 21 | 7.2 | 2.1 | 10 | 2.6 |
+| 101 | 7.5 | 11 | 21 | 16 |
+| 201 | 8.3 | 22 | 32 | 32 |
+| 2,001 | 26 | 220 | 260 | 330 |
+
+- **Each wave has a fixed cost,** so a plain loop is faster for edges under about 70 diagonals, and for cells under about 200.
+- For 1,000,000 letters and 201 diagonals, the edges take under 0.2 seconds, and the whole program under 5 MB.
+
+bench/corridor.stet times these. It takes the texts' size and the diagonals on each side of the middle, as in `100000 100`.
+
 ## What's proved, and what's tested
 Proved of a plan:
 - Its slant is the smallest that puts every neighbor in an earlier wave than its cell, wherever the cell is. Offsets are refused exactly when no supported slant does.
@@ -73,17 +119,29 @@ Proved of `table` and `edges`, on both paths, for any offsets, shape and tiling:
 - **You get back what your calculation wrote,** for every cell of the table, or of its last row and column.
 - Unless your calculation fails, the call fails exactly when an input doesn't have one item for each cell, row or column.
 
-So the result is a plain loop's, if your calculation sets every item of `out` from just that cell's neighbors, inputs and position, and `outside` always gives the same value for a cell. That last step is reasoned and tested, and isn't a claim. The promises about each wave are on `hand_over` in wave.stet, and those about the result are on `Job.table` and `Job.edges` in sweep.stet.
+Proved of a corridor:
+- **It has just the cells that you described,** by rows or by diagonals, and `has` says which. It's refused exactly when "Corridors" says, with that failure and the first bad row.
+
+Proved of `corridor_cells` and `corridor_edges`, for any corridor and offsets:
+- **Each of the corridor's cells is computed once, and no other cell is.** A wave is never empty, and a cell comes after all of its neighbors that are in the corridor.
+- **Your calculation gets the right values,** as above. For a neighbor that isn't in the corridor, that's what `outside` gave for its row and column.
+- **You get back what your calculation wrote.** `cells` has just the corridor's, row after row, and `get` finds each of them and no other. Each edge has just the corridor's cells in that row or column, from its `start`.
+- Unless your calculation fails, the call fails exactly when an input doesn't fit the whole table.
+
+So the result is a plain loop's, if your calculation sets every item of `out` from just that cell's neighbors, inputs and position, and `outside` always gives the same value for a cell. That last step is reasoned and tested, and isn't a claim. The promises about each wave are on `hand_over` in wave.stet, and those about the result are on `Job.table` and `Job.edges` in sweep.stet, and on `cells` and `edges` in corridor_sweep.stet.
 
 Where the proofs stop:
-- **They don't rule out a panic, or show that a call ends.** `stet add` counts 87 indexes, sums and ranges that are checked at run time. You can make one fail by asking a wave for a neighbor or an input that it doesn't have, or with a table that's too large for memory. That nothing else does is only tested.
+- **They don't rule out a panic, or show that a call ends.** `stet add` counts 133 indexes, sums and ranges that are checked at run time. You can make one fail by asking a wave for a neighbor or an input that it doesn't have, or with a table that's too large for memory. That nothing else does is only tested.
 - They're about the source, and not the vector instructions that it's built into.
-- They're made for `Int` cells and inputs with any functions, and for the types and functions in demo/, bench/ and tests/built.stet. Your own release doesn't make them again.
-- They follow a record of the call, in ledger.stet. They take it on trust that `Plan.table` and `Plan.edges` pass on your offsets, shape, inputs and result as they are, that your two functions are handed down unchanged, and that `hand_over` and `ask` record the one call that each makes. One more call of `outside`, for a value to fill new buffers with, isn't recorded.
+- They're made for `Int` cells and inputs with any functions, and for the types and functions in demo/, bench/, tests/built.stet and tests/long_texts.stet. Your own release doesn't make them again.
+- They follow a record of the call, in ledger.stet. They take it on trust that a plan's four calls pass on your offsets, shape or corridor, inputs and result as they are, that your two functions are handed down unchanged, and that `hand_over` and `ask` record the one call that each makes. One more call of `outside`, for a value to fill new buffers with, isn't recorded.
 
 Only tested:
 - Results equal a plain loop's, with no panic: on all small shapes for seven sets of offsets, on a few shapes for every set within two columns in a cell's row and the one above, and on generated offsets, shapes and tile sizes. Those tests also check that `outside` is asked only for cells that are needed.
 - So do the built vector code's, for numbers of 1, 2, 4 and 8 bytes and for records, with and without AVX-512. That's on both paths, with each kind of input, at slants 0, 1, 2 and 16.
 - Edges take a small part of a table's memory. At 2,000 × 2,000 with short offsets, it's under 1/40 on the fast path and 1/18 on the other, with any one kind of input or a pair for the rows and columns. Doubling both sides at most about doubles it.
 - With long or many offsets, the edges' memory stays within what NOTES.md says, on generated offsets and shapes. If cells read just their own row and the three above, however far to the left, a few offsets take at most 1/16 of the table, 50 rows and a few tiles.
+- Edges take no more memory than the whole table would, beyond themselves and a few tiles, on generated offsets and shapes.
+- A corridor's cells and edges equal a plain loop's, with no panic: on every corridor of a few small shapes for seven sets of offsets, on generated offsets, rows and diagonals, and in the built vector code. The first two also check that `outside` is asked only for neighbors of the corridor's cells. One with no cells calls neither function.
+- A corridor's time and memory. Memory is counted on narrow, wide and generated ones, and five through a table of 1,000,000 × 1,000,000 each have to end within 10 seconds.
 - If your calculation fails, so does the call, with that failure, and neither of your functions is called again.
