@@ -51,6 +51,13 @@ WrongInputSize is Shown {
   }
 }
 
+// The cell that was chosen for the edges isn't in the table.
+pub data NoSuchCell { row: Int, column: Int }
+
+NoSuchCell is Shown {
+  fn text(self) -> Text { "the table has no cell at row {@row}, column {@column}" }
+}
+
 // A calculation's dependencies, and the slant that was chosen for them.
 pub type Plan { pub readonly offsets: List<Offset>, pub readonly slant: Slant }
   claim slants.is_valid(@slant, @offsets)
@@ -80,8 +87,9 @@ pub fn Plan.table<T: Plain, I: Plain, E>(
 ) -> List<T> fails WrongInputSize | E {
   check_sizes(inputs, height, width)
   if height == 0 or width == 0 { return [] }
-  var ledger = ledgers.start<T>(@offsets, height, width)
-  @job(height, width).table(inputs, outside, calculate, edit ledger)
+  job = @job(height, width)
+  var ledger = ledgers.start<T>(@offsets, height, width, job.last_cell())
+  job.table(inputs, outside, calculate, edit ledger)
 }
 
 // Like table, but returns just the last row and column, and never holds the whole table. A table
@@ -96,8 +104,31 @@ pub fn Plan.edges<T: Plain, I: Plain, E>(
 ) -> Edges<T> fails WrongInputSize | E {
   check_sizes(inputs, height, width)
   if height == 0 or width == 0 { return Edges { bottom: [], right: [] } }
-  var ledger = ledgers.start<T>(@offsets, height, width)
-  @job(height, width).edges(inputs, outside, calculate, edit ledger)
+  job = @job(height, width)
+  goal = job.last_cell()
+  var ledger = ledgers.start<T>(@offsets, height, width, goal)
+  job.edges(goal, inputs, outside, calculate, edit ledger)
+}
+
+// Like edges, but they end at a chosen cell: `bottom` is its row from column 0, and `right` is its
+// column from row 0. The sizes and inputs are the whole table's. Cells that the edges don't need
+// may not be computed.
+pub fn Plan.edges_at<T: Plain, I: Plain, E>(
+  self,
+  height: Size,
+  width: Size,
+  row: Int,
+  column: Int,
+  inputs: [Input<I>],
+  outside: fn(Int, Int) -> T,
+  calculate: fn(Wave<T, I>, edit [T]) fails E,
+) -> Edges<T> fails WrongInputSize | NoSuchCell | E {
+  check_sizes(inputs, height, width)
+  if not (0 <= row < height and 0 <= column < width) { fail NoSuchCell { row, column } }
+  job = @job(height, width)
+  goal = job.goal_at(row, column)
+  var ledger = ledgers.start<T>(@offsets, height, width, goal)
+  job.edges(goal, inputs, outside, calculate, edit ledger)
 }
 
 // Like table, but computes and returns just a corridor's cells. A neighbor that isn't in the

@@ -3,6 +3,7 @@
 //
 // Only wave.stet can make a Wave for the caller's calculation, and it enters each one here.
 import ./corridor { Corridor }
+import ./edges { Goal }
 import ./slant { Offset, step_of }
 import ./wave { Place }
 
@@ -12,29 +13,52 @@ spec data Answer<T> { row: Int, column: Int, value: T }
 
 internal spec type Ledger<T> {
   internal readonly offsets: List<Offset>,
+  internal readonly table_height: Int,
+  // The part of the table, from its top left, that's to be computed. That's all of it, unless the
+  // caller chose a cell.
   internal readonly height: Int,
   internal readonly width: Int,
-  // If there's none, the whole table is computed.
+  // If there's one, just its cells are computed.
   internal readonly corridor: Corridor?,
   waves: List<Entry<T>>,
   answers: List<Answer<T>>,
 }
 
-internal fn start<T>(offsets: [Offset], height: Size, width: Size) -> ProofOnly<Ledger<T>> {
-  claim result.is_for(offsets, height, width) and result.is_at_row(0)
+internal fn start<T>(
+  offsets: [Offset],
+  table_height: Size,
+  width: Size,
+  goal: Goal,
+) -> ProofOnly<Ledger<T>> {
+  claim result.is_for(offsets, table_height, width, goal) and result.is_at_row(0)
 
-  proof_only(Ledger { offsets, height, width, corridor: none, waves: [], answers: [] })
+  height = goal.height
+  proof_only(
+    Ledger { offsets, table_height, height, width, corridor: none, waves: [], answers: [] }
+  )
 }
 
 internal fn start_in<T>(offsets: [Offset], corridor: Corridor) -> ProofOnly<Ledger<T>> {
   claim result.is_for_corridor(offsets, corridor) and result.is_at_row(0)
 
   (height, width) = (corridor.height, corridor.width)
-  proof_only(Ledger { offsets, height, width, corridor, waves: [], answers: [] })
+  proof_only(
+    Ledger { offsets, table_height: height, height, width, corridor, waves: [], answers: [] }
+  )
 }
 
-internal spec fn Ledger.is_for(self, offsets: [Offset], height: Int, width: Int) -> Bool {
-  identical(@offsets, offsets) and @height == height and @width == width and @corridor is none
+internal spec fn Ledger.is_for(
+  self,
+  offsets: [Offset],
+  height: Int,
+  width: Int,
+  goal: Goal,
+) -> Bool {
+  identical(@offsets, offsets)
+    and @table_height == height
+    and @height == goal.height
+    and @width == width
+    and @corridor is none
 }
 
 internal spec fn Ledger.is_for_corridor(self, offsets: [Offset], corridor: Corridor) -> Bool {
@@ -47,6 +71,7 @@ internal spec fn Ledger.is_for_corridor(self, offsets: [Offset], corridor: Corri
 // Whether this ledger is about the same call as an earlier one, and has all of its values.
 internal spec fn Ledger.follows(self, earlier: Ledger<T>) -> Bool {
   identical(@offsets, earlier.offsets)
+    and @table_height == earlier.table_height
     and @height == earlier.height
     and @width == earlier.width
     and identical(@corridor, earlier.corridor)
@@ -69,6 +94,19 @@ internal spec fn Ledger.is_inside(self, row: Int, column: Int) -> Bool {
   0 <= row < @height
     and 0 <= column < @width
     and (@corridor is not some(corridor) or corridor.contains(row, column))
+}
+
+// Whether no cell that's to be computed has a neighbor in the rest of the table. Then the
+// neighbors that count as outside are just those that are outside the whole table.
+internal spec fn Ledger.leaves_out_no_neighbor(self) -> Bool {
+  every row in 0..@height {
+    every column in 0..@width {
+      every offset in @offsets {
+        (r, c) = (row + offset.rows, column + offset.columns)
+        @is_inside(r, c) == (0 <= r < @table_height and 0 <= c < @width)
+      }
+    }
+  }
 }
 
 internal spec fn Ledger.is_computed(self, row: Int, column: Int) -> Bool {

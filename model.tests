@@ -43,6 +43,19 @@ fn plain_cell(
   value
 }
 
+// The bottom and right edges at a chosen cell, picked out of the whole table.
+pub fn plain_edges_at(
+  table: [u32],
+  width: Size,
+  row: Size,
+  column: Size,
+) -> (List<u32>, List<u32>) {
+  (
+    List.filled_by(column + 1, c => table[row * width + c]),
+    List.filled_by(row + 1, r => table[r * width + column]),
+  )
+}
+
 // Whether a cell is in the corridor that has these columns for each row, each end not included.
 pub fn is_in(ranges: [(Int, Int)], row: Int, column: Int) -> Bool {
   ranges.get(row) is some((start, end)) and start <= column < end

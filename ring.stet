@@ -309,6 +309,28 @@ internal fn Ring.waves_of(self, tile: Patch, top: Position, ledger: ProofOnly<Le
   waves
 }
 
+// Copies the cells that the tile that was just computed has in one column, each to its lane's item.
+// The tile has to start the ring.
+internal fn Ring.copy_column<T: Plain>(
+  self,
+  tile: Patch,
+  column: Position,
+  edit items: [T],
+  top: Position,
+  ledger: ProofOnly<Ledger<T>>,
+) {
+  proved require progress.is_tile(ledger, tile, top) and @layout(tile, top).is_sound()
+  proved require @is_at(ledger, tile, top, tile.steps.end)
+  proved require tile.steps.start % @capacity == 0 and tile.steps.size() <= @capacity
+  proved require column < tile.columns.end and items.size == tile.lanes.end
+  proved require has_column(items, ledger, tile, top, column, tile.steps.start)
+  claim has_column(items, ledger, tile, top, column, tile.steps.end)
+
+  part = tile.within(tile.lanes, span(column, column + 1))
+  place = Rows { start: -column, stride: 1 }
+  skewed.store(part, @cells, @waves_of(tile, top, ledger), edit items, place)
+}
+
 // Copies a finished band's last column. No later wave has reached those cells' places.
 internal fn Ring.copy_last_column<T: Plain>(
   self,

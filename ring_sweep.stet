@@ -1,6 +1,6 @@
 // Computes a table or its edges in a ring, a band at a time, and each band a tile at a time.
 import parallel
-import ./edges { Edges }
+import ./edges { Edges, Goal }
 import ./input { Feeds, Input }
 import ./ledger { Ledger }
 import ./patch { span }
@@ -21,7 +21,7 @@ internal fn table<T: Plain, I: Plain, E>(
   calculate: fn(Wave<T, I>, edit [T]) fails E,
   edit ledger: ProofOnly<Ledger<T>>,
 ) -> List<T> fails E {
-  proved require job.starts(ledger, inputs)
+  proved require job.starts(job.last_cell(), ledger, inputs)
   proved require reach.suits(job.offsets, job.slant, job.width)
   claim if succeeds { ledger.follows(old ledger) and ledger.is_at_row(job.height) }
   claim if succeeds { ledger.is_table(result) }
@@ -92,6 +92,7 @@ fn new_table<T: Plain>(size: Size, blank: T) -> List<T> {
 
 internal fn edges<T: Plain, I: Plain, E>(
   job: Job,
+  goal: Goal,
   reach: Reach,
   inputs: [Input<I>],
   blank: T,
@@ -99,49 +100,65 @@ internal fn edges<T: Plain, I: Plain, E>(
   calculate: fn(Wave<T, I>, edit [T]) fails E,
   edit ledger: ProofOnly<Ledger<T>>,
 ) -> Edges<T> fails E {
-  proved require job.starts(ledger, inputs)
+  proved require job.starts(goal, ledger, inputs)
   proved require reach.suits(job.offsets, job.slant, job.width)
-  claim if succeeds { ledger.follows(old ledger) and ledger.is_at_row(job.height) }
-  claim if succeeds { result.are_in(ledger) }
+  claim if succeeds { ledger.follows(old ledger) and ledger.is_at_row(goal.height) }
+  claim if succeeds { result.are_in(ledger, goal) }
 
-  // If no input has to be skewed, a band is one tile.
-  has_tiles = inputs.any(each => each.needs_tiles(job.slant))
+  // Only the last column is still in the ring when a band ends. Any other is stored from each tile.
+  is_inner = goal.column < job.width - 1
+
+  // If nothing has to be stored or skewed, a band is one tile.
+  has_tiles = is_inner or inputs.any(each => each.needs_tiles(job.slant))
   band_rows = if has_tiles { rows_with_tiles(job) } else { min(job.tiling.tall_rows, job.height) }
   tallest = patch.band(job.slant, band_rows, job.width)
-  tile_steps = if has_tiles { job.tile_steps(band_rows) } else { tallest.steps.end }
-  var waves =
-    Ring<T>.new(job.offsets, reach, job.slant, band_rows, job.width, reach.waves(job.slant), blank)
+  var tile_steps = if has_tiles { job.tile_steps(band_rows) } else { tallest.steps.end }
+  var capacity = reach.waves(job.slant)
+  if is_inner {
+    // The ring holds exactly one tile, as it does for a table.
+    capacity = max(capacity, tile_steps)
+    tile_steps = capacity
+  }
+
+  var waves = Ring<T>.new(job.offsets, reach, job.slant, band_rows, job.width, capacity, blank)
   spec new = waves
   var feeds = Feeds<I>.new(inputs, job.slant, band_rows, tile_steps)
   spec room = feeds.room
-  var right = List.filled(job.height, blank)
-  for top in 0..job.height by band_rows {
-    invariant right.size == job.height
-    invariant every row in 0..min(top, job.height) { ledger.says(row, job.width - 1, right[row]) }
+  var right = List.filled(goal.height, blank)
+  for top in 0..goal.height by band_rows {
+    invariant right.size == goal.height
+    invariant every row in 0..min(top, goal.height) { ledger.says(row, goal.column, right[row]) }
     invariant ledger.follows(old ledger) and ledger.is_at_row(top)
     invariant identical(feeds.room, room) and feeds.is_laid_out()
     invariant waves.is_like(new)
-      and (top == 0 or ring.has_row(waves.border, ledger, min(top, job.height) - 1, job.width))
+      and (top == 0 or ring.has_row(waves.border, ledger, min(top, goal.height) - 1, job.width))
 
-    band = patch.band(job.slant, min(band_rows, job.height - top), job.width)
+    band = patch.band(job.slant, min(band_rows, goal.height - top), job.width)
     spec at_top = ledger
     waves.start_band(band, top, outside, edit ledger)
+    edit beside = right[top..][..band.lanes.end]
     for step in 0..band.steps.end by tile_steps {
       invariant identical(feeds.room, room) and feeds.is_laid_out()
       invariant step == 0 or feeds.has_band(top, band.lanes.end)
       invariant ledger.follows(at_top) and waves.is_like(new)
       invariant waves.is_at(ledger, band, top, min(step, band.steps.end))
       invariant progress.is_at_step(ledger, band, top, min(step, band.steps.end))
+      invariant if is_inner {
+        ring.has_column(beside, ledger, band, top, goal.column, step)
+      }
 
       tile = band.during(span(step, step + tile_steps))
       feeds.advance(inputs, tile, top, starts_band: step == 0)
       waves.compute(tile, top, feeds, calculate, edit ledger)
+      if is_inner {
+        waves.copy_column(tile, goal.column, edit beside, top, ledger)
+      }
     }
 
-    waves.copy_last_column(band, edit right[top..][..band.lanes.end], top, ledger)
+    if not is_inner { waves.copy_last_column(band, edit beside, top, ledger) }
   }
 
-  waves.border.truncate(job.width)
+  waves.border.truncate(goal.column + 1)
   Edges { bottom: take waves.border, right }
 }
 

@@ -3,7 +3,7 @@
 //
 // The usual stencils are handed to ring_sweep.stet. The sweep here is slower, but suits any.
 import cpu/simd512
-import ./edges { Edges }
+import ./edges { Edges, Goal }
 import ./history as histories { History, is_distant }
 import ./input { Feeds, Input }
 import ./kept { KeptRows }
@@ -35,9 +35,34 @@ pub const usual_tiling: Tiling = Tiling {
 
 pub data Job { offsets: [Offset], slant: Slant, height: Side, width: Side, tiling: Tiling }
 
-// Whether a ledger is a new one for this job, and its slant and its inputs suit it.
-internal spec fn Job.starts<T, I>(self, ledger: Ledger<T>, inputs: [Input<I>]) -> Bool {
-  ledger.is_for(@offsets, @height, @width)
+internal fn Job.last_cell(self) -> Goal {
+  Goal { row: @height - 1, column: @width - 1, height: @height }
+}
+
+// The rows below a cell are left out, unless cells read lower rows.
+internal fn Job.goal_at(self, row: Position, column: Position) -> Goal {
+  proved require row < @height and column < @width
+  claim result.row == row and result.column == column and @reaches(result)
+
+  height = if @offsets.any(offset => offset.rows > 0) { @height } else { row + 1 }
+  Goal { row, column, height }
+}
+
+// Whether a goal's part of the table has its cell, and all that the part's cells read.
+internal spec fn Job.reaches(self, goal: Goal) -> Bool {
+  goal.row < goal.height
+    and goal.column < @width
+    and if @offsets.any(offset => offset.rows > 0) {
+      goal.height == @height
+    } else {
+      goal.height == goal.row + 1 <= @height
+    }
+}
+
+// Whether a ledger is a new one for this job and goal, and the slant and the inputs suit them.
+internal spec fn Job.starts<T, I>(self, goal: Goal, ledger: Ledger<T>, inputs: [Input<I>]) -> Bool {
+  ledger.is_for(@offsets, @height, @width, goal)
+    and @reaches(goal)
     and ledger.is_at_row(0)
     and is_valid(@slant, @offsets)
     and every given in inputs { given.fits(@height, @width) }
@@ -94,7 +119,7 @@ internal fn Job.table<T: Plain, I: Plain, E>(
   calculate: fn(Wave<T, I>, edit [T]) fails E,
   edit ledger: ProofOnly<Ledger<T>>,
 ) -> List<T> fails E {
-  proved require @starts(ledger, inputs)
+  proved require @starts(@last_cell(), ledger, inputs)
   claim if succeeds { ledger.follows(old ledger) and ledger.is_at_row(@height) }
   claim if succeeds { ledger.is_table(result) }
 
@@ -108,35 +133,37 @@ internal fn Job.table<T: Plain, I: Plain, E>(
 
   var rows = kept.all(@height, @width, @band_rows(), blank)
   var no_edges: Edges<T>? = none
-  @run(inputs, blank, edit rows, edit no_edges, outside, calculate, edit ledger)
+  @run(@last_cell(), inputs, blank, edit rows, edit no_edges, outside, calculate, edit ledger)
   proof kept.all_rows_make_table(rows, ledger)
   take rows.cells
 }
 
 internal fn Job.edges<T: Plain, I: Plain, E>(
   self,
+  goal: Goal,
   inputs: [Input<I>],
   outside: fn(Int, Int) -> T,
   calculate: fn(Wave<T, I>, edit [T]) fails E,
   edit ledger: ProofOnly<Ledger<T>>,
 ) -> Edges<T> fails E {
-  proved require @starts(ledger, inputs)
-  claim if succeeds { ledger.follows(old ledger) and ledger.is_at_row(@height) }
-  claim if succeeds { result.are_in(ledger) }
+  proved require @starts(goal, ledger, inputs)
+  claim (old ledger).leaves_out_no_neighbor()
+  claim if succeeds { ledger.follows(old ledger) and ledger.is_at_row(goal.height) }
+  claim if succeeds { result.are_in(ledger, goal) }
   claim before Feeds<I>.new(given, _, _, _) { identical(given, inputs) }
 
   blank = @blank(0, 0, outside)
   if ring.reach_of(@offsets, @slant, @width) is some(reach) {
-    return ring_sweep.edges(self, reach, inputs, blank, outside, calculate, edit ledger)
+    return ring_sweep.edges(self, goal, reach, inputs, blank, outside, calculate, edit ledger)
   }
 
-  var rows = kept.latest(@rows_read_above(), @height, @width, @band_rows(), blank)
+  var rows = kept.latest(@rows_read_above(), goal.height, @width, @band_rows(), blank)
   var edges: Edges<T>? = Edges {
-    bottom: List.filled(@width, blank),
-    right: List.filled(@height, blank),
+    bottom: List.filled(goal.column + 1, blank),
+    right: List.filled(goal.row + 1, blank),
   }
 
-  @run(inputs, blank, edit rows, edit edges, outside, calculate, edit ledger)
+  @run(goal, inputs, blank, edit rows, edit edges, outside, calculate, edit ledger)
   edges else never
 }
 
@@ -154,9 +181,11 @@ fn Job.rows_read_above(self) -> Position {
   count
 }
 
-// Computes every cell, and stores it if it's in one of the kept rows, or on an edge that's wanted.
+// Computes the goal's part of the table, and stores each cell that's in one of the kept rows, or on
+// an edge that's wanted.
 fn Job.run<T: Plain, I: Plain, E>(
   self,
+  goal: Goal,
   inputs: [Input<I>],
   blank: T,
   edit rows: KeptRows<T>,
@@ -165,12 +194,13 @@ fn Job.run<T: Plain, I: Plain, E>(
   calculate: fn(Wave<T, I>, edit [T]) fails E,
   edit ledger: ProofOnly<Ledger<T>>,
 ) fails E {
-  proved require @starts(ledger, inputs) and rows.suits(ledger, @band_rows())
-  proved require edges is none or (edges is some(wanted) and wanted.are_at(ledger, 0, 0, 0, 0))
+  proved require @starts(goal, ledger, inputs) and rows.suits(ledger, @band_rows())
+  proved require edges is none
+    or (edges is some(wanted) and wanted.are_at(ledger, goal, 0, 0, 0, 0))
   claim rows.is_like(old rows) and (edges is none) == (old edges is none)
-  claim if succeeds { ledger.follows(old ledger) and ledger.is_at_row(@height) }
-  claim if succeeds and rows.keeps_all(@height) { rows.has_rows(ledger, 0, @height) }
-  claim if succeeds and edges is some(wanted) { wanted.are_in(ledger) }
+  claim if succeeds { ledger.follows(old ledger) and ledger.is_at_row(goal.height) }
+  claim if succeeds and rows.keeps_all(goal.height) { rows.has_rows(ledger, 0, goal.height) }
+  claim if succeeds and edges is some(wanted) { wanted.are_in(ledger, goal) }
 
   band_rows = @band_rows()
   distant = @offsets.count(offset => is_distant(offset, band_rows, @width))
@@ -178,14 +208,14 @@ fn Job.run<T: Plain, I: Plain, E>(
   var history = History<T>.new(@offsets, @slant, band_rows, @width, tile_steps, blank)
   var feeds = Feeds<I>.new(inputs, @slant, band_rows, tile_steps)
   spec (new, room) = (history, feeds.room)
-  for top in 0..@height by band_rows {
+  for top in 0..goal.height by band_rows {
     invariant ledger.follows(old ledger) and ledger.is_at_row(top) and top % band_rows == 0
     invariant history.is_like(new) and identical(feeds.room, room) and feeds.is_laid_out()
     invariant rows.is_like(old rows) and (edges is none) == (old edges is none)
-    invariant rows.has_rows(ledger, top - rows.bands * band_rows, min(top, @height))
-    invariant if edges is some(wanted) { wanted.are_at(ledger, top, 0, 0, 0) }
+    invariant rows.has_rows(ledger, top - rows.bands * band_rows, min(top, goal.height))
+    invariant if edges is some(wanted) { wanted.are_at(ledger, goal, top, 0, 0, 0) }
 
-    band = patch.band(@slant, min(band_rows, @height - top), @width)
+    band = patch.band(@slant, min(band_rows, goal.height - top), @width)
     spec lanes = band.lanes.end
     for step in 0..band.steps.end by tile_steps {
       spec reached = min(step, band.steps.end)
@@ -198,7 +228,9 @@ fn Job.run<T: Plain, I: Plain, E>(
       invariant history.layout(top, lanes)
         .has_waves(history.cells, ledger, step - history.depth, reached)
       invariant rows.is_at(ledger, band, top, reached)
-      invariant if edges is some(wanted) { wanted.are_at(ledger, top, lanes, @slant, reached) }
+      invariant if edges is some(wanted) {
+        wanted.are_at(ledger, goal, top, lanes, @slant, reached)
+      }
 
       tile = band.during(span(step, step + tile_steps))
       history.advance(band, tile, top, ledger)
@@ -208,7 +240,7 @@ fn Job.run<T: Plain, I: Plain, E>(
       compute_tile(edit history, feeds, tile, top, calculate, edit ledger)
       rows.store(history.cells, history.waves(), tile, top, ledger)
       if edit edges is some(wanted) {
-        wanted.store(history.cells, history.waves(), tile, top, ledger)
+        wanted.store(history.cells, history.waves(), tile, top, goal, ledger)
       }
     }
 

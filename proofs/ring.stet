@@ -384,3 +384,17 @@ proof fn tile_is_in_order<T>(
     prove layout.place(lane, column) == grid(waves).at(step, lane)
   }
 }
+
+// Whether some items are a band's cells in one column, as far as those were computed before a step.
+internal spec fn has_column<T>(
+  items: [T],
+  ledger: Ledger<T>,
+  band: Patch,
+  top: Int,
+  column: Int,
+  step: Int,
+) -> Bool {
+  every lane in 0..band.lanes.end {
+    if step_of(lane, column, band.slant) < step { ledger.is_at(items, lane, top + lane, column) }
+  }
+}

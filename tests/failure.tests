@@ -24,7 +24,7 @@ FakeSource is Source {
 
 data Stopped { after_waves: Size }
 
-type Call = table | edges | edges_without_a_grid | corridor_cells | corridor_edges
+type Call = table | edges | edges_without_a_grid | edges_at | corridor_cells | corridor_edges
 
 // With a grid, this shape has two bands of several tiles, unless cells read lower rows.
 const height = 200
@@ -48,6 +48,15 @@ fn run(call: Call, offsets: [Offset]) -> Size {
     :edges | :edges_without_a_grid => _ = plan.edges<Int, u8>(
       height,
       width,
+      inputs,
+      (_, _) => Source.outside_value(),
+      (_, edit out) => fill(edit out, edit waves),
+    )
+    :edges_at => _ = plan.edges_at<Int, u8>(
+      height,
+      width,
+      row: 195,
+      column: 300,
       inputs,
       (_, _) => Source.outside_value(),
       (_, edit out) => fill(edit out, edit waves),
