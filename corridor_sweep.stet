@@ -111,7 +111,7 @@ simd fn run<T: Plain, I: Plain, E>(
     steps = span(first_step - slant * top, next_step - slant * top)
     tile = Patch { slant, lanes, columns: span(0, job.width), steps }
     proof tile_covers_steps(corridor, tile, top)
-    feeds.advance(inputs, tile, top, starts_band: true)
+    feeds.advance(inputs, job.width, tile, top, starts_band: true)
     for step in first_step..next_step {
       invariant ledger.follows(old ledger) and top <= rows.start
       invariant corridor.has_passed(rows, step, slant)
@@ -128,7 +128,7 @@ simd fn run<T: Plain, I: Plain, E>(
       if rows.is_empty() { continue }
       place = Place { top, lane: rows.start - top, step: step - slant * top, slant }
       proof wave_is_in_tile(corridor, tile, place, rows.size())
-      proof input.wave_has_inputs(feeds, tile, place, rows.size())
+      proof input.wave_has_inputs(feeds, job.width, tile, place, rows.size())
       at = recent.compute(place, rows.size(), job.offsets, feeds, outside, calculate, edit ledger)
       computed = recent.cells[at..][..rows.size()]
       match edit wanted {

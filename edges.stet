@@ -10,8 +10,9 @@ import ./transpose { Rows }
 // That's the table's bottom right cell, unless the caller chose another.
 pub data Edges<T> { bottom: List<T>, right: List<T> }
 
-// The cell where a call's edges end, and how many of the table's rows are computed to reach it.
-internal data Goal { row: Position, column: Position, height: Side }
+// The cell where a call's edges end, and the size of the table's top left part that's computed to
+// reach it.
+internal data Goal { row: Position, column: Position, height: Side, width: Side }
 
 // Whether these are the values that were computed for the goal's row and column, up to the goal.
 internal spec fn Edges.are_in(self, ledger: Ledger<T>, goal: Goal) -> Bool {

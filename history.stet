@@ -34,21 +34,23 @@ pub data History<T> {
   shape: ProofOnly<Shape>,
 }
 
+// It's laid out for bands of `widest` columns, and serves any narrower `width` as well.
 internal fn History.new<T: Plain>(
   offsets: [Offset],
   slant: Slant,
   lanes: Side,
-  width: Side,
+  widest: Side,
   tile_steps: Side,
   blank: T,
+  width: ProofOnly<Side>,
 ) -> History<T> {
-  proved require is_valid(slant, offsets)
+  proved require is_valid(slant, offsets) and width <= widest
   claim identical(result.shape.offsets, offsets) and result.shape.slant == slant
   claim result.shape.tallest == lanes and result.shape.width == width
   claim result.shape.tile_steps == tile_steps
   claim result.shape.is_sound(result.distances, result.pitch, result.depth)
 
-  near = offsets.filter(offset => not is_distant(offset, lanes, width))
+  near = offsets.filter(offset => not is_distant(offset, lanes, widest))
   depth = farthest(near, offset => offset.lag(slant))
   above = farthest(near, offset => -Int(offset.rows))
   below = farthest(near, offset => offset.rows)
@@ -60,7 +62,7 @@ internal fn History.new<T: Plain>(
   if slant > 0 {
     crossed = Window {
       before: farthest(near, offset => offset.columns).ceil_div(slant),
-      cells: width.ceil_div(slant),
+      cells: widest.ceil_div(slant),
       after: farthest(near, offset => -Int(offset.columns)).ceil_div(slant),
     }
 
@@ -73,6 +75,7 @@ internal fn History.new<T: Plain>(
       offsets,
       slant,
       tallest: lanes,
+      widest,
       width,
       tile_steps,
       window,
@@ -87,10 +90,10 @@ internal fn History.new<T: Plain>(
     invariant distances.size == number and shape.has_taps(distances, pitch, depth)
     invariant farthest_tile >= depth * (pitch + 1)
     invariant every done in 0..number {
-      if is_distant(offsets[done], lanes, width) { distances[done] <= farthest_tile }
+      if is_distant(offsets[done], lanes, widest) { distances[done] <= farthest_tile }
     }
 
-    if is_distant(offset, lanes, width) {
+    if is_distant(offset, lanes, widest) {
       farthest_tile += tile_size
       distances.push(farthest_tile)
     } else {

@@ -159,10 +159,11 @@ simd fn copy_reversed<I: Plain>(source: [I], edit target: [I]) {
   for k in 0..target.size { target[k] = source[source.size - 1 - k] }
 }
 
-// Gets ready for a tile of the band whose first row is `top`.
+// Gets ready for a tile of the band whose first row is `top`. The table may be wider than the band.
 internal fn Feeds.advance<I: Plain>(
   edit self,
   inputs: [Input<I>],
+  width: Side,
   tile: Patch,
   top: Position,
   starts_band: Bool,
@@ -171,7 +172,10 @@ internal fn Feeds.advance<I: Plain>(
   spec lanes = tile.lanes.end
   proved require @is_laid_out() and identical(room.inputs, inputs) and room.fits(tile)
   proved require starts_band or @has_band(top, lanes)
-  claim identical(@room, room) and @is_laid_out() and @has_band(top, lanes) and @has_tile(tile, top)
+  claim identical(@room, room)
+    and @is_laid_out()
+    and @has_band(top, lanes)
+    and @has_tile(width, tile, top)
 
   for number, each in inputs {
     invariant every other, part in @parts {
@@ -179,16 +183,17 @@ internal fn Feeds.advance<I: Plain>(
         and (if other < number or not starts_band {
           room.has_rows(@items, part, inputs[other], top, lanes)
         })
-        and (if other < number { room.has_tile(@items, part, inputs[other], tile, top) })
+        and (if other < number { room.has_tile(@items, part, inputs[other], width, tile, top) })
     }
 
-    @parts[number].advance(each, tile, top, starts_band, edit @items, @room)
+    @parts[number].advance(each, width, tile, top, starts_band, edit @items, @room)
   }
 }
 
 inline fn Part.advance<I: Plain>(
   edit self,
   input: Input<I>,
+  width: Side,
   tile: Patch,
   top: Position,
   starts_band: Bool,
@@ -198,17 +203,17 @@ inline fn Part.advance<I: Plain>(
   proved require room.fits(tile)
     and room.suits(self, input)
     and room.has_columns(items, self, input)
-  proved require input is not :per_column(_) or input.items().size == tile.columns.end
+  proved require input is not :per_column(_) or input.items().size >= tile.columns.end
   proved require starts_band or room.has_rows(items, self, input, top, tile.lanes.end)
   claim @start == old @start and room.suits(self, input)
   claim differ_only_in(old items, items, @start, room.size_for(input))
   claim room.has_columns(items, self, input)
     and room.has_rows(items, self, input, top, tile.lanes.end)
-  claim room.has_tile(items, self, input, tile, top)
+  claim room.has_tile(items, self, input, width, tile, top)
 
   if input.needs_tiles(tile.slant) {
     @waves.start = @start - tile.steps.start * @waves.stride
-    stride = if input is :grid(_) { tile.columns.end } else { 0 }
+    stride = if input is :grid(_) { width } else { 0 }
     skewed.load(tile, input.items(), Rows { start: top * stride, stride }, edit items, @waves)
   } else if input is :per_row(rows) and starts_band {
     items[@start..][..tile.lanes.end].copy_from(rows[top..][..tile.lanes.end])

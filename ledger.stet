@@ -14,6 +14,7 @@ spec data Answer<T> { row: Int, column: Int, value: T }
 internal spec type Ledger<T> {
   internal readonly offsets: List<Offset>,
   internal readonly table_height: Int,
+  internal readonly table_width: Int,
   // The part of the table, from its top left, that's to be computed. That's all of it, unless the
   // caller chose a cell.
   internal readonly height: Int,
@@ -26,25 +27,33 @@ internal spec type Ledger<T> {
 
 internal fn start<T>(
   offsets: [Offset],
-  table_height: Size,
+  height: Size,
   width: Size,
   goal: Goal,
 ) -> ProofOnly<Ledger<T>> {
-  claim result.is_for(offsets, table_height, width, goal) and result.is_at_row(0)
+  claim result.is_for(offsets, height, width, goal) and result.is_at_row(0)
 
-  height = goal.height
-  proof_only(
-    Ledger { offsets, table_height, height, width, corridor: none, waves: [], answers: [] }
-  )
+  proof_only(Ledger { ..empty<T>(offsets, height, width), height: goal.height, width: goal.width })
 }
 
 internal fn start_in<T>(offsets: [Offset], corridor: Corridor) -> ProofOnly<Ledger<T>> {
   claim result.is_for_corridor(offsets, corridor) and result.is_at_row(0)
 
-  (height, width) = (corridor.height, corridor.width)
-  proof_only(
-    Ledger { offsets, table_height: height, height, width, corridor, waves: [], answers: [] }
-  )
+  proof_only(Ledger { ..empty<T>(offsets, corridor.height, corridor.width), corridor })
+}
+
+spec fn empty<T>(offsets: [Offset], height: Int, width: Int) -> Ledger<T> {
+  (table_height, table_width) = (height, width)
+  Ledger {
+    offsets,
+    table_height,
+    table_width,
+    height,
+    width,
+    corridor: none,
+    waves: [],
+    answers: [],
+  }
 }
 
 internal spec fn Ledger.is_for(
@@ -56,15 +65,16 @@ internal spec fn Ledger.is_for(
 ) -> Bool {
   identical(@offsets, offsets)
     and @table_height == height
+    and @table_width == width
     and @height == goal.height
-    and @width == width
+    and @width == goal.width
     and @corridor is none
 }
 
 internal spec fn Ledger.is_for_corridor(self, offsets: [Offset], corridor: Corridor) -> Bool {
   identical(@offsets, offsets)
     and @height == corridor.height
-    and @width == corridor.width
+    and @table_width == @width == corridor.width
     and identical(@corridor, some(corridor))
 }
 
@@ -72,6 +82,7 @@ internal spec fn Ledger.is_for_corridor(self, offsets: [Offset], corridor: Corri
 internal spec fn Ledger.follows(self, earlier: Ledger<T>) -> Bool {
   identical(@offsets, earlier.offsets)
     and @table_height == earlier.table_height
+    and @table_width == earlier.table_width
     and @height == earlier.height
     and @width == earlier.width
     and identical(@corridor, earlier.corridor)
@@ -103,7 +114,7 @@ internal spec fn Ledger.leaves_out_no_neighbor(self) -> Bool {
     every column in 0..@width {
       every offset in @offsets {
         (r, c) = (row + offset.rows, column + offset.columns)
-        @is_inside(r, c) == (0 <= r < @table_height and 0 <= c < @width)
+        @is_inside(r, c) == (0 <= r < @table_height and 0 <= c < @table_width)
       }
     }
   }

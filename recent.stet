@@ -74,7 +74,7 @@ internal inline fn Recent.compute<T: Plain, I: Plain, E>(
     and corridor.has_wave(whole_step, place.slant, place.row(0), size)
   proved require ledger.is_at_step(whole_step, place.slant)
     and @is_at(ledger, whole_step, place.slant)
-  proved require feeds.has_wave(place, size, ledger.width)
+  proved require feeds.has_wave(place, size, ledger.table_width)
   claim ledger.follows(old ledger) and @is_like(old self)
   claim if succeeds {
     @is_sound()

@@ -38,7 +38,9 @@ internal spec fn Reach.suits(self, offsets: [Offset], slant: Int, width: Int) ->
 
 // Returns none unless a ring can compute a table of this width.
 pub fn reach_of(offsets: [Offset], slant: Slant, width: Size) -> Reach? {
-  claim if result is some(reach) and is_valid(slant, offsets) { reach.suits(offsets, slant, width) }
+  claim if result is some(reach) and is_valid(slant, offsets) {
+    reach.suits(offsets, slant, reach.least_width(slant)) and reach.least_width(slant) <= width
+  }
 
   var beside: Slant = 0, above = span(max_slant, -max_slant)
   for Offset { rows, columns } in offsets {
@@ -50,10 +52,15 @@ pub fn reach_of(offsets: [Offset], slant: Slant, width: Size) -> Reach? {
     }
   }
 
-  // In a narrower table, the outside cells that are needed could have gaps between them, and a
-  // step could have no cells.
-  if width < max(beside, max(slant, 1) - min(above.start, 0)) { return none }
-  Reach { beside, above }
+  reach = Reach { beside, above }
+  if width < reach.least_width(slant) { return none }
+  reach
+}
+
+// In a narrower table, the outside cells that are needed could have gaps between them, and a step
+// could have no cells.
+pub fn Reach.least_width(self, slant: Slant) -> Side {
+  max(@beside, max(slant, 1) - min(@above.start, 0))
 }
 
 // How many waves a ring needs: one to compute, and those that it reads. It also keeps each row's
@@ -233,7 +240,8 @@ internal simd fn Ring.compute<T: Plain, I: Plain, E>(
 ) fails E {
   proved require progress.is_tile(ledger, tile, top) and @suits(ledger.offsets, tile, top)
   proved require progress.is_at_step(ledger, tile, top, tile.steps.start)
-  proved require @is_at(ledger, tile, top, tile.steps.start) and feeds.has_tile(tile, top)
+  proved require @is_at(ledger, tile, top, tile.steps.start)
+    and feeds.has_tile(ledger.table_width, tile, top)
   claim @is_like(old self) and ledger.follows(old ledger)
   claim if succeeds {
     progress.is_at_step(ledger, tile, top, tile.steps.end)
@@ -269,7 +277,7 @@ internal simd fn Ring.compute<T: Plain, I: Plain, E>(
     cells[at - 1] = border[step + slant]
     place = Place { top, lane, step, slant }
     proof progress.wave_is_ready(ledger, tile, place, size)
-    proof input.wave_has_inputs(feeds, tile, place, size)
+    proof input.wave_has_inputs(feeds, ledger.table_width, tile, place, size)
     prove every number, offset in ledger.offsets {
       wave.has_neighbors(ledger, cells, at, size, place, offset, distances[number])
     } by {

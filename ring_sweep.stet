@@ -59,7 +59,7 @@ internal fn table<T: Plain, I: Plain, E>(
       invariant progress.is_at_step(ledger, band, top, min(step, band.steps.end))
 
       tile = band.during(span(step, step + tile_steps))
-      feeds.advance(inputs, tile, top, starts_band: step == 0)
+      feeds.advance(inputs, job.width, tile, top, starts_band: step == 0)
       waves.compute(tile, top, feeds, calculate, edit ledger)
 
       spec before = cells
@@ -101,17 +101,17 @@ internal fn edges<T: Plain, I: Plain, E>(
   edit ledger: ProofOnly<Ledger<T>>,
 ) -> Edges<T> fails E {
   proved require job.starts(goal, ledger, inputs)
-  proved require reach.suits(job.offsets, job.slant, job.width)
+  proved require reach.suits(job.offsets, job.slant, goal.width)
   claim if succeeds { ledger.follows(old ledger) and ledger.is_at_row(goal.height) }
   claim if succeeds { result.are_in(ledger, goal) }
 
   // Only the last column is still in the ring when a band ends. Any other is stored from each tile.
-  is_inner = goal.column < job.width - 1
+  is_inner = goal.column < goal.width - 1
 
   // If nothing has to be stored or skewed, a band is one tile.
   has_tiles = is_inner or inputs.any(each => each.needs_tiles(job.slant))
   band_rows = if has_tiles { rows_with_tiles(job) } else { min(job.tiling.tall_rows, job.height) }
-  tallest = patch.band(job.slant, band_rows, job.width)
+  tallest = patch.band(job.slant, band_rows, goal.width)
   var tile_steps = if has_tiles { job.tile_steps(band_rows) } else { tallest.steps.end }
   var capacity = reach.waves(job.slant)
   if is_inner {
@@ -120,7 +120,7 @@ internal fn edges<T: Plain, I: Plain, E>(
     tile_steps = capacity
   }
 
-  var waves = Ring<T>.new(job.offsets, reach, job.slant, band_rows, job.width, capacity, blank)
+  var waves = Ring<T>.new(job.offsets, reach, job.slant, band_rows, goal.width, capacity, blank)
   spec new = waves
   var feeds = Feeds<I>.new(inputs, job.slant, band_rows, tile_steps)
   spec room = feeds.room
@@ -131,9 +131,9 @@ internal fn edges<T: Plain, I: Plain, E>(
     invariant ledger.follows(old ledger) and ledger.is_at_row(top)
     invariant identical(feeds.room, room) and feeds.is_laid_out()
     invariant waves.is_like(new)
-      and (top == 0 or ring.has_row(waves.border, ledger, min(top, goal.height) - 1, job.width))
+      and (top == 0 or ring.has_row(waves.border, ledger, min(top, goal.height) - 1, goal.width))
 
-    band = patch.band(job.slant, min(band_rows, goal.height - top), job.width)
+    band = patch.band(job.slant, min(band_rows, goal.height - top), goal.width)
     spec at_top = ledger
     waves.start_band(band, top, outside, edit ledger)
     edit beside = right[top..][..band.lanes.end]
@@ -148,7 +148,7 @@ internal fn edges<T: Plain, I: Plain, E>(
       }
 
       tile = band.during(span(step, step + tile_steps))
-      feeds.advance(inputs, tile, top, starts_band: step == 0)
+      feeds.advance(inputs, job.width, tile, top, starts_band: step == 0)
       waves.compute(tile, top, feeds, calculate, edit ledger)
       if is_inner {
         waves.copy_column(tile, goal.column, edit beside, top, ledger)

@@ -36,27 +36,34 @@ pub const usual_tiling: Tiling = Tiling {
 pub data Job { offsets: [Offset], slant: Slant, height: Side, width: Side, tiling: Tiling }
 
 internal fn Job.last_cell(self) -> Goal {
-  Goal { row: @height - 1, column: @width - 1, height: @height }
+  Goal { row: @height - 1, column: @width - 1, height: @height, width: @width }
 }
 
-// The rows below a cell are left out, unless cells read lower rows.
+// The rows below a cell are left out unless cells read lower rows, and the columns right of it
+// unless they read to the right.
+//
+// The path, the bands and the tiles are still chosen for the whole table. A smaller table's could
+// take more memory, since more of its offsets would be distant.
 internal fn Job.goal_at(self, row: Position, column: Position) -> Goal {
   proved require row < @height and column < @width
   claim result.row == row and result.column == column and @reaches(result)
 
   height = if @offsets.any(offset => offset.rows > 0) { @height } else { row + 1 }
-  Goal { row, column, height }
+  var width = if @offsets.any(offset => offset.columns > 0) { @width } else { column + 1 }
+  if ring.reach_of(@offsets, @slant, @width) is some(reach) {
+    width = max(width, reach.least_width(@slant))
+  }
+
+  Goal { row, column, height, width }
 }
 
 // Whether a goal's part of the table has its cell, and all that the part's cells read.
 internal spec fn Job.reaches(self, goal: Goal) -> Bool {
-  goal.row < goal.height
-    and goal.column < @width
-    and if @offsets.any(offset => offset.rows > 0) {
-      goal.height == @height
-    } else {
-      goal.height == goal.row + 1 <= @height
-    }
+  goal.row < goal.height <= @height
+    and goal.column < goal.width <= @width
+    and goal.height
+      == (if @offsets.any(offset => offset.rows > 0) { @height } else { goal.row + 1 })
+    and (goal.width == @width or every offset in @offsets { offset.columns <= 0 })
 }
 
 // Whether a ledger is a new one for this job and goal, and the slant and the inputs suit them.
@@ -153,11 +160,11 @@ internal fn Job.edges<T: Plain, I: Plain, E>(
   claim before Feeds<I>.new(given, _, _, _) { identical(given, inputs) }
 
   blank = @blank(0, 0, outside)
-  if ring.reach_of(@offsets, @slant, @width) is some(reach) {
+  if ring.reach_of(@offsets, @slant, goal.width) is some(reach) {
     return ring_sweep.edges(self, goal, reach, inputs, blank, outside, calculate, edit ledger)
   }
 
-  var rows = kept.latest(@rows_read_above(), goal.height, @width, @band_rows(), blank)
+  var rows = kept.latest(@rows_read_above(), goal.height, goal.width, @band_rows(), blank)
   var edges: Edges<T>? = Edges {
     bottom: List.filled(goal.column + 1, blank),
     right: List.filled(goal.row + 1, blank),
@@ -205,7 +212,8 @@ fn Job.run<T: Plain, I: Plain, E>(
   band_rows = @band_rows()
   distant = @offsets.count(offset => is_distant(offset, band_rows, @width))
   tile_steps = @tile_steps(band_rows, tiles: distant)
-  var history = History<T>.new(@offsets, @slant, band_rows, @width, tile_steps, blank)
+  var history =
+    History<T>.new(@offsets, @slant, band_rows, @width, tile_steps, blank, proof_only(goal.width))
   var feeds = Feeds<I>.new(inputs, @slant, band_rows, tile_steps)
   spec (new, room) = (history, feeds.room)
   for top in 0..goal.height by band_rows {
@@ -215,7 +223,7 @@ fn Job.run<T: Plain, I: Plain, E>(
     invariant rows.has_rows(ledger, top - rows.bands * band_rows, min(top, goal.height))
     invariant if edges is some(wanted) { wanted.are_at(ledger, goal, top, 0, 0, 0) }
 
-    band = patch.band(@slant, min(band_rows, goal.height - top), @width)
+    band = patch.band(@slant, min(band_rows, goal.height - top), goal.width)
     spec lanes = band.lanes.end
     for step in 0..band.steps.end by tile_steps {
       spec reached = min(step, band.steps.end)
@@ -236,7 +244,7 @@ fn Job.run<T: Plain, I: Plain, E>(
       history.advance(band, tile, top, ledger)
       proof kept.neighbors_are_kept(rows, ledger, band, top)
       history.fill_margins(tile, top, @offsets, rows, outside, edit ledger)
-      feeds.advance(inputs, tile, top, starts_band: step == 0)
+      feeds.advance(inputs, @width, tile, top, starts_band: step == 0)
       compute_tile(edit history, feeds, tile, top, calculate, edit ledger)
       rows.store(history.cells, history.waves(), tile, top, ledger)
       if edit edges is some(wanted) {
@@ -260,7 +268,7 @@ simd fn compute_tile<T: Plain, I: Plain, E>(
   spec layout = (old history).layout(top, tile.lanes.end)
   proved require layout.is_for(ledger, tile) and history.is_at(ledger, tile, top, tile.steps.start)
   proved require progress.is_at_step(ledger, tile, top, tile.steps.start)
-  proved require feeds.has_tile(tile, top)
+  proved require feeds.has_tile(ledger.table_width, tile, top)
   claim ledger.follows(old ledger)
     and history.is_like(old history)
     and history.first_step == old history.first_step
@@ -287,7 +295,7 @@ simd fn compute_tile<T: Plain, I: Plain, E>(
     (at, size) = (waves.index(step, lanes.start), lanes.size())
     proof {
       progress.wave_is_ready(ledger, tile, place, size)
-      input.wave_has_inputs(feeds, tile, place, size)
+      input.wave_has_inputs(feeds, ledger.table_width, tile, place, size)
       histories.wave_has_neighbors(layout, history.cells, ledger, tile, place, size)
     }
 

@@ -289,3 +289,9 @@ test "so are they with any stencil, shape and tiling" (
     check_goals(job, [(cell.0 % job.height, cell.1 % job.width)])
   }
 }
+
+test "so are they if offsets that fit the table are too long for the part that's computed" {
+  offsets = List.filled_by(12, n => i32(-1 - 4 * n)).flat_map(back => [at(back, 0), at(0, back)])
+  job = job_for(offsets + each([], [at(2, -9)]), 40, 50, tiles_of(each(8, 48), 16))
+  check_goals(job, [(0, 0), (3, 20), (20, 3), (39, 30), (30, 49)])
+}

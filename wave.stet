@@ -72,7 +72,7 @@ internal inline fn compute<T, I, E>(
 ) fails E {
   proved require size > 0
   proved require every k in 0..size { ledger.is_ready(place.row(k), place.column(k)) }
-  proved require feeds.has_wave(place, size, ledger.width)
+  proved require feeds.has_wave(place, size, ledger.table_width)
   proved require distances.size == ledger.offsets.size and every number, offset in ledger.offsets {
     has_neighbors(ledger, cells, at, size, place, offset, distances[number])
   }
@@ -118,7 +118,7 @@ inline fn hand_over<T, I, E>(
   // An input's slice has each cell's own item.
   proved require every number, given in room.inputs {
     every k in 0..wave.size {
-      from = given.index(wave.place.row(k), wave.place.column(k), ledger.width)
+      from = given.index(wave.place.row(k), wave.place.column(k), ledger.table_width)
       wave.input_item(number, k) is some(item) and identical(given.items().get(from), some(item))
     }
   }

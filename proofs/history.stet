@@ -11,6 +11,7 @@ internal spec data Shape {
   offsets: List<Offset>,
   slant: Int,
   tallest: Int,
+  widest: Int,
   width: Int,
   tile_steps: Int,
   window: Window,
@@ -57,7 +58,7 @@ spec fn tap_of(offsets: [Offset], distances: [Size], number: Int) -> Tap {
 spec fn Layout.tap(self, number: Int) -> Tap { tap_of(@shape.offsets, @distances, number) }
 
 spec fn Shape.is_distant(self, tap: Tap) -> Bool {
-  max(tap.rows, -tap.rows) >= @tallest or max(tap.columns, -tap.columns) >= @width
+  max(tap.rows, -tap.rows) >= @tallest or max(tap.columns, -tap.columns) >= @widest
 }
 
 // Whether a neighbor in the band is among the waves that are kept, and inside their windows.
@@ -100,7 +101,7 @@ internal spec fn Shape.is_sound(self, distances: [Size], pitch: Int, depth: Int)
   opaque
   0 <= @slant <= max_slant
     and 0 < @tallest <= max_side
-    and 0 < @width <= max_side
+    and 0 < @width <= @widest <= max_side
     and depth >= 0
     and pitch >= @window.before + @window.cells + @window.after
     and (if @is_crossed {

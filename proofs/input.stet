@@ -68,6 +68,7 @@ spec fn Room.has_tile(
   items: [I],
   part: Part,
   input: Input<I>,
+  width: Int,
   tile: Patch,
   top: Int,
 ) -> Bool {
@@ -75,19 +76,13 @@ spec fn Room.has_tile(
     every step in tile.steps.start..tile.steps.end {
       column = step - tile.slant * lane
       if tile.has(lane, column) {
-        @has_item(
-          items,
-          part,
-          input,
-          part.at(step, lane),
-          input.index(top + lane, column, tile.columns.end),
-        )
+        @has_item(items, part, input, part.at(step, lane), input.index(top + lane, column, width))
       }
     }
   }
 }
 
-// Whether a tile fits the buffer, and has a column for each item of an input per column.
+// Whether a tile fits the buffer, and an input per column has an item for each of its columns.
 internal spec fn Room.fits(self, tile: Patch) -> Bool {
   @is_sound()
     and tile.slant == @slant
@@ -96,7 +91,7 @@ internal spec fn Room.fits(self, tile: Patch) -> Bool {
     and tile.columns.start == 0
     and 0 <= tile.steps.start < tile.steps.end <= tile.steps.start + @tile_steps
     and every input in @inputs {
-      input is not :per_column(_) or input.items().size == tile.columns.end
+      input is not :per_column(_) or input.items().size >= tile.columns.end
     }
 }
 
@@ -115,10 +110,10 @@ internal spec fn Feeds.has_band(self, top: Int, lanes: Int) -> Bool {
   }
 }
 
-internal spec fn Feeds.has_tile(self, tile: Patch, top: Int) -> Bool {
+internal spec fn Feeds.has_tile(self, width: Int, tile: Patch, top: Int) -> Bool {
   opaque
   @room.is_sound() and @parts.size == @room.inputs.size and every number, part in @parts {
-    @room.has_tile(@items, part, @room.inputs[number], tile, top)
+    @room.has_tile(@items, part, @room.inputs[number], width, tile, top)
   }
 }
 
@@ -132,15 +127,21 @@ proof fn piles_have_room<I>(room: Room<I>, part: Part, columns: [I], column: Int
   claim every other in 0..column { part.at(other, 0) != part.at(column, 0) }
 }
 
-internal proof fn wave_has_inputs<I>(feeds: Feeds<I>, tile: Patch, place: Place, size: Int) {
-  require feeds.has_tile(tile, place.top),
+internal proof fn wave_has_inputs<I>(
+  feeds: Feeds<I>,
+  width: Int,
+  tile: Patch,
+  place: Place,
+  size: Int,
+) {
+  require feeds.has_tile(width, tile, place.top),
     place.slant == tile.slant,
     tile.steps.start <= place.step < tile.steps.end
   require every k in 0..size { tile.has(place.lane + k, place.column(k)) }
-  claim feeds.has_wave(place, size, tile.columns.end)
+  claim feeds.has_wave(place, size, width)
 
   prove every number, part in feeds.parts {
-    every k in 0..size { feeds.has_item(number, place, k, tile.columns.end) }
+    every k in 0..size { feeds.has_item(number, place, k, width) }
   } by {
     prove part.at(place.step, place.lane + k) == part.at(place.step, place.lane) + k
   }

@@ -100,3 +100,46 @@ test "offsets may be longer" {
 
   expect edges == Edges { bottom: [137, 226, 336, 514], right: [161, 191, 454, 514] }
 }
+
+fn cells_computed(offsets: [Offset], row: Int, column: Int) -> Int {
+  var count = 0
+  _ = Plan(offsets).edges_at<Int, u8>(
+    300,
+    400,
+    row,
+    column,
+    [],
+    (_, _) => 0,
+    (_, edit out) => {
+      count += out.size
+      out.fill(0)
+    },
+  )
+
+  count
+}
+
+test "lower rows and later columns are left out, unless an offset points that way" {
+  (down, right) = (Offset { rows: 1, columns: -3 }, Offset { rows: -1, columns: 1 })
+  other = each(up, Offset { rows: -2, columns: -1 })
+  expect cells_computed([left, other], 9, 19) == 10 * 20
+  expect cells_computed([left, other, right], 9, 19) == 10 * 400
+  expect cells_computed([left, other, down], 9, 19) == 300 * 20
+}
+
+test "a cell near the start of a huge table takes no time or memory for the rest" {
+  (other, side) = (each(up, Offset { rows: -2, columns: -1 }), 1 << 48)
+  edges = Plan([left, other]).edges_at<Int, u8>(
+    side,
+    side,
+    1,
+    2,
+    [],
+    (_, _) => 0,
+    (wave, edit out) => {
+      for k, before in wave.neighbor(0) { out[k] = before + 1 }
+    },
+  )
+
+  expect edges == Edges { bottom: [1, 2, 3], right: [3, 3] }
+}
