@@ -198,3 +198,96 @@ test "nor do they with any offsets and shape" (
   close = plan_of(lines.map(((rows, columns, count)) => (rows, columns, count % 4 + 1)), slant)
   expect_no_more_than_table(Plan(close.offsets + offsets), height, width)
 }
+
+// Only the ring's own tile can be more than the whole table's edges take.
+const two_tiles = 2 * 192 * 384
+
+fn expect_no_more_than_edges(
+  plan: Plan,
+  shape: (Size, Size),
+  cell: (Int, Int),
+  inputs: [Input<u8>],
+) {
+  (height, width) = shape
+  whole = sim.bytes_allocated(() => {
+    expect plan.edges<u8, u8>(
+      height,
+      width,
+      inputs,
+      (_, _) => 1,
+      (_, edit _) => fail Started {},
+    ) fails Started {}
+  })
+
+  chosen = sim.bytes_allocated(() => {
+    expect plan.edges_at<u8, u8>(
+      height,
+      width,
+      cell.0,
+      cell.1,
+      inputs,
+      (_, _) => 1,
+      (_, edit _) => fail Started {},
+    ) fails Started {}
+  })
+
+  expect chosen <= whole + two_tiles
+}
+
+test "the edges at a chosen cell take no more than the table's, however long its sides" {
+  plan = Plan((near + far + [[up, at(1, -2)], [up_right, at(1, -3)]])[each(0..9)])
+  (height, width) = each((3, 1_000_000), (1_000_000, 3), (2000, 500_000))
+  for cell in [(0, 0), (height - 1, width - 2), (height - 2, width - 1), (height / 2, width / 2)] {
+    expect_no_more_than_edges(plan, (height, width), cell, [])
+  }
+}
+
+test "nor do they with many inputs" {
+  (height, width) = (400, each(100, 400, 3000))
+  items = List.filled(height * width, u8(0))
+  kinds = [Input.grid(items), :per_row(items[..height]), :per_column(items[..width])]
+  inputs = List.filled_by(30, n => kinds[n % 3])
+  plan = Plan((near + far)[each(0..7)])
+  for cell in [(399, 0), (399, 98), (200, width - 2)] {
+    expect_no_more_than_edges(plan, (height, width), cell, inputs)
+  }
+}
+
+// A smaller table would give each of those offsets a tile, or have taller bands and keep more rows.
+test "nor do they if offsets are too long for the part before the cell" {
+  expect_no_more_than_edges(Plan(gaps_up_to(399)), (400, 400), each((399, 200), (95, 399)), [])
+  plan = Plan([up, at(0, -18_000), at(-150, 0)])
+  expect_no_more_than_edges(plan, (400, 20_000), (399, 17_999), [])
+}
+
+test "nor do they with any offsets, shape and cell" (
+  lines: Lines,
+  distant: Anywhere,
+  slant: Slant,
+  height: Length,
+  width: Broad,
+  cell: (Size, Size),
+) {
+  offsets = distant.map(((rows, columns)) => at(i32(-(rows % height)), i32(-1 - columns % width)))
+  plan = Plan(plan_of(lines, slant).offsets + offsets)
+  expect_no_more_than_edges(plan, (height, width), (cell.0 % height, cell.1 % width), [])
+}
+
+test "a whole call for a chosen cell allocates no more either" {
+  plan = Plan([left, each(up, up_right, at(-2, -1), at(1, -2))])
+  whole = cells_allocated(plan.offsets, large, :no_input)
+  bytes = sim.bytes_allocated(() => {
+    edges = plan.edges_at<Int, Int>(
+      large,
+      large,
+      large - 2,
+      large - 2,
+      [],
+      (_, _) => 1,
+      (_, edit out) => out.fill(2),
+    )
+    expect edges.right.count(cell => cell == 2) == large - 1
+  })
+
+  expect bytes / 8 <= whole + two_tiles
+}
