@@ -131,7 +131,7 @@ Proved of `corridor_cells` and `corridor_edges`, for any corridor and offsets:
 So the result is a plain loop's, if your calculation sets every item of `out` from just that cell's neighbors, inputs and position, and `outside` always gives the same value for a cell. That last step is reasoned and tested, and isn't a claim. The promises about each wave are on `hand_over` in wave.stet, and those about the result are on `Job.table` and `Job.edges` in sweep.stet, and on `cells` and `edges` in corridor_sweep.stet.
 
 Where the proofs stop:
-- **They don't rule out a panic, or show that a call ends.** `stet add` counts 133 indexes, sums and ranges that are checked at run time. You can make one fail by asking a wave for a neighbor or an input that it doesn't have, or with a table that's too large for memory. That nothing else does is only tested.
+- **They don't rule out a panic, or show that a call ends.** `stet add` counts 127 indexes, sums and ranges that are checked at run time. You can make one fail by asking a wave for a neighbor or an input that it doesn't have, or with a table that's too large for memory. That nothing else does is only tested.
 - They're about the source, and not the vector instructions that it's built into.
 - They're made for `Int` cells and inputs with any functions, and for the types and functions in demo/, bench/, tests/built.stet and tests/long_texts.stet. Your own release doesn't make them again.
 - They follow a record of the call, in ledger.stet. They take it on trust that a plan's four calls pass on your offsets, shape or corridor, inputs and result as they are, that your two functions are handed down unchanged, and that `hand_over` and `ask` record the one call that each makes. One more call of `outside`, for a value to fill new buffers with, isn't recorded.

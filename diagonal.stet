@@ -10,7 +10,6 @@ import ./corridor_sweep
 import ./edges as table_edges
 import ./input
 import ./ledger as ledgers
-import ./patch
 import ./slant as slants
 import ./sweep
 import ./wave
@@ -162,7 +161,8 @@ pub fn Plan.corridor_edges<T: Plain, I: Plain, E>(
   corridor_sweep.edges(job, corridor, inputs, outside, calculate, edit ledger)
 }
 
-fn Plan.job(self, height: patch.Side, width: patch.Side) -> sweep.Job {
+// It panics if a side is too long for a list.
+fn Plan.job(self, height: Size, width: Size) -> sweep.Job {
   sweep.Job { offsets: @offsets, slant: @slant, height, width, tiling: sweep.usual_tiling }
 }
 

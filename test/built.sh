@@ -7,3 +7,5 @@ stet build tests/built.stet --no-avx512 -o tmp/built-narrow
 tmp/built-narrow
 stet build tests/long_texts.stet -o tmp/long-texts
 tmp/long-texts
+stet build tests/near_goal.stet -o tmp/near-goal
+tmp/near-goal

@@ -2,7 +2,7 @@
 # Checks what a program that adds the package sees: how many guards it's told of, and that its
 # release has none of the package's proofs to make, even if its functions have effects and can fail.
 set -e
-most_guards=133
+most_guards=127
 package=$PWD
 folder=$(mktemp -d)
 trap 'rm -rf "$folder"' EXIT
@@ -63,10 +63,27 @@ fn main() {
   )
 
   Console.print("{paths.cells} ends in {paths.get(1, 2) else 0}, and {edges.bottom.cells[0]}")
+
+  chosen = Plan([up, left]).edges_at<i32, i32>(
+    height: 2,
+    width: 3,
+    row: 1,
+    column: 1,
+    [:grid(costs)],
+    (row, column) => if row + column == -1 { 0 } else { 1_000_000 },
+    (wave, edit out) => {
+      Log.line("wave at column {wave.column(0)}")
+      for k, cost in wave.input(0) { out[k] = min(wave.neighbor(0)[k], wave.neighbor(1)[k]) + cost }
+      if out.any(total => total > 100) { fail Overdrawn {} }
+    },
+  )
+
+  Console.print("{chosen.bottom} and {chosen.right} end in {chosen.right[1]}")
 }
 PROGRAM
 
 stet release > ../log 2>&1 || fail "The program can't be released."
 ! grep -q '^Proved' ../log || fail "The program's release had to prove the package's claims."
 [ "$(out/main 2> /dev/null)" = "[1, 4, 5, 2, 7, 6] costs 6
-[2, 3, 4, 5] ends in 5, and 7" ] || fail "The table or a corridor is wrong."
+[2, 3, 4, 5] ends in 5, and 7
+[2, 7] and [4, 7] end in 7" ] || fail "The table, a corridor or the chosen edges are wrong."

@@ -66,6 +66,22 @@ fn check_inputs<T: Plain + Equal>(
   if table != expected or edges.bottom != expected.last_items(width) or edges.right != right {
     fail Mismatch { what: "{height} by {width} at slant {plan.slant}, with {inputs.size} inputs" }
   }
+
+  (last_row, last_column) = (height * 3 / 4, width * 2 / 3)
+  chosen = plan.edges_at<T, T>(
+    height,
+    width,
+    last_row,
+    last_column,
+    inputs,
+    (r, c) => pack(r * 7 + c),
+    (wave, edit out) => mix(wave, edit out, inputs.size, offsets.size, pack, unpack),
+  )
+
+  if chosen.bottom != expected[last_row * width..][..last_column + 1]
+      or chosen.right != List.filled_by(last_row + 1, row => expected[row * width + last_column]) {
+    fail Mismatch { what: "a chosen cell of {height} by {width} at slant {plan.slant}" }
+  }
 }
 
 fn check_corridor<T: Plain + Equal>(

@@ -1,0 +1,87 @@
+// Checks the edges at a cell near the start of a large table, and their time, in a real build.
+import diagonal { Plan, Wave, left, up, up_left }
+
+data Mismatch { what: Text }
+
+fn one_way_in(row: Int, column: Int) -> i32 {
+  if row == -1 and column == 0 { 0 } else { 1_000_000 }
+}
+
+inline fn add_cheaper(wave: Wave<i32, i32>, edit out: [i32]) {
+  (above, before, cost) = (wave.neighbor(0), wave.neighbor(1), wave.input(0))
+  for k in 0..out.size { out[k] = min(above[k], before[k]) +% cost[k] }
+}
+
+// The best of a few, since the machine may be busy.
+fn time_of<E>(work: fn() fails E) -> Duration {
+  var best = 1h
+  for _ in 0..5 {
+    start = Clock.monotonic()
+    work()
+    best = min(best, Clock.monotonic() - start)
+  }
+
+  best
+}
+
+fn check_map() {
+  (plan, side) = (Plan([up, left]), 10_000)
+  costs = List.filled_by(side * side, at => i32(1 + (7 * (at / side) + 13 * (at % side)) % 9))
+  whole = time_of(() => {
+    edges = plan.edges(side, side, [:grid(costs)], one_way_in, add_cheaper)
+    if edges.bottom.last() != edges.right.last() { fail Mismatch { what: "the map's corner" } }
+  })
+
+  chosen = time_of(() => {
+    edges = plan.edges_at(side, side, 999, 999, [:grid(costs)], one_way_in, add_cheaper)
+    for edge in [edges.bottom, edges.right] {
+      if edge.size != 1000 or edge.last() != 6661 {
+        fail Mismatch { what: "the map's edge, {edge}" }
+      }
+    }
+  })
+
+  Console.print("The map's edges took {whole}, and those at (999, 999) took {chosen}.")
+  if chosen * 10 >= whole { fail Mismatch { what: "the map's time" } }
+}
+
+fn check_texts() {
+  size = 1_000_000
+  a = List.filled(size, u8('a'))
+  b = List.filled_by(size, at => if at % 1000 == 0 { u8('b') } else { u8('a') })
+  start = Clock.monotonic()
+  edges = Plan([up, left, up_left]).edges_at<i32, u8>(
+    size,
+    size,
+    row: 999,
+    column: 1999,
+    [:per_row(a), :per_column(b)],
+    (row, column) => i32(max(row, column) + 1),
+    (wave, edit out) => {
+      (above, before, corner) = (wave.neighbor(0), wave.neighbor(1), wave.neighbor(2))
+      (from, to) = (wave.input(0), wave.input(1))
+      for k in 0..out.size {
+        replaced = corner[k] + if from[k] == to[k] { 0 } else { 1 }
+        out[k] = min(min(above[k], before[k]) + 1, replaced)
+      }
+    },
+  )
+
+  took = Clock.monotonic() - start
+  Console.print("The texts' edges at (999, 1999) took {took}.")
+  if took >= 10s { fail Mismatch { what: "the texts' time" } }
+
+  (bottom, right) = (edges.bottom, edges.right)
+  if bottom.size != 2000 or (bottom[0], bottom[999], bottom[1999]) != (1000, 1, 1000) {
+    fail Mismatch { what: "the texts' bottom edge, {bottom}" }
+  }
+
+  if right.size != 1000 or (right[0], right[999]) != (1999, 1000) {
+    fail Mismatch { what: "the texts' right edge, {right}" }
+  }
+}
+
+fn main() {
+  check_map()
+  check_texts()
+}
