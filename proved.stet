@@ -1,5 +1,7 @@
 // Laws about the package. This file is only here for its proofs.
-import ./diagonal { Corridor, CorridorCells, CorridorEdges, Edges, Input, Plan, Wave }
+import ./diagonal {
+  Corridor, CorridorCells, CorridorEdges, Edges, Input, NoSuchCell, Plan, Wave, WrongInputSize,
+}
 import ./patch { Side, band }
 import ./slant { Slant, step_of }
 
@@ -56,6 +58,28 @@ pub fn edges_are_whole(
   }
 
   plan.edges(height, width, inputs, outside, calculate)
+}
+
+// A chosen cell is refused just if it isn't in the table, and only once the inputs are found to
+// fit. Otherwise both edges reach it.
+pub fn edges_reach_the_chosen_cell(
+  plan: Plan,
+  height: Size,
+  width: Size,
+  row: Int,
+  column: Int,
+  inputs: [Input<Int>],
+  outside: fn(Int, Int) -> Int,
+  calculate: fn(Wave<Int, Int>, edit [Int]),
+) -> Edges<Int> {
+  spec inputs_fit = every given in inputs { given.fits(height, width) }
+  claim (fails WrongInputSize) == not inputs_fit
+  claim (fails NoSuchCell) == (inputs_fit and not (0 <= row < height and 0 <= column < width))
+  claim if succeeds {
+    result.right.size == row + 1 and result.bottom.size == column + 1
+  }
+
+  plan.edges_at(height, width, row, column, inputs, outside, calculate)
 }
 
 // A corridor's call is refused only for an input's size too. Otherwise it has just the corridor's

@@ -143,9 +143,10 @@ internal fn edges<T: Plain, I: Plain, E>(
       invariant ledger.follows(at_top) and waves.is_like(new)
       invariant waves.is_at(ledger, band, top, min(step, band.steps.end))
       invariant progress.is_at_step(ledger, band, top, min(step, band.steps.end))
-      invariant if is_inner {
-        ring.has_column(beside, ledger, band, top, goal.column, step)
-      }
+
+      // Each tile starts the ring. Without this, some builds' proofs run out of time.
+      invariant step % tile_steps == 0 and (not is_inner or waves.capacity == tile_steps)
+      invariant not is_inner or ring.has_column(beside, ledger, band, top, goal.column, step)
 
       tile = band.during(span(step, step + tile_steps))
       feeds.advance(inputs, job.width, tile, top, starts_band: step == 0)
@@ -156,6 +157,9 @@ internal fn edges<T: Plain, I: Plain, E>(
     }
 
     if not is_inner { waves.copy_last_column(band, edit beside, top, ledger) }
+    prove every lane in 0..band.lanes.end { ledger.says(top + lane, goal.column, beside[lane]) }
+    prove every row in 0..top { ledger.says(row, goal.column, right[row]) }
+    prove every row in top..top + band.lanes.end { ledger.says(row, goal.column, right[row]) }
   }
 
   waves.border.truncate(goal.column + 1)

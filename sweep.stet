@@ -153,8 +153,7 @@ internal fn Job.edges<T: Plain, I: Plain, E>(
   calculate: fn(Wave<T, I>, edit [T]) fails E,
   edit ledger: ProofOnly<Ledger<T>>,
 ) -> Edges<T> fails E {
-  proved require @starts(goal, ledger, inputs)
-  claim (old ledger).leaves_out_no_neighbor()
+  proved require @starts(goal, ledger, inputs) and ledger.leaves_out_no_neighbor()
   claim if succeeds { ledger.follows(old ledger) and ledger.is_at_row(goal.height) }
   claim if succeeds { result.are_in(ledger, goal) }
   claim before Feeds<I>.new(given, _, _, _) { identical(given, inputs) }
