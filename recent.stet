@@ -93,9 +93,6 @@ internal inline fn Recent.compute<T: Plain, I: Plain, E>(
   run = Run { step, first_row: place.top + place.lane, size, at: slot * @pitch + margin }
   spec var placed: List<Run> = []
   for number, offset in offsets {
-    invariant ledger.only_asked_since(old ledger)
-      and @is_like(old self)
-      and identical(@waves, old @waves)
     invariant has_runs(@cells, ledger, @waves, place.slant)
       and has_runs(@cells, ledger, placed, place.slant)
     invariant placed.size == number and every done, each in placed {

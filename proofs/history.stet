@@ -222,9 +222,11 @@ proof fn places_are_in_order(
     layout.place(number, lane, column) < layout.place(other, other_lane, other_column)
   }
 
-  // Each is in its wave's window, and a later wave's window starts after an earlier one's end.
+  // Each is in its wave's window.
   place_is_in_window(layout, number, lane, column)
   place_is_in_window(layout, other, other_lane, other_column)
+
+  // A later wave's window starts after an earlier one's end.
   windows_are_in_order(layout, step, later)
 }
 
@@ -247,7 +249,6 @@ proof fn place_is_in_its_part(layout: Layout, tile: Patch, number: Int, lane: In
   step = layout.step_of_neighbor(near, lane, column)
   place_is_in_window(layout, near, lane, column)
   windows_are_in_order(layout, tile.steps.start, step)
-  windows_are_in_order(layout, step, tile.steps.start)
   scaling_keeps_order(tile.steps.start - step, layout.depth, layout.pitch + 1)
 }
 
@@ -451,17 +452,6 @@ internal proof fn wave_is_kept<T>(
       prove ledger.is_at(cells, at + k, place.row(k), place.column(k))
       places_differ(layout, tile, number, lane, column, -1, place.lane + k, place.column(k))
     }
-  }
-
-  prove every lane in 0..layout.lanes {
-    every column in 0..layout.shape.width {
-      if step_of(lane, column, tile.slant) == place.step {
-        layout.has(cells, ledger, -1, lane, column)
-      }
-    }
-  } by {
-    k = lane - place.lane
-    prove ledger.is_at(cells, at + k, place.row(k), place.column(k))
   }
 }
 

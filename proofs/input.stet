@@ -139,10 +139,4 @@ internal proof fn wave_has_inputs<I>(
     tile.steps.start <= place.step < tile.steps.end
   require every k in 0..size { tile.has(place.lane + k, place.column(k)) }
   claim feeds.has_wave(place, size, width)
-
-  prove every number, part in feeds.parts {
-    every k in 0..size { feeds.has_item(number, place, k, width) }
-  } by {
-    prove part.at(place.step, place.lane + k) == part.at(place.step, place.lane) + k
-  }
 }

@@ -381,7 +381,6 @@ proof fn tile_is_in_order<T>(
   } by {
     step = step_of(lane, column, tile.slant)
     waves_wrap(tile.steps.start, step, layout.capacity, layout.pitch)
-    prove layout.place(lane, column) == grid(waves).at(step, lane)
   }
 }
 
