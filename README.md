@@ -36,6 +36,7 @@ fn main() {
 | `Plan(offsets)` | Chooses the smallest slant from 0 to 16 that suits the offsets, or fails with `NoValidSlant`. An offset is `up`, `left`, `up_left`, `up_right` or any `Offset { rows, columns }`, where up and left are negative. |
 | `plan.table(height, width, inputs, outside, calculate)` | Returns the table's rows, one after another, in one list. |
 | `plan.edges(…)` | Takes the same, and returns just the `bottom` row and the `right` column. It holds a few tiles and what the offsets reach. With short offsets, that's a small part of a large table, and it's never more than `table` would take, beyond the edges and a few tiles. NOTES.md says what long ones cost. |
+| `plan.edges_at(height, width, row, column, …)` | Returns the edges that end at a chosen cell. See below. |
 | `wave.neighbor(n)`, `wave.input(n)` | The slice for the nth offset or input. Its item k goes with `out[k]`. |
 | `wave.row(k)`, `wave.column(k)` | Where `out[k]` is in the table. |
 
@@ -45,6 +46,34 @@ fn main() {
 - **Cells and inputs can be any plain type,** though numbers are fastest, and narrow ones most of all. A loop over small records of numbers can use vectors too. All of a call's inputs share one type. With none, name any, as in `table<i32, u8>`.
 
 demo/recipes.stet has four calculations to copy, and `stet run demo/main.stet` shows them.
+
+## The edges at a chosen cell
+For the way to one goal, give `edges_at` its row and column after the table's size. Everything else is as for the whole table, the inputs included.
+
+```stet
+costs: List<i32> = [1, 3, 1, 2, 1, 5, 1, 4, 4, 2, 1, 1]
+edges = Plan([up, left]).edges_at<i32, i32>(
+  height: 3,
+  width: 4,
+  row: 1,
+  column: 2,
+  [:grid(costs)],
+  (row, column) => if row == -1 and column == 0 { 0 } else { 1_000_000 },
+  (wave, edit out) => {
+    (above, before, cost) = (wave.neighbor(0), wave.neighbor(1), wave.input(0))
+    for k in 0..out.size { out[k] = min(above[k], before[k]) + cost[k] }
+  },
+)
+
+Console.print("{edges.bottom} and {edges.right}")  // [2, 7, 6] and [5, 6]
+```
+
+- **`bottom` is the cell's row from column 0, and `right` is its column from row 0.** Both end with the cell.
+- **A cell that isn't in the table fails with `NoSuchCell`,** once the inputs' sizes have been checked.
+- **It leaves out the rows below the cell, unless an offset points down, and the columns right of it, unless one points right.** With offsets both ways, it saves no time. For a cell in the first 32 columns, a few more may be computed. An input per column may still be copied whole.
+- **It takes no more memory than `edges`,** beyond a few tiles.
+
+On a map of 10,000 × 10,000, the cheapest paths' edges at (999, 999) take 0.4 ms, and the whole table's take 38.
 
 ## Corridors
 To align similar sequences, or warp one recording onto another, you need only the cells near a path through the table. Give a *corridor*, and no other cell is computed. The same plan and calculation serve with or without one.
@@ -119,6 +148,13 @@ Proved of `table` and `edges`, on both paths, for any offsets, shape and tiling:
 - **You get back what your calculation wrote,** for every cell of the table, or of its last row and column.
 - Unless your calculation fails, the call fails exactly when an input doesn't have one item for each cell, row or column.
 
+Proved of `edges_at`, on both paths, for any offsets, shape, cell and tiling:
+- **No cell is computed twice, and none outside the table.** A wave is never empty.
+- **A cell comes after all of its neighbors** that are in the table. So none that's left out is ever read.
+- **Your calculation gets the right values,** as above, with the whole table's inputs. A value from `outside` is only used for a neighbor that's outside the whole table.
+- **You get back what your calculation wrote** for the chosen cell's row and column, from 0 up to and including it.
+- Unless your calculation fails, the call fails with `WrongInputSize` exactly when an input doesn't fit the whole table, and otherwise with `NoSuchCell` exactly when the cell isn't in the table.
+
 Proved of a corridor:
 - **It has just the cells that you described,** by rows or by diagonals, and `has` says which. It's refused exactly when "Corridors" says, with that failure and the first bad row.
 
@@ -128,13 +164,13 @@ Proved of `corridor_cells` and `corridor_edges`, for any corridor and offsets:
 - **You get back what your calculation wrote.** `cells` has just the corridor's, row after row, and `get` finds each of them and no other. Each edge has just the corridor's cells in that row or column, from its `start`.
 - Unless your calculation fails, the call fails exactly when an input doesn't fit the whole table.
 
-So the result is a plain loop's, if your calculation sets every item of `out` from just that cell's neighbors, inputs and position, and `outside` always gives the same value for a cell. That last step is reasoned and tested, and isn't a claim. The promises about each wave are on `hand_over` in wave.stet, and those about the result are on `Job.table` and `Job.edges` in sweep.stet, and on `cells` and `edges` in corridor_sweep.stet.
+So the result is a plain loop's, if your calculation sets every item of `out` from just that cell's neighbors, inputs and position, and `outside` always gives the same value for a cell. That last step is reasoned and tested, and isn't a claim. The promises about each wave are on `hand_over` in wave.stet, and those about the result are on `Job.table` and `Job.edges` in sweep.stet, which `edges_at` calls too, and on `cells` and `edges` in corridor_sweep.stet.
 
 Where the proofs stop:
 - **They don't rule out a panic, or show that a call ends.** `stet add` counts 127 indexes, sums and ranges that are checked at run time. You can make one fail by asking a wave for a neighbor or an input that it doesn't have, or with a table that's too large for memory. That nothing else does is only tested.
 - They're about the source, and not the vector instructions that it's built into.
-- They're made for `Int` cells and inputs with any functions, and for the types and functions in demo/, bench/, tests/built.stet and tests/long_texts.stet. Your own release doesn't make them again.
-- They follow a record of the call, in ledger.stet. They take it on trust that a plan's four calls pass on your offsets, shape or corridor, inputs and result as they are, that your two functions are handed down unchanged, and that `hand_over` and `ask` record the one call that each makes. One more call of `outside`, for a value to fill new buffers with, isn't recorded.
+- They're made for `Int` cells and inputs with any functions, and for the types and functions in demo/, bench/, tests/built.stet, tests/long_texts.stet and tests/near_goal.stet. Your own release doesn't make them again.
+- They follow a record of the call, in ledger.stet. They take it on trust that a plan's five calls pass on your offsets, shape or corridor, inputs and result as they are, that your two functions are handed down unchanged, and that `hand_over` and `ask` record the one call that each makes. One more call of `outside`, for a value to fill new buffers with, isn't recorded.
 
 Only tested:
 - Results equal a plain loop's, with no panic: on all small shapes for seven sets of offsets, on a few shapes for every set within two columns in a cell's row and the one above, and on generated offsets, shapes and tile sizes. Those tests also check that `outside` is asked only for cells that are needed.
@@ -142,6 +178,8 @@ Only tested:
 - Edges take a small part of a table's memory. At 2,000 × 2,000 with short offsets, it's under 1/40 on the fast path and 1/18 on the other, with any one kind of input or a pair for the rows and columns. Doubling both sides at most about doubles it.
 - With long or many offsets, the edges' memory stays within what NOTES.md says, on generated offsets and shapes. If cells read just their own row and the three above, however far to the left, a few offsets take at most 1/16 of the table, 50 rows and a few tiles.
 - Edges take no more memory than the whole table would, beyond themselves and a few tiles, on generated offsets and shapes.
+- The edges at a chosen cell equal a plain loop's, with no panic: at every cell of a few small shapes, on generated offsets, shapes, cells and tile sizes, and in the built vector code. The first two also check that `outside` is asked only for neighbors of computed cells. A refusal calls neither function.
+- Their time and memory. The map above has to take under a tenth of the time of its whole edges, and texts of 1,000,000 letters under 10 seconds at (999, 1999). They take at most two tiles more than `edges`, on long, wide and generated shapes and offsets.
 - A corridor's cells and edges equal a plain loop's, with no panic: on every corridor of a few small shapes for seven sets of offsets, on generated offsets, rows and diagonals, and in the built vector code. The first two also check that `outside` is asked only for neighbors of the corridor's cells. One with no cells calls neither function.
 - A corridor's time and memory. Memory is counted on narrow, wide and generated ones, and five through a table of 1,000,000 × 1,000,000 each have to end within 10 seconds.
 - If your calculation fails, so does the call, with that failure, and neither of your functions is called again.
