@@ -138,43 +138,31 @@ Edit distance through a corridor, for two similar texts of 100,000 letters, in m
 bench/corridor.stet times these. It takes the texts' size and the diagonals on each side of the middle, as in `100000 100`.
 
 ## What's proved, and what's tested
-Proved of a plan:
-- Its slant is the smallest that puts every neighbor in an earlier wave than its cell, wherever the cell is. Offsets are refused exactly when no supported slant does.
+Proved of plans and corridors:
+- **A plan's slant is the smallest from 0 to 16** that puts every neighbor in an earlier wave than its cell. Offsets are refused exactly when none does.
+- **A corridor has just the cells that you described,** by rows or by diagonals, and `has` says which. It's refused exactly when "Corridors" says, with that failure and the first bad row.
 
-Proved of `table` and `edges`, on both paths, for any offsets, shape and tiling:
-- **Each cell is computed once.** A wave is never empty, and has only cells that are in the table and haven't been computed. If the call succeeds, all of them have been.
-- **A cell comes after all of its neighbors** that are in the table.
-- **Your calculation gets the right values.** A neighbor's slice has what your calculation wrote for that cell, or what `outside` gave for it. So no buffer, the fast path's ring included, loses a cell that's still to be read. An input's slice has each cell's own item, and `row` and `column` say where the cell is.
-- **You get back what your calculation wrote,** for every cell of the table, or of its last row and column.
-- Unless your calculation fails, the call fails exactly when an input doesn't have one item for each cell, row or column.
+Proved of all five calls, for any offsets, shape, chosen cell and corridor. Here a cell is *inside* if it's in the table, or for a corridor's calls, in the corridor.
+- **Each cell that's inside is computed once, and no other is.** Only `edges_at` may leave some out. A wave is never empty.
+- **A cell comes after all of its neighbors** that are inside. So `edges_at` never reads a cell that it left out.
+- **Your calculation gets the right values.** For a neighbor that's inside, that's what your calculation wrote for it, and for any other, what `outside` gave for it. An input's slice has each cell's own item, and `row` and `column` say where the cell is.
+- **You get back what your calculation wrote,** for just the cells that you asked for, in order. A corridor's `get` finds each of its cells and no other, and each of its edges begins at its `start`.
+- **A call is refused exactly when it should be:** if an input doesn't have one item for each of the whole table's cells, rows or columns, and otherwise with `NoSuchCell` if the chosen cell isn't in the table.
 
-Proved of `edges_at`, on both paths, for any offsets, shape, cell and tiling:
-- **No cell is computed twice, and none outside the table.** A wave is never empty.
-- **A cell comes after all of its neighbors** that are in the table. So none that's left out is ever read.
-- **Your calculation gets the right values,** as above, with the whole table's inputs. A value from `outside` is only used for a neighbor that's outside the whole table.
-- **You get back what your calculation wrote** for the chosen cell's row and column, from 0 up to and including it.
-- Unless your calculation fails, the call fails with `WrongInputSize` exactly when an input doesn't fit the whole table, and otherwise with `NoSuchCell` exactly when the cell isn't in the table.
-
-Proved of a corridor:
-- **It has just the cells that you described,** by rows or by diagonals, and `has` says which. It's refused exactly when "Corridors" says, with that failure and the first bad row.
-
-Proved of `corridor_cells` and `corridor_edges`, for any corridor and offsets:
-- **Each of the corridor's cells is computed once, and no other cell is.** A wave is never empty, and a cell comes after all of its neighbors that are in the corridor.
-- **Your calculation gets the right values,** as above. For a neighbor that isn't in the corridor, that's what `outside` gave for its row and column.
-- **You get back what your calculation wrote.** `cells` has just the corridor's, row after row, and `get` finds each of them and no other. Each edge has just the corridor's cells in that row or column, from its `start`.
-- Unless your calculation fails, the call fails exactly when an input doesn't fit the whole table.
-
-So the result is a plain loop's, if your calculation sets every item of `out` from just that cell's neighbors, inputs and position, and `outside` always gives the same value for a cell. That last step is reasoned and tested, and isn't a claim. The promises about each wave are on `hand_over` in wave.stet, and those about the result are on `Job.table` and `Job.edges` in sweep.stet, which `edges_at` calls too, and on `cells` and `edges` in corridor_sweep.stet.
+So the result is a plain loop's, if your calculation sets every item of `out` from just that cell's neighbors, inputs and position, and `outside` always gives the same value for a cell. That last step is reasoned and tested, but isn't proved.
 
 Where the proofs stop:
-- **They don't rule out a panic, or show that a call ends.** `stet add` counts 127 indexes, sums and ranges that are checked at run time. You can make one fail by asking a wave for a neighbor or an input that it doesn't have, or with a table that's too large for memory. That nothing else does is only tested.
+- **They don't rule out a panic, or show that a call ends.** `stet add` counts 127 indexes, sums and ranges that are checked at run time. A call panics if you ask a wave for a neighbor or an input that it doesn't have, if a side is above 2^48, or if memory runs out, which long offsets can cause even for edges. REVIEWS.md has one more case, in a corridor that's trillions of columns wide. That there are no others is only tested.
+- **They don't cover a calculation that can fail.** The same code runs for one, but that's only tested.
+- **They're made for `Int` cells and inputs,** and, apart from the refusals, for the types that the programs in demo/, bench/ and tests/ use. Other types run the same source, but your own release doesn't prove it again for them.
 - They're about the source, and not the vector instructions that it's built into.
-- They're made for `Int` cells and inputs with any functions, and for the types and functions in demo/, bench/, tests/built.stet, tests/long_texts.stet and tests/near_goal.stet. Your own release doesn't make them again.
-- They follow a record of the call, in ledger.stet. They take it on trust that a plan's five calls pass on your offsets, shape or corridor, inputs and result as they are, that your two functions are handed down unchanged, and that `hand_over` and `ask` record the one call that each makes. One more call of `outside`, for a value to fill new buffers with, isn't recorded.
+- They follow a record of each call's waves and of the answers from `outside`, and trust the few lines that keep it. Those have to pass on your arguments and the result unchanged, run the job just once, and record each call of your functions. One call of `outside`, for a value to fill new buffers with, isn't recorded.
+
+To read the claims, start with that record in ledger.stet. Those about each wave are on `hand_over` in wave.stet. Those about results are on `Job.table` and `Job.edges` in sweep.stet, and on `cells` and `edges` in corridor_sweep.stet. Those about a call's refusals are in proved.stet.
 
 Only tested:
 - Results equal a plain loop's, with no panic: on all small shapes for seven sets of offsets, on a few shapes for every set within two columns in a cell's row and the one above, and on generated offsets, shapes and tile sizes. Those tests also check that `outside` is asked only for cells that are needed.
-- So do the built vector code's, for numbers of 1, 2, 4 and 8 bytes and for records, with and without AVX-512. That's on both paths, with each kind of input, at slants 0, 1, 2 and 16.
+- So do the built vector code's, for numbers of 1, 2, 4 and 8 bytes and for records, with and without AVX-512. That's on the fast path and the slower one (see "Speed"), with each kind of input, at slants 0, 1, 2 and 16.
 - Edges take a small part of a table's memory. At 2,000 × 2,000 with short offsets, it's under 1/40 on the fast path and 1/18 on the other, with any one kind of input or a pair for the rows and columns. Doubling both sides at most about doubles it.
 - With long or many offsets, the edges' memory stays within what NOTES.md says, on generated offsets and shapes. If cells read just their own row and the three above, however far to the left, a few offsets take at most 1/16 of the table, 50 rows and a few tiles.
 - Edges take no more memory than the whole table would, beyond themselves and a few tiles, on generated offsets and shapes.
