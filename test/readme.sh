@@ -27,6 +27,8 @@ map='costs: [i32], given_height: Size, given_width: Size'
 } > src/examples.stet
 
 cat > src/main.stet <<'PROGRAM'
+import random
+import tasks
 import ./examples { edges_for, table_for }
 
 data Mismatch { what: Text }
@@ -44,10 +46,65 @@ fn check_dear_maps() {
   }
 }
 
+// A plain loop, with wider totals and no value for outside.
+fn true_totals(costs: [i32], width: Size) -> List<Int> {
+  var totals = List<Int>()
+  for at, cost in costs {
+    var ways_in = List<Int>()
+    if at >= width { ways_in.push(totals[at - width]) }
+    if at % width > 0 { ways_in.push(totals[at - 1]) }
+    totals.push((ways_in.min() else 0) + cost)
+  }
+
+  totals
+}
+
+// An example has to give the true totals. It may only stop if some total in the map doesn't fit.
+fn check_answer<E: Copy>(
+  expected: [Int],
+  totals: [Int],
+  example: concurrent fn() -> List<i32> fails E,
+) {
+  found = tasks.isolated(example) catch tasks.StopReport(_) {
+    if totals.any(total => total > i32.max_value()) { return }
+    fail Mismatch { what: "a stop, where the totals are {totals}" }
+  }
+
+  if found.map(total => Int(total)) != expected {
+    fail Mismatch { what: "{found}, which should be {expected}" }
+  }
+}
+
+// Costs come in every size, and some maps' last totals are within one of the most that fits.
+fn check_drawn_map(edit rng: random.Rng) {
+  (height, width) = (rng.between(1, 1 << rng.below(7)), rng.between(1, 1 << rng.below(7)))
+  dearest = 1 << rng.below(32)
+  var drawn = List.filled_by(height * width, _ => i32(rng.below(dearest)))
+  if rng.chance(0.3) {
+    room = i32.max_value() - true_totals(drawn, width)[drawn.size - 1]
+    if room > 0 { drawn[0] = i32.of(drawn[0] + room + rng.between(-1, 1)) else i32.max_value() }
+  }
+
+  costs = take drawn
+  totals = true_totals(costs, width)
+  check_answer(totals, totals, () => table_for(costs, height, width))
+
+  (row, column) = (rng.below(height), rng.below(width))
+  right = List.filled_by(row + 1, above => totals[above * width + column])
+  check_answer(totals[row * width..][..=column] + right, totals, () => {
+    edges = edges_for(costs, height, width, row, column)
+    edges.bottom + edges.right
+  })
+}
+
 fn main() {
+  var rng = random.new(1)
+  for _ in 0..2000 { check_drawn_map(edit rng) }
   check_dear_maps()
 }
 PROGRAM
 
 stet build src/main.stet -o tmp/main
-tmp/main
+
+# Each stop is logged, so only the last line can say what failed.
+tmp/main 2> ../log || { tail -n 1 ../log; exit 1; }
