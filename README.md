@@ -20,7 +20,7 @@ fn main() {
     height: 2,
     width: 3,
     [:grid(costs)],
-    (row, column) => if row + column == -1 { 0 } else { 1_000_000 },  // Outside the table.
+    (row, column) => if row + column == -1 { 0 } else { i32.max_value() },  // Outside the table.
     (wave, edit out) => {
       (above, before, cost) = (wave.neighbor(0), wave.neighbor(1), wave.input(0))
       for k in 0..out.size { out[k] = min(above[k], before[k]) + cost[k] }
@@ -41,7 +41,7 @@ fn main() {
 | `wave.row(k)`, `wave.column(k)` | Where `out[k]` is in the table. |
 
 - **`calculate` has to set every item of `out`,** which starts with leftovers. If it fails, so does the call.
-- **`outside(row, column)`** gives the value of a neighbor that's outside the table. It may be asked for the same one again.
+- **`outside(row, column)`** gives the value of a neighbor that's outside the table. It may be asked for the same one again. Above, it's the type's greatest value wherever there's no way in, since any less would be a shortcut on a dear map. A total that doesn't fit panics at the `+`.
 - **An input** is a `:grid(items)` in ordinary rows, or has one item `:per_row(items)` or `:per_column(items)`, like the two texts of an edit distance. One of the wrong size fails with `WrongInputSize`.
 - **Cells and inputs can be any plain type,** though numbers are fastest, and narrow ones most of all. A loop over small records of numbers can use vectors too. All of a call's inputs share one type. With none, name any, as in `table<i32, u8>`.
 
@@ -58,7 +58,7 @@ edges = Plan([up, left]).edges_at<i32, i32>(
   row: 1,
   column: 2,
   [:grid(costs)],
-  (row, column) => if row == -1 and column == 0 { 0 } else { 1_000_000 },
+  (row, column) => if row == -1 and column == 0 { 0 } else { i32.max_value() },
   (wave, edit out) => {
     (above, before, cost) = (wave.neighbor(0), wave.neighbor(1), wave.input(0))
     for k in 0..out.size { out[k] = min(above[k], before[k]) + cost[k] }
@@ -170,4 +170,5 @@ Only tested:
 - Their time and memory. The map above has to take under a tenth of the time of its whole edges, and texts of 1,000,000 letters under 10 seconds at (999, 1999). They take at most two tiles more than `edges`, on long, wide and generated shapes and offsets.
 - A corridor's cells and edges equal a plain loop's, with no panic: on every corridor of a few small shapes for seven sets of offsets, on generated offsets, rows and diagonals, and in the built vector code. The first two also check that `outside` is asked only for neighbors of the corridor's cells. One with no cells calls neither function.
 - A corridor's time and memory. Memory is counted on narrow, wide and generated ones, and five through a table of 1,000,000 × 1,000,000 each have to end within 10 seconds.
+- This page's two examples of cheapest paths give a plain loop's totals on generated maps, with costs of every size, and stop only if a total doesn't fit.
 - If your calculation fails, so does the call, with that failure, and neither of your functions is called again.
