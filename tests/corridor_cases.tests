@@ -161,3 +161,17 @@ test "a few cells in the corner of the largest table take no time" {
   expect plan.corridor_cells(corridor, [], (_, _) => 1, add_neighbors).get(side - 1, 1) == 3
   expect plan.corridor_edges(corridor, [], (_, _) => 1, add_neighbors).bottom == edge(0, [2, 3])
 }
+
+test "a tall corridor may be the last column of the widest table" {
+  (height, width) = (40_000, 1 << 48)
+  ranges = List.filled(height, Columns { start: width - 1, end: width })
+  computed = Plan([left]).corridor_cells<i32, u8>(
+    Corridor.by_rows(height, width, ranges),
+    [],
+    (_, _) => 0,
+    (wave, edit out) => for k, before in wave.neighbor(0) { out[k] = before + 1 },
+  )
+
+  expect computed.cells == List.filled(height, i32(1))
+  expect computed.get(height - 1, width - 1) == 1
+}

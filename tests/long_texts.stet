@@ -61,8 +61,24 @@ fn check_shape(name: Str, range_of: fn(Int) -> (Int, Int)) {
   if Clock.monotonic() - start >= 10s { fail Mismatch { what: "the time for {name}" } }
 }
 
+fn check_far_columns() {
+  width = 10_000_000_000_000
+  ranges = List.filled(size, Columns { start: width - 2, end: width })
+  computed = Plan([left]).corridor_cells<i32, u8>(
+    Corridor.by_rows(size, width, ranges),
+    [],
+    (_, _) => 0,
+    (wave, edit out) => for k, before in wave.neighbor(0) { out[k] = before + 1 },
+  )
+
+  if computed.cells != List.filled_by(2 * size, at => i32(1 + at % 2)) {
+    fail Mismatch { what: "the cells of the last two columns" }
+  }
+}
+
 fn main() {
   check_texts()
+  check_far_columns()
   check_shape("a column and then a row", row => (0, if row < size - 1 { 1 } else { size }))
   check_shape("a row and then a column", row => (if row == 0 { 0 } else { size - 1 }, size))
   check_shape("a few far-apart rows", row => (row - Int(row % 1000 == 999), row))
