@@ -1,7 +1,7 @@
 // A calculation's inputs, and the copies that put each wave's items side by side.
 part proofs/input
 
-import ./patch { Patch, Position, Side, max_side }
+import ./patch { Coordinate, Patch, Position, Side, max_side }
 import ./proofs/move { grid }
 import ./skewed
 import ./slant { Slant, max_slant }
@@ -71,12 +71,15 @@ internal spec fn Feeds.has_wave(self, place: Place, size: Int, width: Int) -> Bo
 // A wave has every slant-th column, from right to left. So an input per column is dealt into
 // `slant` piles, each of which is reversed. If there are several, a row of `waves` is a pile, from
 // its end.
-pub data Part { start: Size, waves: Rows, piles: Slant = 1 }
+//
+// A tile's waves are counted from its first, since a far step times their stride may not fit an
+// Int.
+pub data Part { start: Size, waves: Rows, piles: Slant = 1, first_step: Coordinate = 0 }
 
 pub inline fn Part.index(self, step: Int, lane: Int) -> Int {
   claim result == @at(step, lane)
 
-  if @piles <= 1 { return @waves.index(step, lane) }
+  if @piles <= 1 { return @waves.index(step - @first_step, lane) }
   @waves.index(step % @piles, lane - step / @piles)
 }
 
@@ -84,7 +87,7 @@ pub inline fn Part.index(self, step: Int, lane: Int) -> Int {
 internal spec fn Part.at(self, step: Int, lane: Int) -> Int {
   opaque
   if @piles <= 1 {
-    grid(@waves).at(step, lane)
+    grid(@waves).at(step - @first_step, lane)
   } else {
     grid(@waves).at(step % @piles, lane - step / @piles)
   }
@@ -212,9 +215,10 @@ inline fn Part.advance<I: Plain>(
   claim room.has_tile(items, self, input, width, tile, top)
 
   if input.needs_tiles(tile.slant) {
-    @waves.start = @start - tile.steps.start * @waves.stride
+    @first_step = tile.steps.start
     stride = if input is :grid(_) { width } else { 0 }
-    skewed.load(tile, input.items(), Rows { start: top * stride, stride }, edit items, @waves)
+    place = Rows { start: 0, stride }.from(top, @first_step)
+    skewed.load(tile.moved_left(@first_step), input.items(), place, edit items, @waves)
   } else if input is :per_row(rows) and starts_band {
     items[@start..][..tile.lanes.end].copy_from(rows[top..][..tile.lanes.end])
   }

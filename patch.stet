@@ -63,6 +63,10 @@ pub fn Patch.within(self, lanes: Span, columns: Span) -> Patch {
   Patch { ..self, lanes: @lanes.overlap(lanes), columns: @columns.overlap(columns) }
 }
 
+pub fn Patch.moved_left(self, distance: Coordinate) -> Patch {
+  Patch { ..self, columns: @columns.moved_by(-distance), steps: @steps.moved_by(-distance) }
+}
+
 // The patch's cells in `side` lanes and steps, starting with these.
 pub fn Patch.block_at(self, lane: Coordinate, step: Coordinate, side: Side) -> Patch {
   @within(span(lane, lane + side), @columns).during(span(step, step + side))

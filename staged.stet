@@ -3,8 +3,8 @@
 // A corridor's rows aren't evenly spaced in its result, as a transpose needs them to be. So a tile
 // is transposed here first, and then each row's part is copied.
 import ./ledger { Ledger }
-import ./patch { Patch, Position, Side }
-import ./proofs/move { Grid, grid }
+import ./patch { Patch, Position, Side, span }
+import ./proofs/move { grid }
 import ./skewed
 import ./slant { column_at }
 import ./transpose { Rows }
@@ -25,18 +25,16 @@ internal fn Staged.new<T: Plain>(lanes: Side, tile_steps: Size, blank: T) -> Sta
 
 internal spec fn Staged.has_room_for(self, lanes: Int) -> Bool { lanes <= @pitch }
 
-inline fn Staged.waves_of(self, tile: Patch) -> Rows {
-  Rows { start: -tile.steps.start * @pitch, stride: @pitch }
-}
+// The waves are counted from the tile's first, since a far step times the pitch may not fit an Int.
+inline fn Staged.layout(self) -> Rows { Rows { start: 0, stride: @pitch } }
 
 // Whether the waves have the corridor's cells in a tile, before this step of it.
 internal spec fn Staged.is_at(self, ledger: Ledger<T>, tile: Patch, top: Int, end: Int) -> Bool {
-  waves = Grid { start: -tile.steps.start * @pitch, stride: @pitch }
   every step in tile.steps.start..end {
     every lane in 0..tile.lanes.end {
       ledger.is_at_if_inside(
         @waves,
-        waves.at(step, lane),
+        grid(@layout()).at(step - tile.steps.start, lane),
         top + lane,
         column_at(lane, step, tile.slant),
       )
@@ -75,7 +73,8 @@ internal inline fn Staged.add<T: Plain>(
   proved require place.slant == tile.slant and place.lane >= 0 and @has_room_for(tile.lanes.end)
   claim @pitch == old @pitch and @is_at(ledger, tile, place.top, place.step + 1)
 
-  @waves[@waves_of(tile).index(place.step, place.lane)..][..wave.size].copy_from(wave)
+  at = @layout().index(place.step - tile.steps.start, place.lane)
+  @waves[at..][..wave.size].copy_from(wave)
 }
 
 // Transposes a finished tile, and returns where each lane's steps are in the rows.
@@ -90,13 +89,20 @@ internal fn Staged.transpose<T: Plain>(
     and @is_at(ledger, tile, top, tile.steps.end)
   claim @pitch == old @pitch and rows_have(@rows, result, ledger, tile, top)
 
-  place = Rows { start: -tile.steps.start, stride: tile.steps.size() }
-  skewed.store(
-    Patch { ..tile, slant: 0, columns: tile.steps },
-    @waves,
-    @waves_of(tile),
-    edit @rows,
-    place,
-  )
-  place
+  steps = span(0, tile.steps.size())
+  block = Patch { slant: 0, lanes: tile.lanes, columns: steps, steps }
+  place = Rows { start: 0, stride: steps.end }
+  skewed.store(block, @waves, @layout(), edit @rows, place)
+  in_rows = place.from(0, -tile.steps.start)
+  prove every lane in 0..tile.lanes.end {
+    every step in tile.steps.start..tile.steps.end {
+      from = grid(@layout()).at(step - tile.steps.start, lane)
+      skewed.is_copy(@rows, grid(in_rows).at(lane, step), @waves, from)
+    }
+  } by {
+    across = step - tile.steps.start
+    prove skewed.is_cell_stored(block, @waves, @layout(), old @rows, @rows, place, lane, across)
+  }
+
+  in_rows
 }

@@ -22,10 +22,13 @@ spec fn Room.is_sound(self) -> Bool {
 // Whether a part has the strides that its input needs.
 spec fn Room.suits(self, part: Part, input: Input<I>) -> Bool {
   if input.needs_tiles(@slant) {
-    part.piles == 1 and part.waves.stride == skewed.pitch_for(@lanes)
+    part.piles == 1
+      and part.waves.start == part.start
+      and part.waves.stride == skewed.pitch_for(@lanes)
   } else if input is :per_column(columns) {
     pile_size = columns.size.ceil_div(@slant)
     part.piles == @slant
+      and part.first_step == 0
       and part.waves.start == part.start + pile_size - 1
       and part.waves.stride == if @slant == 1 { -1 } else { pile_size }
   } else {
