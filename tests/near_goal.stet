@@ -1,5 +1,7 @@
-// Checks the edges at a cell near the start of a large table, and their time, in a real build.
-import diagonal { Plan, Wave, left, up, up_left }
+// Checks the edges at a cell near the start of a large table, and their time and memory, in a real
+// build.
+import diagonal { Edges, Offset, Plan, Wave, left, up, up_left, up_right }
+import unix { Process }
 
 data Mismatch { what: Text }
 
@@ -81,7 +83,44 @@ fn check_texts() {
   }
 }
 
+// A cell is 1 plus its greatest neighbor.
+fn longest_chains(offsets: [Offset], shape: (Size, Size), cell: (Int, Int)) -> Edges<i32> {
+  Plan(offsets).edges_at<i32, u8>(
+    shape.0,
+    shape.1,
+    cell.0,
+    cell.1,
+    [],
+    (_, _) => 1,
+    (wave, edit out) => {
+      out.fill(0)
+      for number in 0..offsets.size {
+        for k, value in wave.neighbor(number) { out[k] = max(out[k], value + 1) }
+      }
+    },
+  )
+}
+
+// The peak is the whole run's so far, so this has to be called before anything large is made.
+fn check_peak(what: Str) {
+  :ok(_, _, peak) = Process.resource_usage() else fail Mismatch { what: "no peak for {what}" }
+  if peak >= 100_000_000 { fail Mismatch { what: "{peak} bytes for {what}" } }
+}
+
+fn check_kept_results() {
+  var kept = List<Edges<i32>>()
+  for _ in 0..1000 {
+    kept.push(longest_chains([up_left, up, up_right], (10, 1_000_000), (2, 9)))
+    check_peak("{kept.size} kept results")
+  }
+
+  if kept.any(edges => edges.bottom != List.filled(10, i32(4)) or edges.right != [2, 3, 4]) {
+    fail Mismatch { what: "the kept results" }
+  }
+}
+
 fn main() {
+  check_kept_results()
   check_map()
   check_texts()
 }
