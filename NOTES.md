@@ -17,6 +17,7 @@ None.
 11. The edges at a chosen cell are the whole table's cells in its row and its column, from 0 up to and including it. At the last cell, they're the table's edges.
 12. They take no more memory than the whole table's edges, beyond a few tiles.
 13. Once the inputs' sizes are checked, a chosen cell that isn't in the table is refused before either of my functions is called, and no other is refused.
+14. A result that I keep holds at most about twice the memory of its own cells, plus a small fixed amount. A corridor's cells also keep up to 24 bytes for each of the table's rows, for their lookup.
 
 ## Other rules
 - A cell may depend on a row below it, if it's far enough to the left for a slant to satisfy it. "A plain loop" then means any loop that visits dependencies first.

@@ -43,6 +43,7 @@ fn main() {
 - **`calculate` has to set every item of `out`,** which starts with leftovers. If it fails, so does the call.
 - **`outside(row, column)`** gives the value of a neighbor that's outside the table. It may be asked for the same one again. Above, it's the type's greatest value wherever there's no way in, since any less would be a shortcut on a dear map. A total that doesn't fit panics at the `+`.
 - **An input** is a `:grid(items)` in ordinary rows, or has one item `:per_row(items)` or `:per_column(items)`, like the two texts of an edit distance. One of the wrong size fails with `WrongInputSize`.
+- **A result that you keep holds little more than its own cells.** A corridor's cells also hold up to 24 bytes a row, for `get`.
 - **Cells and inputs can be any plain type,** though numbers are fastest, and narrow ones most of all. A loop over small records of numbers can use vectors too. All of a call's inputs share one type. With none, name any, as in `table<i32, u8>`.
 
 demo/recipes.stet has four calculations to copy, and `stet run demo/main.stet` shows them.
@@ -170,5 +171,6 @@ Only tested:
 - Their time and memory. The map above has to take under a tenth of the time of its whole edges, and texts of 1,000,000 letters under 10 seconds at (999, 1999). They take at most two tiles more than `edges`, on long, wide and generated shapes and offsets.
 - A corridor's cells and edges equal a plain loop's, with no panic: on every corridor of a few small shapes for seven sets of offsets, on generated offsets, rows and diagonals, and in the built vector code. The first two also check that `outside` is asked only for neighbors of the corridor's cells. One with no cells calls neither function.
 - A corridor's time and memory. Memory is counted on narrow, wide and generated ones, and five through a table of 1,000,000 × 1,000,000 each have to end within 10 seconds.
+- A result of any call has room for at most twice its cells and 16 more, on generated offsets and shapes.
 - This page's two examples of cheapest paths give a plain loop's totals on generated maps, with costs of every size, and stop only if a total doesn't fit.
 - If your calculation fails, so does the call, with that failure, and neither of your functions is called again.

@@ -8,6 +8,7 @@
 part proofs/ring
 
 import cpu/simd512
+import ./border { Border }
 import ./input { Feeds }
 import ./ledger { Ledger, ask }
 import ./patch { Coordinate, Patch, Position, Side, Span, max_side, span }
@@ -74,7 +75,7 @@ pub type Lanes = Int where 1 <= it <= 1 << 15
 pub type Pitch = Int where 1 <= it <= 1 << 16
 pub type Capacity = Int where 1 <= it <= 1 << 14
 
-pub data Ring<T> {
+internal data Ring<T> {
   // The wave at step s starts s % capacity * pitch items into the cells.
   cells: List<T>,
   pitch: Pitch,
@@ -84,23 +85,26 @@ pub data Ring<T> {
   distances: List<Size>,
   // The row above the band, and then `slant` cells right of the table for it and each later row.
   // The band's last row takes its place, a cell at a time.
-  border: List<T>,
+  border: Border<T>,
 } where cells.size == capacity * pitch
 
 // Each wave's spare lanes come before its lane 0.
 const margin = skewed.spare_lanes
 
-pub fn Ring.new<T: Plain>(
+// The border's first `bottom_size` items can be taken as an edge.
+internal fn Ring.new<T: Plain>(
   offsets: [Offset],
   reach: Reach,
   slant: Slant,
   lanes: Lanes,
   width: Side,
+  bottom_size: Side,
   capacity: Capacity,
   blank: T,
 ) -> Ring<T> {
   claim identical(result.reach, reach) and result.capacity == capacity
-  claim lanes + margin <= result.pitch and result.border.size == width + slant * lanes
+  claim lanes + margin <= result.pitch and result.border.items().size == width + slant * lanes
+  claim result.border.start.size >= min(bottom_size, width)
   claim are_distances(result.distances, offsets, slant, result.pitch)
 
   pitch = skewed.pitch_for(lanes)
@@ -110,7 +114,7 @@ pub fn Ring.new<T: Plain>(
     capacity,
     reach,
     distances: offsets.map(offset => offset.lag(slant) * pitch - offset.rows),
-    border: List.filled(width + slant * lanes, blank),
+    border: Border<T>.new(width + slant * lanes, bottom_size, blank),
   }
 }
 
@@ -138,7 +142,7 @@ internal fn Ring.start_band<T: Plain>(
   edit ledger: ProofOnly<Ledger<T>>,
 ) {
   proved require @suits(ledger.offsets, band, top) and band.columns.end == ledger.width
-  proved require top == 0 or has_row(@border, ledger, top - 1, ledger.width)
+  proved require top == 0 or has_row(@border.items(), ledger, top - 1, ledger.width)
   claim @is_like(old self) and ledger.only_asked_since(old ledger)
   claim @is_at(ledger, band, top, 0)
 
@@ -150,12 +154,12 @@ internal fn Ring.start_band<T: Plain>(
 
   // The row above starts before the band's first wave.
   for column in @reach.above.start..band.slant {
-    invariant layout.is_bordered(@border, ledger, 0) and layout.has_left(@cells, ledger, 0)
+    invariant layout.is_bordered(@border.items(), ledger, 0) and layout.has_left(@cells, ledger, 0)
     invariant every done in @reach.above.start..column {
       if layout.is_needed(-1, done) { layout.has_cell(@cells, ledger, -1, done) }
     }
 
-    cell = if column < 0 { ask(outside, top - 1, column, edit ledger) } else { @border[column] }
+    cell = if column < 0 { ask(outside, top - 1, column, edit ledger) } else { @border.get(column) }
     prove layout.place(-1, column) == layout.index(-1, column - band.slant)
     @cells[@index(-1, column - band.slant)] = cell
   }
@@ -170,28 +174,30 @@ fn Ring.fill_border<T: Plain>(
   edit ledger: ProofOnly<Ledger<T>>,
 ) {
   proved require @suits(ledger.offsets, band, top) and band.columns.end == ledger.width
-  proved require top == 0 or has_row(@border, ledger, top - 1, ledger.width)
+  proved require top == 0 or has_row(@border.items(), ledger, top - 1, ledger.width)
   claim @is_like(old self) and ledger.only_asked_since(old ledger)
-  claim @layout(band, top).is_bordered(@border, ledger, 0)
+  claim @layout(band, top).is_bordered(@border.items(), ledger, 0)
 
   spec layout = @layout(band, top)
   (lanes, width, above) = (band.lanes.end, band.columns.end, @reach.above)
   if above.is_empty() { return }
   if top == 0 {
     for column in max(above.start, 0)..width + min(above.end - 1, 0) {
-      invariant every done in max(above.start, 0)..column { ledger.says(-1, done, @border[done]) }
+      invariant every done in max(above.start, 0)..column {
+        ledger.says(-1, done, @border.items()[done])
+      }
 
-      @border[column] = ask(outside, -1, column, edit ledger)
+      @border.set(column, ask(outside, -1, column, edit ledger))
     }
   }
 
   for column in width..width + above.end - 1 {
     for lane in -1..lanes - 1 {
-      invariant layout.has_row_above(@border, ledger, 0)
-        and layout.has_right(@border, ledger, column)
-      invariant every done in -1..lane { layout.has_beyond(@border, ledger, done, column) }
+      invariant layout.has_row_above(@border.items(), ledger, 0)
+        and layout.has_right(@border.items(), ledger, column)
+      invariant every done in -1..lane { layout.has_beyond(@border.items(), ledger, done, column) }
 
-      @border[column + band.slant * (lane + 1)] = ask(outside, top + lane, column, edit ledger)
+      @border.set(column + band.slant * (lane + 1), ask(outside, top + lane, column, edit ledger))
     }
   }
 }
@@ -255,7 +261,7 @@ internal simd fn Ring.compute<T: Plain, I: Plain, E>(
   pitch = @pitch
   var at = @index(busy.start, tile.steps.start)
   edit cells = @cells[..]
-  edit border = @border[..]
+  edit border = @border
   distances = @distances[..]
 
   // The wave gains a lane after one step, until it has the band's last, and loses one after
@@ -265,16 +271,18 @@ internal simd fn Ring.compute<T: Plain, I: Plain, E>(
   var lane = busy.start, size = busy.end - busy.start
   for step in tile.steps.start..tile.steps.end {
     invariant ledger.follows(old ledger) and progress.is_at_step(ledger, tile, top, step)
+    invariant border.is_like(old @border)
     invariant gains_at == slant * (lane + size) - 1 and loses_at == width - 1 + slant * lane
     invariant if step < progress.steps_in(tile) {
       layout.is_wave(step, lane, size) and at == layout.index(lane, step)
     }
 
     // No wave has overwritten a cell that's still to be read.
-    invariant layout.is_held(cells, ledger, step, none) and layout.is_bordered(border, ledger, step)
+    invariant layout.is_held(cells, ledger, step, none)
+      and layout.is_bordered(border.items(), ledger, step)
 
-    proof border_cell_is_next(layout, ledger, cells, border, step, lane, size)
-    cells[at - 1] = border[step + slant]
+    proof border_cell_is_next(layout, ledger, cells, border.items(), step, lane, size)
+    cells[at - 1] = border.get(step + slant)
     place = Place { top, lane, step, slant }
     proof progress.wave_is_ready(ledger, tile, place, size)
     proof input.wave_has_inputs(feeds, ledger.table_width, tile, place, size)
@@ -287,11 +295,11 @@ internal simd fn Ring.compute<T: Plain, I: Plain, E>(
     spec (before, earlier) = (cells, ledger)
     wave.compute(edit cells, at, size, place, distances, feeds, calculate, edit ledger)
     proof wave_is_held(layout, before, earlier, cells, ledger, place, size)
-    proof border_takes_last_row(layout, earlier, ledger, border, step, cells[at + size - 1])
+    proof border_takes_last_row(layout, earlier, ledger, border.items(), step, cells[at + size - 1])
     proof next_wave_follows(layout, step)
 
     if step >= last_lag {
-      border[step - last_lag] = cells[at + size - 1]
+      border.set(step - last_lag, cells[at + size - 1])
     } else if step == gains_at {
       (size, gains_at) = (size + 1, gains_at + slant)
     }

@@ -32,7 +32,8 @@ internal fn table<T: Plain, I: Plain, E>(
 
   // The ring holds exactly one tile, so that a tile's waves are evenly spaced.
   tile_steps = max(job.tile_steps(band_rows), reach.waves(job.slant))
-  var waves = Ring<T>.new(job.offsets, reach, job.slant, band_rows, job.width, tile_steps, blank)
+  var waves =
+    Ring<T>.new(job.offsets, reach, job.slant, band_rows, job.width, job.width, tile_steps, blank)
   spec new = waves
   var feeds = Feeds<I>.new(inputs, job.slant, band_rows, tile_steps)
   for top in 0..job.height by band_rows {
@@ -40,7 +41,8 @@ internal fn table<T: Plain, I: Plain, E>(
     invariant progress.has_rows(cells, ledger, min(top, job.height))
     invariant ledger.follows(old ledger) and ledger.is_at_row(top)
     invariant waves.is_like(new)
-      and (top == 0 or ring.has_row(waves.border, ledger, min(top, job.height) - 1, job.width))
+      and (top == 0
+        or ring.has_row(waves.border.items(), ledger, min(top, job.height) - 1, job.width))
 
     band = patch.band(job.slant, min(band_rows, job.height - top), job.width)
     spec at_top = ledger
@@ -120,7 +122,16 @@ internal fn edges<T: Plain, I: Plain, E>(
     tile_steps = capacity
   }
 
-  var waves = Ring<T>.new(job.offsets, reach, job.slant, band_rows, goal.width, capacity, blank)
+  var waves = Ring<T>.new(
+    job.offsets,
+    reach,
+    job.slant,
+    band_rows,
+    goal.width,
+    goal.column + 1,
+    capacity,
+    blank,
+  )
   spec new = waves
   var feeds = Feeds<I>.new(inputs, job.slant, band_rows, tile_steps)
   spec room = feeds.room
@@ -131,7 +142,8 @@ internal fn edges<T: Plain, I: Plain, E>(
     invariant ledger.follows(old ledger) and ledger.is_at_row(top)
     invariant identical(feeds.room, room) and feeds.is_laid_out()
     invariant waves.is_like(new)
-      and (top == 0 or ring.has_row(waves.border, ledger, min(top, goal.height) - 1, goal.width))
+      and (top == 0
+        or ring.has_row(waves.border.items(), ledger, min(top, goal.height) - 1, goal.width))
 
     band = patch.band(job.slant, min(band_rows, goal.height - top), goal.width)
     spec at_top = ledger
@@ -162,8 +174,7 @@ internal fn edges<T: Plain, I: Plain, E>(
     prove every row in top..top + band.lanes.end { ledger.says(row, goal.column, right[row]) }
   }
 
-  waves.border.truncate(goal.column + 1)
-  Edges { bottom: take waves.border, right }
+  Edges { bottom: (take waves.border).into_edge(goal.column + 1), right }
 }
 
 // A narrow table's waves are short in any case, and a taller band has fewer that are shorter still.

@@ -40,7 +40,7 @@ internal spec fn Layout.is_sound(self) -> Bool {
 // Whether a ring was made for these offsets, and for bands at least as tall as this one.
 internal spec fn Ring.suits(self, offsets: [Offset], band: Patch, top: Int) -> Bool {
   @layout(band, top).is_sound()
-    and @border.size >= band.columns.end + band.slant * band.lanes.end
+    and @border.items().size >= band.columns.end + band.slant * band.lanes.end
     and @reach.suits(offsets, band.slant, band.columns.end)
     and are_distances(@distances, offsets, band.slant, @pitch)
 }
@@ -59,7 +59,7 @@ internal spec fn are_distances(
 // Whether two rings differ only in the values that they hold.
 internal spec fn Ring.is_like(self, other: Ring<T>) -> Bool {
   identical(self, Ring { ..other, cells: @cells, border: @border })
-    and @border.size == other.border.size
+    and @border.is_like(other.border)
 }
 
 // Where the wave at a step starts.
@@ -197,7 +197,7 @@ internal spec fn Layout.is_bordered<T>(self, border: [T], ledger: Ledger<T>, ste
 
 internal spec fn Ring.is_at<T>(self, ledger: Ledger<T>, band: Patch, top: Int, step: Int) -> Bool {
   layout = @layout(band, top)
-  layout.is_held(@cells, ledger, step, none) and layout.is_bordered(@border, ledger, step)
+  layout.is_held(@cells, ledger, step, none) and layout.is_bordered(@border.items(), ledger, step)
 }
 
 // Whether the wave at a step has the `size` lanes from `first` on, told by the lanes at its ends.

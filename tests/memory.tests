@@ -273,6 +273,21 @@ test "nor do they with any offsets, shape and cell" (
   expect_no_more_than_edges(plan, (height, width), (cell.0 % height, cell.1 % width), [])
 }
 
+// Copying a long bottom edge out of the row above a band would take memory at the call's end.
+test "nor does a whole call in a wide table, wherever the bottom edge ends" {
+  (plan, width) = (Plan([left, each(up_right, at(-2, 1))]), 1_000_000)
+  column = each(width / 3, width - 2)
+  whole = sim.bytes_allocated(() => {
+    _ = plan.edges<u8, u8>(2, width, [], (_, _) => 1, (_, edit out) => out.fill(2))
+  })
+
+  chosen = sim.bytes_allocated(() => {
+    _ = plan.edges_at<u8, u8>(2, width, 1, column, [], (_, _) => 1, (_, edit out) => out.fill(2))
+  })
+
+  expect chosen <= whole + two_tiles
+}
+
 test "a whole call for a chosen cell allocates no more either" {
   plan = Plan([left, each(up, up_right, at(-2, -1), at(1, -2))])
   whole = cells_allocated(plan.offsets, large, :no_input)
