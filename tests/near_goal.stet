@@ -119,8 +119,32 @@ fn check_kept_results() {
   }
 }
 
+fn check_long_offset(offsets: [Offset], side: Size, cell: (Int, Int), expected: Edges<i32>) {
+  what = "a long offset in {side} x {side}"
+  start = Clock.monotonic()
+  edges = longest_chains(offsets, (side, side), cell)
+  if Clock.monotonic() - start >= 2s { fail Mismatch { what: "the time for {what}" } }
+  if edges != expected { fail Mismatch { what: "the edges for {what}" } }
+  check_peak(what)
+}
+
+fn check_long_offsets() {
+  first = Edges<i32> { bottom: [2], right: [2] }
+  check_long_offset([up, Offset { rows: 0, columns: -500_000 }], 1_000_000, (0, 0), first)
+
+  down = Offset { rows: 1, columns: -2 }
+  tenth = Edges<i32> {
+    bottom: [11, 11, 13, 13, 15, 15, 17, 17, 19, 19],
+    right: [10, 11, 12, 13, 14, 15, 16, 17, 18, 19],
+  }
+
+  check_long_offset([up, down, Offset { rows: 0, columns: -1000 }], 1_000_000, (9, 9), tenth)
+  check_long_offset([up, down, Offset { rows: 0, columns: -50_000 }], 100_000, (9, 9), tenth)
+}
+
 fn main() {
   check_kept_results()
+  check_long_offsets()
   check_map()
   check_texts()
 }
