@@ -306,3 +306,53 @@ test "a whole call for a chosen cell allocates no more either" {
 
   expect bytes / 8 <= whole + two_tiles
 }
+
+fn chosen_buffers_for(plan: Plan, shape: (Size, Size), cell: (Int, Int)) -> Int {
+  sim.bytes_allocated(() => {
+    expect plan.edges_at<u8, u8>(
+      shape.0,
+      shape.1,
+      cell.0,
+      cell.1,
+      [],
+      (_, _) => 1,
+      (_, edit _) => fail Started {},
+    ) fails Started {}
+  })
+}
+
+// A number of any size up to a limit, and as likely to be small as large.
+data Scaled { number: Size, halvings: Halvings }
+
+type Halvings = Int where 0 <= it <= 15
+type Reaches = List<(Scaled, Scaled)> where it.size <= 3
+
+fn Scaled.below(self, limit: Size) -> Int { (limit - 1 - @number % limit) >> @halvings }
+
+// The table that it's compared with is just the part that README.md says is computed. There, each
+// offset that reaches out of the part is swapped for one that plainly needs no cell to be kept.
+test "what a call leaves out, and what its offsets reach beyond the rest, cost no memory" (
+  lines: Lines,
+  slant: Slant,
+  reaches: Reaches,
+  shape: (Scaled, Scaled),
+  cell: (Scaled, Scaled),
+) {
+  (height, width) = (1 + shape.0.below(3000), 1 + shape.1.below(30_000))
+  (row, column) = (cell.0.below(height), cell.1.below(width))
+  close =
+    plan_of(lines.map(((rows, columns, count)) => (rows, columns, count % 4 + 1)), slant).offsets
+  long = reaches.map(((rows, columns)) => {
+    at(i32(-rows.below(height)), i32(-1 - columns.below(2 * width)))
+  })
+
+  part_height = if close.any(offset => offset.rows > 0) { height } else { row + 1 }
+  part_width = if close.any(offset => offset.columns > 0) { width } else { column + 1 }
+  within = long.map(offset => {
+    is_beyond = -offset.rows >= part_height or -offset.columns >= part_width
+    if is_beyond { at(0, i32.min_value()) } else { offset }
+  })
+
+  expect chosen_buffers_for(Plan(close + long), (height, width), (row, column))
+    <= buffers_for(Plan(close + within), part_height, part_width) + two_tiles
+}
