@@ -18,6 +18,7 @@ None.
 12. They take no more memory than the whole table's edges, beyond a few tiles.
 13. Once the inputs' sizes are checked, a chosen cell that isn't in the table is refused before either of my functions is called, and no other is refused.
 14. A result that I keep holds at most about twice the memory of its own cells, plus a small fixed amount. A corridor's cells also keep up to 24 bytes for each of the table's rows, for their lookup.
+15. The columns and rows that a call leaves out, and the offsets' reach beyond the part that it computes, cost no memory beyond a few tiles and any copy of an input.
 
 ## Other rules
 - A cell may depend on a row below it, if it's far enough to the left for a slant to satisfy it. "A plain loop" then means any loop that visits dependencies first.
@@ -28,7 +29,7 @@ None.
 - A wave is never empty, but one slanted line may come as several waves, one for each band of rows. Their sizes and their order aren't promised, beyond rule 2.
 - `outside` is only asked for cells that some computed cell depends on. The exception is a plan with no offsets, which asks once for (-1, -1), to have a value for new buffers.
 - `calculate` and `outside` are called one at a time, on the caller's thread, so they may edit what they capture, use ports and wait.
-- Without a corridor, memory grows with the offsets' reach into the table. Each column of reach to the left keeps up to two more waves, and each row of reach upward keeps up to three more rows and counts as `slant` columns to the left. Each offset that's too long to join two cells of one band adds up to 16 waves.
+- Without a corridor, memory grows with the offsets' reach into the part of the table that's computed. Each column of reach to the left keeps up to two more waves, and each row of reach upward keeps up to three more rows and counts as `slant` columns to the left. Each offset that's too long to join two cells of one band adds up to 16 waves, whatever its reach.
 - A long reach to the left gets shorter bands, down to 16 rows, so that the waves kept for it are about 1/16 of the table and 32 rows at most. A reach upward as well can double that.
 - Without a corridor, if an offset points to a lower row, the whole table is one band, so `edges` holds at least 16 whole slanted lines, and 16 items a row for each grid.
 - A corridor's empty edge has a `start` of 0.

@@ -72,7 +72,7 @@ Console.print("{edges.bottom} and {edges.right}")  // [2, 7, 6] and [5, 6]
 - **`bottom` is the cell's row from column 0, and `right` is its column from row 0.** Both end with the cell.
 - **A cell that isn't in the table fails with `NoSuchCell`,** once the inputs' sizes have been checked.
 - **It leaves out the rows below the cell, unless an offset points down, and the columns right of it, unless one points right.** With offsets both ways, it saves no time. For a cell in the first 32 columns, a few more may be computed. An input per column may still be copied whole.
-- **It takes no more memory than `edges`,** beyond a few tiles.
+- **It takes no more memory than `edges`,** either of the whole table or of just the part that it computes, beyond a few tiles and any copy of an input. So an offset's reach beyond that part costs nothing.
 
 On a map of 10,000 × 10,000, the cheapest paths' edges at (999, 999) take 0.4 ms, and the whole table's take 38.
 
@@ -153,7 +153,7 @@ Proved of all five calls, for any offsets, shape, chosen cell and corridor. Here
 So the result is a plain loop's, if your calculation sets every item of `out` from just that cell's neighbors, inputs and position, and `outside` always gives the same value for a cell. That last step is reasoned and tested, but isn't proved.
 
 Where the proofs stop:
-- **They don't rule out a panic, or show that a call ends.** `stet add` counts 127 indexes, sums and ranges that are checked at run time. A call panics if you ask a wave for a neighbor or an input that it doesn't have, if a side is above 2^48, or if memory runs out, which long offsets can cause even for edges. REVIEWS.md has one more case, in a corridor that's trillions of columns wide. That there are no others is only tested.
+- **They don't rule out a panic, or show that a call ends.** `stet add` counts 127 indexes, sums and ranges that are checked at run time. A call panics if you ask a wave for a neighbor or an input that it doesn't have, if a side is above 2^48, or if memory runs out, which long offsets can cause even for edges. That there are no others is only tested.
 - **They don't cover a calculation that can fail.** The same code runs for one, but that's only tested.
 - **They're made for `Int` cells and inputs,** and, apart from the refusals, for the types that the programs in demo/, bench/ and tests/ use. Other types run the same source, but your own release doesn't prove it again for them.
 - They're about the source, and not the vector instructions that it's built into.
@@ -168,7 +168,7 @@ Only tested:
 - With long or many offsets, the edges' memory stays within what NOTES.md says, on generated offsets and shapes. If cells read just their own row and the three above, however far to the left, a few offsets take at most 1/16 of the table, 50 rows and a few tiles.
 - Edges take no more memory than the whole table would, beyond themselves and a few tiles, on generated offsets and shapes.
 - The edges at a chosen cell equal a plain loop's, with no panic: at every cell of a few small shapes, on generated offsets, shapes, cells and tile sizes, and in the built vector code. The first two also check that `outside` is asked only for neighbors of computed cells. A refusal calls neither function.
-- Their time and memory. The map above has to take under a tenth of the time of its whole edges, and texts of 1,000,000 letters under 10 seconds at (999, 1999). They take at most two tiles more than `edges`, on long, wide and generated shapes and offsets.
+- Their time and memory. The map above has to take under a tenth of the time of its whole edges, and texts of 1,000,000 letters under 10 seconds at (999, 1999). They take at most two tiles more than `edges`, on long, wide and generated shapes and offsets. With no inputs, on generated ones, they also take at most six tiles more than the edges of just the part that's computed.
 - A corridor's cells and edges equal a plain loop's, with no panic: on every corridor of a few small shapes for seven sets of offsets, on generated offsets, rows and diagonals, and in the built vector code. The first two also check that `outside` is asked only for neighbors of the corridor's cells. One with no cells calls neither function.
 - A corridor's time and memory. Memory is counted on narrow, wide and generated ones, and five through a table of 1,000,000 × 1,000,000 each have to end within 10 seconds.
 - A result of any call has room for at most twice its cells and 16 more, on generated offsets and shapes.

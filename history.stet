@@ -50,7 +50,69 @@ internal fn History.new<T: Plain>(
   claim result.shape.tile_steps == tile_steps
   claim result.shape.is_sound(result.distances, result.pitch, result.depth)
 
-  near = offsets.filter(offset => not is_distant(offset, lanes, widest))
+  Extent { depth, whole, window } = extent_of(offsets, slant, lanes, widest)
+  pitch = window.size()
+  shape: ProofOnly<Shape> = proof_only(
+    Shape {
+      offsets,
+      slant,
+      tallest: lanes,
+      widest,
+      width,
+      tile_steps,
+      window,
+      is_crossed: window.size() < whole.size(),
+    }
+  )
+
+  // fill_margins writes all of a distant offset's neighbors, so they can go anywhere, and the
+  // buffer needn't stretch to where they really are.
+  //
+  // A window may move down a lane with each step, so a wave can take one item more than the pitch.
+  tile_size = tile_steps * (pitch + 1)
+  var distances = List<Size>(), farthest_tile = depth * (pitch + 1)
+  for number, offset in offsets {
+    invariant distances.size == number and shape.has_taps(distances, pitch, depth)
+    invariant farthest_tile >= depth * (pitch + 1)
+    invariant every done in 0..number {
+      if offsets[done].is_distant(lanes, widest) { distances[done] <= farthest_tile }
+    }
+
+    if offset.is_distant(lanes, widest) {
+      farthest_tile += tile_size
+      distances.push(farthest_tile)
+    } else {
+      distances.push(offset.lag(slant) * pitch - offset.rows)
+    }
+  }
+
+  // With room for twice the depth, advance copies each wave at most once on average.
+  capacity = 2 * depth + tile_steps
+  margin = farthest_tile - depth * pitch + max(whole.before, window.before)
+  cells = List.filled((capacity - 1) * pitch + margin + lanes + whole.after, blank)
+  History { cells, pitch, margin, first_step: -depth, capacity, depth, distances, shape }
+}
+
+// About how many items `new` would take, which may be far more than a list holds.
+internal fn items_for(
+  offsets: [Offset],
+  slant: Slant,
+  lanes: Side,
+  widest: Side,
+  tile_steps: Side,
+) -> i128 {
+  Extent { depth, window, .. } = extent_of(offsets, slant, lanes, widest)
+  tiles = 1 + offsets.count(offset => offset.is_distant(lanes, widest))
+  pitch = i128(window.size())
+  depth * (2 * pitch + 1) + (pitch + 1) * tile_steps * tiles + lanes
+}
+
+// How many waves back the offsets that aren't distant reach, the lanes that they reach in the whole
+// band, and those that one wave uses.
+data Extent { depth: Distance, whole: Window, window: Window }
+
+fn extent_of(offsets: [Offset], slant: Slant, lanes: Side, widest: Side) -> Extent {
+  near = offsets.filter(offset => not offset.is_distant(lanes, widest))
   depth = farthest(near, offset => offset.lag(slant))
   above = farthest(near, offset => -Int(offset.rows))
   below = farthest(near, offset => offset.rows)
@@ -69,43 +131,7 @@ internal fn History.new<T: Plain>(
     if crossed.size() < whole.size() { window = crossed }
   }
 
-  pitch = window.size()
-  shape: ProofOnly<Shape> = proof_only(
-    Shape {
-      offsets,
-      slant,
-      tallest: lanes,
-      widest,
-      width,
-      tile_steps,
-      window,
-      is_crossed: window.size() < whole.size(),
-    }
-  )
-
-  // A window may move down a lane with each step, so a wave can take one item more than the pitch.
-  tile_size = tile_steps * (pitch + 1)
-  var distances = List<Size>(), farthest_tile = depth * (pitch + 1)
-  for number, offset in offsets {
-    invariant distances.size == number and shape.has_taps(distances, pitch, depth)
-    invariant farthest_tile >= depth * (pitch + 1)
-    invariant every done in 0..number {
-      if is_distant(offsets[done], lanes, widest) { distances[done] <= farthest_tile }
-    }
-
-    if is_distant(offset, lanes, widest) {
-      farthest_tile += tile_size
-      distances.push(farthest_tile)
-    } else {
-      distances.push(offset.lag(slant) * pitch - offset.rows)
-    }
-  }
-
-  // With room for twice the depth, advance copies each wave at most once on average.
-  capacity = 2 * depth + tile_steps
-  margin = farthest_tile - depth * pitch + max(above, window.before)
-  cells = List.filled((capacity - 1) * pitch + margin + lanes + below, blank)
-  History { cells, pitch, margin, first_step: -depth, capacity, depth, distances, shape }
+  Extent { depth, whole, window }
 }
 
 pub inline fn History.waves(self) -> Rows {
@@ -124,12 +150,6 @@ inline fn farthest(offsets: [Offset], reach: fn(Offset) -> Int) -> Distance {
   var most: Distance = 0
   for offset in offsets { most = max(most, reach(offset)) }
   most
-}
-
-// Whether an offset is too long to join two cells of one band. fill_margins writes all of its
-// neighbors, so they can go anywhere, and the buffer needn't stretch to where they really are.
-internal fn is_distant(offset: Offset, lanes: Size, width: Size) -> Bool {
-  Int(offset.rows).abs() >= lanes or Int(offset.columns).abs() >= width
 }
 
 // Makes room for a band's next tile, and keeps the waves that it may read.
@@ -256,9 +276,15 @@ inline fn History.fill_part<T: Plain>(
   claim layout.has_part(@cells, ledger, number, part, layout.lanes)
 
   lanes = part.busy_lanes()
+  reads_rows = Int(offset.columns).abs() < finished.width
   for lane in lanes.start..lanes.end {
     (run, row) = (part.columns_in(lane), top + lane + offset.rows)
-    known = if 0 <= row < top { finished.row(row, ledger) } else { finished.cells[..0] }
+    known = if reads_rows and 0 <= row < top {
+      finished.row(row, ledger)
+    } else {
+      finished.cells[..0]
+    }
+
     var at = @waves().index(run.start + part.slant * lane, lane) - @distances[number]
     for column in run.start..run.end {
       invariant @is_like(old self)

@@ -7,6 +7,7 @@ import ./patch { Patch, Position, Side, span }
 import ./proofs/move { Grid }
 import ./proofs/progress
 import ./skewed
+import ./slant { Offset }
 import ./transpose { Rows }
 
 // Each band leaves out its first `skipped` rows. There's room for `bands` bands, and after that a
@@ -32,15 +33,19 @@ pub fn latest<T: Plain>(
   claim result.width == width and result.band_rows == band_rows
   claim result.keeps(count) and result.skipped <= band_rows
 
-  per_band = min(count, band_rows)
-
-  // The current band needs room of its own, since it stores rows while it still reads older ones.
-  bands = count.ceil_div(band_rows) + 1
-
-  // No row's place is further in than it would be in the whole table.
-  cells = List.filled(min(bands * per_band, height) * width, blank)
-  KeptRows { cells, width, band_rows, skipped: band_rows - per_band, bands }
+  cells = List.filled(rows_for(count, height, band_rows) * width, blank)
+  skipped = band_rows - min(count, band_rows)
+  KeptRows { cells, width, band_rows, skipped, bands: bands_for(count, band_rows) }
 }
+
+// How many rows `latest` has room for. No row's place is further in than it would be in the whole
+// table.
+internal fn rows_for(count: Position, height: Side, band_rows: Side) -> Size {
+  min(bands_for(count, band_rows) * min(count, band_rows), height)
+}
+
+// The current band needs room of its own, since it stores rows while it still reads older ones.
+fn bands_for(count: Position, band_rows: Side) -> Side { count.ceil_div(band_rows) + 1 }
 
 // Where the cell in this row's column 0 goes, if the row is kept.
 fn KeptRows.start_of(self, row: Position) -> Int {

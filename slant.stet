@@ -14,6 +14,11 @@ pub type Slant = Int where 0 <= it <= max_slant
 // How many steps before a cell this neighbor of it is computed.
 pub fn Offset.lag(self, slant: Slant) -> Int { -Int(@columns) - slant * Int(@rows) }
 
+// Whether it's too long to join two cells of a band or a table of this size.
+internal fn Offset.is_distant(self, height: Size, width: Size) -> Bool {
+  Int(@rows).abs() >= height or Int(@columns).abs() >= width
+}
+
 // Returns the smallest slant that puts every neighbor in an earlier wave, if there is one.
 pub fn smallest_for(offsets: [Offset]) -> Slant? {
   claim if result is some(slant) {

@@ -4,7 +4,7 @@
 // The usual stencils are handed to ring_sweep.stet. The sweep here is slower, but suits any.
 import cpu/simd512
 import ./edges { Edges, Goal }
-import ./history as histories { History, is_distant }
+import ./history as histories { History }
 import ./input { Feeds, Input }
 import ./kept { KeptRows }
 import ./ledger { Ledger }
@@ -12,6 +12,7 @@ import ./patch { Patch, Position, Side, span }
 import ./proofs/progress
 import ./ring
 import ./ring_sweep
+import ./skewed
 import ./slant { Offset, Slant, is_valid }
 import ./transpose { side }
 import ./wave { Wave }
@@ -40,10 +41,7 @@ internal fn Job.last_cell(self) -> Goal {
 }
 
 // The rows below a cell are left out unless cells read lower rows, and the columns right of it
-// unless they read to the right.
-//
-// The path, the bands and the tiles are still chosen for the whole table. A smaller table's could
-// take more memory, since more of its offsets would be distant.
+// unless they read to the right. It's never too narrow for a ring, if the whole table has one.
 internal fn Job.goal_at(self, row: Position, column: Position) -> Goal {
   proved require row < @height and column < @width
   claim result.row == row and result.column == column and @reaches(result)
@@ -85,7 +83,7 @@ fn Job.band_rows(self) -> Side {
   tallest = min(@tiling.rows, @height)
   var reach: Side = 1
   for offset in @offsets {
-    if not is_distant(offset, tallest, @width) { reach = max(reach, -Int(offset.columns)) }
+    if not offset.is_distant(tallest, @width) { reach = max(reach, -Int(offset.columns)) }
   }
 
   affordable = max(@tiling.rows * @tiling.steps, @height.saturating_mul(@width) / 32)
@@ -101,6 +99,48 @@ pub fn Job.tile_steps(self, band_rows: Side, tiles: Size = 1) -> TileSide {
   proportionate = max(@width / 4, 4 * side).round_up(side)
   whole_band = patch.band(@slant, band_rows, @width).steps.end
   min(min(@tiling.steps, affordable), min(proportionate, whole_band))
+}
+
+// The general sweep's bands and tiles, and the width that its history is laid out for.
+data Cut { band_rows: Side, tile_steps: TileSide, widest: Side }
+
+spec fn Job.can_cut(self, cut: Cut, goal: Goal) -> Bool {
+  goal.width <= cut.widest
+    and (cut.band_rows >= goal.height or every offset in @offsets { offset.rows <= 0 })
+}
+
+fn Job.cut(self) -> Cut {
+  claim result.widest == @width
+  claim result.band_rows == @height or every offset in @offsets { offset.rows <= 0 }
+
+  band_rows = @band_rows()
+  distant = @offsets.count(offset => offset.is_distant(band_rows, @width))
+  Cut { band_rows, tile_steps: @tile_steps(band_rows, tiles: distant), widest: @width }
+}
+
+// A goal's part is cut as a table of its own if that saves over a few tiles, as it does when a long
+// offset reaches out of it. Otherwise the whole table's cut tends to be faster. It can also take
+// far less, since each distant offset has a tile of its own, and taller bands keep more rows.
+fn Job.cut_for<I>(self, goal: Goal, inputs: [Input<I>]) -> Cut {
+  claim if @reaches(goal) { @can_cut(result, goal) }
+
+  whole = @cut()
+  if goal.height == @height and goal.width == @width { return whole }
+
+  excess = @items_for(whole, goal, inputs) - 4 * @tiling.rows * @tiling.steps
+  if excess <= 0 { return whole }
+  part = Job { ..self, height: goal.height, width: goal.width }.cut()
+  if @items_for(part, goal, inputs) < excess { part } else { whole }
+}
+
+// About how many items the buffers for a goal's edges take, of those that depend on the cut.
+fn Job.items_for<I>(self, cut: Cut, goal: Goal, inputs: [Input<I>]) -> i128 {
+  Cut { band_rows, tile_steps, widest } = cut
+  rows = kept.rows_for(@rows_read_above(goal, band_rows), goal.height, band_rows)
+  input_tiles = inputs.count(each => each.needs_tiles(@slant))
+  histories.items_for(@offsets, @slant, band_rows, widest, tile_steps)
+    + i128(rows) * goal.width
+    + i128(input_tiles) * skewed.pitch_for(band_rows) * tile_steps
 }
 
 // Any value of the cells' type, to fill new buffers with. It's given the first cell, whose
@@ -138,9 +178,10 @@ internal fn Job.table<T: Plain, I: Plain, E>(
     return ring_sweep.table(self, reach, inputs, blank, outside, calculate, edit ledger)
   }
 
-  var rows = kept.all(@height, @width, @band_rows(), blank)
+  cut = @cut()
+  var rows = kept.all(@height, @width, cut.band_rows, blank)
   var no_edges: Edges<T>? = none
-  @run(@last_cell(), inputs, blank, edit rows, edit no_edges, outside, calculate, edit ledger)
+  @run(@last_cell(), cut, inputs, blank, edit rows, edit no_edges, outside, calculate, edit ledger)
   proof kept.all_rows_make_table(rows, ledger)
   take rows.cells
 }
@@ -163,25 +204,28 @@ internal fn Job.edges<T: Plain, I: Plain, E>(
     return ring_sweep.edges(self, goal, reach, inputs, blank, outside, calculate, edit ledger)
   }
 
-  var rows = kept.latest(@rows_read_above(), goal.height, goal.width, @band_rows(), blank)
+  cut = @cut_for(goal, inputs)
+  above = @rows_read_above(goal, cut.band_rows)
+  var rows = kept.latest(above, goal.height, goal.width, cut.band_rows, blank)
   var edges: Edges<T>? = Edges {
     bottom: List.filled(goal.column + 1, blank),
     right: List.filled(goal.row + 1, blank),
   }
 
-  @run(goal, inputs, blank, edit rows, edit edges, outside, calculate, edit ledger)
+  @run(goal, cut, inputs, blank, edit rows, edit edges, outside, calculate, edit ledger)
   edges else never
 }
 
-// How many of the rows above a band its cells may read.
-fn Job.rows_read_above(self) -> Position {
-  claim @band_rows() == @height
-    or every offset in @offsets { -Int(offset.rows) >= @height or -Int(offset.rows) <= result }
+// How many of the rows above a band its cells may read, in a goal's part of the table.
+fn Job.rows_read_above(self, goal: Goal, band_rows: Side) -> Position {
+  claim band_rows >= goal.height or every offset in @offsets {
+    offset.is_distant(goal.height, goal.width) or -Int(offset.rows) <= result
+  }
 
-  if @band_rows() == @height { return 0 }
+  if band_rows >= goal.height { return 0 }
   var count: Position = 0
   for offset in @offsets {
-    if -Int(offset.rows) < @height { count = max(count, -Int(offset.rows)) }
+    if not offset.is_distant(goal.height, goal.width) { count = max(count, -Int(offset.rows)) }
   }
 
   count
@@ -192,6 +236,7 @@ fn Job.rows_read_above(self) -> Position {
 fn Job.run<T: Plain, I: Plain, E>(
   self,
   goal: Goal,
+  cut: Cut,
   inputs: [Input<I>],
   blank: T,
   edit rows: KeptRows<T>,
@@ -200,7 +245,8 @@ fn Job.run<T: Plain, I: Plain, E>(
   calculate: fn(Wave<T, I>, edit [T]) fails E,
   edit ledger: ProofOnly<Ledger<T>>,
 ) fails E {
-  proved require @starts(goal, ledger, inputs) and rows.suits(ledger, @band_rows())
+  proved require @starts(goal, ledger, inputs) and @can_cut(cut, goal)
+  proved require rows.suits(ledger, cut.band_rows)
   proved require edges is none
     or (edges is some(wanted) and wanted.are_at(ledger, goal, 0, 0, 0, 0))
   claim rows.is_like(old rows) and (edges is none) == (old edges is none)
@@ -208,11 +254,9 @@ fn Job.run<T: Plain, I: Plain, E>(
   claim if succeeds and rows.keeps_all(goal.height) { rows.has_rows(ledger, 0, goal.height) }
   claim if succeeds and edges is some(wanted) { wanted.are_in(ledger, goal) }
 
-  band_rows = @band_rows()
-  distant = @offsets.count(offset => is_distant(offset, band_rows, @width))
-  tile_steps = @tile_steps(band_rows, tiles: distant)
+  Cut { band_rows, tile_steps, widest } = cut
   var history =
-    History<T>.new(@offsets, @slant, band_rows, @width, tile_steps, blank, proof_only(goal.width))
+    History<T>.new(@offsets, @slant, band_rows, widest, tile_steps, blank, proof_only(goal.width))
   var feeds = Feeds<I>.new(inputs, @slant, band_rows, tile_steps)
   spec (new, room) = (history, feeds.room)
   for top in 0..goal.height by band_rows {

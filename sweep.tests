@@ -295,3 +295,11 @@ test "so are they if offsets that fit the table are too long for the part that's
   job = job_for(offsets + each([], [at(2, -9)]), 40, 50, tiles_of(each(8, 48), 16))
   check_goals(job, [(0, 0), (3, 20), (20, 3), (39, 30), (30, 49)])
 }
+
+test "so are they if an offset reaches rows of the part, but only left of it" {
+  job = job_for([at(-1, 0), at(-20, -30), at(0, -45)], 60, 50, tiles_of(8, 16))
+  goal = job.goal_at(59, 29)
+  cut = job.cut_for<u16>(goal, [])
+  expect cut.widest == 30 and job.rows_read_above(goal, cut.band_rows) == 1
+  check_goals(job, [(59, 29), (59, 30), (19, 49), (20, 49)])
+}

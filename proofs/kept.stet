@@ -25,13 +25,18 @@ internal spec fn KeptRows.keeps(self, count: Int) -> Bool {
   count <= (@bands - 1) * @band_rows and min(count, @band_rows) <= @band_rows - @skipped
 }
 
+// Whether every cell's neighbor at an offset is outside a table of this size.
+spec fn is_beyond(offset: Offset, height: Int, width: Int) -> Bool {
+  Int(offset.rows).abs() >= height or Int(offset.columns).abs() >= width
+}
+
 // Whether there's room for every row above a band that its cells may read.
 internal spec fn KeptRows.suits(self, ledger: Ledger<T>, band_rows: Int) -> Bool {
   @width == ledger.width
     and @band_rows == band_rows
     and @skipped <= band_rows
     and (@keeps_all(ledger.height) or ledger.height <= band_rows or every offset in ledger.offsets {
-      -Int(offset.rows) >= ledger.height or @keeps(-Int(offset.rows))
+      is_beyond(offset, ledger.height, ledger.width) or @keeps(-Int(offset.rows))
     })
 }
 
@@ -50,7 +55,7 @@ internal spec fn KeptRows.has_rows(self, ledger: Ledger<T>, start: Int, end: Int
 // Whether these have every row above a band that one of its cells reads.
 internal spec fn KeptRows.has_neighbors(self, ledger: Ledger<T>, top: Int) -> Bool {
   @width == ledger.width and every offset in ledger.offsets {
-    -Int(offset.rows) >= ledger.height
+    is_beyond(offset, ledger.height, ledger.width)
       or every row in max(top + offset.rows, 0)..top { @has_row(ledger, row) }
   }
 }

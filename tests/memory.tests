@@ -354,5 +354,5 @@ test "what a call leaves out, and what its offsets reach beyond the rest, cost n
   })
 
   expect chosen_buffers_for(Plan(close + long), (height, width), (row, column))
-    <= buffers_for(Plan(close + within), part_height, part_width) + two_tiles
+    <= buffers_for(Plan(close + within), part_height, part_width) + a_few_tiles
 }
