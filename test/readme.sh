@@ -1,6 +1,7 @@
 #!/bin/sh
-# Copies README.md's two examples of cheapest paths as a user would, changes only the map, its size
-# and the goal, and checks their costs in a real build.
+# Copies README.md's two examples of cheapest paths as a user would. The first has to release beside
+# a claim of the user's. With only the map, its size and the goal changed, both have to give the
+# true costs in a real build.
 set -e
 package=$PWD
 folder=$(mktemp -d)
@@ -12,17 +13,33 @@ stet add "$package" local/diagonal > ../log 2>&1
 
 example() {
   awk -v wanted="$1" '/^```/ { inside = /stet/ && ++count == wanted; next } inside' \
-    "$package/README.md" |
-    sed -E '/costs: List/d
-      s/(height|width|row|column): [0-9]+,/\1: given_\1,/
-      s/Console.print\(".*\{(table|edges).*/\1/'
+    "$package/README.md"
+}
+
+example 1 > src/main.stet
+cat >> src/main.stet <<'PROGRAM'
+
+fn twice(n: u8) -> Int {
+  claim result >= n
+
+  2 * Int(n)
+}
+PROGRAM
+
+stet release --fresh
+[ "$(out/main)" = "slant 1: [1, 4, 5, 2, 7, 6]" ] || { echo "The first example is wrong."; exit 1; }
+
+for_any_map() {
+  sed -E '/costs: List/d
+    s/(height|width|row|column): [0-9]+,/\1: given_\1,/
+    s/Console.print\(".*\{(table|edges).*/\1/'
 }
 
 map='costs: [i32], given_height: Size, given_width: Size'
 {
-  example 1 | sed "s/^fn main()/pub fn table_for($map) -> List<i32>/"
+  example 1 | for_any_map | sed "s/^fn main()/pub fn table_for($map) -> List<i32>/"
   echo "pub fn edges_for($map, given_row: Int, given_column: Int) -> diagonal.Edges<i32> {"
-  example 2 | sed 's/^/  /'
+  example 2 | for_any_map | sed 's/^/  /'
   echo "}"
 } > src/examples.stet
 
