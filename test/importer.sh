@@ -1,6 +1,7 @@
 #!/bin/sh
 # Checks what a program that adds the package sees: how many guards it's told of, and that its
 # release has none of the package's proofs to make, even if its functions have effects and can fail.
+# Once it has a claim of its own, its release has to find them all. slow/claims.sh tries more types.
 set -e
 most_guards=127
 package=$PWD
@@ -87,3 +88,14 @@ stet release > ../log 2>&1 || fail "The program can't be released."
 [ "$(out/main 2> /dev/null)" = "[1, 4, 5, 2, 7, 6] costs 6
 [2, 3, 4, 5] ends in 5, and 7
 [2, 7] and [4, 7] end in 7" ] || fail "The table, a corridor or the chosen edges are wrong."
+
+cat >> src/main.stet <<'PROGRAM'
+
+fn twice(n: u8) -> Int {
+  claim result >= n
+
+  2 * Int(n)
+}
+PROGRAM
+
+stet release --fresh > ../log 2>&1 || fail "The program can't be released with a claim of its own."
