@@ -153,7 +153,7 @@ Proved of all five calls, for any offsets, shape, chosen cell and corridor. Here
 So the result is a plain loop's, if your calculation sets every item of `out` from just that cell's neighbors, inputs and position, and `outside` always gives the same value for a cell. That last step is reasoned and tested, but isn't proved.
 
 Where the proofs stop:
-- **They don't rule out a panic, or show that a call ends.** `stet add` counts 127 indexes, sums and ranges that are checked at run time. A call panics if you ask a wave for a neighbor or an input that it doesn't have, if a side is above 2^48, or if memory runs out, which long offsets can cause even for edges. That there are no others is only tested.
+- **They don't rule out a panic, or show that a call ends.** `stet add` counts 128 indexes, sums and ranges that are checked at run time. A call panics if you ask a wave for a neighbor or an input that it doesn't have, if a side is above 2^48, or if memory runs out, which long offsets can cause even for edges. That there are no others is only tested.
 - **They don't cover a calculation that can fail.** The same code runs for one, but that's only tested.
 - **They're made for `Int` cells and inputs,** and, apart from the refusals, for the types that the programs in demo/, bench/ and tests/ use. Other types run the same source, but your own release doesn't prove it again for them.
 - They're about the source, and not the vector instructions that it's built into.

@@ -3,7 +3,7 @@
 # release has none of the package's proofs to make, even if its functions have effects and can fail.
 # Once it has a claim of its own, its release has to find them all. slow/claims.sh tries more types.
 set -e
-most_guards=127
+most_guards=128
 package=$PWD
 folder=$(mktemp -d)
 trap 'rm -rf "$folder"' EXIT
