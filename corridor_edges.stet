@@ -1,10 +1,10 @@
 // A corridor's edges, and how its sweep gets them from its waves.
 part proofs/corridor_edges
 
-import ./corridor { Corridor }
+import ./corridor as corridors { Corridor }
 import ./ledger { Ledger }
 import ./patch { Span }
-import ./slant { step_of }
+import ./slant { column_at, step_of }
 import ./wave { Place }
 
 // Consecutive cells of a row or a column, and the column or row of the first. If there are none,
@@ -67,6 +67,7 @@ internal inline fn CorridorEdges.store<T: Plain>(
   proved require @are_at(ledger, step, place.slant)
   claim @are_at(ledger, step + 1, place.slant)
 
+  proof wave_meets_edges(corridor, place, wave.size)
   (row, column) = (place.top + place.lane, place.step - place.slant * place.lane)
   last = wave.size - 1
   if row + last == corridor.height - 1 {
@@ -76,5 +77,19 @@ internal inline fn CorridorEdges.store<T: Plain>(
   if column == corridor.width - 1 {
     count = if place.slant == 0 { wave.size } else { 1 }
     @right.cells[row - @right.start..][..count].copy_from(wave[..count])
+  }
+
+  prove every k, cell in @bottom.cells {
+    step_of(corridor.height - 1, @bottom.start + k, place.slant) > step
+      or ledger.says(corridor.height - 1, @bottom.start + k, cell)
+  } by {
+    prove corridor.contains(corridor.height - 1, @bottom.start + k)
+  }
+
+  prove every k, cell in @right.cells {
+    step_of(@right.start + k, corridor.width - 1, place.slant) > step
+      or ledger.says(@right.start + k, corridor.width - 1, cell)
+  } by {
+    prove corridor.contains(@right.start + k, corridor.width - 1)
   }
 }

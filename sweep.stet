@@ -268,6 +268,7 @@ fn Job.run<T: Plain, I: Plain, E>(
 
     band = patch.band(@slant, min(band_rows, goal.height - top), goal.width)
     spec lanes = band.lanes.end
+    prove progress.is_tile(ledger, band, top) and band.steps.end == progress.steps_in(band)
     for step in 0..band.steps.end by tile_steps {
       spec reached = min(step, band.steps.end)
 
@@ -278,12 +279,14 @@ fn Job.run<T: Plain, I: Plain, E>(
         or (feeds.has_band(top, lanes) and history.first_step <= step - history.depth)
       invariant history.layout(top, lanes)
         .has_waves(history.cells, ledger, step - history.depth, reached)
-      invariant rows.is_at(ledger, band, top, reached)
+      invariant rows.has_room_for(ledger, band, top) and rows.is_at(ledger, band, top, reached)
+      invariant history.layout(top, lanes).is_for_band(ledger, band)
       invariant if edges is some(wanted) {
         wanted.are_at(ledger, goal, top, lanes, @slant, reached)
       }
 
       tile = band.during(span(step, step + tile_steps))
+      prove progress.is_tile(ledger, tile, top)
       history.advance(band, tile, top, ledger)
       proof kept.neighbors_are_kept(rows, ledger, band, top)
       history.fill_margins(tile, top, @offsets, rows, outside, edit ledger)

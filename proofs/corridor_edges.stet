@@ -50,3 +50,28 @@ internal proof fn gap_has_no_edges<T>(
     corridor.contains(ledger.height - 1, both.bottom.start + k)
   }
 }
+
+// A wave's only cell in the last row is its last. Those in the last column are its first, or with
+// no slant all of them.
+proof fn wave_meets_edges(corridor: Corridor, place: Place, size: Int) {
+  spec step = place.step + place.slant * place.top
+  spec (last_row, last_column) = (corridor.height - 1, corridor.width - 1)
+
+  require size > 0, corridor.has_wave(step, place.slant, place.row(0), size)
+
+  claim every column: Int {
+    if corridor.contains(last_row, column) and step_of(last_row, column, place.slant) == step {
+      place.row(size - 1) == last_row and place.column(size - 1) == column
+    }
+  }
+
+  claim every row: Int {
+    if corridor.contains(row, last_column) and step_of(row, last_column, place.slant) == step {
+      place.column(0) == last_column
+        and 0 <= row - place.row(0) < if place.slant == 0 { size } else { 1 }
+    }
+  } by {
+    prove corridor.contains(place.row(0), column_at(place.row(0), step, place.slant))
+    corridors.row_is_sound(corridor, place.row(0))
+  }
+}

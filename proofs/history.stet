@@ -437,6 +437,7 @@ internal proof fn wave_is_kept<T>(
   claim layout.has_waves(cells, ledger, oldest, place.step + 1),
     layout.has_margins(cells, ledger, tile, layout.distances.size)
 
+  prove layout.is_wave(tile, place, size)
   prove every number in -1..layout.distances.size {
     every lane in 0..layout.lanes {
       every column in 0..layout.shape.width {
@@ -447,11 +448,89 @@ internal proof fn wave_is_kept<T>(
       }
     }
   } by {
-    k = layout.place(number, lane, column) - at
-    if 0 <= k < size {
-      prove ledger.is_at(cells, at + k, place.row(k), place.column(k))
-      places_differ(layout, tile, number, lane, column, -1, place.lane + k, place.column(k))
-    }
+    wave_spoils_nothing(
+      layout, before, earlier, cells, ledger, tile, place, size, number, lane, column,
+    )
+  }
+}
+
+// A neighbor whose place a wave takes is one of the wave's own cells.
+proof fn wave_spoils_nothing<T>(
+  layout: Layout,
+  before: [T],
+  earlier: Ledger<T>,
+  cells: [T],
+  ledger: Ledger<T>,
+  tile: Patch,
+  place: Place,
+  size: Int,
+  number: Int,
+  lane: Int,
+  column: Int,
+) {
+  spec at = layout.origin + place.step * layout.pitch + place.lane
+
+  require layout.is_wave(tile, place, size), ledger.follows(earlier)
+  require differ_only_in(before, cells, at, size)
+  require every k in 0..size { ledger.is_at(cells, at + k, place.row(k), place.column(k)) }
+  require layout.is_in_use(tile, number, lane, column),
+    layout.has(before, earlier, number, lane, column)
+
+  claim layout.has(cells, ledger, number, lane, column)
+
+  k = layout.place(number, lane, column) - at
+  if 0 <= k < size {
+    prove ledger.is_at(cells, at + k, place.row(k), place.column(k))
+    wave_has_place(layout, tile, place, size, k)
+    places_differ(layout, tile, number, lane, column, -1, place.lane + k, place.column(k))
+  }
+}
+
+// Whether a wave has just the band's cells at one of a tile's steps.
+spec fn Layout.is_wave(self, tile: Patch, place: Place, size: Int) -> Bool {
+  @is_sound()
+    and tile.steps.end - tile.steps.start <= @shape.tile_steps
+    and tile.steps.start <= place.step < tile.steps.end
+    and place.top == @top
+    and place.slant == @shape.slant
+    and every k in 0..size { @is_in_band(place.lane + k, place.column(k)) }
+}
+
+proof fn wave_has_place(layout: Layout, tile: Patch, place: Place, size: Int, k: Int) {
+  spec (lane, column) = (place.lane + k, place.column(k))
+
+  require layout.is_wave(tile, place, size), 0 <= k < size
+
+  claim layout.is_in_use(tile, -1, lane, column)
+  claim layout.place(-1, lane, column) == layout.origin + place.step * layout.pitch + lane
+
+  prove step_of(lane, column, layout.shape.slant) == place.step
+}
+
+// A cell's neighbor is either in an earlier wave of the band, or in a margin.
+proof fn neighbor_is_held<T>(
+  layout: Layout,
+  cells: [T],
+  ledger: Ledger<T>,
+  tile: Patch,
+  number: Int,
+  lane: Int,
+  column: Int,
+) {
+  spec step = step_of(lane, column, tile.slant)
+  spec tap = layout.tap(number)
+
+  require layout.is_for(ledger, tile), 0 <= number < layout.distances.size, tile.has(lane, column)
+  require layout.has_waves(cells, ledger, tile.steps.start - layout.depth, step)
+  require layout.has_margins(cells, ledger, tile, layout.distances.size)
+
+  claim layout.has(cells, ledger, number, lane, column)
+
+  prove layout.shape.has_room(tap, layout.pitch, layout.depth)
+  if layout.is_in_band(lane + tap.rows, column + tap.columns) {
+    prove layout.place(number, lane, column)
+      == layout.place(-1, lane + tap.rows, column + tap.columns)
+    prove layout.has(cells, ledger, -1, lane + tap.rows, column + tap.columns)
   }
 }
 
@@ -477,6 +556,7 @@ internal proof fn wave_has_neighbors<T>(
     wave.has_neighbors(ledger, cells, at, size, place, offset, layout.distances[number])
   } by {
     distance = layout.distances[number]
+    prove layout.is_wave(tile, place, size)
     prove layout.shape.has_room(layout.tap(number), layout.pitch, layout.depth)
     prove every k in 0..size {
       ledger.is_at(
@@ -487,12 +567,15 @@ internal proof fn wave_has_neighbors<T>(
       )
     } by {
       (lane, column) = (place.lane + k, place.column(k))
-      prove layout.is_in_band(lane, column)
-        and layout.place(number, lane, column) == at - distance + k
+      wave_has_place(layout, tile, place, size, k)
+      prove layout.place(number, lane, column) == at - distance + k
+      neighbor_is_held(layout, cells, ledger, tile, number, lane, column)
     }
 
     // If the slice reached into the wave, a cell would have a neighbor in its own wave.
     if distance < size {
+      wave_has_place(layout, tile, place, size, 0)
+      wave_has_place(layout, tile, place, size, distance)
       places_differ(
         layout,
         tile,
