@@ -1,10 +1,10 @@
 // A corridor's edges, and how its sweep gets them from its waves.
 part proofs/corridor_edges
 
-import ./corridor as corridors { Corridor }
+import ./corridor { Corridor }
 import ./ledger { Ledger }
 import ./patch { Span }
-import ./slant { column_at, step_of }
+import ./slant { step_of }
 import ./wave { Place }
 
 // Consecutive cells of a row or a column, and the column or row of the first. If there are none,
@@ -77,19 +77,5 @@ internal inline fn CorridorEdges.store<T: Plain>(
   if column == corridor.width - 1 {
     count = if place.slant == 0 { wave.size } else { 1 }
     @right.cells[row - @right.start..][..count].copy_from(wave[..count])
-  }
-
-  prove every k, cell in @bottom.cells {
-    step_of(corridor.height - 1, @bottom.start + k, place.slant) > step
-      or ledger.says(corridor.height - 1, @bottom.start + k, cell)
-  } by {
-    prove corridor.contains(corridor.height - 1, @bottom.start + k)
-  }
-
-  prove every k, cell in @right.cells {
-    step_of(@right.start + k, corridor.width - 1, place.slant) > step
-      or ledger.says(@right.start + k, corridor.width - 1, cell)
-  } by {
-    prove corridor.contains(@right.start + k, corridor.width - 1)
   }
 }

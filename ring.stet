@@ -271,7 +271,6 @@ internal simd fn Ring.compute<T: Plain, I: Plain, E>(
   var lane = busy.start, size = busy.end - busy.start
   for step in tile.steps.start..tile.steps.end {
     invariant ledger.follows(old ledger) and progress.is_at_step(ledger, tile, top, step)
-    invariant border.is_like(old @border)
     invariant gains_at == slant * (lane + size) - 1 and loses_at == width - 1 + slant * lane
     invariant if step < progress.steps_in(tile) {
       layout.is_wave(step, lane, size) and at == layout.index(lane, step)

@@ -70,8 +70,5 @@ proof fn wave_meets_edges(corridor: Corridor, place: Place, size: Int) {
       place.column(0) == last_column
         and 0 <= row - place.row(0) < if place.slant == 0 { size } else { 1 }
     }
-  } by {
-    prove corridor.contains(place.row(0), column_at(place.row(0), step, place.slant))
-    corridors.row_is_sound(corridor, place.row(0))
   }
 }

@@ -480,7 +480,10 @@ proof fn wave_spoils_nothing<T>(
 
   k = layout.place(number, lane, column) - at
   if 0 <= k < size {
+    // The wave wrote its cell k there. An importer's proof may not find that without these steps.
     prove ledger.is_at(cells, at + k, place.row(k), place.column(k))
+
+    // That cell is in use too, so the two are the same.
     wave_has_place(layout, tile, place, size, k)
     places_differ(layout, tile, number, lane, column, -1, place.lane + k, place.column(k))
   }
@@ -503,8 +506,6 @@ proof fn wave_has_place(layout: Layout, tile: Patch, place: Place, size: Int, k:
 
   claim layout.is_in_use(tile, -1, lane, column)
   claim layout.place(-1, lane, column) == layout.origin + place.step * layout.pitch + lane
-
-  prove step_of(lane, column, layout.shape.slant) == place.step
 }
 
 // A cell's neighbor is either in an earlier wave of the band, or in a margin.
@@ -518,20 +519,12 @@ proof fn neighbor_is_held<T>(
   column: Int,
 ) {
   spec step = step_of(lane, column, tile.slant)
-  spec tap = layout.tap(number)
 
   require layout.is_for(ledger, tile), 0 <= number < layout.distances.size, tile.has(lane, column)
   require layout.has_waves(cells, ledger, tile.steps.start - layout.depth, step)
   require layout.has_margins(cells, ledger, tile, layout.distances.size)
 
   claim layout.has(cells, ledger, number, lane, column)
-
-  prove layout.shape.has_room(tap, layout.pitch, layout.depth)
-  if layout.is_in_band(lane + tap.rows, column + tap.columns) {
-    prove layout.place(number, lane, column)
-      == layout.place(-1, lane + tap.rows, column + tap.columns)
-    prove layout.has(cells, ledger, -1, lane + tap.rows, column + tap.columns)
-  }
 }
 
 internal proof fn wave_has_neighbors<T>(
@@ -557,7 +550,6 @@ internal proof fn wave_has_neighbors<T>(
   } by {
     distance = layout.distances[number]
     prove layout.is_wave(tile, place, size)
-    prove layout.shape.has_room(layout.tap(number), layout.pitch, layout.depth)
     prove every k in 0..size {
       ledger.is_at(
         cells,
@@ -567,8 +559,6 @@ internal proof fn wave_has_neighbors<T>(
       )
     } by {
       (lane, column) = (place.lane + k, place.column(k))
-      wave_has_place(layout, tile, place, size, k)
-      prove layout.place(number, lane, column) == at - distance + k
       neighbor_is_held(layout, cells, ledger, tile, number, lane, column)
     }
 
