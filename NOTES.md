@@ -1,7 +1,7 @@
 # Notes
 
 ## Open questions
-None.
+- Rule 16 has one known gap. Is it acceptable? A `claim before` about a call that my calculation makes isn't proved if it stands outside the calculation, as on `main`. Stet then proves the whole sweep again as a part of that function, and gives up. The same claim on the calculation is proved, and README.md says to put it there. The only cure that's known is to drop the package's own proofs.
 
 ## Rules that must always hold
 1. Each cell is computed once, and no cell outside the table is computed. If I choose a cell for the edges, cells that they don't need may be left out.
@@ -19,6 +19,7 @@ None.
 13. Once the inputs' sizes are checked, a chosen cell that isn't in the table is refused before either of my functions is called, and no other is refused.
 14. A result that I keep holds at most about twice the memory of its own cells, plus a small fixed amount. A corridor's cells also keep up to 24 bytes for each of the table's rows, for their lookup.
 15. The columns and rows that a call leaves out, and the offsets' reach beyond the part that it computes, cost no memory beyond a few tiles and any copy of an input.
+16. Having claims of my own never stops me from releasing a program that uses the package, and leaves me no proof of the package's to repair.
 
 ## Other rules
 - A cell may depend on a row below it, if it's far enough to the left for a slant to satisfy it. "A plain loop" then means any loop that visits dependencies first.
@@ -32,10 +33,12 @@ None.
 - Without a corridor, memory grows with the offsets' reach into the part of the table that's computed. Each column of reach to the left keeps up to two more waves, and each row of reach upward keeps up to three more rows and counts as `slant` columns to the left. Each offset that's too long to join two cells of one band adds up to 16 waves, whatever its reach.
 - A long reach to the left gets shorter bands, down to 16 rows, so that the waves kept for it are about 1/16 of the table and 32 rows at most. A reach upward as well can double that.
 - Without a corridor, if an offset points to a lower row, the whole table is one band, so `edges` holds at least 16 whole slanted lines, and 16 items a row for each grid.
+- A `table` of 2^23 cells or more can peak at twice its memory if the cells' type has a `where`. That's an accepted limit.
 - A corridor's empty edge has a `start` of 0.
 - A corridor keeps a wave for each step back that an offset reaches, if that offset joins two of its cells, and one more for each offset. Each has room for the most rows that 32 steps cross, and takes 8 items and 32 bytes more. So with long offsets, a corridor that has very short waves or one very tall part can take several times its cells' memory, or more, and either of its calls can take more than `table` does. Those are accepted limits.
 - For each of those rows, a corridor also holds up to 32 items for each grid, and for each input per column at slant 0. Asking for its cells adds 64.
 - `edges` can take as much memory as the table's cells, though still within rule 6, in these cases:
   - The table has under about 35 rows, and cells read most of the way across it.
   - Cells read a lower row, and they also read far to the left or the table is under about 16 columns wide.
+  - Cells read most of the way across the table, and also a fifth or so of the way up it.
   - Cells read rows that are more than a third of the table above them, or a small table has thousands of offsets.

@@ -48,6 +48,12 @@ fn main() {
 
 demo/recipes.stet has four calculations to copy, and `stet run demo/main.stet` shows them.
 
+## Releasing your program
+- **If it has no claims of its own,** its release proves none of the package's, and takes a few seconds.
+- **If it has any claim, even an unrelated one,** Stet proves the package's claims again, for your types and functions. That's those about each wave, and all that they or your own claims rest on. It needs nothing from you. On four cores, the first release takes about 10 seconds for one call and 40 for all five, and each further type of cell adds up to as much again. One core takes about three times as long.
+- **Later releases take a second or two,** from Stet's cache, unless you add a call or change its types.
+- **Put a `claim before` about what your calculation calls on the calculation itself,** as a named function. Stet can't yet prove such a rule through the package from further out, such as on `main`. A rule about other calls can go anywhere.
+
 ## The edges at a chosen cell
 For the way to one goal, give `edges_at` its row and column after the table's size. Everything else is as for the whole table, the inputs included.
 
@@ -72,7 +78,7 @@ Console.print("{edges.bottom} and {edges.right}")  // [2, 7, 6] and [5, 6]
 - **`bottom` is the cell's row from column 0, and `right` is its column from row 0.** Both end with the cell.
 - **A cell that isn't in the table fails with `NoSuchCell`,** once the inputs' sizes have been checked.
 - **It leaves out the rows below the cell, unless an offset points down, and the columns right of it, unless one points right.** With offsets both ways, it saves no time. For a cell in the first 32 columns, a few more may be computed. An input per column may still be copied whole.
-- **It takes no more memory than `edges`,** either of the whole table or of just the part that it computes, beyond a few tiles and any copy of an input. So an offset's reach beyond that part costs nothing.
+- **It takes no more memory than `edges`,** either of the whole table or of just the part that it computes, beyond a few tiles and any copy of an input. So an offset that reaches out of that part costs the same however far it reaches.
 
 On a map of 10,000 × 10,000, the cheapest paths' edges at (999, 999) take 0.4 ms, and the whole table's take 38.
 
@@ -155,7 +161,7 @@ So the result is a plain loop's, if your calculation sets every item of `out` fr
 Where the proofs stop:
 - **They don't rule out a panic, or show that a call ends.** `stet add` counts 128 indexes, sums and ranges that are checked at run time. A call panics if you ask a wave for a neighbor or an input that it doesn't have, if a side is above 2^48, or if memory runs out, which long offsets can cause even for edges. That there are no others is only tested.
 - **They don't cover a calculation that can fail.** The same code runs for one, but that's only tested.
-- **They're made for `Int` cells and inputs,** and, apart from the refusals, for the types that the programs in demo/, bench/ and tests/ use. Other types run the same source, but your own release doesn't prove it again for them.
+- **They're made for `Int` cells and inputs,** and, apart from the refusals, for the types that the programs in demo/, bench/ and tests/ use. Other types run the same source. Your own release only proves some of it again for them, and only if your program has a claim (see "Releasing your program").
 - They're about the source, and not the vector instructions that it's built into.
 - They follow a record of each call's waves and of the answers from `outside`, and trust the few lines that keep it. Those have to pass on your arguments and the result unchanged, run the job just once, and record each call of your functions. One call of `outside`, for a value to fill new buffers with, isn't recorded.
 
@@ -169,8 +175,9 @@ Only tested:
 - Edges take no more memory than the whole table would, beyond themselves and a few tiles, on generated offsets and shapes.
 - The edges at a chosen cell equal a plain loop's, with no panic: at every cell of a few small shapes, on generated offsets, shapes, cells and tile sizes, and in the built vector code. The first two also check that `outside` is asked only for neighbors of computed cells. A refusal calls neither function.
 - Their time and memory. The map above has to take under a tenth of the time of its whole edges, and texts of 1,000,000 letters under 10 seconds at (999, 1999). They take at most two tiles more than `edges`, on long, wide and generated shapes and offsets. With no inputs, on generated ones, they also take at most six tiles more than the edges of just the part that's computed.
-- A corridor's cells and edges equal a plain loop's, with no panic: on every corridor of a few small shapes for seven sets of offsets, on generated offsets, rows and diagonals, and in the built vector code. The first two also check that `outside` is asked only for neighbors of the corridor's cells. One with no cells calls neither function.
+- A corridor's cells and edges equal a plain loop's, with no panic: on every corridor of a few small shapes for seven sets of offsets, on generated offsets, rows and diagonals, and in the built vector code. The first two also check that `outside` is asked only for neighbors of the corridor's cells. Generated ones give the same results when they're moved up to 2^48 columns right or rows down. One with no cells calls neither function.
 - A corridor's time and memory. Memory is counted on narrow, wide and generated ones, and five through a table of 1,000,000 × 1,000,000 each have to end within 10 seconds.
 - A result of any call has room for at most twice its cells and 16 more, on generated offsets and shapes.
+- A program with a claim of its own releases, with nothing cached. slow/claims.sh tries all five calls with fifteen types of cell.
 - This page's two examples of cheapest paths give a plain loop's totals on generated maps, with costs of every size, and stop only if a total doesn't fit.
 - If your calculation fails, so does the call, with that failure, and neither of your functions is called again.

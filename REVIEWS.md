@@ -1,4 +1,5 @@
 # Reviews
+Each describes the code as it was then. README.md and NOTES.md say what holds today.
 
 ## 2027-01-09, after "Get the edges at a chosen cell"
 I found no wrong value, and one panic that few callers could reach.
